@@ -1,0 +1,69 @@
+import random
+
+data Point { x: u8, y: u8 }
+
+fn outline_of(calipers: Calipers, points: [Point]) -> Outline {
+  var outline = empty_outline
+  for point in points { calipers.add_run(edit outline, point.x, point.x, point.y) }
+  outline
+}
+
+test "a bar measures the same across the row as down the rows" {
+  calipers = Calipers(300, 400)
+  var lying = empty_outline, standing = empty_outline
+  calipers.add_run(edit lying, 10, 30, 7)
+  for y in 0..=15 { calipers.add_run(edit standing, 10, 10, y) }
+
+  // The end pixels are 6,000 apart, which grows by 0.5%, and each tip adds a diagonal of 501.
+  expect calipers.measure(lying) == (7033, 1002) and calipers.measure(standing) == (7033, 1002)
+}
+
+test "two pieces merge into the outline of the whole" (left: List<Point>, right: List<Point>) {
+  calipers = Calipers(100, 130)
+  var merged = outline_of(calipers, left)
+  merged.merge(outline_of(calipers, right))
+  expect merged == outline_of(calipers, left + right)
+}
+
+test "the length is that of the farthest two pixels, or up to 0.6% more" (
+  first: Point,
+  rest: List<Point>,
+  pixel_width: u16,
+  row_height: u16,
+) {
+  points = [first] + rest
+  var farthest = 0.0
+  for a in points {
+    for b in points {
+      across = (F64(a.x) - F64(b.x)) * F64(pixel_width)
+      down = (F64(a.y) - F64(b.y)) * F64(row_height)
+      farthest = max(farthest, across.hypot(down))
+    }
+  }
+
+  calipers = Calipers(pixel_width, row_height)
+  (length, _) = calipers.measure(outline_of(calipers, points))
+  expect farthest <= F64(length - 2 * calipers.pixel_diagonal) <= farthest * 1.006 + 1.0
+}
+
+test "an oval grain never measures less than it is, at any angle" (seed: Int) {
+  var rng = random.new(seed)
+  (pixel_width, row_height) = (rng.between(80, 150), rng.between(80, 150))
+  (length, width) = (F64(rng.between(4000, 7500)), F64(rng.between(1600, 2400)))
+  (angle, center_x, center_y) = (rng.float() * pi, 50.0 + rng.float(), 50.0 + rng.float())
+
+  var points = List<Point>()
+  for y in 0..100 {
+    for x in 0..100 {
+      (dx, dy) = ((F64(x) - center_x) * F64(pixel_width), (F64(y) - center_y) * F64(row_height))
+      along = (dx * angle.cos() + dy * angle.sin()) / length
+      aside = (dy * angle.cos() - dx * angle.sin()) / width
+      if along.hypot(aside) <= 0.5 { points.push(Point { x: u8(x), y: u8(y) }) }
+    }
+  }
+
+  calipers = Calipers(u16(pixel_width), u16(row_height))
+  (measured_length, measured_width) = calipers.measure(outline_of(calipers, points))
+  expect length <= F64(measured_length) <= length + 470.0
+  expect width <= F64(measured_width) <= width + 610.0
+}
