@@ -1,0 +1,95 @@
+// Holds a finished grain against the operator's limits.
+
+must not panic
+
+import ./grain { Grain }
+
+// The operator's limits. Lengths are in micrometers, and a grain that's right at a limit is within
+// it.
+pub data Limits {
+  // A grain that's shorter than this is broken.
+  min_length: u32,
+  // A pixel is discolored if its blue level is below this.
+  min_whiteness: u8,
+  // A grain is discolored if more than this many of each 1,000 pixels are.
+  max_discolored_per_mille: u16,
+  // Anything that's longer or wider than one grain can be is a clump of touching grains.
+  max_length: u32,
+  max_width: u32,
+  // A speck of this many pixels or fewer is dust, and isn't worth any air.
+  max_dust_pixels: u32,
+}
+
+// Why a grain is rejected.
+pub type Reason = broken | discolored | broken_and_discolored
+
+// Why something can't be judged as a grain, and is let through.
+pub type Exemption = dust | cut_off | clump
+
+pub type Judgment = good | unjudged(Exemption) | reject(Reason)
+
+pub spec fn is_long_enough(grain: Grain, limits: Limits) -> Bool {
+  grain.length >= limits.min_length
+}
+
+pub spec fn is_clean_enough(grain: Grain, limits: Limits) -> Bool {
+  1000 * grain.discolored_pixels <= limits.max_discolored_per_mille * grain.pixels
+}
+
+pub spec fn is_within(grain: Grain, limits: Limits) -> Bool {
+  is_long_enough(grain, limits) and is_clean_enough(grain, limits)
+}
+
+// It's the size of one grain, and the camera saw all of it.
+pub spec fn is_lone_and_whole(grain: Grain, limits: Limits) -> Bool {
+  grain.pixels > limits.max_dust_pixels
+    and not grain.is_cut_off
+    and grain.length <= limits.max_length
+    and grain.width <= limits.max_width
+}
+
+// The reason names each limit that the grain is outside, and no other.
+pub spec fn is_true_reason(reason: Reason, grain: Grain, limits: Limits) -> Bool {
+  (reason is :broken | :broken_and_discolored) == (not is_long_enough(grain, limits))
+    and (reason is :discolored | :broken_and_discolored) == (not is_clean_enough(grain, limits))
+}
+
+pub fn judge(grain: Grain, limits: Limits) -> Judgment {
+  claim (result is :good) == (is_lone_and_whole(grain, limits) and is_within(grain, limits))
+  claim (result is :reject(_))
+    == (is_lone_and_whole(grain, limits) and not is_within(grain, limits))
+  claim if result is :reject(reason) { is_true_reason(reason, grain, limits) }
+
+  if exemption(grain, limits) is some(why) { return :unjudged(why) }
+
+  is_broken = grain.length < limits.min_length
+  is_discolored = i128(grain.discolored_pixels) * 1000
+    > i128(grain.pixels) * i128(limits.max_discolored_per_mille)
+
+  if reason_for(is_broken, is_discolored) is some(reason) { :reject(reason) } else { :good }
+}
+
+// Part of a good grain can look broken or discolored, and a puff at a clump would take its good
+// grains too. So neither is judged.
+fn exemption(grain: Grain, limits: Limits) -> Exemption? {
+  if grain.pixels <= limits.max_dust_pixels { return :dust }
+  if grain.is_cut_off { return :cut_off }
+  if grain.length > limits.max_length or grain.width > limits.max_width { return :clump }
+  none
+}
+
+table reason_for(is_broken: Bool, is_discolored: Bool) -> Reason? {
+  true  | true  => :broken_and_discolored
+  true  | false => :broken
+  false | true  => :discolored
+  false | false => none
+}
+
+// Two good grains that touch are never rejected, even if they're small enough to pass for one.
+pub proof fn touching_good_grains_are_safe(a: Grain, b: Grain, both: Grain, limits: Limits) {
+  require is_within(a, limits), is_within(b, limits)
+  require both.length >= max(a.length, b.length)
+  require both.pixels == a.pixels + b.pixels
+  require both.discolored_pixels == a.discolored_pixels + b.discolored_pixels
+  claim judge(both, limits) is not :reject(_)
+}

@@ -1,0 +1,45 @@
+import ./grain { no_grain }
+
+const limits = Limits {
+  min_length: 5000,
+  min_whiteness: 150,
+  max_discolored_per_mille: 20,
+  max_length: 8000,
+  max_width: 3200,
+  max_dust_pixels: 12,
+}
+
+const whole = Grain { ..no_grain, length: 7000, width: 2300, pixels: 1000 }
+
+fn judge_by(length: Int, discolored_pixels: Size) -> Judgment {
+  judge(Grain { ..whole, length, discolored_pixels }, limits)
+}
+
+test judge_by {
+  5000, 20   => :good
+  4999, 20   => :reject(:broken)
+  5000, 21   => :reject(:discolored)
+  4999, 21   => :reject(:broken_and_discolored)
+  8000, 1000 => :reject(:discolored)
+  8001, 1000 => :unjudged(:clump)
+}
+
+test "grains that lie side by side are a clump" {
+  expect judge(Grain { ..whole, width: 3200 }, limits) == :good
+  expect judge(Grain { ..whole, width: 3201 }, limits) == :unjudged(:clump)
+}
+
+test "a grain that's cut off isn't called broken" {
+  expect judge(Grain { ..whole, length: 2000, is_cut_off: true }, limits) == :unjudged(:cut_off)
+}
+
+test "a speck is dust, and anything larger is a chip" {
+  speck = Grain { ..no_grain, length: 600, width: 500, pixels: 12 }
+  expect judge(speck, limits) == :unjudged(:dust)
+  expect judge(Grain { ..speck, pixels: 13 }, limits) == :reject(:broken)
+}
+
+test "limits can be set so that nothing is rejected" {
+  lax = Limits { ..limits, min_length: 0, max_discolored_per_mille: 1000 }
+  expect judge(Grain { ..whole, length: 600, discolored_pixels: 1000 }, lax) == :good
+}
