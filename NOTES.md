@@ -15,4 +15,4 @@
 3. A lone grain that's seen whole and is outside my limits is rejected, and I'm told the true reason.
 4. Every puff is timed for the grain that earned it, on the jets that this grain passes.
 5. If it's too late to fire, nothing fires, and I see that counted as a miss.
-6. A row that's refused changes nothing, and no row makes the sorter ask for memory.
+6. A refused row disturbs no grain and fires nothing, and no row makes the sorter ask for memory.

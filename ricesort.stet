@@ -1,1 +1,119 @@
-// Sorts rice as it pours past a line camera, for a sorter's C firmware to call.
+// Sorts rice as it pours past a line camera. The firmware owns the camera, the clock and the
+// valves. It pushes each row of pixels, and fires the puffs that come back.
+
+import ./src/calipers { Calipers }
+import ./src/grain { Micros, no_grain }
+import ./src/scan { Levels, Pixel }
+import ./src/setup { BadSetup, Setup }
+import ./src/tracker { Tracker }
+import ./src/verdict { Verdict }
+
+pub type BadRow =
+  | wrong_width
+  // The times aren't such that 0 <= seen_at <= now <= 2^62.
+  | bad_time
+  // The row's number or its time isn't after the last row's.
+  | out_of_order
+
+type Stamp { number: u64, seen_at: Micros }
+
+// The sorter for one camera and its row of jets.
+pub type Sorter {
+  setup: Setup,
+  tracker: Tracker,
+  last_row: Stamp? = none,
+  // Has room for all the grains that one row can finish.
+  buffer: List<Verdict>,
+  verdict_count: Size = 0,
+}
+  claim @verdict_count <= @buffer.size
+  claim every method { @setup == old @setup }
+
+// Makes a sorter, with all the memory that it will ever need.
+export fn Sorter.new(setup: Setup) -> Sorter fails BadSetup {
+  claim if succeeds { result.setup == setup }
+
+  if setup.problem() is some(problem) { fail problem }
+
+  camera = setup.camera
+  levels = Levels(camera.backdrop, setup.limits.min_whiteness)
+  Sorter {
+    setup,
+    tracker: Tracker(camera.width, levels, Calipers(camera.pixel_width, camera.row_height)),
+    buffer: List.filled(scan.max_runs(camera.width), Verdict { grain: no_grain, outcome: :good }),
+  }
+}
+
+// Takes the camera's next row, and judges each grain that has just left the view. Read `verdicts`
+// after each call.
+//
+// Rows are numbered from any start, and a number that's skipped is a row that was lost. `seen_at`
+// is when the camera took the row, and `now` is the time of this call, in microseconds on one
+// clock.
+export fn Sorter.push_row(edit self, number: u64, pixels: [Pixel], seen_at: Int, now: Int)
+    fails BadRow {
+  claim never allocates
+  claim terminates
+  claim fails == not (old self).accepts(number, pixels.size, seen_at, now)
+  claim if succeeds { @has_judged_finished_grains(now) }
+
+  // A refused row has no verdicts, so the last row's puffs can't be fired twice. Nothing else
+  // changes.
+  claim if fails { identical(self, Sorter { ..old self, verdict_count: 0 }) }
+
+  @verdict_count = 0
+  if pixels.size != @setup.camera.width { fail :wrong_width }
+  row_time = Micros.of(seen_at) else fail :bad_time
+  call_time = Micros.of(now) else fail :bad_time
+  if call_time < row_time { fail :bad_time }
+  if @last_row is some(last) and (number <= last.number or row_time <= last.seen_at) {
+    fail :out_of_order
+  }
+
+  is_next = @last_row is some(last) and number - last.number == 1
+  @tracker.add_row(number, row_time, pixels, not is_next)
+  @last_row = Stamp { number, seen_at: row_time }
+  @judge_finished_grains(call_time)
+}
+
+// Call this when the camera stops. What's still in view goes to `verdicts` unjudged, and the next
+// row may have any number and time.
+export fn Sorter.stop(edit self) {
+  claim never allocates
+  claim terminates
+  claim every each in @verdicts() { each.outcome is :unjudged(_) }
+
+  @tracker.cut_off()
+  @last_row = none
+  @judge_finished_grains(0)  // Nothing that's cut off is fired at, so the time makes no difference.
+}
+
+// The verdicts of the latest `push_row` or `stop`, which last until the next.
+export fn Sorter.verdicts(self) -> [Verdict] { @buffer[..@verdict_count] }
+
+fn Sorter.judge_finished_grains(edit self, now: Micros) {
+  claim @has_judged_finished_grains(now) and identical(@tracker, old @tracker)
+
+  grains = @tracker.finished_grains()
+  for at, each in grains { @buffer[at] = verdict.decide(each, @setup, now) }
+  @verdict_count = grains.size
+}
+
+spec fn Sorter.accepts(self, number: u64, width: Int, seen_at: Int, now: Int) -> Bool {
+  is_in_order = if @last_row is some(last) {
+    number > last.number and seen_at > last.seen_at
+  } else {
+    true
+  }
+
+  width == @setup.camera.width and 0 <= seen_at <= now <= 1 << 62 and is_in_order
+}
+
+// There's exactly one verdict for each grain that the tracker has just finished, and it's the right
+// one.
+spec fn Sorter.has_judged_finished_grains(self, now: Int) -> Bool {
+  (grains, given) = (@tracker.finished_grains(), @verdicts())
+  given.size == grains.size and every at in 0..grains.size {
+    given[at].grain == grains[at] and verdict.is_right(given[at], @setup, now)
+  }
+}

@@ -161,12 +161,15 @@ fn Tracker.add_piece(edit self, piece: Grain, joined: Size?) -> Size {
   at
 }
 
-// Returns a blob's root, and halves the path to it.
+// Returns a blob's root, and points each blob on the way at its grandparent.
 fn Tracker.find(edit self, blob: Size) -> Size {
   var at = blob
   while @parents[at] < at {
-    @parents[at] = @parents[@parents[at]]
-    at = @parents[at]
+    decreases at
+
+    parent = @parents[at]
+    @parents[at] = @parents[parent]
+    at = parent
   }
 
   at

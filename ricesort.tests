@@ -1,0 +1,165 @@
+import ./src/jets { Jets, Miss, Puff }
+import ./src/judge { Limits }
+import ./src/setup { Camera }
+import ./src/verdict { Outcome }
+
+const backdrop = Pixel { red: 20, green: 60, blue: 220 }
+const white = Pixel { red: 230, green: 225, blue: 210 }
+const brown = Pixel { red: 120, green: 80, blue: 40 }
+
+// Its pixels are a whole millimeter across, so that a grain can be drawn in a few characters. A bar
+// of four pixels is long enough, and one of three is broken.
+const coarse = Setup {
+  camera: Camera { width: 12, pixel_width: 1000, row_height: 1000, backdrop },
+  limits: Limits {
+    min_length: 5500,
+    min_whiteness: 150,
+    max_discolored_per_mille: 100,
+    max_length: 9000,
+    max_width: 7000,
+    max_dust_pixels: 1,
+  },
+  jets: Jets { count: 4, travel_time: 1000, margin: 10, lead_time: 50 },
+}
+
+const blank = "............"
+
+fn pixels_of(line: Str) -> List<Pixel> {
+  line.bytes.map(c => match c {
+    '#' => white
+    'x' => brown
+    else => backdrop
+  })
+}
+
+fn Sorter.outcomes(self) -> List<Outcome> { @verdicts().map(each => each.outcome) }
+
+// Row n is taken at the time 100 * n, and is pushed `delay` later.
+fn Sorter.feed(edit self, first_row: Int, lines: [Str], delay: Int = 0) -> List<Outcome> {
+  var outcomes = List<Outcome>()
+  for at, line in lines {
+    row = first_row + at
+    @push_row(u64(row), pixels_of(line), 100 * row, 100 * row + delay)
+    outcomes.append(@outcomes())
+  }
+
+  outcomes
+}
+
+test "each reject gets its own puff, and the good grain between them gets none" {
+  var sorter = Sorter(coarse)
+  outcomes = sorter.feed(0, [
+    blank,
+    ".#..#.......",
+    ".#..#....#..",
+    "....#....x..",
+    "....#....#..",
+    ".........#..",
+    blank,
+  ])
+
+  expect outcomes == [
+    :puff(Puff { first_jet: 0, last_jet: 0, start: 1090, end: 1210, reason: :broken }),
+    :good,
+    :puff(Puff { first_jet: 3, last_jet: 3, start: 1190, end: 1510, reason: :discolored }),
+  ]
+}
+
+test "two short pieces that join farther down are one good grain" {
+  var sorter = Sorter(coarse)
+  expect sorter.feed(0, [blank, ".#...#......", "..###.......", blank]) == [:good]
+}
+
+test "a stain on one piece times the puff from the top of the other" {
+  var sorter = Sorter(coarse)
+  expect sorter.feed(0, [blank, ".....#......", ".x...#......", "..###.......", blank])
+    == [:puff(Puff { first_jet: 0, last_jet: 1, start: 1090, end: 1310, reason: :discolored })]
+}
+
+test "when the firmware falls behind, the taller reject is missed first" {
+  var sorter = Sorter(coarse)
+  outcomes = sorter.feed(0, [blank, ".x..........", ".x..##......", blank], delay: 800)
+  expect outcomes == [
+    :miss(Miss { late_by: 60, reason: :broken_and_discolored }),
+    :puff(Puff { first_jet: 1, last_jet: 1, start: 1190, end: 1210, reason: :broken }),
+  ]
+}
+
+test "a lost row doesn't turn a good grain into two broken ones" {
+  var sorter = Sorter(coarse)
+  expect sorter.feed(0, [blank, "..#.........", "..#........."]) == []
+  expect sorter.feed(4, ["..#.........", "..#.........", blank])
+    == [:unjudged(:cut_off), :unjudged(:cut_off)]
+}
+
+test "stopping returns what's in view once, and lets the rows start again" {
+  var sorter = Sorter(coarse)
+  expect sorter.feed(7, [blank, "..xx........"]) == []
+  sorter.stop()
+  expect sorter.outcomes() == [:unjudged(:cut_off)]
+  sorter.stop()
+  expect sorter.outcomes() == []
+  expect sorter.feed(0, ["..##........", blank, "..####......", blank])
+    == [:unjudged(:cut_off), :good]
+}
+
+test "a bad row is refused, and the grain in view isn't disturbed" {
+  var sorter = Sorter(coarse)
+  expect sorter.feed(0, [blank, "..##........"]) == []
+  row = pixels_of(blank)
+  expect sorter.push_row(2, row[1..], 200, 200) fails :wrong_width
+  expect sorter.push_row(1, row, 200, 200) fails :out_of_order
+  expect sorter.push_row(2, row, 100, 200) fails :out_of_order
+  expect sorter.push_row(2, row, 200, 199) fails :bad_time
+  expect sorter.push_row(2, row, -1, 200) fails :bad_time
+  expect sorter.push_row(2, row, 200, Int.max_value()) fails :bad_time
+  expect sorter.feed(2, ["....##......", blank]) == [:good]
+}
+
+test "a row that's sent twice doesn't fire its puff twice" {
+  var sorter = Sorter(coarse)
+  expect sorter.feed(0, [blank, "..##........", blank]) is [:puff(_)]
+  expect sorter.push_row(2, pixels_of(blank), 200, 200) fails :out_of_order
+  expect sorter.outcomes() == []
+}
+
+test "the highest row numbers and times work" {
+  var sorter = Sorter(coarse)
+  (last_row, last_time) = (u64.max_value(), 1 << 62)
+  sorter.push_row(last_row - 2, pixels_of(blank), last_time - 2, last_time)
+  sorter.push_row(last_row - 1, pixels_of("..##........"), last_time - 1, last_time)
+  sorter.push_row(last_row, pixels_of(blank), last_time, last_time)
+  expect sorter.outcomes() is [:puff(puff)] and puff.start == last_time + 989
+}
+
+test "a setup that can't work is refused" {
+  Setup { camera, limits, jets: row_of_jets } = coarse
+  gray = Pixel { red: 200, green: 200, blue: 220 }
+  expect Sorter(Setup {
+    ..coarse,
+    camera: Camera { ..camera, row_height: 0 },
+  }) fails :camera_size_is_zero
+
+  expect Sorter(Setup {
+    ..coarse,
+    camera: Camera { ..camera, backdrop: gray },
+  }) fails :backdrop_not_blue
+
+  expect Sorter(Setup {
+    ..coarse,
+    limits: Limits { ..limits, min_whiteness: 221 },
+  }) fails :backdrop_too_dark
+
+  expect Sorter(Setup {
+    ..coarse,
+    limits: Limits { ..limits, min_length: 9001 },
+  }) fails :min_length_over_max
+
+  expect Sorter(Setup {
+    ..coarse,
+    limits: Limits { ..limits, max_discolored_per_mille: 1001 },
+  }) fails :per_mille_over_1000
+
+  expect Sorter(Setup { ..coarse, jets: Jets { ..row_of_jets, count: 0 } }) fails :no_jets
+  expect Sorter(Setup { ..coarse, jets: Jets { ..row_of_jets, margin: 0 } }) fails :margin_is_zero
+}

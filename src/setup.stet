@@ -1,0 +1,47 @@
+// What the firmware supplies before the first row, and the check that it makes sense.
+
+import ./jets { Jets }
+import ./judge { Limits }
+import ./scan { Pixel }
+
+pub data Camera {
+  // The number of pixels in a row.
+  width: u16,
+  // In micrometers: how much of the chute a pixel spans, and how far rice falls from one row to the
+  // next.
+  pixel_width: u16,
+  row_height: u16,
+  // What the camera sees where there's no rice. It has to be bright blue.
+  backdrop: Pixel,
+}
+
+pub data Setup { camera: Camera, limits: Limits, jets: Jets }
+
+pub type BadSetup =
+  | camera_size_is_zero
+  // The backdrop's blue level has to be at least 64 above its red, or rice wouldn't stand out.
+  | backdrop_not_blue
+  // The backdrop's blue level is below min_whiteness, so the edge of every grain would look
+  // stained.
+  | backdrop_too_dark
+  | min_length_over_max
+  | per_mille_over_1000
+  | no_jets
+  // The puff for a grain that's one row tall would last no time.
+  | margin_is_zero
+
+const min_backdrop_blueness = 64
+
+pub fn Setup.problem(self) -> BadSetup? {
+  if @camera.width == 0 or @camera.pixel_width == 0 or @camera.row_height == 0 {
+    return :camera_size_is_zero
+  }
+
+  if @camera.backdrop.blueness() < min_backdrop_blueness { return :backdrop_not_blue }
+  if @camera.backdrop.blue < @limits.min_whiteness { return :backdrop_too_dark }
+  if @limits.min_length > @limits.max_length { return :min_length_over_max }
+  if @limits.max_discolored_per_mille > 1000 { return :per_mille_over_1000 }
+  if @jets.count == 0 { return :no_jets }
+  if @jets.margin == 0 { return :margin_is_zero }
+  none
+}
