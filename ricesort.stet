@@ -5,6 +5,7 @@ import ./src/calipers { Calipers }
 import ./src/grain { Micros, no_grain }
 import ./src/scan { Levels, Pixel }
 import ./src/setup { BadSetup, Setup }
+import ./src/tally { Tally }
 import ./src/tracker { Tracker }
 import ./src/verdict { Verdict }
 
@@ -25,13 +26,16 @@ pub type Sorter {
   // Has room for all the grains that one row can finish.
   buffer: List<Verdict>,
   verdict_count: Size = 0,
+  counts: Tally = Tally {},
 }
   claim @verdict_count <= @buffer.size
   claim every method { @setup == old @setup }
+  // Each verdict is counted once, and nothing else is.
+  claim every pub method { @counts.is_sum_of(old @counts, @verdicts()) }
 
 // Makes a sorter, with all the memory that it will ever need.
 export fn Sorter.new(setup: Setup) -> Sorter fails BadSetup {
-  claim if succeeds { result.setup == setup }
+  claim if succeeds { result.setup == setup and result.tally() == Tally {} }
 
   if setup.problem() is some(problem) { fail problem }
 
@@ -91,12 +95,17 @@ export fn Sorter.stop(edit self) {
 // The verdicts of the latest `push_row` or `stop`, which last until the next.
 export fn Sorter.verdicts(self) -> [Verdict] { @buffer[..@verdict_count] }
 
+// The counts of all the verdicts since the sorter was made.
+export fn Sorter.tally(self) -> Tally { @counts }
+
 fn Sorter.judge_finished_grains(edit self, now: Micros) {
   claim @has_judged_finished_grains(now) and identical(@tracker, old @tracker)
+  claim @counts.is_sum_of(old @counts, @verdicts())
 
   grains = @tracker.finished_grains()
   for at, each in grains { @buffer[at] = verdict.decide(each, @setup, now) }
   @verdict_count = grains.size
+  @counts.add_all(@buffer[..@verdict_count])
 }
 
 spec fn Sorter.accepts(self, number: u64, width: Int, seen_at: Int, now: Int) -> Bool {

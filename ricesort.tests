@@ -85,6 +85,23 @@ test "when the firmware falls behind, the taller reject is missed first" {
   ]
 }
 
+test "the tally counts each kind of verdict, and a miss isn't counted as a puff" {
+  var sorter = Sorter(coarse)
+  _ = sorter.feed(0, [blank, ".####.xxxx..", blank, ".#.##.xx..##", blank, ".#########..", blank])
+  _ = sorter.feed(7, [".##.##......", blank], delay: 900)
+  expect sorter.tally() == Tally {
+    good: 1,
+    puffs: 3,
+    misses: 2,
+    clumps: 1,
+    cut_off: 1,
+    dust: 1,
+    broken: 3,
+    discolored: 1,
+    broken_and_discolored: 1,
+  }
+}
+
 test "a lost row doesn't turn a good grain into two broken ones" {
   var sorter = Sorter(coarse)
   expect sorter.feed(0, [blank, "..#.........", "..#........."]) == []
