@@ -1,0 +1,19 @@
+#!/bin/sh
+# Builds the library for C, and runs the callers in hosts/c. It runs in the package's folder.
+set -eu
+
+stet build --lib c ricesort.stet -o dist/c
+
+compile() {
+  program=$1
+  shift
+  cc -O2 -Wall -Wextra -Werror -iquote dist/c "$@" dist/c/libricesort.a -pthread -lm -o "dist/$program"
+}
+
+compile example hosts/c/example.c
+dist/example > dist/example.txt
+diff - dist/example.txt <<'END'
+jets 2 to 2, from 10150 to 10350 us: broken
+jets 3 to 3, from 10150 to 11100 us: discolored
+1 good, 2 puffs, 0 misses
+END
