@@ -2,7 +2,7 @@
 // valves. It pushes each row of pixels, and fires the puffs that come back.
 
 import ./src/calipers { Calipers }
-import ./src/grain { Micros, no_grain }
+import ./src/grain { Grain, Micros, no_grain }
 import ./src/scan { Levels, Pixel }
 import ./src/setup { BadSetup, Setup }
 import ./src/tally { Tally }
@@ -97,6 +97,16 @@ export fn Sorter.verdicts(self) -> [Verdict] { @buffer[..@verdict_count] }
 
 // The counts of all the verdicts since the sorter was made.
 export fn Sorter.tally(self) -> Tally { @counts }
+
+// Returns the oldest thing in view, if it has been there for longer than rice takes to reach the
+// jets. That's dirt on the glass or a stuck grain. The rice that touches it goes unsorted, so tell
+// the operator.
+export fn Sorter.obstruction(self) -> Grain? {
+  claim never allocates
+
+  oldest = try @tracker.oldest_in_view()
+  if oldest.last_seen - oldest.first_seen > @setup.jets.travel_time { oldest } else { none }
+}
 
 fn Sorter.judge_finished_grains(edit self, now: Micros) {
   claim @has_judged_finished_grains(now) and identical(@tracker, old @tracker)

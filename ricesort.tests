@@ -109,6 +109,16 @@ test "a lost row doesn't turn a good grain into two broken ones" {
     == [:unjudged(:cut_off), :unjudged(:cut_off)]
 }
 
+test "dirt on the glass is reported while it's there, and the rice beside it is still sorted" {
+  var sorter = Sorter(coarse)
+  dirty = ".........x.."
+  expect sorter.feed(0, [blank]) == [] and sorter.obstruction() is none
+  expect sorter.feed(1, List.filled(11, dirty)) == [] and sorter.obstruction() is none
+  expect sorter.feed(12, [".##......x..", dirty]) is [:puff(_)]
+  expect sorter.obstruction() is some(dirt) and dirt.first_column == 9 and dirt.first_row == 1
+  expect sorter.feed(14, [blank]) == [:unjudged(:clump)] and sorter.obstruction() is none
+}
+
 test "stopping returns what's in view once, and lets the rows start again" {
   var sorter = Sorter(coarse)
   expect sorter.feed(7, [blank, "..xx........"]) == []

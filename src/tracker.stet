@@ -8,7 +8,7 @@ import ./calipers { Calipers, Outline, empty_outline }
 import ./grain { Grain, Micros, no_grain }
 import ./scan { Levels, Pixel, Run }
 
-// The grain's length and width aren't filled in until it's finished.
+// The grain's length and width are left at 0 here, and `measured` works them out.
 type Blob { grain: Grain, outline: Outline }
 
 fn Blob.merge(edit self, other: Blob) {
@@ -81,6 +81,11 @@ pub fn Tracker.new(width: u16, levels: Levels, calipers: Calipers) -> Tracker {
 
 // The grains that the latest call finished, in the order that they came into view.
 pub fn Tracker.finished_grains(self) -> [Grain] { @finished[..@finished_count] }
+
+// What has been seen so far of the grain that has been in view for longest.
+pub fn Tracker.oldest_in_view(self) -> Grain? {
+  if @blob_count == 0 { none } else { @measured(0) }
+}
 
 // Takes the next row, whose number has to be higher than the last one's. `is_after_gap` says that
 // the row just before it wasn't seen.
@@ -209,7 +214,11 @@ fn Tracker.finish_absent(edit self, row: u64) {
 }
 
 fn Tracker.finish(edit self, at: Size) {
-  (length, width) = @calipers.measure(@blobs[at].outline)
-  @finished[@finished_count] = Grain { ..@blobs[at].grain, length, width }
+  @finished[@finished_count] = @measured(at)
   @finished_count += 1
+}
+
+fn Tracker.measured(self, at: Size) -> Grain {
+  (length, width) = @calipers.measure(@blobs[at].outline)
+  Grain { ..@blobs[at].grain, length, width }
 }
