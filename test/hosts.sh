@@ -17,3 +17,6 @@ jets 2 to 2, from 10150 to 10350 us: broken
 jets 3 to 3, from 10150 to 11100 us: discolored
 1 good, 2 puffs, 0 misses
 END
+
+compile mill hosts/c/mill.c hosts/c/rice.c
+for seed in 1 2 3; do dist/mill $seed; done

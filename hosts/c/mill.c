@@ -1,0 +1,160 @@
+// A simulated mill. It pours test rice past the sorter, works the valves as it's told, and then checks
+// what happened to each grain against what that grain really was. It takes an optional seed.
+#include <math.h>
+#include <stdio.h>
+#include <stdlib.h>
+#include "rice.h"
+
+// Times are in microseconds. Rice falls at 2.5 m/s, and a shift lasts half a second.
+enum { ROW_TIME = 50, TRAVEL_TIME = 8000, VALVE_TIME = 700, READOUT_TIME = 60, ROWS = 10000 };
+enum { JETS = 64 };
+static const int64_t CLOCK_START = 5000000000;
+
+static ricesort_Sorter new_sorter(void) {
+  ricesort_Setup setup = {
+    .camera = {.width = WIDTH, .pixel_width = PIXEL_WIDTH, .row_height = ROW_HEIGHT, .backdrop = backdrop},
+    .limits = {.min_length = MIN_LENGTH, .min_whiteness = 150, .max_discolored_per_mille = 20,
+               .max_length = 7900, .max_width = 3000, .max_dust_pixels = 12},
+    .jets = {.count = JETS, .travel_time = TRAVEL_TIME, .margin = 100, .lead_time = VALVE_TIME},
+  };
+  ricesort_SorterOrBadSetup made = ricesort_Sorter_new(&setup);
+  if (made.kind != ricesort_SorterOrBadSetup_ok) abort();
+  return made.ok;
+}
+
+static void expect(bool is_true, const char *what) {
+  if (is_true) return;
+  printf("FAILED: %s\n", what);
+  exit(1);
+}
+
+// ---- The firmware ----
+
+// All that the sorter said in a shift.
+typedef struct { ricesort_Verdict *verdicts; int count; ricesort_Tally tally; } Log;
+
+static void collect(const ricesort_Sorter *sorter, int64_t now, Log *log) {
+  ricesort_VerdictSlice verdicts = ricesort_Sorter_verdicts(sorter);
+  for (size_t i = 0; i < verdicts.size; i++) {
+    ricesort_Outcome outcome = verdicts.data[i].outcome;
+    if (outcome.kind == ricesort_Outcome_puff) {
+      expect(outcome.puff.start >= now + VALVE_TIME, "a valve has time to open");
+    }
+    log->verdicts = realloc(log->verdicts, (size_t)(log->count + 1) * sizeof *log->verdicts);
+    if (!log->verdicts) abort();
+    log->verdicts[log->count++] = verdicts.data[i];
+  }
+}
+
+static Log run_shift(const Batch *batch, uint64_t *seed) {
+  ricesort_Sorter sorter = new_sorter();
+  Log log = {0};
+  int64_t now = 0;
+  for (int row = 0; row < batch->rows; row++) {
+    ricesort_Pixel pixels[WIDTH];
+    photograph(batch, row, seed, pixels);
+    int64_t seen_at = CLOCK_START + (int64_t)row * ROW_TIME;
+    now = seen_at + READOUT_TIME;
+
+    ricesort_NothingOrBadRow pushed =
+      ricesort_Sorter_push_row(&sorter, (uint64_t)row, (ricesort_PixelSlice){pixels, WIDTH}, seen_at, now);
+    expect(pushed.kind == ricesort_NothingOrBadRow_ok, "each row is accepted");
+    collect(&sorter, now, &log);
+  }
+
+  ricesort_Sorter_stop(&sorter);
+  collect(&sorter, now, &log);
+  log.tally = ricesort_Sorter_tally(&sorter);
+  ricesort_drop_Sorter(&sorter);
+  return log;
+}
+
+// ---- What really happened ----
+
+static bool is_bad(const Kernel *kernel) { return kernel->is_broken || kernel->is_discolored; }
+
+static ricesort_Reason true_reason(const Kernel *kernel) {
+  if (!kernel->is_discolored) return ricesort_Reason_broken;
+  return kernel->is_broken ? ricesort_Reason_broken_and_discolored : ricesort_Reason_discolored;
+}
+
+static bool is_reject(ricesort_Outcome outcome) {
+  return outcome.kind == ricesort_Outcome_puff || outcome.kind == ricesort_Outcome_miss;
+}
+
+static bool is_about(const ricesort_Verdict *verdict, const Kernel *kernel) {
+  double column = floor(kernel->x / PIXEL_WIDTH), row = floor(kernel->y / ROW_HEIGHT);
+  return verdict->grain.first_column <= column && column <= verdict->grain.last_column &&
+         verdict->grain.first_row <= row && row <= verdict->grain.last_row;
+}
+
+// A grain is knocked out if the jet behind its middle is blowing as that passes.
+static bool is_knocked_out(const Kernel *kernel, const Log *log) {
+  double jet = floor(kernel->x / (WIDTH * PIXEL_WIDTH) * JETS);
+  double time = CLOCK_START + (kernel->y / ROW_HEIGHT - 0.5) * ROW_TIME + TRAVEL_TIME * (1 + kernel->speed_error);
+  for (int i = 0; i < log->count; i++) {
+    if (log->verdicts[i].outcome.kind != ricesort_Outcome_puff) continue;
+    ricesort_Puff puff = log->verdicts[i].outcome.puff;
+    if (puff.first_jet <= jet && jet <= puff.last_jet && puff.start <= time && time < puff.end) return true;
+  }
+  return false;
+}
+
+typedef struct { int bad, bad_kept, good_lost; } Score;
+
+static Score report(const char *title, const Batch *batch, const Log *log) {
+  Score score = {0};
+  for (int i = 0; i < batch->count; i++) {
+    const Kernel *kernel = &batch->kernels[i];
+    bool is_out = is_knocked_out(kernel, log);
+    score.bad += is_bad(kernel);
+    score.bad_kept += is_bad(kernel) && !is_out;
+    score.good_lost += !is_bad(kernel) && is_out;
+  }
+
+  ricesort_Tally tally = log->tally;
+  printf("%s\n", title);
+  printf("  sorter: %lld good, %lld puffs, %lld misses, %lld clumps, %lld cut off, %lld dust\n",
+         (long long)tally.good, (long long)tally.puffs, (long long)tally.misses, (long long)tally.clumps,
+         (long long)tally.cut_off, (long long)tally.dust);
+  printf("  really: %d of %d bad grains were knocked out, and %d of %d good ones\n",
+         score.bad - score.bad_kept, score.bad, score.good_lost, batch->count - score.bad);
+  return score;
+}
+
+// For rice that's apart and seen whole, there's just one right answer.
+static void expect_true_verdicts(const Batch *batch, const Log *log) {
+  for (int i = 0; i < batch->count; i++) {
+    const Kernel *kernel = &batch->kernels[i];
+    int verdicts = 0;
+    for (int j = 0; j < log->count; j++) {
+      ricesort_Outcome outcome = log->verdicts[j].outcome;
+      if (outcome.kind == ricesort_Outcome_unjudged || !is_about(&log->verdicts[j], kernel)) continue;
+      verdicts++;
+      expect(is_reject(outcome) == is_bad(kernel), "the rejects are the bad grains");
+      if (!is_reject(outcome)) continue;
+      ricesort_Reason reason = outcome.kind == ricesort_Outcome_puff ? outcome.puff.reason : outcome.miss.reason;
+      expect(reason == true_reason(kernel), "a reject has its true reason");
+    }
+    expect(verdicts == 1, "each grain is judged once");
+  }
+  expect(log->tally.good + log->tally.puffs + log->tally.misses == batch->count, "nothing else is judged");
+}
+
+// ---- The shifts ----
+
+static void steady_shift(uint64_t *seed) {
+  Batch batch = pour_apart(seed, ROWS);
+  Log log = run_shift(&batch, seed);
+  Score score = report("A steady feed", &batch, &log);
+  expect_true_verdicts(&batch, &log);
+  expect(score.bad > 0 && score.bad_kept == 0 && log.tally.misses == 0, "every bad grain is knocked out");
+  expect(score.good_lost == 0, "no good grain is knocked out");
+  free(log.verdicts);
+  free(batch.kernels);
+}
+
+int main(int argc, char **argv) {
+  uint64_t seed = argc > 1 ? strtoull(argv[1], NULL, 10) : 1;
+  steady_shift(&seed);
+}
