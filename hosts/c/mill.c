@@ -7,7 +7,7 @@
 
 // Times are in microseconds. Rice falls at 2.5 m/s, and a shift lasts half a second.
 enum { ROW_TIME = 50, TRAVEL_TIME = 8000, VALVE_TIME = 700, READOUT_TIME = 60, ROWS = 10000 };
-enum { JETS = 64 };
+enum { PUSH_TIME = 10, STALL_TIME = 12000, JETS = 64 };
 static const int64_t CLOCK_START = 5000000000;
 
 static ricesort_Sorter new_sorter(void) {
@@ -46,15 +46,21 @@ static void collect(const ricesort_Sorter *sorter, int64_t now, Log *log) {
   }
 }
 
-static Log run_shift(const Batch *batch, uint64_t *seed) {
+// The chance, at each row, that it's lost, and that the firmware is held up while rows wait in a queue.
+typedef struct { double lost_row, stall; } Trouble;
+
+static Log run_shift(const Batch *batch, Trouble trouble, uint64_t *seed) {
   ricesort_Sorter sorter = new_sorter();
   Log log = {0};
   int64_t now = 0;
   for (int row = 0; row < batch->rows; row++) {
+    if (uniform(seed, 0, 1) < trouble.lost_row) continue;
     ricesort_Pixel pixels[WIDTH];
     photograph(batch, row, seed, pixels);
     int64_t seen_at = CLOCK_START + (int64_t)row * ROW_TIME;
-    now = seen_at + READOUT_TIME;
+    now += PUSH_TIME;
+    if (now < seen_at + READOUT_TIME) now = seen_at + READOUT_TIME;
+    if (uniform(seed, 0, 1) < trouble.stall) now += STALL_TIME;
 
     ricesort_NothingOrBadRow pushed =
       ricesort_Sorter_push_row(&sorter, (uint64_t)row, (ricesort_PixelSlice){pixels, WIDTH}, seen_at, now);
@@ -141,11 +147,24 @@ static void expect_true_verdicts(const Batch *batch, const Log *log) {
   expect(log->tally.good + log->tally.puffs + log->tally.misses == batch->count, "nothing else is judged");
 }
 
+// Whatever goes wrong, it takes a bad grain to make a reject, and no grain earns two.
+static void expect_earned_rejects(const Batch *batch, const Log *log, Score score) {
+  for (int i = 0; i < log->count; i++) {
+    if (!is_reject(log->verdicts[i].outcome)) continue;
+    bool is_earned = false;
+    for (int j = 0; j < batch->count; j++) {
+      is_earned |= is_bad(&batch->kernels[j]) && is_about(&log->verdicts[i], &batch->kernels[j]);
+    }
+    expect(is_earned, "each reject has a bad grain in it");
+  }
+  expect(log->tally.puffs + log->tally.misses <= score.bad, "there are no more rejects than bad grains");
+}
+
 // ---- The shifts ----
 
 static void steady_shift(uint64_t *seed) {
   Batch batch = pour_apart(seed, ROWS);
-  Log log = run_shift(&batch, seed);
+  Log log = run_shift(&batch, (Trouble){0}, seed);
   Score score = report("A steady feed", &batch, &log);
   expect_true_verdicts(&batch, &log);
   expect(score.bad > 0 && score.bad_kept == 0 && log.tally.misses == 0, "every bad grain is knocked out");
@@ -154,7 +173,42 @@ static void steady_shift(uint64_t *seed) {
   free(batch.kernels);
 }
 
+static void stalling_shift(uint64_t *seed) {
+  Batch batch = pour_apart(seed, ROWS);
+  Log log = run_shift(&batch, (Trouble){.stall = 0.002}, seed);
+  Score score = report("Firmware that stalls", &batch, &log);
+  expect_true_verdicts(&batch, &log);
+  expect(log.tally.misses > 0 && log.tally.misses == score.bad_kept, "the misses are the bad grains that stayed");
+  expect(score.good_lost == 0, "no good grain is knocked out");
+  free(log.verdicts);
+  free(batch.kernels);
+}
+
+static void lossy_shift(uint64_t *seed) {
+  Batch batch = pour_apart(seed, ROWS);
+  Log log = run_shift(&batch, (Trouble){.lost_row = 0.003}, seed);
+  Score score = report("A camera that loses rows", &batch, &log);
+  expect_earned_rejects(&batch, &log, score);
+  expect(log.tally.cut_off > 0 && log.tally.puffs == score.bad - score.bad_kept, "each puff finds its grain");
+  expect(score.good_lost == 0, "no good grain is knocked out");
+  free(log.verdicts);
+  free(batch.kernels);
+}
+
+static void crowded_shift(uint64_t *seed) {
+  Batch batch = pour_anyhow(seed, ROWS, 1000);
+  Log log = run_shift(&batch, (Trouble){0}, seed);
+  Score score = report("Rice that falls anyhow", &batch, &log);
+  expect_earned_rejects(&batch, &log, score);
+  expect(log.tally.clumps > 0 && log.tally.puffs <= score.bad - score.bad_kept, "each puff finds its grain");
+  free(log.verdicts);
+  free(batch.kernels);
+}
+
 int main(int argc, char **argv) {
   uint64_t seed = argc > 1 ? strtoull(argv[1], NULL, 10) : 1;
   steady_shift(&seed);
+  stalling_shift(&seed);
+  lossy_shift(&seed);
+  crowded_shift(&seed);
 }

@@ -74,6 +74,16 @@ Batch pour_apart(uint64_t *seed, int rows) {
   return batch;
 }
 
+Batch pour_anyhow(uint64_t *seed, int rows, int count) {
+  Batch batch = empty_batch(count, rows);
+  for (int i = 0; i < count; i++) {
+    double x = uniform(seed, 0, WIDTH * PIXEL_WIDTH), y = uniform(seed, 0, (double)rows * ROW_HEIGHT);
+    batch.kernels[i] = random_kernel(seed, x, y);
+  }
+  qsort(batch.kernels, (size_t)count, sizeof(Kernel), by_y);
+  return batch;
+}
+
 // Returns the grain's color at a point, or NULL if the point is outside it.
 static const ricesort_Pixel *color_at(const Kernel *kernel, double x, double y) {
   double along = (x - kernel->x) * kernel->cos_angle + (y - kernel->y) * kernel->sin_angle;

@@ -29,6 +29,9 @@ double uniform(uint64_t *seed, double low, double high);
 // Pours rice for this many rows, with every grain well clear of the others.
 Batch pour_apart(uint64_t *seed, int rows);
 
+// Pours this many grains anywhere, so that some touch, overlap or hang over an edge of the view.
+Batch pour_anyhow(uint64_t *seed, int rows, int count);
+
 // Takes one row, with blurred edges and noise.
 void photograph(const Batch *batch, int row, uint64_t *seed, ricesort_Pixel pixels[WIDTH]);
 
