@@ -20,3 +20,6 @@ END
 
 compile mill hosts/c/mill.c hosts/c/rice.c
 for seed in 1 2 3; do dist/mill $seed; done
+
+compile bench hosts/c/bench.c hosts/c/rice.c
+dist/bench

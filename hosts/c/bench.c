@@ -1,0 +1,66 @@
+// Times the sorter on ordinary rice, and on the hardest rows that a camera could send.
+#include <stdio.h>
+#include <stdlib.h>
+#include <time.h>
+#include "rice.h"
+
+enum { WIDEST = UINT16_MAX, RICE_ROWS = 2000 };
+
+static const ricesort_Pixel black = {.red = 35, .green = 30, .blue = 25};
+
+static double microseconds(void) {
+  struct timespec time;
+  clock_gettime(CLOCK_MONOTONIC, &time);
+  return time.tv_sec * 1e6 + time.tv_nsec / 1e3;
+}
+
+// Pushes a picture this many times over, and exits unless it gave the expected number of verdicts.
+static void bench(const char *title, const ricesort_Pixel *picture, int width, int rows, int repeats,
+                  int64_t verdicts_per_repeat) {
+  ricesort_Setup setup = {
+    .camera = {.width = width, .pixel_width = PIXEL_WIDTH, .row_height = ROW_HEIGHT, .backdrop = backdrop},
+    .limits = {.min_length = MIN_LENGTH, .min_whiteness = 150, .max_discolored_per_mille = 20,
+               .max_length = 7900, .max_width = 3000, .max_dust_pixels = 0},
+    .jets = {.count = 64, .travel_time = 8000, .margin = 100, .lead_time = 700},
+  };
+  ricesort_SorterOrBadSetup made = ricesort_Sorter_new(&setup);
+  if (made.kind != ricesort_SorterOrBadSetup_ok) abort();
+
+  int64_t total = (int64_t)rows * repeats, verdicts = 0;
+  double start = microseconds();
+  for (int64_t row = 0; row < total; row++) {
+    ricesort_PixelSlice pixels = {picture + row % rows * width, width};
+    ricesort_NothingOrBadRow pushed = ricesort_Sorter_push_row(&made.ok, row, pixels, row * 50, row * 50);
+    if (pushed.kind != ricesort_NothingOrBadRow_ok) abort();
+    verdicts += ricesort_Sorter_verdicts(&made.ok).size;
+  }
+  printf("%-32s %5d pixels wide: %8.2f us a row\n", title, width, (microseconds() - start) / total);
+  ricesort_drop_Sorter(&made.ok);
+
+  if (verdicts != verdicts_per_repeat * repeats) {
+    printf("FAILED: %lld verdicts\n", (long long)verdicts);
+    exit(1);
+  }
+}
+
+static void bench_hardest(int width, int repeats) {
+  enum { ROWS = 3 };
+  static ricesort_Pixel picture[ROWS * WIDEST];
+  for (int i = 0; i < ROWS * width; i++) picture[i] = i < width && i % 2 == 0 ? black : backdrop;
+  bench("A reject at every other pixel", picture, width, 2, repeats, (width + 1) / 2);
+
+  for (int x = 0; x < width; x++) picture[width + x] = black;
+  bench("A comb, whose teeth all join", picture, width, ROWS, repeats, 1);
+}
+
+int main(void) {
+  static ricesort_Pixel rice[RICE_ROWS][WIDTH];
+  uint64_t seed = 1;
+  Batch batch = pour_apart(&seed, RICE_ROWS);
+  for (int row = 0; row < RICE_ROWS; row++) photograph(&batch, row, &seed, rice[row]);
+  bench("A minute of rice", &rice[0][0], WIDTH, RICE_ROWS, 600, batch.count);
+  free(batch.kernels);
+
+  bench_hardest(WIDTH, 2000);
+  bench_hardest(WIDEST, 50);
+}
