@@ -190,3 +190,47 @@ test "a setup that can't work is refused" {
   expect Sorter(Setup { ..coarse, jets: Jets { ..row_of_jets, count: 0 } }) fails :no_jets
   expect Sorter(Setup { ..coarse, jets: Jets { ..row_of_jets, margin: 0 } }) fails :margin_is_zero
 }
+
+// A row's pixels are the bits of a number, and its number and time are steps from the last row's.
+type Step = Int where -1 <= it <= 3
+data Row { rice: u16, stains: u16, number_step: Step, time_step: Step, delay: u16 }
+type Call = push(Row) | push_next(u16) | stop
+
+test "whatever the firmware does, each pixel of an accepted row ends up in one verdict" (
+  calls: List<Call>,
+) {
+  var sorter = Sorter(coarse), given = List<Verdict>()
+  var number = 1 << 40, time = 0, rice_pixels = 0
+  for call in calls + [:stop] {
+    row = match call {
+      :push(any_row) => any_row
+      :push_next(rice) => Row { rice, stains: 0, number_step: 1, time_step: 1, delay: 0 }
+      :stop => {
+        sorter.stop()
+        given.extend(sorter.verdicts())
+        continue
+      }
+    }
+
+    (number, time) = (number + row.number_step, time + 100 * row.time_step)
+    pixels = List.filled_by(12, x => {
+      if (row.rice >> x) % 2 == 0 {
+        backdrop
+      } else if (row.stains >> x) % 2 == 0 {
+        white
+      } else {
+        brown
+      }
+    })
+
+    _ = {
+      sorter.push_row(u64(number), pixels, time, time + row.delay)
+      rice_pixels += pixels.count(pixel => pixel != backdrop)
+    } catch :out_of_order | :bad_time {}
+
+    given.extend(sorter.verdicts())
+  }
+
+  expect given.sum(each => each.grain.pixels) == rice_pixels
+  expect sorter.tally().misses == given.count(each => each.outcome is :miss(_))
+}
