@@ -1,3 +1,73 @@
 # ricesort
-A library for a rice sorter's C firmware. It assembles camera lines into grains, judges them, and times the
-air jets that knock out rejects. SPEC.md is the brief.
+A library for a rice sorter's C firmware. Push it one row of camera pixels at a time. It joins the rice in
+them into grains, judges each grain once, and says which air jets to fire, when, and why. The firmware keeps
+the camera, the clock and the valves.
+
+## Try it
+```sh
+stet release ricesort.stet --lib c -o dist/c
+cc -O2 -iquote dist/c hosts/c/example.c dist/c/libricesort.a -pthread -o dist/example
+dist/example
+```
+```text
+jets 2 to 2, from 10150 to 10350 us: broken
+jets 3 to 3, from 10150 to 11100 us: discolored
+1 good, 2 puffs, 0 misses
+```
+Start your firmware from hosts/c/example.c. dist/c/ricesort.h explains each setting. For a whole simulated
+mill, which generates rice and checks what the air did to each grain:
+```sh
+cc -O2 -iquote dist/c hosts/c/mill.c hosts/c/rice.c dist/c/libricesort.a -pthread -lm -o dist/mill
+dist/mill
+```
+
+## Calling it
+Lengths are in micrometers, and times are in microseconds on your clock. Use a sorter from one thread at a time.
+
+| Call | What it does |
+|-|-|
+| `ricesort_Sorter_new` | Takes the camera's sizes, the operator's limits and the jets' timing. Only this call allocates, about 300 bytes for each pixel of a row. |
+| `ricesort_Sorter_push_row` | Takes a row's number, its RGB pixels, when it was taken, and the time now. |
+| `ricesort_Sorter_verdicts` | Gives the grains that the last call finished. Each is good, a puff, a miss or unjudged. |
+| `ricesort_Sorter_tally` | Gives the running counts, including the misses. |
+| `ricesort_Sorter_obstruction` | Reports dirt or a stuck grain that stays in view. |
+| `ricesort_Sorter_stop` | Finishes what's in view when the camera stops. |
+
+Puffs can overlap, and don't come in order of their start, so keep a jet open while any puff wants it.
+
+## How it judges
+- **Outline.** The backdrop has to be bright blue. A pixel that's less than half as blue is rice, and pixels
+  that touch, even at a corner, are one grain.
+- **Broken** means shorter than `min_length`, measured as calipers would, at any angle. The doubt at each tip
+  goes to the grain, so a length reads about two pixels high.
+- **Discolored** means that more than the allowed share of its pixels reflect too little blue light, as
+  yellow, red, green and black rice do.
+- **A puff** uses the jets that the grain passes, from its first row to its last plus the travel time, with a
+  margin at both ends. One that can't start on time isn't fired, and is **a miss**.
+- **Unjudged** things are counted and never fired at. They're clumps of touching grains, which are longer or
+  wider than one grain can be, grains that are cut off by the edge of the view or a lost row, and dust.
+
+## What's proved
+These are about each grain as it was measured.
+- A grain within the limits is never a reject, and nor is a clump, a speck or a grain that's cut off. Two good
+  grains that are measured as one aren't either, if neither hides part of the other.
+- Any other grain is a reject, and its reason names just the limits that it's outside.
+- A puff has exactly the jets and the times of the grain that earned it, and leaves the firmware its lead
+  time. A reject is a miss exactly when there isn't that much time.
+- Each grain that a row finishes gets one verdict, and the tally counts each verdict once.
+- A row is refused only if its width, times or order is wrong. It then has no verdicts, and changes nothing else.
+- `push_row` and `stop` never allocate or loop forever.
+
+## What's only tested
+Finding and measuring the grains is only tested. That includes joining a grain's pieces, finishing it once,
+and noticing that it's cut off, which are compared with a plain flood fill. So are the checks on a setup, and
+obstructions. Indexes and sums are checked at run time, and a bug there would abort the process.
+
+test/hosts.sh runs the mill, with blur, noise, stalls, lost rows and touching grains. No real camera has been
+tried. Where grains fall apart, it judges every one correctly. Where 2,000 a second fall anyhow on a chute
+20 cm wide, about 83% of the bad ones are knocked out, since the rest are mostly in clumps. The air also takes
+about 0.2% of the good ones. A bad grain that lies on a good one can pass for one stained grain, and then both
+are rejected, which happened to 4 of 88,000 good grains.
+
+hosts/c/bench.c times it. On one x86-64 core, a row of 2,048 pixels takes about 1.2 µs with ordinary rice, and
+averages 40 µs when every other row starts 1,024 rejects.
