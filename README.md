@@ -50,7 +50,8 @@ Puffs can overlap, and don't come in order of their start, so keep a jet open wh
 ## What's proved
 These are about each grain as it was measured.
 - A grain within the limits is never a reject, and nor is a clump, a speck or a grain that's cut off. Two good
-  grains that are measured as one aren't either, if neither hides part of the other.
+  grains that are measured as one aren't either, if their pixels add up and the pair is at least as long as
+  each.
 - Any other grain is a reject, and its reason names just the limits that it's outside.
 - A puff has exactly the jets and the times of the grain that earned it, and leaves the firmware its lead
   time. A reject is a miss exactly when there isn't that much time.
@@ -60,11 +61,12 @@ These are about each grain as it was measured.
 
 ## What's only tested
 Finding and measuring the grains is only tested. That includes joining a grain's pieces, finishing it once,
-and noticing that it's cut off, which are compared with a plain flood fill. So are the checks on a setup, and
-obstructions. Indexes and sums are checked at run time, and a bug there would abort the process.
+and noticing that it's cut off, which are compared with a plain flood fill. So are the checks on a setup,
+obstructions, and which label an unjudged thing gets. Indexes and sums are checked at run time, and a bug there
+would abort the process.
 
 test/hosts.sh runs the mill, with blur, noise, stalls, lost rows and touching grains. No real camera has been
-tried. Where grains fall apart, it judges every one correctly. Where 2,000 a second fall anyhow on a chute
+tried. Where grains are well spaced, it judges every one correctly. Where 2,000 a second fall anyhow on a chute
 20 cm wide, about 83% of the bad ones are knocked out, since the rest are mostly in clumps. The air also takes
 about 0.2% of the good ones. A bad grain that lies on a good one can pass for one stained grain, and then both
 are rejected, which happened to 4 of 88,000 good grains.

@@ -31,7 +31,7 @@ pub type Sorter {
   claim @verdict_count <= @buffer.size
   claim every method { @setup == old @setup }
   // Each verdict is counted once, and nothing else is.
-  claim every pub method { @counts.is_sum_of(old @counts, @verdicts()) }
+  claim every pub method { @tally().is_sum_of((old self).tally(), @verdicts()) }
 
 // Makes a sorter, with all the memory that it will ever need.
 export fn Sorter.new(setup: Setup) -> Sorter fails BadSetup {
