@@ -3,17 +3,12 @@
 // An outline keeps only how far the grain reaches along each of 16 directions. That takes a fixed
 // amount of memory, and the outlines of two pieces merge into exactly the outline of the whole.
 
-import arrays
 import math { pi }
 
 const directions = 16
 
 // The directions are unit vectors, spread evenly over half a turn, in 4,096ths.
 const unit = 4096
-const cosines: [i16; directions] = arrays.filled_by(d => in_units(angle_of(d).cos()))
-const sines: [i16; directions] = arrays.filled_by(d => in_units(angle_of(d).sin()))
-
-fn angle_of(direction: Int) -> F64 { pi * F64(direction) / F64(directions) }
 
 fn in_units(x: F64) -> i16 {
   i16((x * F64(unit)).round().to_int() else panic("x is within 1 of 0"))
@@ -48,9 +43,16 @@ pub type Calipers {
 // A pixel's sides are in micrometers. They differ if rice doesn't fall one pixel's width in each
 // row.
 pub fn Calipers.new(pixel_width: u16, row_height: u16) -> Calipers {
+  var across = [i32(0); directions], down = [i32(0); directions]
+  for d in 0..directions {
+    angle = pi * F64(d) / F64(directions)
+    across[d] = i32(in_units(angle.cos())) * i32(pixel_width)
+    down[d] = i32(in_units(angle.sin())) * i32(row_height)
+  }
+
   Calipers {
-    across: arrays.map(cosines, cosine => i32(cosine) * i32(pixel_width)),
-    down: arrays.map(sines, sine => i32(sine) * i32(row_height)),
+    across,
+    down,
     pixel_diagonal: (Int(pixel_width).pow(2) + Int(row_height).pow(2)).isqrt() + 1,
   }
 }
