@@ -102,11 +102,50 @@ test "the tally counts each kind of verdict, and a miss isn't counted as a puff"
   }
 }
 
-test "a lost row doesn't turn a good grain into two broken ones" {
+test "lost rows don't turn a good grain into two broken ones" {
+  lost = each(1, 2, 3, 256, 1 << 32)
   var sorter = Sorter(coarse)
   expect sorter.feed(0, [blank, "..#.........", "..#........."]) == []
-  expect sorter.feed(4, ["..#.........", "..#.........", blank])
+  expect sorter.feed(3 + lost, ["..#.........", "..#.........", blank])
     == [:unjudged(:cut_off), :unjudged(:cut_off)]
+}
+
+// What a new sorter makes of a bar of four pixels of one color, across its second row.
+fn outcomes_of_bar(setup: Setup, color: Pixel) -> List<Outcome> {
+  var sorter = Sorter(setup)
+  for row in 0..3 {
+    pixels = List.filled_by(12, x => {
+      if row == 1 and 2 <= x < 6 { color } else { setup.camera.backdrop }
+    })
+
+    sorter.push_row(u64(row), pixels, 100 * row, 100 * row)
+  }
+
+  sorter.outcomes()
+}
+
+test "a stain is judged by the operator's whiteness" {
+  min_whiteness: u8 = each(1, 100, 150, 200, 220)
+  setup = Setup { ..coarse, limits: Limits { ..coarse.limits, min_whiteness } }
+  expect outcomes_of_bar(setup, Pixel { ..white, blue: min_whiteness }) == [:good]
+  expect outcomes_of_bar(setup, Pixel { ..white, blue: min_whiteness - 1 })
+    is [:puff(Puff { reason: :discolored, .. })]
+}
+
+test "rice is what's less than half as blue as this camera's backdrop" {
+  (blueness, half): (u8, u8) = each((64, 32), (65, 32), (200, 100), (255, 127))
+  camera = Camera { ..coarse.camera, backdrop: Pixel { red: 255 - blueness, green: 0, blue: 255 } }
+  setup = Setup { ..coarse, camera }
+  expect outcomes_of_bar(setup, Pixel { red: 255 - half + 1, green: 0, blue: 255 }) == [:good]
+  expect outcomes_of_bar(setup, Pixel { red: 255 - half, green: 0, blue: 255 }) == []
+}
+
+test "a pixel's width and a row's height aren't mixed up" {
+  var sorter = Sorter(Setup { ..coarse, camera: Camera { ..coarse.camera, row_height: 500 } })
+  expect sorter.feed(0, [blank, ".#####..#...", "........#...", "........#...", "........#..."])
+    == [:good]
+
+  expect sorter.feed(5, ["........#...", blank]) is [:puff(Puff { reason: :broken, .. })]
 }
 
 test "dirt on the glass is reported while it's there, and the rice beside it is still sorted" {
@@ -117,6 +156,13 @@ test "dirt on the glass is reported while it's there, and the rice beside it is 
   expect sorter.feed(12, [".##......x..", dirty]) is [:puff(_)]
   expect sorter.obstruction() is some(dirt) and dirt.first_column == 9 and dirt.first_row == 1
   expect sorter.feed(14, [blank]) == [:unjudged(:clump)] and sorter.obstruction() is none
+}
+
+test "rice that falls on either side doesn't hide an obstruction" {
+  var sorter = Sorter(coarse)
+  _ = sorter.feed(0, [blank] + List.filled(12, ".....x......"))
+  _ = sorter.feed(13, [each(".##..x......", ".....x..##..", ".##..x..##..")])
+  expect sorter.obstruction() is some(dirt) and dirt.first_column == 5 and dirt.first_row == 1
 }
 
 test "stopping returns what's in view once, and lets the rows start again" {
