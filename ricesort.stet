@@ -35,6 +35,8 @@ pub type Sorter {
 
 // Makes a sorter, with all the memory that it will ever need.
 export fn Sorter.new(setup: Setup) -> Sorter fails BadSetup {
+  claim succeeds == setup.is_sound()
+  claim if fails problem { setup.has(problem) }
   claim if succeeds { result.setup == setup and result.tally() == Tally {} }
 
   if setup.problem() is some(problem) { fail problem }
@@ -59,6 +61,13 @@ export fn Sorter.push_row(edit self, number: u64, pixels: [Pixel], seen_at: Int,
   claim never allocates
   claim terminates
   claim fails == not (old self).accepts(number, pixels.size, seen_at, now)
+  claim if fails :wrong_width { pixels.size != @setup.camera.width }
+  claim if fails :bad_time { not 0 <= seen_at <= now <= 1 << 62 }
+  claim if fails :out_of_order { not (old self).is_in_order(number, seen_at) }
+  claim if succeeds {
+    @last_row is some(last) and last.number == number and last.seen_at == seen_at
+  }
+
   claim if succeeds { @has_judged_finished_grains(now) }
 
   // A refused row has no verdicts, so the last row's puffs can't be fired twice. Nothing else
@@ -85,6 +94,7 @@ export fn Sorter.push_row(edit self, number: u64, pixels: [Pixel], seen_at: Int,
 export fn Sorter.stop(edit self) {
   claim never allocates
   claim terminates
+  claim @last_row is none and @has_judged_finished_grains(0)
   claim every each in @verdicts() { each.outcome is :unjudged(_) }
 
   @tracker.cut_off()
@@ -119,13 +129,11 @@ fn Sorter.judge_finished_grains(edit self, now: Micros) {
 }
 
 spec fn Sorter.accepts(self, number: u64, width: Int, seen_at: Int, now: Int) -> Bool {
-  is_in_order = if @last_row is some(last) {
-    number > last.number and seen_at > last.seen_at
-  } else {
-    true
-  }
+  width == @setup.camera.width and 0 <= seen_at <= now <= 1 << 62 and @is_in_order(number, seen_at)
+}
 
-  width == @setup.camera.width and 0 <= seen_at <= now <= 1 << 62 and is_in_order
+spec fn Sorter.is_in_order(self, number: u64, seen_at: Int) -> Bool {
+  if @last_row is some(last) { number > last.number and seen_at > last.seen_at } else { true }
 }
 
 // There's exactly one verdict for each grain that the tracker has just finished, and it's the right

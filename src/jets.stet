@@ -54,6 +54,10 @@ pub fn Jets.aim(self, grain: Grain, reason: Reason, width: u16, now: Micros) -> 
   require @count > 0, grain.first_column <= grain.last_column < width
   claim (result is :miss(_)) == is_too_late(grain, self, now)
   claim if result is :miss(miss) { miss.reason == reason and miss.late_by > 0 }
+  claim if result is :miss(miss) {
+    now + @lead_time == grain.first_seen + @travel_time - @margin + miss.late_by
+  }
+
   claim if result is :puff(puff) {
     puff.reason == reason and is_aimed_at(puff, grain, self, width)
   }

@@ -54,11 +54,18 @@ pub spec fn is_true_reason(reason: Reason, grain: Grain, limits: Limits) -> Bool
     and (reason is :discolored | :broken_and_discolored) == (not is_clean_enough(grain, limits))
 }
 
+// Something that's let through for several reasons is dust first, then cut off, and then a clump.
+pub spec fn is_true_exemption(why: Exemption, grain: Grain, limits: Limits) -> Bool {
+  is_speck = grain.pixels <= limits.max_dust_pixels
+  (why is :dust) == is_speck and (why is :cut_off) == (grain.is_cut_off and not is_speck)
+}
+
 pub fn judge(grain: Grain, limits: Limits) -> Judgment {
   claim (result is :good) == (is_lone_and_whole(grain, limits) and is_within(grain, limits))
   claim (result is :reject(_))
     == (is_lone_and_whole(grain, limits) and not is_within(grain, limits))
   claim if result is :reject(reason) { is_true_reason(reason, grain, limits) }
+  claim if result is :unjudged(why) { is_true_exemption(why, grain, limits) }
 
   if exemption(grain, limits) is some(why) { return :unjudged(why) }
 

@@ -30,9 +30,29 @@ pub type BadSetup =
   // The puff for a grain that's one row tall would last no time.
   | margin_is_zero
 
+// What each refusal means. It has its own numbers, so that a slip in the check can't change both.
+pub spec fn Setup.has(self, problem: BadSetup) -> Bool {
+  match problem {
+    :camera_size_is_zero => min(@camera.width, min(@camera.pixel_width, @camera.row_height)) == 0
+    :backdrop_not_blue => @camera.backdrop.blue < @camera.backdrop.red + 64
+    :backdrop_too_dark => @camera.backdrop.blue < @limits.min_whiteness
+    :min_length_over_max => @limits.min_length > @limits.max_length
+    :per_mille_over_1000 => @limits.max_discolored_per_mille > 1000
+    :no_jets => @jets.count == 0
+    :margin_is_zero => @jets.margin == 0
+  }
+}
+
+pub spec fn Setup.is_sound(self) -> Bool {
+  every problem in BadSetup.all { not @has(problem) }
+}
+
 const min_backdrop_blueness = 64
 
 pub fn Setup.problem(self) -> BadSetup? {
+  claim (result is none) == @is_sound()
+  claim if result is some(problem) { @has(problem) }
+
   if @camera.width == 0 or @camera.pixel_width == 0 or @camera.row_height == 0 {
     return :camera_size_is_zero
   }

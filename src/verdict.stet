@@ -18,7 +18,7 @@ pub spec fn is_right(verdict: Verdict, setup: Setup, now: Int) -> Bool {
   is_late = jets.is_too_late(grain, setup.jets, now)
   match verdict.outcome {
     :good => is_judged and not is_reject
-    :unjudged(_) => not is_judged
+    :unjudged(why) => not is_judged and judge.is_true_exemption(why, grain, setup.limits)
     :miss(miss) => is_reject and is_late and judge.is_true_reason(miss.reason, grain, setup.limits)
     :puff(puff) => is_reject
       and not is_late
