@@ -56,6 +56,9 @@ These are about each grain as it was measured.
 - A puff has exactly the jets and the times of the grain that earned it, and leaves the firmware its lead
   time. A reject is a miss exactly when there isn't that much time.
 - Each grain that a row finishes gets one verdict, and the tally counts each verdict once.
+  ricesort.h lists the counting as proved under `push_row` and `stop`, which are the only calls that change a
+  sorter. Above the Sorter type it lists the same rule, worded for every method, as "not proved". That form is
+  proved of each method too, but doesn't cover Stet code that might edit a sorter without calling one. None does.
 - A row is refused only if its width, times or order is wrong. It then has no verdicts, and changes nothing else.
 - `push_row` and `stop` never allocate or loop forever.
 

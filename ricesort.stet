@@ -29,9 +29,12 @@ pub type Sorter {
   counts: Tally = Tally {},
 }
   claim @verdict_count <= @buffer.size
-  claim every method { @setup == old @setup }
-  // Each verdict is counted once, and nothing else is.
-  claim every pub method { @tally().is_sum_of((old self).tally(), @verdicts()) }
+  // This is proved of `push_row` and `stop`, which repeat it. It's here to bind methods that are
+  // added later. The C header calls it not proved, as Stet code could edit a sorter without a
+  // method.
+  claim every pub method {
+    @setup == old @setup and @tally().is_sum_of((old self).tally(), @verdicts())
+  }
 
 // Makes a sorter, with all the memory that it will ever need.
 export fn Sorter.new(setup: Setup) -> Sorter fails BadSetup {
@@ -70,6 +73,9 @@ export fn Sorter.push_row(edit self, number: u64, pixels: [Pixel], seen_at: Int,
 
   claim if succeeds { @has_judged_finished_grains(now) }
 
+  // Each verdict is counted once, and nothing else is.
+  claim @setup == old @setup and @tally().is_sum_of((old self).tally(), @verdicts())
+
   // A refused row has no verdicts, so the last row's puffs can't be fired twice. Nothing else
   // changes.
   claim if fails { identical(self, Sorter { ..old self, verdict_count: 0 }) }
@@ -97,6 +103,9 @@ export fn Sorter.stop(edit self) {
   claim @last_row is none and @has_judged_finished_grains(0)
   claim every each in @verdicts() { each.outcome is :unjudged(_) }
 
+  // Each verdict is counted once, and nothing else is.
+  claim @setup == old @setup and @tally().is_sum_of((old self).tally(), @verdicts())
+
   @tracker.cut_off()
   @last_row = none
   @judge_finished_grains(0)  // Nothing that's cut off is fired at, so the time makes no difference.
@@ -120,7 +129,7 @@ export fn Sorter.obstruction(self) -> Grain? {
 
 fn Sorter.judge_finished_grains(edit self, now: Micros) {
   claim @has_judged_finished_grains(now) and identical(@tracker, old @tracker)
-  claim @counts.is_sum_of(old @counts, @verdicts())
+  claim @setup == old @setup and @counts.is_sum_of(old @counts, @verdicts())
 
   grains = @tracker.finished_grains()
   for at, each in grains { @buffer[at] = verdict.decide(each, @setup, now) }
