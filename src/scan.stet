@@ -5,6 +5,8 @@
 // stains. A pixel on a grain's edge is a blend of grain and backdrop, so it's never darker in blue
 // than both, and a blurred edge doesn't look like a stain.
 
+part proofs/scan
+
 pub data Pixel { red: u8, green: u8, blue: u8 }
 
 // How much bluer than red the pixel is.
@@ -28,23 +30,88 @@ pub data Run { start: u16, end: u16, discolored: u16 }
 // The most runs that a row can have, which is when rice and backdrop alternate.
 pub fn max_runs(width: u16) -> Size { (Int(width) + 1) / 2 }
 
+// Pixel x is in the row, and is less blue than the level that marks the backdrop.
+pub spec fn is_rice_at(pixels: [Pixel], levels: Levels, x: Int) -> Bool {
+  0 <= x < pixels.size and pixels[x].blue - pixels[x].red < levels.backdrop_blueness
+}
+
+pub spec fn stains_in(pixels: [Pixel], levels: Levels) -> Int {
+  pixels.count(pixel => pixel.blue < levels.min_whiteness)
+}
+
+// The runs go from left to right, in a row of this width, with some backdrop between any two.
+pub spec fn are_apart(runs: [Run], width: Int) -> Bool {
+  every j in 0..runs.size {
+    runs[j].start < runs[j].end <= width and every i in 0..j { runs[i].end < runs[j].start }
+  }
+}
+
+// The run is all rice, and has the true count of its stains.
+pub spec fn is_rice_run(run: Run, pixels: [Pixel], levels: Levels) -> Bool {
+  run.start < run.end <= pixels.size
+    and run.discolored == stains_in(pixels[run.start..run.end], levels)
+    and every x in run.start..run.end { is_rice_at(pixels, levels, x) }
+}
+
+pub spec fn covers(runs: [Run], x: Int) -> Bool {
+  any i in 0..runs.size { runs[i].start <= x < runs[i].end }
+}
+
+// Each pixel of rice is in one of the runs, and nothing else is.
+pub spec fn are_runs_of(runs: [Run], pixels: [Pixel], levels: Levels) -> Bool {
+  are_apart(runs, pixels.size)
+    and (every i in 0..runs.size { is_rice_run(runs[i], pixels, levels) })
+    and every x in 0..pixels.size {
+      if is_rice_at(pixels, levels, x) { covers(runs, x) }
+    }
+}
+
 const block_size = 32
 
 // Writes the row's runs to `runs`, from left to right, and returns how many there are.
 pub simd fn find_runs(pixels: [Pixel], levels: Levels, edit runs: [Run]) -> Size {
-  require pixels.size <= u16.max_value()
+  require pixels.size <= u16.max_value(), pixels.size <= 2 * runs.size
+  claim never panics
+  claim result <= runs.size and runs.size == old runs.size
+  claim are_runs_of(runs[..result], pixels, levels)
 
   var count: Size = 0, start = 0, is_in_run = false
   var discolored_so_far = 0, discolored_at_start = 0
 
   // The last block is short, or empty. Its missing pixels count as backdrop, and end the last run.
   for at in 0..=pixels.size by block_size {
+    invariant count <= runs.size and runs.size == old runs.size
+    invariant is_scanned_to(at, runs[..count], is_in_run, start, pixels, levels)
+    invariant discolored_so_far == stains_before(at, pixels, levels)
+    invariant discolored_at_start == stains_before(start, pixels, levels)
+
     (rice, discolored) = classify(pixels[at..], levels)
     var edges = rice ^ ((rice <<% 1) | u32(Int(is_in_run)))
+    spec var done = 0
+    proof first_edges(rice, is_in_run, at, pixels, levels)
     while edges != 0 {
+      invariant count <= runs.size and runs.size == old runs.size and 0 <= done <= 32
+      invariant is_scanned_to(at + done, runs[..count], is_in_run, start, pixels, levels)
+      invariant discolored_at_start == stains_before(start, pixels, levels)
+      invariant are_edges_from(done, edges, at, pixels, levels)
+      decreases 32 - done
+
       bit = edges.trailing_zeros()
+      proof next_edge(done, edges, at, pixels, levels)
+      proof passes_level_pixels(
+        at + done,
+        at + bit,
+        runs[..count],
+        is_in_run,
+        start,
+        pixels,
+        levels,
+      )
+      proof counts_stains(discolored, bit, at, pixels, levels)
       discolored_here = discolored_so_far + (discolored & ((u32(1) << bit) - 1)).count_ones()
+      spec before = runs[..count]
       if is_in_run {
+        proof stains_between(start, at + bit, pixels, levels)
         runs[count] = Run {
           start: u16(start),
           end: u16(at + bit),
@@ -52,14 +119,21 @@ pub simd fn find_runs(pixels: [Pixel], levels: Levels, edit runs: [Run]) -> Size
         }
 
         count += 1
+        prove runs[..count] == before + [runs[count - 1]]
+        proof ends_run(before, runs[count - 1], pixels, levels)
       } else {
+        proof starts_run(at + bit, before, start, pixels, levels)
         (start, discolored_at_start) = (at + bit, discolored_here)
       }
 
       is_in_run = not is_in_run
       edges &= edges - 1
+      spec done = bit + 1
     }
 
+    proof no_edges_left(done, at, pixels, levels)
+    proof passes_level_pixels(at + done, at + 32, runs[..count], is_in_run, start, pixels, levels)
+    proof counts_stains(discolored, 32, at, pixels, levels)
     discolored_so_far += discolored.count_ones()
   }
 
@@ -68,15 +142,27 @@ pub simd fn find_runs(pixels: [Pixel], levels: Levels, edit runs: [Run]) -> Size
 
 // Returns two masks with a bit for each of the first 32 pixels: which are rice, and which are dark.
 inline fn classify(pixels: [Pixel], levels: Levels) -> (u32, u32) {
+  claim every k in 0..32 { has_bit32(result.0, k) == is_rice_at(pixels, levels, k) }
+  claim every k in 0..32 { has_bit32(result.1, k) == is_dark_at(pixels, levels, k) }
+
+  proof zero_has_no_bits()
   var rice: u32 = 0, dark: u32 = 0
   if pixels.size >= block_size {
     // A fixed count lets this loop become vector code.
     for k in 0..block_size {
+      invariant are_masks_to(k, rice, dark, pixels, levels)
+
+      proof set_bit_if32(rice, k, is_rice_at(pixels, levels, k))
+      proof set_bit_if32(dark, k, is_dark_at(pixels, levels, k))
       rice |= if levels.is_rice(pixels[k]) { u32(1) << k } else { 0 }
       dark |= if levels.is_dark(pixels[k]) { u32(1) << k } else { 0 }
     }
   } else {
     for k, pixel in pixels {
+      invariant are_masks_to(k, rice, dark, pixels, levels)
+
+      proof set_bit_if32(rice, k, is_rice_at(pixels, levels, k))
+      proof set_bit_if32(dark, k, is_dark_at(pixels, levels, k))
       if levels.is_rice(pixel) { rice |= u32(1) << k }
       if levels.is_dark(pixel) { dark |= u32(1) << k }
     }

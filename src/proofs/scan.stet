@@ -1,0 +1,169 @@
+// Why `find_runs` gives just the runs of rice. Positions past the row's end count as backdrop.
+
+part of scan
+
+spec fn is_dark_at(pixels: [Pixel], levels: Levels, x: Int) -> Bool {
+  0 <= x < pixels.size and pixels[x].blue < levels.min_whiteness
+}
+
+spec fn are_masks_to(end: Int, rice: u32, dark: u32, pixels: [Pixel], levels: Levels) -> Bool {
+  every k in 0..32 {
+    has_bit32(rice, k) == (k < end and is_rice_at(pixels, levels, k))
+      and has_bit32(dark, k) == (k < end and is_dark_at(pixels, levels, k))
+  }
+}
+
+// ---- Edges ----
+
+// A run starts or ends here.
+spec fn is_edge(pixels: [Pixel], levels: Levels, x: Int) -> Bool {
+  is_rice_at(pixels, levels, x) != is_rice_at(pixels, levels, x - 1)
+}
+
+// The mask has the edges of the block at `at`, apart from those in its first `done` pixels.
+spec fn are_edges_from(done: Int, edges: u32, at: Int, pixels: [Pixel], levels: Levels) -> Bool {
+  every k in 0..32 {
+    has_bit32(edges, k) == (k >= done and is_edge(pixels, levels, at + k))
+  }
+}
+
+proof fn first_edges(rice: u32, is_in_run: Bool, at: Int, pixels: [Pixel], levels: Levels) {
+  require every k in 0..32 { has_bit32(rice, k) == is_rice_at(pixels, levels, at + k) }
+  require is_in_run == is_rice_at(pixels, levels, at - 1)
+  claim are_edges_from(0, rice ^ ((rice <<% 1) | u32(Int(is_in_run))), at, pixels, levels)
+
+  prove every k in 0..32 {
+    has_bit32(rice ^ ((rice <<% 1) | u32(Int(is_in_run))), k)
+      == (has_bit32(rice, k) != if k == 0 { is_in_run } else { has_bit32(rice, k - 1) })
+  } by bits
+}
+
+proof fn lowest_bit(mask: u32) {
+  require mask != 0
+  claim has_bit32(mask, mask.trailing_zeros()) by bits
+  claim every k in 0..32 {
+    if k < mask.trailing_zeros() { not has_bit32(mask, k) }
+  } by bits
+
+  claim every k in 0..32 {
+    has_bit32(mask & (mask - 1), k) == (k != mask.trailing_zeros() and has_bit32(mask, k))
+  } by bits
+}
+
+proof fn next_edge(done: Int, edges: u32, at: Int, pixels: [Pixel], levels: Levels) {
+  require 0 <= done, edges != 0, are_edges_from(done, edges, at, pixels, levels)
+
+  spec bit = edges.trailing_zeros()
+  claim done <= bit < 32 and is_edge(pixels, levels, at + bit)
+  claim every x in at + done..at + bit { not is_edge(pixels, levels, x) }
+  claim are_edges_from(bit + 1, edges & (edges - 1), at, pixels, levels)
+
+  lowest_bit(edges)
+  prove every x in at + done..at + bit {
+    not has_bit32(edges, x - at) and not is_edge(pixels, levels, x)
+  }
+}
+
+proof fn no_edges_left(done: Int, at: Int, pixels: [Pixel], levels: Levels) {
+  require 0 <= done, are_edges_from(done, 0, at, pixels, levels)
+  claim every x in at + done..at + 32 { not is_edge(pixels, levels, x) }
+
+  zero_has_no_bits()
+  prove every x in at + done..at + 32 {
+    not has_bit32(0, x - at) and not is_edge(pixels, levels, x)
+  }
+}
+
+// ---- Stains ----
+
+spec fn stains_before(x: Int, pixels: [Pixel], levels: Levels) -> Int {
+  stains_in(pixels[..max(0, min(x, pixels.size))], levels)
+}
+
+proof fn stains_between(start: Int, end: Int, pixels: [Pixel], levels: Levels) {
+  require 0 <= start <= end <= pixels.size
+  claim stains_before(end, pixels, levels) - stains_before(start, pixels, levels)
+    == stains_in(pixels[start..end], levels)
+}
+
+spec fn ones_below(n: Int, mask: u32) -> Int {
+  require 0 <= n <= 32
+
+  if n == 32 { mask.count_ones() } else { (mask & ((u32(1) << n) - 1)).count_ones() }
+}
+
+proof fn one_more_bit(mask: u32, n: Int) {
+  require 0 <= n < 32
+  claim ones_below(n + 1, mask) == ones_below(n, mask) + Int(has_bit32(mask, n)) by { cases n }
+}
+
+proof fn counts_stains(dark: u32, n: Int, at: Int, pixels: [Pixel], levels: Levels) {
+  require 0 <= n <= 32, 0 <= at
+  require every k in 0..32 { has_bit32(dark, k) == is_dark_at(pixels, levels, at + k) }
+  decreases n
+  claim stains_before(at + n, pixels, levels)
+    == stains_before(at, pixels, levels) + ones_below(n, dark)
+
+  if n > 0 {
+    counts_stains(dark, n - 1, at, pixels, levels)
+    one_more_bit(dark, n - 1)
+  }
+}
+
+// ---- Runs ----
+
+// The pixels before x are in `runs`, apart from a run from `start` that hasn't ended yet.
+spec fn is_scanned_to(
+  x: Int,
+  runs: [Run],
+  is_in_run: Bool,
+  start: Int,
+  pixels: [Pixel],
+  levels: Levels,
+) -> Bool {
+  settled = if is_in_run { start } else { x }
+  is_in_run == is_rice_at(pixels, levels, x - 1)
+    and 0 <= 2 * runs.size <= settled
+    and (not is_in_run or start < x)
+    and are_apart(runs, pixels.size)
+    and (every i in 0..runs.size {
+      is_rice_run(runs[i], pixels, levels) and runs[i].end < settled
+    })
+    and (every k in 0..settled {
+      if is_rice_at(pixels, levels, k) { covers(runs, k) }
+    })
+    and every k in settled..x { is_rice_at(pixels, levels, k) }
+}
+
+proof fn passes_level_pixels(
+  from: Int,
+  to: Int,
+  runs: [Run],
+  is_in_run: Bool,
+  start: Int,
+  pixels: [Pixel],
+  levels: Levels,
+) {
+  require from <= to, is_scanned_to(from, runs, is_in_run, start, pixels, levels)
+  require every x in from..to { not is_edge(pixels, levels, x) }
+  claim is_scanned_to(to, runs, is_in_run, start, pixels, levels)
+
+  prove every x in from - 1..to { is_rice_at(pixels, levels, x) == is_in_run }
+}
+
+proof fn starts_run(x: Int, runs: [Run], start: Int, pixels: [Pixel], levels: Levels) {
+  require is_scanned_to(x, runs, false, start, pixels, levels), is_edge(pixels, levels, x)
+  claim is_scanned_to(x + 1, runs, true, x, pixels, levels)
+}
+
+proof fn ends_run(runs: [Run], run: Run, pixels: [Pixel], levels: Levels) {
+  require is_scanned_to(run.end, runs, true, run.start, pixels, levels)
+  require is_edge(pixels, levels, run.end), is_rice_run(run, pixels, levels)
+  claim is_scanned_to(run.end + 1, runs + [run], false, run.start, pixels, levels)
+
+  prove every k in 0..run.start {
+    if covers(runs, k) { covers(runs + [run], k) }
+  }
+
+  prove (runs + [run])[runs.size] == run
+}
