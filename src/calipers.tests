@@ -67,3 +67,17 @@ test "an oval grain never measures less than it is, at any angle" (seed: Int) {
   expect length <= F64(measured_length) <= length + 470.0
   expect width <= F64(measured_width) <= width + 610.0
 }
+
+test "a grain measures the same in the last rows that fit as in the first" {
+  calipers = Calipers(each(1, 65_535), each(1, 125, 65_535))
+  var early = empty_outline, late = empty_outline
+  for y in 0..3 {
+    calipers.add_run(edit early, 0, 65_534, y)
+    calipers.add_run(edit late, 0, 65_534, calipers.max_y - 2 + y)
+  }
+
+  expect calipers.measure(late) == calipers.measure(early)
+}
+
+// This is nearly 28 years, at 20,000 rows a second.
+expect Calipers(100, 125).max_y == 17_578_125_000_000
