@@ -3,6 +3,7 @@
 
 import ./src/calipers { Calipers }
 import ./src/grain { Grain, Micros, no_grain }
+import ./src/ledger
 import ./src/scan { Levels, Pixel }
 import ./src/setup { BadSetup, Setup }
 import ./src/tally { Tally }
@@ -29,6 +30,10 @@ pub type Sorter {
   counts: Tally = Tally {},
 }
   claim @verdict_count <= @buffer.size
+  claim @tracker.is_valid() and @is_tracking_as_set_up()
+  // Each patch of touching rice that has left the view has had one verdict, about all of it, and
+  // nothing else has had one. src/ledger.stet spells that out.
+  claim @tracker.ledger.has_each_grain_once_and_whole()
   // This is proved of `push_row` and `stop`, which repeat it. It's here to bind methods that are
   // added later. The C header calls it not proved, as Stet code could edit a sorter without a
   // method.
@@ -41,14 +46,21 @@ export fn Sorter.new(setup: Setup) -> Sorter fails BadSetup {
   claim succeeds == setup.is_sound()
   claim if fails problem { setup.has(problem) }
   claim if succeeds { result.setup == setup and result.tally() == Tally {} }
+  claim if succeeds {
+    gauge = Calipers(setup.camera.pixel_width, setup.camera.row_height)
+    result.tracker.ledger == ledger.empty_ledger(setup.camera.width, gauge)
+      and result.last_row is none
+  }
 
   if setup.problem() is some(problem) { fail problem }
 
   camera = setup.camera
   levels = Levels(camera.backdrop, setup.limits.min_whiteness)
+  tracker = Tracker(camera.width, levels, Calipers(camera.pixel_width, camera.row_height))
+  proof ledger.settled_is_right(tracker.ledger)
   Sorter {
     setup,
-    tracker: Tracker(camera.width, levels, Calipers(camera.pixel_width, camera.row_height)),
+    tracker,
     buffer: List.filled(scan.max_runs(camera.width), Verdict { grain: no_grain, outcome: :good }),
   }
 }
@@ -73,6 +85,11 @@ export fn Sorter.push_row(edit self, number: u64, pixels: [Pixel], seen_at: Int,
 
   claim if succeeds { @has_judged_finished_grains(now) }
 
+  // The ledger, which the Sorter's claim is about, has just the rows and verdicts that the caller
+  // sees.
+  claim if succeeds { @has_added_row(old self, number, pixels, seen_at) }
+  claim @has_added_verdicts(old self)
+
   // Each verdict is counted once, and nothing else is.
   claim @setup == old @setup and @tally().is_sum_of((old self).tally(), @verdicts())
 
@@ -92,6 +109,7 @@ export fn Sorter.push_row(edit self, number: u64, pixels: [Pixel], seen_at: Int,
   is_next = @last_row is some(last) and number - last.number == 1
   @tracker.add_row(number, row_time, pixels, not is_next)
   @last_row = Stamp { number, seen_at: row_time }
+  proof ledger.settled_is_right(@tracker.ledger)
   @judge_finished_grains(call_time)
 }
 
@@ -102,12 +120,15 @@ export fn Sorter.stop(edit self) {
   claim terminates
   claim @last_row is none and @has_judged_finished_grains(0)
   claim every each in @verdicts() { each.outcome is :unjudged(_) }
+  claim @tracker.picture() == (old self).tracker.picture().with_gap()
+    and @has_added_verdicts(old self)
 
   // Each verdict is counted once, and nothing else is.
   claim @setup == old @setup and @tally().is_sum_of((old self).tally(), @verdicts())
 
   @tracker.cut_off()
   @last_row = none
+  proof ledger.settled_is_right(@tracker.ledger)
   @judge_finished_grains(0)  // Nothing that's cut off is fired at, so the time makes no difference.
 }
 
@@ -143,6 +164,40 @@ spec fn Sorter.accepts(self, number: u64, width: Int, seen_at: Int, now: Int) ->
 
 spec fn Sorter.is_in_order(self, number: u64, seen_at: Int) -> Bool {
   if @last_row is some(last) { number > last.number and seen_at > last.seen_at } else { true }
+}
+
+// The tracker has the camera's width and the operator's levels, and its latest row is `last_row`.
+spec fn Sorter.is_tracking_as_set_up(self) -> Bool {
+  (camera, levels, shown) = (@setup.camera, @tracker.levels, @tracker.picture())
+  shown.width == camera.width
+    and levels.backdrop_blueness == (camera.backdrop.blue - camera.backdrop.red) / 2
+    and levels.min_whiteness == @setup.limits.min_whiteness
+    and shown.is_gap(shown.latest_line()) == (@last_row is none)
+    and if @last_row is some(last) {
+      (last.number, last.seen_at) == (shown.number, shown.seen_at)
+    } else {
+      true
+    }
+}
+
+// The picture has gained the rice in these pixels, after a gap unless this is the very next row.
+spec fn Sorter.has_added_row(
+  self,
+  before: Sorter,
+  number: u64,
+  pixels: [Pixel],
+  seen_at: Int,
+) -> Bool {
+  (runs, earlier) = (@tracker.latest_runs(), before.tracker.picture())
+  is_next = before.last_row is some(last) and number == last.number + 1
+  scan.are_runs_of(runs, pixels, @tracker.levels)
+    and Micros.of(seen_at) is some(time)
+    and @tracker.picture()
+      == (if is_next { earlier } else { earlier.with_gap() }).with_row(runs, number, time)
+}
+
+spec fn Sorter.has_added_verdicts(self, before: Sorter) -> Bool {
+  @tracker.ledger.grains() == before.tracker.ledger.grains() + @verdicts().map(each => each.grain)
 }
 
 // There's exactly one verdict for each grain that the tracker has just finished, and it's the right

@@ -46,6 +46,11 @@ pub spec fn Picture.with_gap(self) -> Picture {
 
 pub spec fn Picture.latest_line(self) -> Int { @was_seen.size - 1 }
 
+// A row with this number can follow the latest, with no gap.
+pub spec fn Picture.goes_on_with(self, number: u64) -> Bool {
+  not @is_gap(@latest_line()) and number > @number
+}
+
 pub spec fn Picture.is_gap(self, line: Int) -> Bool {
   0 <= line < @was_seen.size and not @was_seen[line]
 }

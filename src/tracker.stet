@@ -4,14 +4,20 @@
 // Only the latest row's runs are kept. Each belongs to a blob, which is all that has been seen of a
 // grain so far. A run that touches two blobs shows that they're one grain, and they're merged.
 
-import ./calipers { Calipers, Outline, empty_outline }
+part proofs/tracker
+
+import ./calipers { Calipers, Outline, Reach, directions, empty_outline }
 import ./grain { Grain, Micros, no_grain }
+import ./ledger { Ledger, Report }
+import ./picture { Picture, are_linked, touch }
 import ./scan { Levels, Pixel, Run }
 
 // The grain's length and width are left at 0 here, and `measured` works them out.
-type Blob { grain: Grain, outline: Outline }
+type Blob { grain: Grain, outline: Outline, origin: ProofOnly<Origin> }
 
 fn Blob.merge(edit self, other: Blob) {
+  claim @is_union_of(old self, other)
+
   @extend(other.grain)
   @outline.merge(other.outline)
 }
@@ -43,7 +49,7 @@ fn Line.new(capacity: Size) -> Line {
 
 // Each list has a fixed size, and a count of the places that are in use.
 pub type Tracker {
-  levels: Levels,
+  pub readonly levels: Levels,
   calipers: Calipers,
   above: Line,
   current: Line,
@@ -60,9 +66,16 @@ pub type Tracker {
   // Rows since the last gap. Outlines use this, since the caller's numbers may be too large to
   // scale.
   y: Int = 0,
+  // For claims, all that has been seen and reported.
+  pub readonly ledger: ProofOnly<Ledger>,
 }
 
 pub fn Tracker.new(width: u16, levels: Levels, calipers: Calipers) -> Tracker {
+  claim result.is_valid() and result.levels == levels
+  claim result.ledger == ledger.empty_ledger(width, calipers)
+
+  proof ledger.starts_settled(width, calipers)
+
   // A run only starts a blob if it touches no run above. So even if both rows' runs were laid in
   // one row, the old blobs and the new ones would be apart, and there can't be more than a row has
   // runs.
@@ -72,12 +85,21 @@ pub fn Tracker.new(width: u16, levels: Levels, calipers: Calipers) -> Tracker {
     calipers,
     above: Line(capacity),
     current: Line(capacity),
-    blobs: List.filled(capacity, Blob { grain: no_grain, outline: empty_outline }),
+    blobs: List.filled(capacity, Blob {
+      grain: no_grain,
+      outline: empty_outline,
+      origin: proof_only(Origin { at: 0 }),
+    }),
     parents: List.filled(capacity, 0),
     moved_to: List.filled(capacity, 0),
     finished: List.filled(capacity, no_grain),
+    ledger: proof_only(ledger.empty_ledger(width, calipers)),
   }
 }
+
+pub spec fn Tracker.picture(self) -> Picture { @ledger.groups.picture }
+
+pub spec fn Tracker.latest_runs(self) -> [Run] { @above.used_runs() }
 
 // The grains that the latest call finished, in the order that they came into view.
 pub fn Tracker.finished_grains(self) -> [Grain] { @finished[..@finished_count] }
@@ -96,12 +118,31 @@ pub fn Tracker.add_row(
   pixels: [Pixel],
   is_after_gap: Bool,
 ) {
+  proved require @is_valid(), pixels.size == @picture().width
+  proved require is_after_gap or @picture().goes_on_with(number)
+  spec earlier = if is_after_gap { (old self).picture().with_gap() } else { (old self).picture() }
+  claim @is_valid()
+  claim scan.are_runs_of(@latest_runs(), pixels, @levels)
+  claim @picture() == earlier.with_row(@latest_runs(), number, seen_at)
+  claim @ledger.grains() == (old @ledger).grains() + @finished_grains()
+
   @finished_count = 0
   if is_after_gap { @cut_off() }
 
+  spec between_rows = self
   @current.count = scan.find_runs(pixels, @levels, edit @current.runs)
+  @ledger = proof_only(@ledger.with_row(@current.used_runs(), number, seen_at))
+  proof starts_row(between_rows, self, number, seen_at)
+  spec at_start = @ledger
   var first_above: Size = 0
   for at in 0..@current.count {
+    invariant @is_in_row() and @placed_runs() == at
+    invariant @picture() == at_start.groups.picture and @ledger.reports == at_start.reports
+    invariant first_above <= @above.count
+    invariant every k in 0..first_above {
+      every j in at..@current.count { @above.runs[k].end < @current.runs[j].start }
+    }
+
     run = @current.runs[at]
     piece = Grain {
       ..no_grain,
@@ -118,6 +159,9 @@ pub fn Tracker.add_row(
 
     // Runs that meet only at a corner touch too.
     while first_above < @above.count and @above.runs[first_above].end < run.start {
+      invariant first_above <= @above.count
+      invariant every k in 0..first_above { @above.runs[k].end < run.start }
+
       first_above += 1
     }
 
@@ -131,8 +175,31 @@ pub fn Tracker.add_row(
 
 // Finishes all that's in view as cut off, because the next row won't be seen.
 pub fn Tracker.cut_off(edit self) {
+  proved require @is_valid()
+  claim @is_valid() and @picture() == (old self).picture().with_gap()
+  claim @ledger.grains() == (old @ledger).grains() + @finished_grains()
+  claim every grain in @finished_grains() { grain.is_cut_off }
+
   @finished_count = 0
+  proof ledger.gap_keeps_sound(@ledger)
+  proof ledger.sound_is_in_order(@ledger)
+  @ledger = proof_only(@ledger.with_gap())
   for at in 0..@blob_count {
+    invariant @ledger.is_sound() and @ledger.placed == (old @ledger).placed
+    invariant @ledger.groups == (old @ledger).with_gap().groups
+    invariant @finished_count == at and @has_room()
+    invariant @ledger.grains() == (old @ledger).grains() + @finished_grains()
+    invariant every grain in @finished_grains() { grain.is_cut_off }
+    invariant every k in at..@blob_count { @blobs[k] == (old @blobs)[k] }
+    invariant every k in 0..@blob_count {
+      @ledger.is_reported((old @blobs)[k].origin.at) == (k < at)
+    }
+
+    invariant every name in 0..@ledger.placed {
+      if (old @ledger).is_reported(name) { @ledger.is_reported(name) }
+    }
+
+    proof ledger.gap_cuts(old @ledger, @blobs[at].origin.at, @blobs[at].grain, @blobs[at].outline)
     @blobs[at].grain.is_cut_off = true
     @finish(at)
   }
@@ -142,10 +209,27 @@ pub fn Tracker.cut_off(edit self) {
 
 // Merges the blobs of the runs above that touch `run`, and returns their root, if there are any.
 fn Tracker.join_touching(edit self, first_above: Size, run: Run) -> Size? {
+  proved require @is_in_row(), @placed_runs() < @current.count, run == @current.runs[@placed_runs()]
+  proved require first_above <= @above.count
+  proved require every k in 0..first_above { @above.runs[k].end < run.start }
+  proved require first_above == @above.count or @above.runs[first_above].end >= run.start
+  claim @is_in_row() and @has_only_merged_since(old self)
+  claim @is_home_of_next(result)
+
+  proof ledger.sound_is_in_order(@ledger)
   var joined: Size? = none
   for at in first_above..@above.count {
+    invariant @is_in_row() and @has_only_merged_since(old self)
+    invariant (joined is none) == (at == first_above)
+    invariant if joined is some(home) {
+      @is_linked_root(home) and every k in first_above..at {
+        @ledger.groups.names[@above_at() + k] == @blobs[home].origin.at
+      }
+    }
+
     if @above.runs[at].start > run.end { break }
     root = @find(@above.owners[at])
+    proof ledger.touching_links_group(@ledger, @above_at() + at)
     joined = if joined is some(other) { @union(root, other) } else { root }
   }
 
@@ -154,22 +238,48 @@ fn Tracker.join_touching(edit self, first_above: Size, run: Run) -> Size? {
 
 // Adds one run to its blob, or to a new one, and returns that blob's position.
 fn Tracker.add_piece(edit self, piece: Grain, joined: Size?) -> Size {
+  proved require @is_in_row(), @placed_runs() < @current.count, @is_home_of_next(joined)
+  proved require @picture().is_piece(piece, @picture().pieces[@ledger.placed])
+  claim @is_in_row_with((old self).placed_runs()) and @ledger.placed == (old @ledger).placed + 1
+  claim @picture() == (old self).picture() and @ledger.reports == (old @ledger).reports
+  claim @is_owner(result, (old @ledger).placed)
+
   at = joined else @blob_count
   if joined is none {
-    (@blobs[at], @parents[at]) = (Blob { grain: piece, outline: empty_outline }, at)
+    (@blobs[at], @parents[at]) = (
+      Blob {
+        grain: piece,
+        outline: empty_outline,
+        origin: proof_only(Origin { at: @ledger.placed }),
+      },
+      at,
+    )
     @blob_count += 1
   } else {
     @blobs[at].extend(piece)
   }
 
   @calipers.add_run(edit @blobs[at].outline, piece.first_column, piece.last_column, @y)
+  proof if joined is none {
+    starts_blob(old self, piece, @blobs[at])
+  } else {
+    grows_blob(old self, at, piece, @blobs[at])
+  }
+
+  @ledger = proof_only(@ledger.with_next_in(@blobs[at].origin.at))
   at
 }
 
 // Returns a blob's root, and points each blob on the way at its grandparent.
 fn Tracker.find(edit self, blob: Size) -> Size {
+  proved require @is_in_row(), blob < @blob_count
+  claim @is_in_row()
+  claim @is_root(result) and @is_owner(result, @blobs[blob].origin.at)
+
+  proof ledger.sound_is_in_order(@ledger)
   var at = blob
   while @parents[at] < at {
+    invariant @is_in_row() and @is_owner(at, @blobs[blob].origin.at)
     decreases at
 
     parent = @parents[at]
@@ -182,10 +292,18 @@ fn Tracker.find(edit self, blob: Size) -> Size {
 
 // Merges two roots into the older one, and returns it.
 fn Tracker.union(edit self, a: Size, b: Size) -> Size {
+  proved require @is_in_row(), @is_linked_root(a), @is_linked_root(b)
+  claim @is_in_row() and @has_only_merged_since(old self)
+  claim result == min(a, b) and @is_linked_root(result)
+  claim @ledger
+    == (old @ledger).merged((old @blobs)[result].origin.at, (old @blobs)[max(a, b)].origin.at)
+
   (older, newer) = (min(a, b), max(a, b))
   if older != newer {
     @blobs.edit_two(older, newer, (kept, merged) => kept.merge(merged))
     @parents[newer] = older
+    proof merges_blobs(old self, older, newer, @blobs[older])
+    @ledger = proof_only(@ledger.merged(@blobs[older].origin.at, @blobs[newer].origin.at))
   }
 
   older
@@ -194,8 +312,38 @@ fn Tracker.union(edit self, a: Size, b: Size) -> Size {
 // Finishes the blobs that have no run in this row, and packs the other roots at the front, so that
 // the next row starts with a flat forest.
 fn Tracker.finish_absent(edit self, row: u64) {
+  proved require @is_in_row(), @placed_runs() == @current.count, row == @picture().number
+  claim @is_at_rest(@current) and @picture() == (old self).picture() and @has_room()
+  claim @has_reported_since(old self)
+
+  proof ledger.sound_is_in_order(@ledger)
+  spec (was, names) = (@blobs, @ledger.groups.names)
   var kept: Size = 0
   for at in 0..@blob_count {
+    invariant @ledger.is_sound() and @has_reported_since(old self) and @has_room() and kept <= at
+    invariant every k in at..@blob_count { @blobs[k] == was[k] }
+    invariant every k in at..@blob_count {
+      if @parents[k] == k { not @ledger.is_reported(was[k].origin.at) }
+    }
+
+    invariant every k in 0..kept {
+      @blobs[k].is_open(old @ledger) and @ledger.is_in_view(@blobs[k].origin.at)
+    }
+
+    invariant are_in_order(@blobs[..kept])
+    invariant every k in 0..kept {
+      every j in at..@blob_count { @blobs[k].origin.at < was[j].origin.at }
+    }
+
+    invariant every k in 0..at {
+      name = names[was[k].origin.at]
+      if (old @ledger).is_in_view(name) {
+        @moved_to[k] < kept and @blobs[@moved_to[k]].origin.at == name
+      } else {
+        @ledger.is_reported(name)
+      }
+    }
+
     parent = @parents[at]
     if parent != at {
       @moved_to[at] = @moved_to[parent]  // A parent is older, so it has been placed already.
@@ -208,13 +356,48 @@ fn Tracker.finish_absent(edit self, row: u64) {
     }
   }
 
+  prove every k in 0..kept { not @ledger.is_reported(@blobs[k].origin.at) } by {
+    ledger.in_view_is_unreported(@ledger, @blobs[k].origin.at)
+  }
+
+  prove every k in 0..@above.count {
+    @ledger.is_reported(names[@above_at() + k]) or @ledger.is_in_view(names[@above_at() + k])
+  }
+
+  proof ledger.settles(@ledger)
+  prove every k in 0..@current.count {
+    @ledger.groups.has(names[@current_at() + k], @current_at() + k)
+      and (old @ledger).is_in_view(names[@current_at() + k])
+  }
+
   for edit owner in @current.owners[..@current.count] { owner = @moved_to[owner] }
   for at in 0..kept { @parents[at] = at }
   @blob_count = kept
 }
 
 fn Tracker.finish(edit self, at: Size) {
+  proved require @ledger.is_sound(), @has_room(), at < @blob_count
+  spec blob = (old @blobs)[at]
+  proved require @ledger.is_open(blob.origin.at, blob.grain, blob.outline),
+    not @ledger.is_in_view(blob.origin.at)
+  claim @ledger.is_sound()
+    and @has_reported_since(old self)
+    and @finished_count == old @finished_count + 1
+  claim @finished[old @finished_count].is_cut_off == blob.grain.is_cut_off
+  claim every name in 0..@ledger.groups.names.size {
+    @ledger.is_reported(name) == ((old @ledger).is_reported(name) or name == blob.origin.at)
+  }
+
   @finished[@finished_count] = @measured(at)
+  spec report = Report {
+    name: blob.origin.at,
+    grain: @finished[@finished_count],
+    outline: blob.outline,
+  }
+
+  prove @ledger.groups.adds_up_to(report.name, report.grain)
+  proof ledger.report_keeps_sound(@ledger, report)
+  @ledger = proof_only(@ledger.with_report(report))
   @finished_count += 1
 }
 

@@ -1,0 +1,317 @@
+// How the tracker's runs, blobs and forest stand for the groups in its ledger.
+
+part of tracker
+
+// The position, in the picture, of the piece that started a blob. It's the name of a root's group.
+spec data Origin { at: Int }
+
+spec fn Line.used_runs(self) -> [Run] { @runs[..min(@count, @runs.size)] }
+
+// ---- Blobs ----
+
+spec fn Blob.is_union_of(self, older: Blob, newer: Blob) -> Bool {
+  @origin == older.origin
+    and picture.is_union(@grain, older.grain, newer.grain)
+    and every d in 0..directions {
+      @outline.low[d] == min(older.outline.low[d], newer.outline.low[d])
+        and @outline.high[d] == max(older.outline.high[d], newer.outline.high[d])
+    }
+}
+
+// The outline is `before`, widened to take in the ledger's next piece.
+spec fn takes_in_next(outline: Outline, before: Outline, book: Ledger) -> Bool {
+  shown = book.groups.picture
+  shown.pieces.get(book.placed) is some(piece) and every d in 0..directions {
+    outline.low[d] == min(before.low[d], piece.reach(shown.calipers, d).low)
+      and outline.high[d] == max(before.high[d], piece.reach(shown.calipers, d).high)
+  }
+}
+
+// It has the measures of its group, and its last row tells whether that's still in view.
+spec fn Blob.is_open(self, book: Ledger) -> Bool {
+  book.is_open(@origin.at, @grain, @outline)
+    and @grain.last_row <= book.groups.picture.number
+    and (@grain.last_row == book.groups.picture.number) == book.is_in_view(@origin.at)
+}
+
+spec fn are_in_order(blobs: [Blob]) -> Bool {
+  every j in 0..blobs.size {
+    every i in 0..j { blobs[i].origin.at < blobs[j].origin.at }
+  }
+}
+
+// ---- What always holds ----
+
+spec fn Tracker.has_room(self) -> Bool {
+  capacity = (@picture().width + 1) / 2
+  0 <= @picture().width <= u16.max_value()
+    and @above.has_room(capacity)
+    and @current.has_room(capacity)
+    and @blob_count <= capacity
+    and @finished_count <= capacity
+    and @blobs.size == capacity
+    and @parents.size == capacity
+    and @moved_to.size == capacity
+    and @finished.size == capacity
+    and @calipers == @picture().calipers
+}
+
+spec fn Line.has_room(self, capacity: Int) -> Bool {
+  @count <= capacity and @runs.size == capacity and @owners.size == capacity
+}
+
+// The runs are the picture's pieces from `first` on, and are the first on this line.
+spec fn Line.is_line_of(self, shown: Picture, first: Int, line: Int) -> Bool {
+  @count <= @runs.size
+    and 0 <= first <= shown.pieces.size - @count
+    and scan.are_apart(@used_runs(), shown.width)
+    and (every at in 0..first { shown.pieces[at].line < line })
+    and every at in first..first + @count {
+      shown.pieces[at].line == line and shown.pieces[at].run == @runs[at - first]
+    }
+}
+
+// The blob is in the same group as the piece.
+spec fn Tracker.is_owner(self, blob: Int, piece: Int) -> Bool {
+  names = @ledger.groups.names
+  0 <= blob < @blob_count <= @blobs.size
+    and 0 <= piece < names.size
+    and 0 <= @blobs[blob].origin.at < names.size
+    and names[@blobs[blob].origin.at] == names[piece]
+}
+
+spec fn Tracker.is_root(self, blob: Int) -> Bool {
+  0 <= blob < @blob_count <= @blobs.size
+    and @ledger.groups.has(@blobs[blob].origin.at, @blobs[blob].origin.at)
+}
+
+spec fn Tracker.is_forest(self) -> Bool {
+  @has_room() and are_in_order(@blobs[..@blob_count]) and every at in 0..@blob_count {
+    0 <= @blobs[at].origin.at < @ledger.placed
+      and @parents[at] <= at
+      and @is_owner(@parents[at], @blobs[at].origin.at)
+      and (@parents[at] == at) == @is_root(at)
+      and (@parents[at] != at or @blobs[at].is_open(@ledger))
+  }
+}
+
+// ---- Between rows ----
+
+// The line has the picture's latest runs, and there's one blob for each group that's in view.
+spec fn Tracker.is_at_rest(self, line: Line) -> Bool {
+  first = @picture().pieces.size - line.count
+  @ledger.is_settled()
+    and @is_forest()
+    and line.count <= line.owners.size
+    and line.is_line_of(@picture(), first, @picture().latest_line())
+    and (every at in 0..line.count { @is_owner(line.owners[at], first + at) })
+    and every at in 0..@blob_count {
+      @parents[at] == at and @ledger.is_in_view(@blobs[at].origin.at)
+    }
+}
+
+pub spec fn Tracker.is_valid(self) -> Bool { @is_at_rest(@above) and @y == @picture().next_y }
+
+// ---- In a row ----
+
+// Where the two lines start among the picture's pieces.
+spec fn Tracker.current_at(self) -> Int { @picture().pieces.size - @current.count }
+spec fn Tracker.above_at(self) -> Int { @current_at() - @above.count }
+
+spec fn Tracker.placed_runs(self) -> Int { @ledger.placed - @current_at() }
+
+spec fn Tracker.is_in_row(self) -> Bool { @is_in_row_with(@placed_runs()) }
+
+// This many of the current runs have been given an owner.
+spec fn Tracker.is_in_row_with(self, owned: Int) -> Bool {
+  shown = @picture()
+  @ledger.is_sound()
+    and @is_forest()
+    and @ledger.groups.names.size == shown.pieces.size
+    and 0 <= owned <= @placed_runs() <= @current.count
+    and @above.is_line_of(shown, @above_at(), shown.latest_line() - 1)
+    and @current.is_line_of(shown, @current_at(), shown.latest_line())
+    and (every at in @current_at()..shown.pieces.size {
+      shown.pieces[at].number == shown.number and shown.pieces[at].y == @y
+    })
+    and (every at in 0..@above.count { @is_owner(@above.owners[at], @above_at() + at) })
+    and every at in 0..owned { @is_owner(@current.owners[at], @current_at() + at) }
+}
+
+spec fn Tracker.has_only_merged_since(self, before: Tracker) -> Bool {
+  @picture() == before.picture()
+    and @ledger.placed == before.ledger.placed
+    and @ledger.reports == before.ledger.reports
+    and @blob_count == before.blob_count
+    and @blob_count <= @blobs.size == before.blobs.size
+    and every at in 0..@blob_count { @blobs[at].origin == before.blobs[at].origin }
+}
+
+spec fn Tracker.has_reported_since(self, before: Tracker) -> Bool {
+  @ledger.groups == before.ledger.groups
+    and @ledger.placed == before.ledger.placed
+    and before.finished_count <= @finished_count <= @finished.size
+    and @finished.size == before.finished.size
+    and @finished[..before.finished_count] == before.finished[..before.finished_count]
+    and @ledger.grains()
+      == before.ledger.grains() + @finished[before.finished_count..@finished_count]
+}
+
+// It's a root whose group is linked to the next piece.
+spec fn Tracker.is_linked_root(self, blob: Int) -> Bool {
+  @is_root(blob) and are_linked(@picture().pieces, @blobs[blob].origin.at, @ledger.placed)
+}
+
+// The next piece belongs in this root, or with none, touches no earlier piece.
+spec fn Tracker.is_home_of_next(self, home: Size?) -> Bool {
+  pieces = @picture().pieces
+  if home is some(root) {
+    @is_root(root) and @ledger.is_home_of_next(@blobs[root].origin.at)
+  } else {
+    @ledger.placed < pieces.size
+      and every at in 0..@ledger.placed { not touch(pieces[at], pieces[@ledger.placed]) }
+  }
+}
+
+// ---- Lemmas ----
+
+proof fn starts_row(before: Tracker, after: Tracker, number: u64, seen_at: Micros) {
+  spec runs = after.current.used_runs()
+
+  require before.is_valid(), before.blob_count == 0 or number > before.picture().number
+  require after == Tracker { ..before, current: after.current, ledger: after.ledger }
+  require after.ledger == before.ledger.with_row(runs, number, seen_at)
+  require after.has_room(), scan.are_apart(runs, before.picture().width)
+
+  claim after.is_in_row() and after.placed_runs() == 0
+
+  ledger.sound_is_in_order(before.ledger)
+  ledger.row_keeps_sound(before.ledger, runs, number, seen_at)
+  prove every at in 0..before.blob_count { before.blobs[at].is_open(after.ledger) } by {
+    spec blob = before.blobs[at]
+    ledger.row_spares(
+      before.ledger, runs, number, seen_at, blob.origin.at, blob.grain, blob.outline,
+    )
+  }
+}
+
+// A merge leaves the other roots as they were.
+proof fn spares_others(tracker: Tracker, kept: Int, gone: Int) {
+  require tracker.is_forest()
+  claim every at in 0..tracker.blob_count {
+    blob = tracker.blobs[at]
+    if tracker.is_root(at)
+        and (kept == gone or (blob.origin.at != kept and blob.origin.at != gone)) {
+      blob.is_open(tracker.ledger.merged(kept, gone))
+    }
+  } by {
+    ledger.merge_spares(
+      tracker.ledger.groups,
+      kept,
+      gone,
+      tracker.blobs[at].origin.at,
+      tracker.blobs[at].grain,
+      tracker.blobs[at].outline,
+    )
+  }
+}
+
+proof fn merges_blobs(tracker: Tracker, older: Size, newer: Size, both: Blob) {
+  require tracker.is_in_row(),
+    older < newer,
+    tracker.is_linked_root(older),
+    tracker.is_linked_root(newer)
+
+  spec (a, b) = (tracker.blobs[older], tracker.blobs[newer])
+
+  require both.is_union_of(a, b)
+
+  spec later = tracker.ledger.merged(a.origin.at, b.origin.at)
+  claim later.is_sound() and both.is_open(later)
+  claim every at in 0..tracker.blob_count {
+    if tracker.is_root(at) and at != older and at != newer { tracker.blobs[at].is_open(later) }
+  }
+
+  spec (groups, kept, gone) = (tracker.ledger.groups, a.origin.at, b.origin.at)
+  ledger.merge_keeps_sound(tracker.ledger, kept, gone)
+  spares_others(tracker, kept, gone)
+  picture.merge_adds(groups, kept, gone, a.grain, b.grain, both.grain)
+  prove every d in 0..directions {
+    later.groups.spans(kept, d, both.outline.low[d], both.outline.high[d])
+  } by {
+    picture.merge_spans(
+      groups,
+      kept,
+      gone,
+      d,
+      Reach { low: a.outline.low[d], high: a.outline.high[d] },
+      Reach { low: b.outline.low[d], high: b.outline.high[d] },
+    )
+  }
+
+  prove later.is_in_view(kept)
+    == (tracker.ledger.is_in_view(kept) or tracker.ledger.is_in_view(gone))
+}
+
+proof fn starts_blob(tracker: Tracker, piece: Grain, blob: Blob) {
+  spec (book, next) = (tracker.ledger, tracker.ledger.placed)
+
+  require tracker.is_in_row(), tracker.is_home_of_next(none)
+  require tracker.picture().is_piece(piece, tracker.picture().pieces[next])
+  require blob.grain == piece,
+    blob.origin.at == next,
+    takes_in_next(blob.outline, empty_outline, book)
+  require blob.outline.is_measurable()
+
+  spec later = book.with_next_in(next)
+  claim later.is_sound() and later.groups == book.groups and blob.is_open(later)
+
+  ledger.sound_is_in_order(book)
+  prove book.groups.has(next, next) and book.is_in_view(next)
+  ledger.in_view_is_unreported(book, next)
+  picture.links_itself(tracker.picture().pieces, next)
+  ledger.placing_keeps_sound(book, next)
+  picture.lone_piece(book.groups, next, piece)
+  prove later.groups == book.groups
+}
+
+proof fn grows_blob(tracker: Tracker, root: Size, piece: Grain, grown: Blob) {
+  spec (book, next) = (tracker.ledger, tracker.ledger.placed)
+
+  require tracker.is_in_row(), tracker.is_home_of_next(root)
+  require tracker.picture().is_piece(piece, tracker.picture().pieces[next])
+
+  spec blob = tracker.blobs[root]
+
+  require grown.origin == blob.origin, picture.is_union(grown.grain, blob.grain, piece)
+  require takes_in_next(grown.outline, blob.outline, book)
+
+  spec later = book.with_next_in(blob.origin.at)
+  claim later.is_sound() and grown.is_open(later)
+  claim every at in 0..tracker.blob_count {
+    if tracker.is_root(at) and at != root { tracker.blobs[at].is_open(later) }
+  }
+
+  spec name = blob.origin.at
+  ledger.sound_is_in_order(book)
+  prove book.groups.has(next, next) and book.is_in_view(next)
+  ledger.in_view_is_unreported(book, next)
+  ledger.placing_keeps_sound(book, name)
+  spares_others(tracker, name, next)
+  picture.lone_piece(book.groups, next, piece)
+  picture.merge_adds(book.groups, name, next, blob.grain, piece, grown.grain)
+  prove every d in 0..directions {
+    later.groups.spans(name, d, grown.outline.low[d], grown.outline.high[d])
+  } by {
+    picture.merge_spans(
+      book.groups,
+      name,
+      next,
+      d,
+      Reach { low: blob.outline.low[d], high: blob.outline.high[d] },
+      tracker.picture().pieces[next].reach(tracker.picture().calipers, d),
+    )
+  }
+
+  prove later.groups.has(name, next) and later.is_in_view(name)
+}
