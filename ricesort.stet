@@ -29,7 +29,7 @@ pub type Sorter {
   verdict_count: Size = 0,
   counts: Tally = Tally {},
 }
-  claim @verdict_count <= @buffer.size
+  claim @verdict_count <= @buffer.size == @tracker.capacity() and @setup.is_sound()
   claim @tracker.is_valid() and @is_tracking_as_set_up()
   // Each patch of touching rice that has left the view has had one verdict, about all of it, and
   // nothing else has had one. src/ledger.stet spells that out.
@@ -75,6 +75,9 @@ export fn Sorter.push_row(edit self, number: u64, pixels: [Pixel], seen_at: Int,
     fails BadRow {
   claim never allocates
   claim terminates
+
+  // No index is ever out of range. Only a count can overflow, and that takes decades.
+  claim never panics except [tracker.count_is_full, Tally.add, Tally.add_reason]
   claim fails == not (old self).accepts(number, pixels.size, seen_at, now)
   claim if fails :wrong_width { pixels.size != @setup.camera.width }
   claim if fails :bad_time { not 0 <= seen_at <= now <= 1 << 62 }
@@ -118,6 +121,7 @@ export fn Sorter.push_row(edit self, number: u64, pixels: [Pixel], seen_at: Int,
 export fn Sorter.stop(edit self) {
   claim never allocates
   claim terminates
+  claim never panics except [Tally.add, Tally.add_reason]
   claim @last_row is none and @has_judged_finished_grains(0)
   claim every each in @verdicts() { each.outcome is :unjudged(_) }
   claim @tracker.picture() == (old self).tracker.picture().with_gap()
@@ -133,7 +137,11 @@ export fn Sorter.stop(edit self) {
 }
 
 // The verdicts of the latest `push_row` or `stop`, which last until the next.
-export fn Sorter.verdicts(self) -> [Verdict] { @buffer[..@verdict_count] }
+export fn Sorter.verdicts(self) -> [Verdict] {
+  claim never panics
+
+  @buffer[..@verdict_count]
+}
 
 // The counts of all the verdicts since the sorter was made.
 export fn Sorter.tally(self) -> Tally { @counts }
@@ -143,6 +151,7 @@ export fn Sorter.tally(self) -> Tally { @counts }
 // the operator.
 export fn Sorter.obstruction(self) -> Grain? {
   claim never allocates
+  claim never panics
 
   oldest = try @tracker.oldest_in_view()
   if oldest.last_seen - oldest.first_seen > @setup.jets.travel_time { oldest } else { none }

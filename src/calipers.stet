@@ -56,7 +56,7 @@ pub type Calipers {
   // Rows past this one would overflow an outline.
   pub readonly max_y: Int,
 }
-  claim @max_y >= 0 and every d in 0..directions { @max_y * @down[d] <= max_fall }
+  claim 0 <= @max_y <= max_fall and every d in 0..directions { @max_y * @down[d] <= max_fall }
 
 // A pixel's sides are in micrometers. They differ if rice doesn't fall one pixel's width in each
 // row.
@@ -124,6 +124,8 @@ pub spec fn Calipers.reads(self, outline: Outline, length: Int, width: Int) -> B
 // diagonal beyond the last pixel that showed it. Otherwise a grain that's just long enough would
 // sometimes be called broken.
 pub fn Calipers.measure(self, outline: Outline) -> (Int, Int) {
+  proved require outline.is_measurable()
+  claim never panics
   claim @reads(outline, result.0, result.1)
 
   var longest = Int.min_value(), shortest = Int.max_value()

@@ -23,6 +23,11 @@ pub data Grain {
   is_cut_off: Bool,
 }
 
+// It lies in a view of this width, and has no more stains than pixels.
+pub spec fn Grain.fits(self, width: Int) -> Bool {
+  @first_column <= @last_column < width and @discolored_pixels <= @pixels
+}
+
 // Fills the places in a buffer that aren't in use.
 pub const no_grain = Grain {
   first_row: 0,

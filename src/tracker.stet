@@ -12,10 +12,18 @@ import ./ledger { Ledger, Report }
 import ./picture { Picture, are_linked, touch }
 import ./scan { Levels, Pixel, Run }
 
+// This is the only way that tracking can panic. Either count takes decades to fill.
+fn count_is_full() -> never {
+  panic("too many rows since the last gap, or pixels in one blob")
+}
+
 // The grain's length and width are left at 0 here, and `measured` works them out.
 type Blob { grain: Grain, outline: Outline, origin: ProofOnly<Origin> }
 
 fn Blob.merge(edit self, other: Blob) {
+  proved require @grain.discolored_pixels <= @grain.pixels,
+    other.grain.discolored_pixels <= other.grain.pixels
+  claim never panics except [count_is_full]
   claim @is_union_of(old self, other)
 
   @extend(other.grain)
@@ -31,7 +39,7 @@ fn Blob.extend(edit self, piece: Grain) {
     last_column: max(@grain.last_column, piece.last_column),
     first_seen: min(@grain.first_seen, piece.first_seen),
     last_seen: max(@grain.last_seen, piece.last_seen),
-    pixels: @grain.pixels + piece.pixels,
+    pixels: Size.of(@grain.pixels + piece.pixels) else count_is_full(),
     discolored_pixels: @grain.discolored_pixels + piece.discolored_pixels,
     is_cut_off: @grain.is_cut_off or piece.is_cut_off,
   }
@@ -99,6 +107,9 @@ pub fn Tracker.new(width: u16, levels: Levels, calipers: Calipers) -> Tracker {
 
 pub spec fn Tracker.picture(self) -> Picture { @ledger.groups.picture }
 
+// The most grains that one call can finish.
+pub spec fn Tracker.capacity(self) -> Int { (@picture().width + 1) / 2 }
+
 pub spec fn Tracker.latest_runs(self) -> [Run] { @above.used_runs() }
 
 // The grains that the latest call finished, in the order that they came into view.
@@ -106,6 +117,8 @@ pub fn Tracker.finished_grains(self) -> [Grain] { @finished[..@finished_count] }
 
 // What has been seen so far of the grain that has been in view for longest.
 pub fn Tracker.oldest_in_view(self) -> Grain? {
+  proved require @is_valid()
+
   if @blob_count == 0 { none } else { @measured(0) }
 }
 
@@ -121,6 +134,7 @@ pub fn Tracker.add_row(
   proved require @is_valid(), pixels.size == @picture().width
   proved require is_after_gap or @picture().goes_on_with(number)
   spec earlier = if is_after_gap { (old self).picture().with_gap() } else { (old self).picture() }
+  claim never panics except [count_is_full]
   claim @is_valid()
   claim scan.are_runs_of(@latest_runs(), pixels, @levels)
   claim @picture() == earlier.with_row(@latest_runs(), number, seen_at)
@@ -128,7 +142,9 @@ pub fn Tracker.add_row(
 
   @finished_count = 0
   if is_after_gap { @cut_off() }
+  if @y > @calipers.max_y { count_is_full() }
 
+  proof blobs_are_few(self)
   spec between_rows = self
   @current.count = scan.find_runs(pixels, @levels, edit @current.runs)
   @ledger = proof_only(@ledger.with_row(@current.used_runs(), number, seen_at))
@@ -139,6 +155,7 @@ pub fn Tracker.add_row(
     invariant @is_in_row() and @placed_runs() == at
     invariant @picture() == at_start.groups.picture and @ledger.reports == at_start.reports
     invariant first_above <= @above.count
+    invariant @leaves_room(first_above, at, @blob_count - between_rows.blob_count)
     invariant every k in 0..first_above {
       every j in at..@current.count { @above.runs[k].end < @current.runs[j].start }
     }
@@ -160,11 +177,13 @@ pub fn Tracker.add_row(
     // Runs that meet only at a corner touch too.
     while first_above < @above.count and @above.runs[first_above].end < run.start {
       invariant first_above <= @above.count
+      invariant @leaves_room(first_above, at, @blob_count - between_rows.blob_count)
       invariant every k in 0..first_above { @above.runs[k].end < run.start }
 
       first_above += 1
     }
 
+    proof runs_fit(@above, first_above, pixels.size)
     @current.owners[at] = @add_piece(piece, @join_touching(first_above, run))
   }
 
@@ -176,6 +195,7 @@ pub fn Tracker.add_row(
 // Finishes all that's in view as cut off, because the next row won't be seen.
 pub fn Tracker.cut_off(edit self) {
   proved require @is_valid()
+  claim never panics
   claim @is_valid() and @picture() == (old self).picture().with_gap()
   claim @ledger.grains() == (old @ledger).grains() + @finished_grains()
   claim every grain in @finished_grains() { grain.is_cut_off }
@@ -215,6 +235,8 @@ fn Tracker.join_touching(edit self, first_above: Size, run: Run) -> Size? {
   proved require first_above == @above.count or @above.runs[first_above].end >= run.start
   claim @is_in_row() and @has_only_merged_since(old self)
   claim @is_home_of_next(result)
+  claim if result is none { @above.start_of(first_above, @picture().width) > run.end }
+  claim never panics except [count_is_full]
 
   proof ledger.sound_is_in_order(@ledger)
   var joined: Size? = none
@@ -240,6 +262,10 @@ fn Tracker.join_touching(edit self, first_above: Size, run: Run) -> Size? {
 fn Tracker.add_piece(edit self, piece: Grain, joined: Size?) -> Size {
   proved require @is_in_row(), @placed_runs() < @current.count, @is_home_of_next(joined)
   proved require @picture().is_piece(piece, @picture().pieces[@ledger.placed])
+  proved require piece.fits(@picture().width), 0 <= @y <= @calipers.max_y
+  proved require joined is not none or @blob_count < @capacity()
+  claim never panics except [count_is_full]
+  claim @blob_count == old @blob_count + Int(joined is none)
   claim @is_in_row_with((old self).placed_runs()) and @ledger.placed == (old @ledger).placed + 1
   claim @picture() == (old self).picture() and @ledger.reports == (old @ledger).reports
   claim @is_owner(result, (old @ledger).placed)
@@ -273,6 +299,7 @@ fn Tracker.add_piece(edit self, piece: Grain, joined: Size?) -> Size {
 // Returns a blob's root, and points each blob on the way at its grandparent.
 fn Tracker.find(edit self, blob: Size) -> Size {
   proved require @is_in_row(), blob < @blob_count
+  claim never panics
   claim @is_in_row()
   claim @is_root(result) and @is_owner(result, @blobs[blob].origin.at)
 
@@ -293,6 +320,7 @@ fn Tracker.find(edit self, blob: Size) -> Size {
 // Merges two roots into the older one, and returns it.
 fn Tracker.union(edit self, a: Size, b: Size) -> Size {
   proved require @is_in_row(), @is_linked_root(a), @is_linked_root(b)
+  claim never panics except [count_is_full]
   claim @is_in_row() and @has_only_merged_since(old self)
   claim result == min(a, b) and @is_linked_root(result)
   claim @ledger
@@ -313,14 +341,25 @@ fn Tracker.union(edit self, a: Size, b: Size) -> Size {
 // the next row starts with a flat forest.
 fn Tracker.finish_absent(edit self, row: u64) {
   proved require @is_in_row(), @placed_runs() == @current.count, row == @picture().number
+
+  // If a gap has just finished some grains, then all that's left is new, and stays in view.
+  proved require @finished_count == 0 or @above.count == 0
+  claim never panics
   claim @is_at_rest(@current) and @picture() == (old self).picture() and @has_room()
   claim @has_reported_since(old self)
 
   proof ledger.sound_is_in_order(@ledger)
+  prove every k in 0..@blob_count {
+    if @above.count == 0 and @parents[k] == k { @ledger.is_in_view(@blobs[k].origin.at) }
+  } by {
+    ledger.unreported_is_recent(@ledger, @blobs[k].origin.at)
+  }
+
   spec (was, names) = (@blobs, @ledger.groups.names)
   var kept: Size = 0
   for at in 0..@blob_count {
     invariant @ledger.is_sound() and @has_reported_since(old self) and @has_room() and kept <= at
+    invariant @above.count == 0 or @finished_count <= at
     invariant every k in at..@blob_count { @blobs[k] == was[k] }
     invariant every k in at..@blob_count {
       if @parents[k] == k { not @ledger.is_reported(was[k].origin.at) }
@@ -380,7 +419,10 @@ fn Tracker.finish(edit self, at: Size) {
   spec blob = (old @blobs)[at]
   proved require @ledger.is_open(blob.origin.at, blob.grain, blob.outline),
     not @ledger.is_in_view(blob.origin.at)
+  proved require blob.fits(@picture().width), @finished_count < @capacity()
+  claim never panics
   claim @ledger.is_sound()
+    and @has_room()
     and @has_reported_since(old self)
     and @finished_count == old @finished_count + 1
   claim @finished[old @finished_count].is_cut_off == blob.grain.is_cut_off
@@ -402,6 +444,8 @@ fn Tracker.finish(edit self, at: Size) {
 }
 
 fn Tracker.measured(self, at: Size) -> Grain {
+  proved require at < @blobs.size and @blobs[at].outline.is_measurable()
+
   (length, width) = @calipers.measure(@blobs[at].outline)
   Grain { ..@blobs[at].grain, length, width }
 }

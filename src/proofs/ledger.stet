@@ -263,6 +263,11 @@ pub proof fn in_view_is_unreported(ledger: Ledger, name: Int) {
   claim not ledger.is_reported(name)
 }
 
+pub proof fn unreported_is_recent(ledger: Ledger, name: Int) {
+  require ledger.is_sound(), ledger.groups.has(name, name), not ledger.is_reported(name)
+  claim ledger.groups.reaches_line(name, ledger.groups.picture.latest_line() - 1)
+}
+
 // ---- Reporting a group ----
 
 pub spec fn Ledger.with_report(self, report: Report) -> Ledger {

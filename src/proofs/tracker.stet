@@ -27,9 +27,12 @@ spec fn takes_in_next(outline: Outline, before: Outline, book: Ledger) -> Bool {
   }
 }
 
+spec fn Blob.fits(self, width: Int) -> Bool { @grain.fits(width) and @outline.is_measurable() }
+
 // It has the measures of its group, and its last row tells whether that's still in view.
 spec fn Blob.is_open(self, book: Ledger) -> Bool {
   book.is_open(@origin.at, @grain, @outline)
+    and @fits(book.groups.picture.width)
     and @grain.last_row <= book.groups.picture.number
     and (@grain.last_row == book.groups.picture.number) == book.is_in_view(@origin.at)
 }
@@ -43,7 +46,7 @@ spec fn are_in_order(blobs: [Blob]) -> Bool {
 // ---- What always holds ----
 
 spec fn Tracker.has_room(self) -> Bool {
-  capacity = (@picture().width + 1) / 2
+  capacity = @capacity()
   0 <= @picture().width <= u16.max_value()
     and @above.has_room(capacity)
     and @current.has_room(capacity)
@@ -54,6 +57,7 @@ spec fn Tracker.has_room(self) -> Bool {
     and @moved_to.size == capacity
     and @finished.size == capacity
     and @calipers == @picture().calipers
+    and every at in 0..@finished_count { @finished[at].fits(@picture().width) }
 }
 
 spec fn Line.has_room(self, capacity: Int) -> Bool {
@@ -110,7 +114,7 @@ spec fn Tracker.is_at_rest(self, line: Line) -> Bool {
     }
 }
 
-pub spec fn Tracker.is_valid(self) -> Bool { @is_at_rest(@above) and @y == @picture().next_y }
+pub spec fn Tracker.is_valid(self) -> Bool { @is_at_rest(@above) and 0 <= @y == @picture().next_y }
 
 // ---- In a row ----
 
@@ -173,7 +177,44 @@ spec fn Tracker.is_home_of_next(self, home: Size?) -> Bool {
   }
 }
 
-// ---- Lemmas ----
+// ---- Why there's always room for another blob ----
+
+// Where a run starts. After the last, it's where one could start if the row were longer.
+spec fn Line.start_of(self, at: Int, width: Int) -> Int {
+  if @used_runs().get(at) is some(run) { run.start } else { width + 1 }
+}
+
+// Each run above that has been passed, and each new blob, has two columns to itself, and they're
+// to the left of the next run on either line.
+spec fn Tracker.leaves_room(self, next_above: Int, next: Int, new_blobs: Int) -> Bool {
+  width = @picture().width
+  2 * (next_above + new_blobs)
+    <= min(@above.start_of(next_above, width), @current.start_of(next, width))
+}
+
+proof fn runs_fit(line: Line, from: Int, width: Int) {
+  require 0 <= from <= line.count <= line.runs.size, scan.are_apart(line.used_runs(), width)
+  decreases line.count - from
+  claim line.start_of(from, width) + 2 * (line.count - from) <= width + 1
+
+  if from < line.count { runs_fit(line, from + 1, width) }
+}
+
+// Between rows, each blob has a run of its own.
+proof fn blobs_are_few(tracker: Tracker) {
+  require tracker.is_valid()
+  claim tracker.blob_count <= tracker.above.count
+
+  ledger.sound_is_in_order(tracker.ledger)
+  spec names = tracker.ledger.groups.names
+  pigeonhole(
+    tracker.blobs[..tracker.blob_count],
+    blob => blob.origin.at,
+    names[names.size - tracker.above.count..],
+  )
+}
+
+// ---- Why each step keeps the ledger true ----
 
 proof fn starts_row(before: Tracker, after: Tracker, number: u64, seen_at: Micros) {
   spec runs = after.current.used_runs()
@@ -261,7 +302,7 @@ proof fn starts_blob(tracker: Tracker, piece: Grain, blob: Blob) {
   require blob.grain == piece,
     blob.origin.at == next,
     takes_in_next(blob.outline, empty_outline, book)
-  require blob.outline.is_measurable()
+  require blob.fits(tracker.picture().width)
 
   spec later = book.with_next_in(next)
   claim later.is_sound() and later.groups == book.groups and blob.is_open(later)
@@ -284,7 +325,7 @@ proof fn grows_blob(tracker: Tracker, root: Size, piece: Grain, grown: Blob) {
   spec blob = tracker.blobs[root]
 
   require grown.origin == blob.origin, picture.is_union(grown.grain, blob.grain, piece)
-  require takes_in_next(grown.outline, blob.outline, book)
+  require takes_in_next(grown.outline, blob.outline, book), grown.fits(tracker.picture().width)
 
   spec later = book.with_next_in(blob.origin.at)
   claim later.is_sound() and grown.is_open(later)
