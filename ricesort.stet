@@ -1,6 +1,9 @@
 // Sorts rice as it pours past a line camera. The firmware owns the camera, the clock and the
 // valves. It pushes each row of pixels, and fires the puffs that come back.
 
+// A panic would abort the firmware, so a release has to prove each index and sum, even in new code.
+must only panic explicitly
+
 import ./src/calipers { Calipers }
 import ./src/grain { Grain, Micros, no_grain }
 import ./src/ledger

@@ -11,7 +11,7 @@ pub const directions = 16
 const unit = 4096
 
 fn in_units(x: F64) -> i16 {
-  i16((x * F64(unit)).round().to_int() else panic("x is within 1 of 0"))
+  i16((x * F64(unit)).round().to_int(-unit, unit) else panic("x is within 1 of 0"))
 }
 
 // A grain that lies midway between two directions spans only 4,076 units for each micrometer of its

@@ -77,6 +77,7 @@ pub type Tracker {
   // For claims, all that has been seen and reported.
   pub readonly ledger: ProofOnly<Ledger>,
 }
+  claim @finished_count <= @finished.size
 
 pub fn Tracker.new(width: u16, levels: Levels, calipers: Calipers) -> Tracker {
   claim result.is_valid() and result.levels == levels

@@ -28,6 +28,7 @@ pub spec fn is_right(verdict: Verdict, setup: Setup, now: Int) -> Bool {
 }
 
 pub fn decide(grain: Grain, setup: Setup, now: Micros) -> Verdict {
+  proved require setup.jets.count > 0, grain.fits(setup.camera.width)
   claim result.grain == grain and is_right(result, setup, now)
 
   outcome: Outcome = match judge.judge(grain, setup.limits) {

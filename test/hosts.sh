@@ -2,7 +2,8 @@
 # Builds the library for C, and runs the callers in hosts/c. It runs in the package's folder.
 set -eu
 
-stet build --lib c ricesort.stet -o dist/c
+# Only a release checks the `must` lines about panics, so this can't be a plain build.
+stet release ricesort.stet --lib c -o dist/c
 
 compile() {
   program=$1
