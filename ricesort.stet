@@ -155,6 +155,10 @@ export fn Sorter.tally(self) -> Tally { @counts }
 export fn Sorter.obstruction(self) -> Grain? {
   claim never allocates
   claim never panics
+  spec book = @tracker.ledger
+  claim (result is none)
+    == book.is_all_in_view_since(@tracker.picture().seen_at - @setup.jets.travel_time)
+  claim if result is some(dirt) { book.is_oldest_in_view(dirt) }
 
   oldest = try @tracker.oldest_in_view()
   if oldest.last_seen - oldest.first_seen > @setup.jets.travel_time { oldest } else { none }

@@ -30,6 +30,19 @@ pub spec fn Ledger.is_in_view(self, name: Int) -> Bool {
   @groups.reaches_line(name, @groups.picture.latest_line())
 }
 
+// Nothing that's still in view was seen before this time.
+pub spec fn Ledger.is_all_in_view_since(self, time: Int) -> Bool {
+  every at, piece in @groups.picture.pieces {
+    if @groups.names.get(at) is some(name) and @is_in_view(name) { piece.seen_at >= time }
+  }
+}
+
+// It's all that has been seen of something that's in view, and nothing in view is older.
+pub spec fn Ledger.is_oldest_in_view(self, grain: Grain) -> Bool {
+  @is_all_in_view_since(grain.first_seen)
+    and any name in 0..@groups.names.size { @is_in_view(name) and @groups.adds_up_to(name, grain) }
+}
+
 pub spec fn Ledger.has_no_repeats(self) -> Bool {
   every j in 0..@reports.size {
     every i in 0..j { @reports[i].name != @reports[j].name }

@@ -46,9 +46,9 @@ pub spec fn Picture.with_gap(self) -> Picture {
 
 pub spec fn Picture.latest_line(self) -> Int { @was_seen.size - 1 }
 
-// A row with this number can follow the latest, with no gap.
-pub spec fn Picture.goes_on_with(self, number: u64) -> Bool {
-  not @is_gap(@latest_line()) and number > @number
+// A row with this number and time can follow the latest, with no gap.
+pub spec fn Picture.goes_on_with(self, number: u64, seen_at: Micros) -> Bool {
+  not @is_gap(@latest_line()) and number > @number and seen_at > @seen_at
 }
 
 pub spec fn Picture.is_gap(self, line: Int) -> Bool {

@@ -119,7 +119,13 @@ pub fn Tracker.finished_grains(self) -> [Grain] { @finished[..@finished_count] }
 // What has been seen so far of the grain that has been in view for longest.
 pub fn Tracker.oldest_in_view(self) -> Grain? {
   proved require @is_valid()
+  claim if result is some(oldest) {
+    @ledger.is_oldest_in_view(oldest) and oldest.last_seen == @picture().seen_at
+  } else {
+    every name in @ledger.groups.names { not @ledger.is_in_view(name) }
+  }
 
+  proof first_blob_is_oldest(self)
   if @blob_count == 0 { none } else { @measured(0) }
 }
 
@@ -133,7 +139,7 @@ pub fn Tracker.add_row(
   is_after_gap: Bool,
 ) {
   proved require @is_valid(), pixels.size == @picture().width
-  proved require is_after_gap or @picture().goes_on_with(number)
+  proved require is_after_gap or @picture().goes_on_with(number, seen_at)
   spec earlier = if is_after_gap { (old self).picture().with_gap() } else { (old self).picture() }
   claim never panics except [count_is_full]
   claim @is_valid()
@@ -372,7 +378,7 @@ fn Tracker.finish_absent(edit self, row: u64) {
 
     invariant are_in_order(@blobs[..kept])
     invariant every k in 0..kept {
-      every j in at..@blob_count { @blobs[k].origin.at < was[j].origin.at }
+      every j in at..@blob_count { @blobs[k].is_older_than(was[j]) }
     }
 
     invariant every k in 0..at {

@@ -33,13 +33,19 @@ spec fn Blob.fits(self, width: Int) -> Bool { @grain.fits(width) and @outline.is
 spec fn Blob.is_open(self, book: Ledger) -> Bool {
   book.is_open(@origin.at, @grain, @outline)
     and @fits(book.groups.picture.width)
+    and @grain.first_seen <= @grain.last_seen <= book.groups.picture.seen_at
+    and (@grain.last_seen == book.groups.picture.seen_at) == book.is_in_view(@origin.at)
     and @grain.last_row <= book.groups.picture.number
     and (@grain.last_row == book.groups.picture.number) == book.is_in_view(@origin.at)
 }
 
+spec fn Blob.is_older_than(self, other: Blob) -> Bool {
+  @origin.at < other.origin.at and @grain.first_seen <= other.grain.first_seen
+}
+
 spec fn are_in_order(blobs: [Blob]) -> Bool {
   every j in 0..blobs.size {
-    every i in 0..j { blobs[i].origin.at < blobs[j].origin.at }
+    every i in 0..j { blobs[i].is_older_than(blobs[j]) }
   }
 }
 
@@ -92,6 +98,7 @@ spec fn Tracker.is_root(self, blob: Int) -> Bool {
 spec fn Tracker.is_forest(self) -> Bool {
   @has_room() and are_in_order(@blobs[..@blob_count]) and every at in 0..@blob_count {
     0 <= @blobs[at].origin.at < @ledger.placed
+      and @blobs[at].grain.first_seen <= @picture().seen_at
       and @parents[at] <= at
       and @is_owner(@parents[at], @blobs[at].origin.at)
       and (@parents[at] == at) == @is_root(at)
@@ -136,7 +143,9 @@ spec fn Tracker.is_in_row_with(self, owned: Int) -> Bool {
     and @above.is_line_of(shown, @above_at(), shown.latest_line() - 1)
     and @current.is_line_of(shown, @current_at(), shown.latest_line())
     and (every at in @current_at()..shown.pieces.size {
-      shown.pieces[at].number == shown.number and shown.pieces[at].y == @y
+      shown.pieces[at].number == shown.number
+        and shown.pieces[at].seen_at == shown.seen_at
+        and shown.pieces[at].y == @y
     })
     and (every at in 0..@above.count { @is_owner(@above.owners[at], @above_at() + at) })
     and every at in 0..owned { @is_owner(@current.owners[at], @current_at() + at) }
@@ -214,12 +223,38 @@ proof fn blobs_are_few(tracker: Tracker) {
   )
 }
 
+// ---- Why the first blob is the oldest ----
+
+proof fn first_blob_is_oldest(tracker: Tracker) {
+  spec (book, blobs) = (tracker.ledger, tracker.blobs)
+
+  require tracker.is_valid()
+
+  claim if tracker.blob_count == 0 {
+    every name in book.groups.names { not book.is_in_view(name) }
+  } else {
+    book.is_oldest_in_view(blobs[0].grain)
+  }
+
+  ledger.sound_is_in_order(book)
+  prove every k in 0..tracker.blob_count {
+    book.groups.adds_up_to(blobs[k].origin.at, blobs[k].grain)
+  }
+
+  prove every name in book.groups.names {
+    if book.is_in_view(name) {
+      any k in 0..tracker.blob_count { blobs[k].origin.at == name }
+    }
+  }
+}
+
 // ---- Why each step keeps the ledger true ----
 
 proof fn starts_row(before: Tracker, after: Tracker, number: u64, seen_at: Micros) {
   spec runs = after.current.used_runs()
 
-  require before.is_valid(), before.blob_count == 0 or number > before.picture().number
+  require before.is_valid(),
+    before.blob_count == 0 or before.picture().goes_on_with(number, seen_at)
   require after == Tracker { ..before, current: after.current, ledger: after.ledger }
   require after.ledger == before.ledger.with_row(runs, number, seen_at)
   require after.has_room(), scan.are_apart(runs, before.picture().width)
