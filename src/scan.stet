@@ -81,6 +81,8 @@ pub simd fn find_runs(pixels: [Pixel], levels: Levels, edit runs: [Run]) -> Size
   // The last block is short, or empty. Its missing pixels count as backdrop, and end the last run.
   for at in 0..=pixels.size by block_size {
     invariant count <= runs.size and runs.size == old runs.size
+
+    // All the rice before this block is in the runs so far, or in the one that hasn't ended.
     invariant is_scanned_to(at, runs[..count], is_in_run, start, pixels, levels)
     invariant discolored_so_far == stains_before(at, pixels, levels)
     invariant discolored_at_start == stains_before(start, pixels, levels)

@@ -159,6 +159,7 @@ pub fn Tracker.add_row(
   spec at_start = @ledger
   var first_above: Size = 0
   for at in 0..@current.count {
+    // The runs before this one have their blobs, and the forest agrees with the ledger.
     invariant @is_in_row() and @placed_runs() == at
     invariant @picture() == at_start.groups.picture and @ledger.reports == at_start.reports
     invariant first_above <= @above.count
@@ -212,19 +213,7 @@ pub fn Tracker.cut_off(edit self) {
   proof ledger.sound_is_in_order(@ledger)
   @ledger = proof_only(@ledger.with_gap())
   for at in 0..@blob_count {
-    invariant @ledger.is_sound() and @ledger.placed == (old @ledger).placed
-    invariant @ledger.groups == (old @ledger).with_gap().groups
-    invariant @finished_count == at and @has_room()
-    invariant @ledger.grains() == (old @ledger).grains() + @finished_grains()
-    invariant every grain in @finished_grains() { grain.is_cut_off }
-    invariant every k in at..@blob_count { @blobs[k] == (old @blobs)[k] }
-    invariant every k in 0..@blob_count {
-      @ledger.is_reported((old @blobs)[k].origin.at) == (k < at)
-    }
-
-    invariant every name in 0..@ledger.placed {
-      if (old @ledger).is_reported(name) { @ledger.is_reported(name) }
-    }
+    invariant @has_cut_off(at, old self)
 
     proof ledger.gap_cuts(old @ledger, @blobs[at].origin.at, @blobs[at].grain, @blobs[at].outline)
     @blobs[at].grain.is_cut_off = true
@@ -250,6 +239,8 @@ fn Tracker.join_touching(edit self, first_above: Size, run: Run) -> Size? {
   for at in first_above..@above.count {
     invariant @is_in_row() and @has_only_merged_since(old self)
     invariant (joined is none) == (at == first_above)
+
+    // All the runs above that have been looked at are now in one group.
     invariant if joined is some(home) {
       @is_linked_root(home) and every k in first_above..at {
         @ledger.groups.names[@above_at() + k] == @blobs[home].origin.at
@@ -362,33 +353,10 @@ fn Tracker.finish_absent(edit self, row: u64) {
     ledger.unreported_is_recent(@ledger, @blobs[k].origin.at)
   }
 
-  spec (was, names) = (@blobs, @ledger.groups.names)
+  spec names = @ledger.groups.names
   var kept: Size = 0
   for at in 0..@blob_count {
-    invariant @ledger.is_sound() and @has_reported_since(old self) and @has_room() and kept <= at
-    invariant @above.count == 0 or @finished_count <= at
-    invariant every k in at..@blob_count { @blobs[k] == was[k] }
-    invariant every k in at..@blob_count {
-      if @parents[k] == k { not @ledger.is_reported(was[k].origin.at) }
-    }
-
-    invariant every k in 0..kept {
-      @blobs[k].is_open(old @ledger) and @ledger.is_in_view(@blobs[k].origin.at)
-    }
-
-    invariant are_in_order(@blobs[..kept])
-    invariant every k in 0..kept {
-      every j in at..@blob_count { @blobs[k].is_older_than(was[j]) }
-    }
-
-    invariant every k in 0..at {
-      name = names[was[k].origin.at]
-      if (old @ledger).is_in_view(name) {
-        @moved_to[k] < kept and @blobs[@moved_to[k]].origin.at == name
-      } else {
-        @ledger.is_reported(name)
-      }
-    }
+    invariant @has_packed(at, kept, old self)
 
     parent = @parents[at]
     if parent != at {

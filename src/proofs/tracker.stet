@@ -186,6 +186,56 @@ spec fn Tracker.is_home_of_next(self, home: Size?) -> Bool {
   }
 }
 
+// ---- Partway through finishing blobs ----
+
+// A gap has come, and the first `done` blobs have been reported as cut off.
+spec fn Tracker.has_cut_off(self, done: Int, before: Tracker) -> Bool {
+  before.is_valid()
+    and @ledger.is_sound()
+    and @has_room()
+    and @ledger.groups == before.ledger.with_gap().groups
+    and @ledger.placed == before.ledger.placed
+    and @finished_count == done
+    and @ledger.grains() == before.ledger.grains() + @finished[..done]
+    and (every grain in @finished[..done] { grain.is_cut_off })
+    and (every at in done..before.blob_count { @blobs[at] == before.blobs[at] })
+    and (every at in 0..before.blob_count {
+      @ledger.is_reported(before.blobs[at].origin.at) == (at < done)
+    })
+    and every name in 0..@ledger.placed {
+      if before.ledger.is_reported(name) { @ledger.is_reported(name) }
+    }
+}
+
+// A row has ended, and the group of each of the first `done` blobs has been reported, or else is
+// among the first `kept`, where `moved_to` says. The other blobs are as they were.
+spec fn Tracker.has_packed(self, done: Int, kept: Int, before: Tracker) -> Bool {
+  (book, was) = (before.ledger, before.blobs)
+  before.is_forest()
+    and @ledger.is_sound()
+    and @has_room()
+    and @has_reported_since(before)
+    and 0 <= kept <= done <= before.blob_count
+    and (before.above.count == 0 or @finished_count <= done)
+    and are_in_order(@blobs[..kept])
+    and (every at in 0..kept {
+      @blobs[at].is_open(book) and book.is_in_view(@blobs[at].origin.at)
+    })
+    and (every at in done..before.blob_count {
+      @blobs[at] == was[at]
+        and (before.parents[at] != at or not @ledger.is_reported(was[at].origin.at))
+        and every k in 0..kept { @blobs[k].is_older_than(was[at]) }
+    })
+    and every at in 0..done {
+      name = book.groups.names[was[at].origin.at]
+      if book.is_in_view(name) {
+        @moved_to[at] < kept and @blobs[@moved_to[at]].origin.at == name
+      } else {
+        @ledger.is_reported(name)
+      }
+    }
+}
+
 // ---- Why there's always room for another blob ----
 
 // Where a run starts. After the last, it's where one could start if the row were longer.
