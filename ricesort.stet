@@ -60,7 +60,6 @@ export fn Sorter.new(setup: Setup) -> Sorter fails BadSetup {
   camera = setup.camera
   levels = Levels(camera.backdrop, setup.limits.min_whiteness)
   tracker = Tracker(camera.width, levels, Calipers(camera.pixel_width, camera.row_height))
-  proof ledger.settled_is_right(tracker.ledger)
   Sorter {
     setup,
     tracker,

@@ -130,7 +130,6 @@ pub fn Calipers.measure(self, outline: Outline) -> (Int, Int) {
 
   var longest = Int.min_value(), shortest = Int.max_value()
   for d in 0..directions {
-    invariant every k in 0..d { shortest <= outline.high[k] - outline.low[k] <= longest }
     invariant if d == 0 {
       longest == Int.min_value() and shortest == Int.max_value()
     } else {

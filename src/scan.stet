@@ -80,8 +80,6 @@ pub simd fn find_runs(pixels: [Pixel], levels: Levels, edit runs: [Run]) -> Size
 
   // The last block is short, or empty. Its missing pixels count as backdrop, and end the last run.
   for at in 0..=pixels.size by block_size {
-    invariant count <= runs.size and runs.size == old runs.size
-
     // All the rice before this block is in the runs so far, or in the one that hasn't ended.
     invariant is_scanned_to(at, runs[..count], is_in_run, start, pixels, levels)
     invariant discolored_so_far == stains_before(at, pixels, levels)
@@ -90,7 +88,6 @@ pub simd fn find_runs(pixels: [Pixel], levels: Levels, edit runs: [Run]) -> Size
     (rice, discolored) = classify(pixels[at..], levels)
     var edges = rice ^ ((rice <<% 1) | u32(Int(is_in_run)))
     spec var done = 0
-    proof first_edges(rice, is_in_run, at, pixels, levels)
     while edges != 0 {
       invariant count <= runs.size and runs.size == old runs.size and 0 <= done <= 32
       invariant is_scanned_to(at + done, runs[..count], is_in_run, start, pixels, levels)
@@ -111,7 +108,6 @@ pub simd fn find_runs(pixels: [Pixel], levels: Levels, edit runs: [Run]) -> Size
       )
       proof counts_stains(discolored, bit, at, pixels, levels)
       discolored_here = discolored_so_far + (discolored & ((u32(1) << bit) - 1)).count_ones()
-      spec before = runs[..count]
       if is_in_run {
         proof stains_between(start, at + bit, pixels, levels)
         runs[count] = Run {
@@ -121,10 +117,7 @@ pub simd fn find_runs(pixels: [Pixel], levels: Levels, edit runs: [Run]) -> Size
         }
 
         count += 1
-        prove runs[..count] == before + [runs[count - 1]]
-        proof ends_run(before, runs[count - 1], pixels, levels)
       } else {
-        proof starts_run(at + bit, before, start, pixels, levels)
         (start, discolored_at_start) = (at + bit, discolored_here)
       }
 
@@ -133,7 +126,6 @@ pub simd fn find_runs(pixels: [Pixel], levels: Levels, edit runs: [Run]) -> Size
       spec done = bit + 1
     }
 
-    proof no_edges_left(done, at, pixels, levels)
     proof passes_level_pixels(at + done, at + 32, runs[..count], is_in_run, start, pixels, levels)
     proof counts_stains(discolored, 32, at, pixels, levels)
     discolored_so_far += discolored.count_ones()
@@ -147,24 +139,17 @@ inline fn classify(pixels: [Pixel], levels: Levels) -> (u32, u32) {
   claim every k in 0..32 { has_bit32(result.0, k) == is_rice_at(pixels, levels, k) }
   claim every k in 0..32 { has_bit32(result.1, k) == is_dark_at(pixels, levels, k) }
 
-  proof zero_has_no_bits()
   var rice: u32 = 0, dark: u32 = 0
   if pixels.size >= block_size {
     // A fixed count lets this loop become vector code.
     for k in 0..block_size {
       invariant are_masks_to(k, rice, dark, pixels, levels)
 
-      proof set_bit_if32(rice, k, is_rice_at(pixels, levels, k))
-      proof set_bit_if32(dark, k, is_dark_at(pixels, levels, k))
       rice |= if levels.is_rice(pixels[k]) { u32(1) << k } else { 0 }
       dark |= if levels.is_dark(pixels[k]) { u32(1) << k } else { 0 }
     }
   } else {
     for k, pixel in pixels {
-      invariant are_masks_to(k, rice, dark, pixels, levels)
-
-      proof set_bit_if32(rice, k, is_rice_at(pixels, levels, k))
-      proof set_bit_if32(dark, k, is_dark_at(pixels, levels, k))
       if levels.is_rice(pixel) { rice |= u32(1) << k }
       if levels.is_dark(pixel) { dark |= u32(1) << k }
     }

@@ -3,6 +3,8 @@
 //
 // Only the latest row's runs are kept. Each belongs to a blob, which is all that has been seen of a
 // grain so far. A run that touches two blobs shows that they're one grain, and they're merged.
+//
+// Each step is also written in a ledger, which exists only for the proofs.
 
 part proofs/tracker
 
@@ -83,8 +85,6 @@ pub fn Tracker.new(width: u16, levels: Levels, calipers: Calipers) -> Tracker {
   claim result.is_valid() and result.levels == levels
   claim result.ledger == ledger.empty_ledger(width, calipers)
 
-  proof ledger.starts_settled(width, calipers)
-
   // A run only starts a blob if it touches no run above. So even if both rows' runs were laid in
   // one row, the old blobs and the new ones would be apart, and there can't be more than a row has
   // runs.
@@ -129,8 +129,8 @@ pub fn Tracker.oldest_in_view(self) -> Grain? {
   if @blob_count == 0 { none } else { @measured(0) }
 }
 
-// Takes the next row, whose number has to be higher than the last one's. `is_after_gap` says that
-// the row just before it wasn't seen.
+// Takes the next row, whose number and time have to be higher than the last one's. `is_after_gap`
+// says that the row just before it wasn't seen.
 pub fn Tracker.add_row(
   edit self,
   number: u64,
@@ -162,11 +162,7 @@ pub fn Tracker.add_row(
     // The runs before this one have their blobs, and the forest agrees with the ledger.
     invariant @is_in_row() and @placed_runs() == at
     invariant @picture() == at_start.groups.picture and @ledger.reports == at_start.reports
-    invariant first_above <= @above.count
     invariant @leaves_room(first_above, at, @blob_count - between_rows.blob_count)
-    invariant every k in 0..first_above {
-      every j in at..@current.count { @above.runs[k].end < @current.runs[j].start }
-    }
 
     run = @current.runs[at]
     piece = Grain {
@@ -186,7 +182,6 @@ pub fn Tracker.add_row(
     while first_above < @above.count and @above.runs[first_above].end < run.start {
       invariant first_above <= @above.count
       invariant @leaves_room(first_above, at, @blob_count - between_rows.blob_count)
-      invariant every k in 0..first_above { @above.runs[k].end < run.start }
 
       first_above += 1
     }
@@ -301,9 +296,9 @@ fn Tracker.find(edit self, blob: Size) -> Size {
   claim @is_in_row()
   claim @is_root(result) and @is_owner(result, @blobs[blob].origin.at)
 
-  proof ledger.sound_is_in_order(@ledger)
   var at = blob
   while @parents[at] < at {
+    // A shortcut stays within a group, so it never changes which root a blob has.
     invariant @is_in_row() and @is_owner(at, @blobs[blob].origin.at)
     decreases at
 
@@ -349,8 +344,6 @@ fn Tracker.finish_absent(edit self, row: u64) {
   proof ledger.sound_is_in_order(@ledger)
   prove every k in 0..@blob_count {
     if @above.count == 0 and @parents[k] == k { @ledger.is_in_view(@blobs[k].origin.at) }
-  } by {
-    ledger.unreported_is_recent(@ledger, @blobs[k].origin.at)
   }
 
   spec names = @ledger.groups.names
@@ -370,13 +363,7 @@ fn Tracker.finish_absent(edit self, row: u64) {
     }
   }
 
-  prove every k in 0..kept { not @ledger.is_reported(@blobs[k].origin.at) } by {
-    ledger.in_view_is_unreported(@ledger, @blobs[k].origin.at)
-  }
-
-  prove every k in 0..@above.count {
-    @ledger.is_reported(names[@above_at() + k]) or @ledger.is_in_view(names[@above_at() + k])
-  }
+  prove every k in 0..kept { not @ledger.is_reported(@blobs[k].origin.at) }
 
   proof ledger.settles(@ledger)
   prove every k in 0..@current.count {
@@ -412,7 +399,6 @@ fn Tracker.finish(edit self, at: Size) {
     outline: blob.outline,
   }
 
-  prove @ledger.groups.adds_up_to(report.name, report.grain)
   proof ledger.report_keeps_sound(@ledger, report)
   @ledger = proof_only(@ledger.with_report(report))
   @finished_count += 1

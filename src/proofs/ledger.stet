@@ -41,10 +41,6 @@ pub spec fn Ledger.is_settled(self) -> Bool {
     and every name in @groups.names { @is_reported(name) or @is_in_view(name) }
 }
 
-pub proof fn starts_settled(width: Int, calipers: Calipers) {
-  claim empty_ledger(width, calipers).is_settled()
-}
-
 pub proof fn settled_is_right(ledger: Ledger) {
   require ledger.is_settled()
   claim ledger.has_each_grain_once_and_whole()
@@ -83,7 +79,6 @@ pub proof fn row_spares(
   claim later.groups.has(name, name) and later.groups.is_described(name, grain, outline)
   claim not later.is_in_view(name)
 
-  sound_is_in_order(ledger)
   picture.stays_described(ledger.groups, later.groups, name, grain, outline)
   prove later.groups.is_cut_off(name) == ledger.groups.is_cut_off(name)
 }
@@ -95,10 +90,6 @@ pub proof fn row_keeps_sound(ledger: Ledger, runs: [Run], number: u64, seen_at: 
   claim later.is_sound()
 
   spec (pieces, more) = (ledger.groups.picture.pieces, later.groups.picture.pieces)
-  sound_is_in_order(ledger)
-  prove every at in 0..pieces.size { are_linked(more, later.groups.names[at], at) } by {
-    picture.links_last(pieces, more, ledger.groups.names[at], at)
-  }
 
   prove every at in pieces.size..more.size { are_linked(more, at, at) } by {
     picture.links_itself(more, at)
@@ -108,10 +99,6 @@ pub proof fn row_keeps_sound(ledger: Ledger, runs: [Run], number: u64, seen_at: 
     report.is_true_of(later.groups) and not later.is_in_view(report.name)
   } by {
     row_spares(ledger, runs, number, seen_at, report.name, report.grain, report.outline)
-  }
-
-  prove every at in pieces.size..more.size {
-    later.groups.has(at, at) and later.groups.reaches_line(at, ledger.groups.picture.latest_line())
   }
 }
 
@@ -129,10 +116,7 @@ pub proof fn gap_cuts(ledger: Ledger, name: Int, grain: Grain, outline: Outline)
   claim ledger.with_gap().groups.is_described(name, Grain { ..grain, is_cut_off }, outline)
   claim not ledger.with_gap().is_in_view(name)
 
-  sound_is_in_order(ledger)
   picture.stays_described(ledger.groups, ledger.with_gap().groups, name, grain, outline)
-  prove ledger.with_gap().groups.is_cut_off(name)
-    == (ledger.groups.is_cut_off(name) or ledger.is_in_view(name))
 }
 
 pub proof fn gap_keeps_sound(ledger: Ledger) {
@@ -173,7 +157,6 @@ pub proof fn merge_spares(
   claim later.reaches_line(name, line) == groups.reaches_line(name, line)
 
   picture.stays_described(groups, later, name, grain, outline)
-  prove later.is_cut_off(name) == groups.is_cut_off(name)
 }
 
 // The group is linked to the next piece, and has every earlier piece that touches that one.
@@ -254,18 +237,7 @@ pub proof fn placing_keeps_sound(ledger: Ledger, name: Int) {
   require not ledger.is_reported(name), not ledger.is_reported(ledger.placed)
   claim ledger.with_next_in(name).is_sound()
 
-  sound_is_in_order(ledger)
   merge_keeps(ledger, name, ledger.placed)
-}
-
-pub proof fn in_view_is_unreported(ledger: Ledger, name: Int) {
-  require ledger.is_sound(), ledger.is_in_view(name)
-  claim not ledger.is_reported(name)
-}
-
-pub proof fn unreported_is_recent(ledger: Ledger, name: Int) {
-  require ledger.is_sound(), ledger.groups.has(name, name), not ledger.is_reported(name)
-  claim ledger.groups.reaches_line(name, ledger.groups.picture.latest_line() - 1)
 }
 
 // ---- Reporting a group ----
@@ -283,8 +255,6 @@ pub proof fn report_keeps_sound(ledger: Ledger, report: Report) {
   claim every name in 0..ledger.groups.names.size {
     later.is_reported(name) == (ledger.is_reported(name) or name == report.name)
   }
-
-  prove later.reports[ledger.reports.size] == report
 }
 
 // The ledger is settled once all that has just left the view has been reported.

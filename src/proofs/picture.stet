@@ -44,15 +44,6 @@ pub proof fn links_on(pieces: [Piece], a: Int, b: Int, c: Int) {
   }
 }
 
-pub proof fn links_last(pieces: [Piece], more: [Piece], a: Int, b: Int) {
-  require are_linked(pieces, a, b), pieces.is_prefix_of(more)
-  claim are_linked(more, a, b)
-
-  prove every path: Path {
-    if path.leads(a, b, pieces) { path.leads(a, b, more) }
-  }
-}
-
 // No two of the first `end` pieces touch and yet have different names.
 pub spec fn Groups.are_joined_to(self, end: Int) -> Bool {
   end <= @names.size and end <= @picture.pieces.size and every j in 0..end {
@@ -162,7 +153,6 @@ pub proof fn stays_described(
 
   same_total(groups, later, name, piece => piece.run.end - piece.run.start)
   same_total(groups, later, name, piece => piece.run.discolored)
-  prove later.adds_up_to(name, Grain { ..grain, is_cut_off: later.is_cut_off(name) })
   prove every d in 0..directions { later.spans(name, d, outline.low[d], outline.high[d]) } by {
     prove groups.spans(name, d, outline.low[d], outline.high[d])
   }

@@ -27,17 +27,6 @@ spec fn are_edges_from(done: Int, edges: u32, at: Int, pixels: [Pixel], levels: 
   }
 }
 
-proof fn first_edges(rice: u32, is_in_run: Bool, at: Int, pixels: [Pixel], levels: Levels) {
-  require every k in 0..32 { has_bit32(rice, k) == is_rice_at(pixels, levels, at + k) }
-  require is_in_run == is_rice_at(pixels, levels, at - 1)
-  claim are_edges_from(0, rice ^ ((rice <<% 1) | u32(Int(is_in_run))), at, pixels, levels)
-
-  prove every k in 0..32 {
-    has_bit32(rice ^ ((rice <<% 1) | u32(Int(is_in_run))), k)
-      == (has_bit32(rice, k) != if k == 0 { is_in_run } else { has_bit32(rice, k - 1) })
-  } by bits
-}
-
 proof fn lowest_bit(mask: u32) {
   require mask != 0
   claim has_bit32(mask, mask.trailing_zeros()) by bits
@@ -59,19 +48,6 @@ proof fn next_edge(done: Int, edges: u32, at: Int, pixels: [Pixel], levels: Leve
   claim are_edges_from(bit + 1, edges & (edges - 1), at, pixels, levels)
 
   lowest_bit(edges)
-  prove every x in at + done..at + bit {
-    not has_bit32(edges, x - at) and not is_edge(pixels, levels, x)
-  }
-}
-
-proof fn no_edges_left(done: Int, at: Int, pixels: [Pixel], levels: Levels) {
-  require 0 <= done, are_edges_from(done, 0, at, pixels, levels)
-  claim every x in at + done..at + 32 { not is_edge(pixels, levels, x) }
-
-  zero_has_no_bits()
-  prove every x in at + done..at + 32 {
-    not has_bit32(0, x - at) and not is_edge(pixels, levels, x)
-  }
 }
 
 // ---- Stains ----
@@ -94,7 +70,7 @@ spec fn ones_below(n: Int, mask: u32) -> Int {
 
 proof fn one_more_bit(mask: u32, n: Int) {
   require 0 <= n < 32
-  claim ones_below(n + 1, mask) == ones_below(n, mask) + Int(has_bit32(mask, n)) by { cases n }
+  claim ones_below(n + 1, mask) == ones_below(n, mask) + Int(has_bit32(mask, n))
 }
 
 proof fn counts_stains(dark: u32, n: Int, at: Int, pixels: [Pixel], levels: Levels) {
@@ -149,21 +125,4 @@ proof fn passes_level_pixels(
   claim is_scanned_to(to, runs, is_in_run, start, pixels, levels)
 
   prove every x in from - 1..to { is_rice_at(pixels, levels, x) == is_in_run }
-}
-
-proof fn starts_run(x: Int, runs: [Run], start: Int, pixels: [Pixel], levels: Levels) {
-  require is_scanned_to(x, runs, false, start, pixels, levels), is_edge(pixels, levels, x)
-  claim is_scanned_to(x + 1, runs, true, x, pixels, levels)
-}
-
-proof fn ends_run(runs: [Run], run: Run, pixels: [Pixel], levels: Levels) {
-  require is_scanned_to(run.end, runs, true, run.start, pixels, levels)
-  require is_edge(pixels, levels, run.end), is_rice_run(run, pixels, levels)
-  claim is_scanned_to(run.end + 1, runs + [run], false, run.start, pixels, levels)
-
-  prove every k in 0..run.start {
-    if covers(runs, k) { covers(runs + [run], k) }
-  }
-
-  prove (runs + [run])[runs.size] == run
 }

@@ -264,7 +264,6 @@ proof fn blobs_are_few(tracker: Tracker) {
   require tracker.is_valid()
   claim tracker.blob_count <= tracker.above.count
 
-  ledger.sound_is_in_order(tracker.ledger)
   spec names = tracker.ledger.groups.names
   pigeonhole(
     tracker.blobs[..tracker.blob_count],
@@ -311,7 +310,6 @@ proof fn starts_row(before: Tracker, after: Tracker, number: u64, seen_at: Micro
 
   claim after.is_in_row() and after.placed_runs() == 0
 
-  ledger.sound_is_in_order(before.ledger)
   ledger.row_keeps_sound(before.ledger, runs, number, seen_at)
   prove every at in 0..before.blob_count { before.blobs[at].is_open(after.ledger) } by {
     spec blob = before.blobs[at]
@@ -394,9 +392,6 @@ proof fn starts_blob(tracker: Tracker, piece: Grain, blob: Blob) {
 
   ledger.sound_is_in_order(book)
   prove book.groups.has(next, next) and book.is_in_view(next)
-  ledger.in_view_is_unreported(book, next)
-  picture.links_itself(tracker.picture().pieces, next)
-  ledger.placing_keeps_sound(book, next)
   picture.lone_piece(book.groups, next, piece)
   prove later.groups == book.groups
 }
@@ -419,9 +414,6 @@ proof fn grows_blob(tracker: Tracker, root: Size, piece: Grain, grown: Blob) {
   }
 
   spec name = blob.origin.at
-  ledger.sound_is_in_order(book)
-  prove book.groups.has(next, next) and book.is_in_view(next)
-  ledger.in_view_is_unreported(book, next)
   ledger.placing_keeps_sound(book, name)
   spares_others(tracker, name, next)
   picture.lone_piece(book.groups, next, piece)
