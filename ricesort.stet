@@ -78,7 +78,7 @@ export fn Sorter.push_row(edit self, number: u64, pixels: [Pixel], seen_at: Int,
   claim never allocates
   claim terminates
 
-  // No index is ever out of range. Only a count can overflow, and that takes decades.
+  // No index is ever out of range. Only a count can overflow, and that takes years.
   claim never panics except [tracker.count_is_full, Tally.add, Tally.add_reason]
   claim fails == not (old self).accepts(number, pixels.size, seen_at, now)
   claim if fails :wrong_width { pixels.size != @setup.camera.width }

@@ -14,7 +14,7 @@ import ./ledger { Ledger, Report }
 import ./picture { Picture, are_linked, touch }
 import ./scan { Levels, Pixel, Run }
 
-// This is the only way that tracking can panic. Either count takes decades to fill.
+// This is the only way that tracking can panic. Either count takes years to fill.
 fn count_is_full() -> never {
   panic("too many rows since the last gap, or pixels in one blob")
 }

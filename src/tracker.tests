@@ -147,3 +147,21 @@ test "the most crowded rows fit" {
 
   expect track(picture) == flood_all(picture)
 }
+
+// No claim says when `count_is_full` may be called, so these check that it isn't early.
+test "a grain in the last row that fits is tracked like any other" {
+  var tracker = Tracker(3, Levels(backdrop, 150), Calipers(100, 120))
+  tracker.add_row(0, 0, [backdrop, backdrop, backdrop], true)
+  tracker.y = tracker.calipers.max_y - 1
+  tracker.add_row(1, 50, [backdrop, white, backdrop], false)
+  tracker.add_row(2, 100, [backdrop, backdrop, backdrop], false)
+  expect tracker.finished_grains() == track(["...", ".#.", "..."])
+}
+
+test "a blob can grow to 2^56 pixels" {
+  var tracker = Tracker(3, Levels(backdrop, 150), Calipers(100, 120))
+  tracker.add_row(0, 0, [backdrop, white, backdrop], true)
+  tracker.blobs[0].grain.pixels = (1 << 56) - 1
+  tracker.add_row(1, 50, [backdrop, white, backdrop], false)
+  expect tracker.oldest_in_view() is some(dirt) and dirt.pixels == 1 << 56
+}
