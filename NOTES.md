@@ -29,5 +29,6 @@
 - `stop` keeps the tally. To change a limit or clear the tally, make a new sorter.
 - A travel time that's too short for the rice isn't refused. Those rejects show up as misses.
 - An obstruction is anything that has been in view for longer than the travel time.
-- Outlines are measured from the last lost row or `stop`. With rows 125 micrometers apart, that arithmetic
-  overflows and aborts after 1.8e13 unbroken rows, which is 28 years at 20,000 rows a second.
+- The sorter aborts when a count is full. One limit is 2.2 million km of fall with no lost row or `stop`, which is
+  nearly 28 years at 2.5 m/s. Another is 2^56 pixels in one thing, which is 55 years of a fully blocked view of
+  2,048 pixels, at 20,000 rows a second. The tally's counts go up to 2^63 - 1.

@@ -48,25 +48,54 @@ Puffs can overlap, and don't come in order of their start, so keep a jet open wh
   wider than one grain can be, grains that are cut off by the edge of the view or a lost row, and dust.
 
 ## What's proved
-These are about each grain as it was measured.
-- A grain within the limits is never a reject, and nor is a clump, a speck or a grain that's cut off. Two good
-  grains that are measured as one aren't either, if their pixels add up and the pair is at least as long as
-  each.
+These hold for every setup and every series of calls. They're proved of the Stet source, and not of the machine
+code or your C. Here a grain is a patch of touching rice pixels, so grains that touch are one.
+
+Finding grains:
+- A pixel is rice, or stained, exactly when your backdrop and `min_whiteness` say so.
+- Each grain gets exactly one verdict, from the first call that has none of it in view. Pieces that join, however
+  far down, share that verdict, and patches that never touch don't. There are no other verdicts.
+- The verdict has the rows, columns, times, pixels and stains of the whole grain. Its length and width are the
+  greatest and least of the calipers' 16 readings of the whole grain.
+- It's marked as cut off exactly when it touches a side of the view, any number of lost rows, the first row after
+  `new` or `stop`, or the last row before a `stop`.
+
+Judging each grain, as it was measured:
+- A grain within the limits is never a reject, and nor is a clump, a speck or a grain that's cut off. Each of
+  those three gets its true label. Two good grains that are measured as one aren't rejected either, if their
+  pixels add up and the pair is at least as long as each.
 - Any other grain is a reject, and its reason names just the limits that it's outside.
 - A puff has exactly the jets and the times of the grain that earned it, and leaves the firmware its lead
   time. A reject is a miss exactly when there isn't that much time.
-- Each grain that a row finishes gets one verdict, and the tally counts each verdict once.
-  ricesort.h lists the counting as proved under `push_row` and `stop`, which are the only calls that change a
-  sorter. Above the Sorter type it lists the same rule, worded for every method, as "not proved". That form is
-  proved of each method too, but doesn't cover Stet code that might edit a sorter without calling one. None does.
-- A row is refused only if its width, times or order is wrong. It then has no verdicts, and changes nothing else.
-- `push_row` and `stop` never allocate or loop forever.
+
+The calls:
+- The tally counts each verdict once. ricesort.h lists that as proved under `push_row` and `stop`, which are the
+  only calls that change a sorter. Above the Sorter type it lists the same rule, worded for every method, as "not
+  proved". That form is proved of each method too, but doesn't cover Stet code that might edit a sorter without
+  calling one. None does.
+- A setup is refused exactly when it has one of the problems in `BadSetup`, and the error names one that it has.
+- A row is refused exactly when its width, times or order is wrong, and the error names a true fault. It then has
+  no verdicts, and changes nothing else.
+- `obstruction` reports something exactly when a thing has been in view for longer than the travel time, and
+  gives the oldest.
+- `push_row` and `stop` never allocate or loop forever. Once a sorter is made, no index is ever out of range and
+  no buffer is too small.
+
+src/picture.stet and src/ledger.stet say exactly what "a grain" and "once and whole" mean. They exist only for the
+proofs, and cost nothing at run time.
+
+## What's checked at run time
+`new` aborts the process if it can't get its memory. After that, only a full count can, which is why ricesort.h
+says that `push_row` and `stop` "may stop". The counts are the rows since the last gap, the pixels in one thing
+that stays in view, and the tally's. NOTES.md has their limits, which take years to reach. That the first two
+don't abort before their limits is only tested.
 
 ## What's only tested
-Finding and measuring the grains is only tested. That includes joining a grain's pieces, finishing it once,
-and noticing that it's cut off, which are compared with a plain flood fill. So are the checks on a setup,
-obstructions, and which label an unjudged thing gets. Indexes and sums are checked at run time, and a bug there
-would abort the process.
+- That the calipers' readings are a real grain's length and width. Their directions, their scale and the allowance
+  for each tip are tested against exact distances, and ovals at any angle. So it's proved that a grain which
+  *measures* long enough is never called broken, and only tested that one which *is* long enough measures so.
+- The order of one row's verdicts, which is compared with a plain flood fill, as the grains themselves are.
+- The length, the width and the cut-off mark of an obstruction.
 
 test/hosts.sh runs the mill, with blur, noise, stalls, lost rows and touching grains. No real camera has been
 tried. Where grains are well spaced, it judges every one correctly. Where 2,000 a second fall anyhow on a chute

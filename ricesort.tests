@@ -162,7 +162,12 @@ test "rice that falls on either side doesn't hide an obstruction" {
   var sorter = Sorter(coarse)
   _ = sorter.feed(0, [blank] + List.filled(12, ".....x......"))
   _ = sorter.feed(13, [each(".##..x......", ".....x..##..", ".##..x..##..")])
-  expect sorter.obstruction() is some(dirt) and dirt.first_column == 5 and dirt.first_row == 1
+  dirt = sorter.obstruction() else panic("the dirt should be reported")
+  expect dirt.first_column == 5 and dirt.first_row == 1
+
+  // It has the measures that its verdict will have, if it goes now.
+  _ = sorter.feed(14, [blank])
+  expect sorter.verdicts()[0].grain == dirt
 }
 
 test "stopping returns what's in view once, and lets the rows start again" {
