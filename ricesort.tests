@@ -285,3 +285,71 @@ test "whatever the firmware does, each pixel of an accepted row ends up in one v
   expect given.sum(each => each.grain.pixels) == rice_pixels
   expect sorter.tally().misses == given.count(each => each.outcome is :miss(_))
 }
+
+// ---- Grains of a known size, in micrometers, as a real camera would show them ----
+
+// Its limits are the true sizes of the rice.
+const fine = Setup {
+  camera: Camera { width: 200, pixel_width: 100, row_height: 125, backdrop },
+  limits: Limits {
+    min_length: 5000,
+    min_whiteness: 150,
+    max_discolored_per_mille: 20,
+    max_length: 7400,
+    max_width: 2300,
+    max_dust_pixels: 12,
+  },
+  jets: Jets { count: 8, travel_time: 100_000, margin: 100, lead_time: 700 },
+}
+
+// `x` and `y` are its middle.
+data Oval { x: F64, y: F64, angle: F64, length: F64, width: F64 }
+
+fn Oval.covers(self, x: F64, y: F64) -> Bool {
+  (dx, dy) = (x - @x, y - @y)
+  if dx * dx + dy * dy > @length * @length / 4.0 { return false }
+  along = (dx * @angle.cos() + dy * @angle.sin()) / @length
+  aside = (dy * @angle.cos() - dx * @angle.sin()) / @width
+  along.hypot(aside) <= 0.5
+}
+
+// Each pixel is a blend of rice and backdrop, by how many of nine points in it are covered.
+fn photograph(camera: Camera, ovals: [Oval], color: Pixel, row: Int) -> List<Pixel> {
+  List.filled_by(camera.width, column => {
+    var ninths = 0
+    for point in 0..9 {
+      x = (F64(column) + (F64(point % 3) + 0.5) / 3.0) * F64(camera.pixel_width)
+      y = (F64(row) + (F64(point / 3) + 0.5) / 3.0) * F64(camera.row_height)
+      if ovals.any(oval => oval.covers(x, y)) { ninths += 1 }
+    }
+
+    Pixel {
+      red: blend(color.red, camera.backdrop.red, ninths),
+      green: blend(color.green, camera.backdrop.green, ninths),
+      blue: blend(color.blue, camera.backdrop.blue, ninths),
+    }
+  })
+}
+
+fn blend(rice: Int, behind: Int, ninths: Int) -> u8 {
+  u8((rice * ninths + behind * (9 - ninths)) / 9)
+}
+
+// What a new sorter makes of these grains, in a view that's as tall as it's wide.
+fn outcomes_of_ovals(setup: Setup, ovals: [Oval], color: Pixel) -> List<Outcome> {
+  camera = setup.camera
+  var sorter = Sorter(setup), outcomes = List<Outcome>()
+  for row in 0..Int(camera.width) * camera.pixel_width / camera.row_height {
+    sorter.push_row(u64(row), photograph(camera, ovals, color, row), 50 * row, 50 * row)
+    outcomes.append(sorter.outcomes())
+  }
+
+  outcomes
+}
+
+test "a bad grain that's a little under the largest size isn't let through as a clump" {
+  oval = Oval { x: 10_000.0, y: 10_000.0, angle: 1.0, length: 6800.0, width: 2100.0 }
+  expect outcomes_of_ovals(fine, [oval], brown) is [:puff(Puff { reason: :discolored, .. })]
+  expect outcomes_of_ovals(fine, [Oval { ..oval, length: 3500.0 }], white)
+    is [:puff(Puff { reason: :broken, .. })]
+}
