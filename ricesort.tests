@@ -1,3 +1,5 @@
+import math { pi }
+import random
 import ./src/jets { Jets, Miss, Puff }
 import ./src/judge { Limits }
 import ./src/setup { Camera }
@@ -352,4 +354,49 @@ test "a bad grain that's a little under the largest size isn't let through as a 
   expect outcomes_of_ovals(fine, [oval], brown) is [:puff(Puff { reason: :discolored, .. })]
   expect outcomes_of_ovals(fine, [Oval { ..oval, length: 3500.0 }], white)
     is [:puff(Puff { reason: :broken, .. })]
+}
+
+// Pixels of any shape, a strong or a pale backdrop, and limits that are exactly this grain's size.
+fn draw_largest_grain(edit rng: random.Rng) -> (Setup, Oval) {
+  (pixel_width, row_height) = (u16(rng.between(80, 300)), u16(rng.between(80, 300)))
+  (length, width) = (u32(rng.between(4000, 8000)), u32(rng.between(1600, 2800)))
+  camera = Camera {
+    width: 20_000 / pixel_width,
+    pixel_width,
+    row_height,
+    backdrop: Pixel { ..backdrop, red: u8(rng.between(0, 156)) },
+  }
+
+  limits = Limits { ..fine.limits, min_length: length, max_length: length, max_width: width }
+  (x, y) = (F64(rng.between(9700, 10_000)), F64(rng.between(9700, 10_000)))
+  oval = Oval { x, y, angle: rng.float() * pi, length: F64(length), width: F64(width) }
+  (Setup { ..fine, camera, limits }, oval)
+}
+
+test "a lone grain that's right at every size limit is judged, however it lies" (seed: Int) {
+  var rng = random.new(seed)
+  (setup, oval) = draw_largest_grain(edit rng)
+  stain = Pixel { red: u8(rng.between(150, 255)), green: 100, blue: u8(rng.between(0, 100)) }
+  expect outcomes_of_ovals(setup, [oval], white) == [:good]
+  expect outcomes_of_ovals(setup, [oval], stain) is [:puff(Puff { reason: :discolored, .. })]
+  expect outcomes_of_ovals(setup, [Oval { ..oval, length: oval.length - 1200.0 }], white)
+    is [:puff(Puff { reason: :broken, .. })]
+}
+
+// The pair overlaps a little, so that the camera can't see between them.
+fn pair_of(oval: Oval, apart: F64, toward: F64) -> List<Oval> {
+  (dx, dy) = (0.4 * apart * toward.cos(), 0.4 * apart * toward.sin())
+  [Oval { ..oval, x: oval.x - dx, y: oval.y - dy }, Oval { ..oval, x: oval.x + dx, y: oval.y + dy }]
+}
+
+test "two grains end to end or side by side are a clump, by either limit alone" (seed: Int) {
+  var rng = random.new(seed)
+  (setup, oval) = draw_largest_grain(edit rng)
+  any_width = Setup { ..setup, limits: Limits { ..setup.limits, max_width: u32.max_value() } }
+  any_length = Setup { ..setup, limits: Limits { ..setup.limits, max_length: u32.max_value() } }
+  expect outcomes_of_ovals(any_width, pair_of(oval, oval.length, oval.angle), brown)
+    == [:unjudged(:clump)]
+
+  expect outcomes_of_ovals(any_length, pair_of(oval, oval.width, oval.angle + pi / 2.0), brown)
+    == [:unjudged(:clump)]
 }

@@ -20,7 +20,7 @@ static void bench(const char *title, const ricesort_Pixel *picture, int width, i
   ricesort_Setup setup = {
     .camera = {.width = width, .pixel_width = PIXEL_WIDTH, .row_height = ROW_HEIGHT, .backdrop = backdrop},
     .limits = {.min_length = MIN_LENGTH, .min_whiteness = 150, .max_discolored_per_mille = 20,
-               .max_length = 7900, .max_width = 3000, .max_dust_pixels = 0},
+               .max_length = MAX_LENGTH, .max_width = MAX_WIDTH, .max_dust_pixels = 0},
     .jets = {.count = 64, .travel_time = 8000, .margin = 100, .lead_time = 700},
   };
   ricesort_SorterOrBadSetup made = ricesort_Sorter_new(&setup);

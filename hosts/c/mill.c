@@ -14,7 +14,7 @@ static ricesort_Sorter new_sorter(void) {
   ricesort_Setup setup = {
     .camera = {.width = WIDTH, .pixel_width = PIXEL_WIDTH, .row_height = ROW_HEIGHT, .backdrop = backdrop},
     .limits = {.min_length = MIN_LENGTH, .min_whiteness = 150, .max_discolored_per_mille = 20,
-               .max_length = 7900, .max_width = 3000, .max_dust_pixels = 12},
+               .max_length = MAX_LENGTH, .max_width = MAX_WIDTH, .max_dust_pixels = 12},
     .jets = {.count = JETS, .travel_time = TRAVEL_TIME, .margin = 100, .lead_time = VALVE_TIME},
   };
   ricesort_SorterOrBadSetup made = ricesort_Sorter_new(&setup);

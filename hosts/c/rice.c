@@ -28,8 +28,8 @@ static bool chance(uint64_t *seed, double probability) { return uniform(seed, 0,
 static Kernel random_kernel(uint64_t *seed, double x, double y) {
   double angle = uniform(seed, 0, 2 * M_PI);
   Kernel kernel = {.x = x, .y = y, .cos_angle = cos(angle), .sin_angle = sin(angle)};
-  kernel.length = kernel.oval_length = uniform(seed, 6200, 7400);
-  kernel.oval_width = uniform(seed, 1900, 2300);
+  kernel.length = kernel.oval_length = uniform(seed, 6200, MAX_LENGTH);
+  kernel.oval_width = uniform(seed, 1900, MAX_WIDTH);
   kernel.speed_error = uniform(seed, -0.01, 0.01);
 
   kernel.is_broken = chance(seed, 0.08);

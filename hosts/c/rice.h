@@ -3,7 +3,10 @@
 #define RICE_H
 #include "ricesort.h"
 
-enum { WIDTH = 2048, PIXEL_WIDTH = 100, ROW_HEIGHT = 125, MIN_LENGTH = 5000 };
+enum { WIDTH = 2048, PIXEL_WIDTH = 100, ROW_HEIGHT = 125 };
+
+// The true sizes of whole grains, which are also the operator's limits.
+enum { MIN_LENGTH = 5000, MAX_LENGTH = 7400, MAX_WIDTH = 2300 };
 
 static const ricesort_Pixel backdrop = {.red = 20, .green = 60, .blue = 220};
 
