@@ -44,8 +44,10 @@ Puffs can overlap, and don't come in order of their start, so keep a jet open wh
   yellow, red, green and black rice do.
 - **A puff** uses the jets that the grain passes, from its first row to its last plus the travel time, with a
   margin at both ends. One that can't start on time isn't fired, and is **a miss**.
-- **Unjudged** things are counted and never fired at. They're clumps of touching grains, which are longer or
-  wider than one grain can be, grains that are cut off by the edge of the view or a lost row, and dust.
+- **A clump** of touching grains is anything that's surely longer than `max_length` or wider than `max_width`. Set
+  those to the true size of your largest grain, since the sorter allows for the camera.
+- **Unjudged** things are counted and never fired at. They're clumps, grains that are cut off by the edge of the
+  view or a lost row, and dust.
 
 ## What's proved
 These hold for every setup and every series of calls. They're proved of the Stet source, and not of the machine
@@ -94,14 +96,15 @@ don't abort before their limits is only tested.
 - That the calipers' readings are a real grain's length and width. Their directions, their scale and the allowance
   for each tip are tested against exact distances, and ovals at any angle. So it's proved that a grain which
   *measures* long enough is never called broken, and only tested that one which *is* long enough measures so.
+  The same goes for a lone oval within `max_length` and `max_width` never being called a clump.
 - The order of one row's verdicts, which is compared with a plain flood fill, as the grains themselves are.
-- The length, the width and the cut-off mark of an obstruction.
+- The lengths, the widths and the cut-off mark of an obstruction.
 
 test/hosts.sh runs the mill, with blur, noise, stalls, lost rows and touching grains. No real camera has been
 tried. Where grains are well spaced, it judges every one correctly. Where 2,000 a second fall anyhow on a chute
 20 cm wide, about 83% of the bad ones are knocked out, since the rest are mostly in clumps. The air also takes
-about 0.2% of the good ones. A bad grain that lies on a good one can pass for one stained grain, and then both
-are rejected, which happened to 4 of 88,000 good grains.
+about 0.15% of the good ones. A bad grain that lies on a good one can pass for one stained grain, and then both
+are rejected, which happened to 16 of 262,000 good grains.
 
 hosts/c/bench.c times it. On one x86-64 core, a row of 2,048 pixels takes about 1.2 µs with ordinary rice, and
 averages 40 µs when every other row starts 1,024 rejects.

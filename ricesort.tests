@@ -17,8 +17,8 @@ const coarse = Setup {
     min_length: 5500,
     min_whiteness: 150,
     max_discolored_per_mille: 100,
-    max_length: 9000,
-    max_width: 7000,
+    max_length: 6000,
+    max_width: 3000,
     max_dust_pixels: 1,
   },
   jets: Jets { count: 4, travel_time: 1000, margin: 10, lead_time: 50 },
@@ -232,7 +232,7 @@ test "a setup that can't work is refused" {
 
   expect Sorter(Setup {
     ..coarse,
-    limits: Limits { ..limits, min_length: 9001 },
+    limits: Limits { ..limits, min_length: 6001 },
   }) fails :min_length_over_max
 
   expect Sorter(Setup {

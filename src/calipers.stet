@@ -18,6 +18,9 @@ fn in_units(x: F64) -> i16 {
 // length. Dividing by a little less than that means that no angle makes it look shorter.
 const units_per_micrometer = 4075
 
+// So one that lies along a direction reads high, by up to one part in this many.
+const overscale = unit / (unit + 1 - units_per_micrometer)
+
 // How far the rows, and the columns, may take a position. Any span between two then fits in an Int.
 const max_fall = 9_000_000_000_000_000_000
 const max_sideways = 1 << 47
@@ -146,4 +149,26 @@ pub fn Calipers.measure(self, outline: Outline) -> (Int, Int) {
 
 fn Calipers.with_tips(self, span: Int) -> Int {
   span.ceil_div(units_per_micrometer) + 2 * Int(@pixel_diagonal)
+}
+
+// Returns the least that the length and the width could be, of an oval that `measure` gave these.
+// Use them against an upper limit, or a grain that's just within it would seem to be outside.
+pub fn Calipers.least_size(self, length: Int, width: Int) -> (Int, Int) {
+  claim never panics
+
+  // An oval can lie up to 5.6 degrees from the nearest direction. Then nearly a tenth of its length
+  // adds to its width, as the two sides of a right triangle do.
+  (narrowest, slant) = (@least_span(width), F64(length) / 10.0)
+  squared = max(0.0, F64(narrowest) * F64(narrowest) - slant * slant)
+  (@least_span(length), squared.sqrt().to_int_clamped(0, narrowest))
+}
+
+// Takes back all that `with_tips` added. A pixel can also count as rice when the grain only covers
+// its corner, which is another half of a diagonal at each tip.
+fn Calipers.least_span(self, reading: Int) -> Int {
+  doubt = 3 * Int(@pixel_diagonal)
+  if reading <= doubt { return 0 }
+
+  span = reading - doubt
+  span - span.ceil_div(overscale)
 }

@@ -46,7 +46,9 @@ test "the length is that of the farthest two pixels, or up to 0.6% more" (
   expect farthest <= F64(length - 2 * calipers.pixel_diagonal) <= farthest * 1.006 + 1.0
 }
 
-test "an oval grain never measures less than it is, at any angle" (seed: Int) {
+test "an oval grain's size is between the least and the most that it measures, at any angle" (
+  seed: Int,
+) {
   var rng = random.new(seed)
   (pixel_width, row_height) = (rng.between(80, 150), rng.between(80, 150))
   (length, width) = (F64(rng.between(4000, 7500)), F64(rng.between(1600, 2400)))
@@ -66,6 +68,11 @@ test "an oval grain never measures less than it is, at any angle" (seed: Int) {
   (measured_length, measured_width) = calipers.measure(outline_of(calipers, points))
   expect length <= F64(measured_length) <= length + 470.0
   expect width <= F64(measured_width) <= width + 610.0
+
+  // The width is at its worst for a slim grain whose sides both just miss a line of pixels.
+  (least_length, least_width) = calipers.least_size(measured_length, measured_width)
+  expect length - 650.0 <= F64(least_length) <= length
+  expect width - 870.0 <= F64(least_width) <= width
 }
 
 test "a grain measures the same in the last rows that fit as in the first" {

@@ -18,6 +18,9 @@ pub data Grain {
   // In micrometers, and the most that they could be, given the size of a pixel.
   length: Int,
   width: Int,
+  // The least that they could be.
+  least_length: Int,
+  least_width: Int,
   // It touches a side of the view, or a row that the camera didn't deliver, so there may be more of
   // it.
   is_cut_off: Bool,
@@ -40,5 +43,7 @@ pub const no_grain = Grain {
   discolored_pixels: 0,
   length: 0,
   width: 0,
+  least_length: 0,
+  least_width: 0,
   is_cut_off: false,
 }

@@ -13,7 +13,8 @@ pub data Limits {
   min_whiteness: u8,
   // A grain is discolored if more than this many of each 1,000 pixels are.
   max_discolored_per_mille: u16,
-  // Anything that's longer or wider than one grain can be is a clump of touching grains.
+  // The true size of the largest grain, with nothing added for the camera. Anything that's surely
+  // longer or wider is a clump of touching grains.
   max_length: u32,
   max_width: u32,
   // A speck of this many pixels or fewer is dust, and isn't worth any air.
@@ -44,8 +45,8 @@ pub spec fn is_within(grain: Grain, limits: Limits) -> Bool {
 pub spec fn is_lone_and_whole(grain: Grain, limits: Limits) -> Bool {
   grain.pixels > limits.max_dust_pixels
     and not grain.is_cut_off
-    and grain.length <= limits.max_length
-    and grain.width <= limits.max_width
+    and grain.least_length <= limits.max_length
+    and grain.least_width <= limits.max_width
 }
 
 // The reason names each limit that the grain is outside, and no other.
@@ -81,7 +82,10 @@ pub fn judge(grain: Grain, limits: Limits) -> Judgment {
 fn exemption(grain: Grain, limits: Limits) -> Exemption? {
   if grain.pixels <= limits.max_dust_pixels { return :dust }
   if grain.is_cut_off { return :cut_off }
-  if grain.length > limits.max_length or grain.width > limits.max_width { return :clump }
+  if grain.least_length > limits.max_length or grain.least_width > limits.max_width {
+    return :clump
+  }
+
   none
 }
 

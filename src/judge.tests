@@ -9,10 +9,17 @@ const limits = Limits {
   max_dust_pixels: 12,
 }
 
-const whole = Grain { ..no_grain, length: 7000, width: 2300, pixels: 1000 }
+const whole = Grain {
+  ..no_grain,
+  length: 7000,
+  width: 2300,
+  least_length: 6500,
+  least_width: 1700,
+  pixels: 1000,
+}
 
 fn judge_by(length: Int, discolored_pixels: Size) -> Judgment {
-  judge(Grain { ..whole, length, discolored_pixels }, limits)
+  judge(Grain { ..whole, length, least_length: length - 500, discolored_pixels }, limits)
 }
 
 test judge_by {
@@ -20,17 +27,18 @@ test judge_by {
   4999, 20   => :reject(:broken)
   5000, 21   => :reject(:discolored)
   4999, 21   => :reject(:broken_and_discolored)
-  8000, 1000 => :reject(:discolored)
-  8001, 1000 => :unjudged(:clump)
+  8500, 1000 => :reject(:discolored)
+  8501, 1000 => :unjudged(:clump)
 }
 
 test "grains that lie side by side are a clump" {
-  expect judge(Grain { ..whole, width: 3200 }, limits) == :good
-  expect judge(Grain { ..whole, width: 3201 }, limits) == :unjudged(:clump)
+  expect judge(Grain { ..whole, width: 3800, least_width: 3200 }, limits) == :good
+  expect judge(Grain { ..whole, width: 3801, least_width: 3201 }, limits) == :unjudged(:clump)
 }
 
 test "a grain that's cut off isn't called broken" {
-  expect judge(Grain { ..whole, length: 2000, is_cut_off: true }, limits) == :unjudged(:cut_off)
+  expect judge(Grain { ..whole, length: 2000, least_length: 1500, is_cut_off: true }, limits)
+    == :unjudged(:cut_off)
 }
 
 test "a speck is dust, and anything larger is a chip" {
@@ -41,5 +49,6 @@ test "a speck is dust, and anything larger is a chip" {
 
 test "limits can be set so that nothing is rejected" {
   lax = Limits { ..limits, min_length: 0, max_discolored_per_mille: 1000 }
-  expect judge(Grain { ..whole, length: 600, discolored_pixels: 1000 }, lax) == :good
+  expect judge(Grain { ..whole, length: 600, least_length: 100, discolored_pixels: 1000 }, lax)
+    == :good
 }

@@ -53,6 +53,8 @@ pub spec fn Report.is_true_of(self, groups: Groups) -> Bool {
   groups.has(@name, @name)
     and groups.is_described(@name, @grain, @outline)
     and groups.picture.calipers.reads(@outline, @grain.length, @grain.width)
+    and groups.picture.calipers.least_size(@grain.length, @grain.width)
+      == (@grain.least_length, @grain.least_width)
 }
 
 // The groups are the picture's grains. Each one that has left the view has been reported once, with

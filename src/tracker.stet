@@ -19,7 +19,7 @@ fn count_is_full() -> never {
   panic("too many rows since the last gap, or pixels in one blob")
 }
 
-// The grain's length and width are left at 0 here, and `measured` works them out.
+// The grain's lengths and widths are left at 0 here, and `measured` works them out.
 type Blob { grain: Grain, outline: Outline, origin: ProofOnly<Origin> }
 
 fn Blob.merge(edit self, other: Blob) {
@@ -408,5 +408,6 @@ fn Tracker.measured(self, at: Size) -> Grain {
   proved require at < @blobs.size and @blobs[at].outline.is_measurable()
 
   (length, width) = @calipers.measure(@blobs[at].outline)
-  Grain { ..@blobs[at].grain, length, width }
+  (least_length, least_width) = @calipers.least_size(length, width)
+  Grain { ..@blobs[at].grain, length, width, least_length, least_width }
 }

@@ -61,6 +61,7 @@ fn flood(picture: [Text], x0: Int, y0: Int, edit seen: Set<(Int, Int)>) -> Grain
 
   (xs, ys) = (patch.map(p => p.0).sorted(), patch.map(p => p.1).sorted())
   (length, width) = gauge.measure(outline)
+  (least_length, least_width) = gauge.least_size(length, width)
   Grain {
     first_row: u64(ys[0]),
     last_row: u64(ys[ys.size - 1]),
@@ -72,6 +73,8 @@ fn flood(picture: [Text], x0: Int, y0: Int, edit seen: Set<(Int, Int)>) -> Grain
     discolored_pixels: patch.count(p => picture[p.1][p.0] == 'x'),
     length,
     width,
+    least_length,
+    least_width,
     is_cut_off,
   }
 }

@@ -29,7 +29,7 @@ int main(void) {
   ricesort_Setup setup = {
     .camera = {.width = WIDTH, .pixel_width = 1000, .row_height = 1000, .backdrop = blue},
     .limits = {.min_length = 5500, .min_whiteness = 150, .max_discolored_per_mille = 20,
-               .max_length = 9000, .max_width = 6000, .max_dust_pixels = 1},
+               .max_length = 7400, .max_width = 2300, .max_dust_pixels = 1},
     .jets = {.count = 4, .travel_time = 10000, .margin = 100, .lead_time = 800},
   };
 

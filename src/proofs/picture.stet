@@ -95,7 +95,7 @@ pub spec fn Groups.merged(self, kept: Int, gone: Int) -> Groups {
   Groups { ..self, names: @names.map(name => if name == gone { kept } else { name }) }
 }
 
-// All but its length and width are those of the two together.
+// All but its lengths and widths are those of the two together.
 pub spec fn is_union(both: Grain, a: Grain, b: Grain) -> Bool {
   both.first_row == min(a.first_row, b.first_row)
     and both.last_row == max(a.last_row, b.last_row)
