@@ -65,7 +65,7 @@ Finding grains:
 Judging each grain, as it was measured:
 - A grain within the limits is never a reject, and nor is a clump, a speck or a grain that's cut off. Each of
   those three gets its true label. Two good grains that are measured as one aren't rejected either, if their
-  pixels add up and the pair is at least as long as each.
+  pixels add up and the pair is at least as long as each. Pixels don't add up when one lies on the other.
 - Any other grain is a reject, and its reason names just the limits that it's outside.
 - A puff has exactly the jets and the times of the grain that earned it, and leaves the firmware its lead
   time. A reject is a miss exactly when there isn't that much time.
@@ -79,7 +79,7 @@ The calls:
 - A row is refused exactly when its width, times or order is wrong, and the error names a true fault. It then has
   no verdicts, and changes nothing else.
 - `obstruction` reports something exactly when a thing has been in view for longer than the travel time, and
-  gives the oldest.
+  gives the oldest. A lost row or a `stop` starts that time again.
 - `push_row` and `stop` never allocate or loop forever. Once a sorter is made, no index is ever out of range and
   no buffer is too small.
 
@@ -97,6 +97,8 @@ don't abort before their limits is only tested.
   for each tip are tested against exact distances, and ovals at any angle. So it's proved that a grain which
   *measures* long enough is never called broken, and only tested that one which *is* long enough measures so.
   The same goes for a lone oval within `max_length` and `max_width` never being called a clump.
+- That the share of stained pixels is the share of the grain that's stained. Only flecks well clear of the limit
+  are tested. NOTES.md says how a grain that's near a limit can be misjudged, by its fleck, its speed or its shape.
 - The order of one row's verdicts, which is compared with a plain flood fill, as the grains themselves are.
 - The lengths, the widths and the cut-off mark of an obstruction.
 

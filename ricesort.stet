@@ -150,7 +150,7 @@ export fn Sorter.tally(self) -> Tally { @counts }
 
 // Returns the oldest thing in view, if it has been there for longer than rice takes to reach the
 // jets. That's dirt on the glass or a stuck grain. The rice that touches it goes unsorted, so tell
-// the operator.
+// the operator. A lost row starts its time again.
 export fn Sorter.obstruction(self) -> Grain? {
   claim never allocates
   claim never panics
