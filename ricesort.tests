@@ -299,6 +299,98 @@ test "whatever the firmware does, each pixel of an accepted row ends up in one v
   expect sorter.tally().misses == given.count(each => each.outcome is :miss(_))
 }
 
+// ---- Obstructions, when rows are lost ----
+
+fn row_with(columns: [Int], width: Size = 12) -> List<Pixel> {
+  List.filled_by(width, x => if columns.has(x) { brown } else { backdrop })
+}
+
+// Pushes the rows `first..=last`, and returns those after which an obstruction was reported.
+fn Sorter.watch(edit self, first: Int, last: Int, columns: [Int]) -> List<Int> {
+  var reported = List<Int>()
+  for row in first..=last {
+    @push_row(u64(row), row_with(columns), 100 * row, 100 * row)
+    if @obstruction() is not none { reported.push(row) }
+  }
+
+  reported
+}
+
+fn Sorter.obstructed_rows(self) -> (u64, u64)? {
+  @obstruction().map(dirt => (dirt.first_row, dirt.last_row))
+}
+
+fn Sorter.obstructed_columns(self) -> (u16, u16)? {
+  @obstruction().map(dirt => (dirt.first_column, dirt.last_column))
+}
+
+fn sorter_after_blank_row() -> Sorter {
+  var sorter = Sorter(coarse)
+  _ = sorter.feed(0, [blank])
+  sorter
+}
+
+test "dirt is reported, and stays so, though every 100th row is lost" {
+  var sorter = Sorter(Setup {
+    ..coarse,
+    camera: Camera { ..coarse.camera, width: 64 },
+    jets: Jets { ..coarse.jets, travel_time: 8000 },
+  })
+
+  dirty = row_with([30, 31, 32], width: 64)
+  sorter.push_row(0, row_with([], width: 64), 0, 0)
+  for row in 1..20_000 {
+    if row % 100 == 0 { continue }
+    sorter.push_row(u64(row), dirty, 50 * row, 50 * row)
+    expect (sorter.obstruction() is not none) == (row >= 164)
+  }
+}
+
+test "dirt keeps its time across lost rows, and its report is of the latest piece" {
+  var sorter = sorter_after_blank_row()
+  expect sorter.watch(1, 6, [5]) == []
+  expect sorter.watch(8, 8, [5]) == [] and sorter.outcomes() == [:unjudged(:cut_off)]
+  expect sorter.watch(9, 14, [5]) == [14] and sorter.obstructed_rows() == (8, 14)
+  expect sorter.obstruction() is some(dirt) and dirt.is_cut_off
+  expect sorter.watch(16, 16, [5]) == [16] and sorter.obstructed_rows() == (16, 16)
+  expect sorter.watch(17, 17, []) == []
+}
+
+test "a long gap adds nothing to the watched time" {
+  var sorter = sorter_after_blank_row()
+  expect sorter.watch(1, 4, [5]) == [] and sorter.watch(1000, 1003, [5]) == []
+}
+
+test "only what touches the dirt across a gap, even at a corner, keeps its time" {
+  (columns, reported): (List<Int>, (u16, u16)?) =
+    each(([6], (6, 6)), ([4, 6], (4, 4)), ([7], none), ([3], none))
+
+  var sorter = sorter_after_blank_row()
+  expect sorter.watch(1, 12, [5]) == [12]
+  _ = sorter.watch(14, 14, columns)
+  expect sorter.obstructed_columns() == reported
+}
+
+test "stopping forgets the watched time" {
+  var sorter = sorter_after_blank_row()
+  expect sorter.watch(1, 12, [5]) == [12]
+  sorter.stop()
+  expect sorter.obstruction() is none and sorter.watch(14, 14, [5]) == []
+}
+
+test "the dirt that has been watched longest is reported, though its verdict would come second" {
+  var sorter = sorter_after_blank_row()
+  expect sorter.watch(1, 2, [8]) == [] and sorter.watch(3, 14, [2, 8]) == [12, 13, 14]
+  expect sorter.watch(16, 16, [2, 8]) == [16] and sorter.obstructed_columns() == (8, 8)
+}
+
+test "things that join take the longest of their times" {
+  var sorter = sorter_after_blank_row()
+  expect sorter.watch(1, 6, [8]) == [] and sorter.watch(8, 9, [2, 8]) == []
+  expect sorter.watch(10, 10, [2, 3, 4, 5, 6, 7, 8]) == []
+  expect sorter.watch(11, 14, [2]) == [14] and sorter.obstructed_columns() == (2, 8)
+}
+
 // ---- Grains of a known size, in micrometers, as a real camera would show them ----
 
 // Its limits are the true sizes of the rice.
