@@ -391,6 +391,105 @@ test "things that join take the longest of their times" {
   expect sorter.watch(11, 14, [2]) == [14] and sorter.obstructed_columns() == (2, 8)
 }
 
+// A row of a made-up film. `lost` rows come before it, and it's taken `elapsed` after the last one.
+data Frame { columns: List<Int>, lost: Int, elapsed: Int }
+
+// Each row differs a little from the last, so that things last a while, and drift, fork and join.
+fn draw_film(edit rng: random.Rng) -> List<Frame> {
+  (loss_percent, change_percent) = (rng.between(5, 50), rng.between(5, 60))
+  var film = List<Frame>(), columns = List<Int>()
+  for _ in 0..60 {
+    columns = List.filled_by(12, x => x).filter(x => {
+      if rng.below(100) < change_percent { rng.below(5) < 2 } else { columns.has(x) }
+    })
+
+    lost = if rng.below(100) < loss_percent { [1, 2, 1 << 32][rng.below(3)] } else { 0 }
+    film.push(Frame { columns, lost, elapsed: [1, 250, 500][rng.below(3)] })
+  }
+
+  film
+}
+
+test "dirt that stays is reported once watched for long enough, whatever is lost or falls past" (
+  seed: Int,
+) {
+  var rng = random.new(seed), sorter = Sorter(coarse)
+  var number = 0, time = 0, watched = 0
+  dirt = rng.below(12)
+  sorter.push_row(0, row_with([dirt]), 0, 0)
+  for frame in draw_film(edit rng) {
+    (number, time) = (number + frame.lost + 1, time + frame.elapsed)
+    sorter.push_row(u64(number), row_with(frame.columns + [dirt]), time, time)
+    if frame.lost == 0 { watched += frame.elapsed }
+    expect (sorter.obstruction() is not none) == (watched > coarse.jets.travel_time)
+  }
+}
+
+// The plain version of something in view, with each (row, column) that it has since the latest gap.
+data Thing { pixels: List<(Int, Int)>, watched: Int }
+
+fn Thing.is_near(self, row: Int, column: Int) -> Bool {
+  @pixels.any(((y, x)) => y == row and (x - column).abs() <= 1)
+}
+
+// What's in view after this row, in the order that the verdicts would come.
+fn things_after(before: [Thing], row: Int, frame: Frame) -> List<Thing> {
+  var things = List<Thing>()
+  if frame.lost == 0 {
+    things = before.map(thing => Thing { ..thing, watched: thing.watched + frame.elapsed })
+  }
+
+  for column in frame.columns {
+    touched = before.filter(thing => thing.is_near(row - frame.lost - 1, column))
+    var joined = Thing {
+      pixels: [(row, column)],
+      watched: touched.map(thing => thing.watched).max() else 0,
+    }
+
+    while things.find_where(thing => thing.is_near(row - 1, column) or thing.is_near(row, column))
+        is some(at) {
+      other = things.remove(at)
+      joined.pixels.extend(other.pixels)
+      joined.watched = max(joined.watched, other.watched)
+    }
+
+    things.push(joined)
+  }
+
+  things.retain(thing => thing.pixels.any(pixel => pixel.0 == row))
+  things.sorted_by(thing => thing.pixels.sorted()[0])
+}
+
+test "the obstruction is the one that a plain list of things and their times gives" (seed: Int) {
+  var rng = random.new(seed), sorter = Sorter(coarse)
+  var number = 0, time = 0, things = List<Thing>()
+  for frame in draw_film(edit rng) {
+    match rng.below(30) {
+      0 => {
+        sorter.stop()
+        (time, things) = (rng.below(2 * time + 1), [])
+      }
+      1 => expect sorter.push_row(u64(number + 9), [], time + 5000, time + 5000) fails :wrong_width
+      else => {
+        (number, time) = (number + frame.lost + 1, time + frame.elapsed)
+        sorter.push_row(u64(number), row_with(frame.columns), time, time + rng.below(2000))
+        things = things_after(things, number, frame)
+      }
+    }
+
+    longest = things.map(thing => thing.watched).max() else 0
+    expect (sorter.obstruction() is not none) == (longest > coarse.jets.travel_time)
+    dirt = sorter.obstruction() else continue
+    at = things.find_where(thing => thing.watched == longest) else panic("one is the longest")
+    expect dirt.pixels == things[at].pixels.size
+
+    // It's described as its verdict would be, if the view cleared now.
+    var cleared = copy sorter
+    cleared.push_row(u64(number + 1), row_with([]), time + 1, time + 1)
+    expect cleared.verdicts()[at].grain == dirt
+  }
+}
+
 // ---- Grains of a known size, in micrometers, as a real camera would show them ----
 
 // Its limits are the true sizes of the rice.
