@@ -18,9 +18,6 @@
   and 69% if it's 5% fast. So is 1 in 300 of slim, pointed ones at the right speed. A blunt grain with straight sides,
   right at `max_width`, is called a clump a third of the time. Today the operator has to leave room in the limits.
   A setting for each could do that instead.
-- **Should dirt still be reported across a lost row?** Today each lost row starts its time again. So if rows are lost
-  more often than once in a travel time, it's never reported, and only shows in the count of what's cut off.
-  Following it across a gap could mistake two grains for one that's stuck.
 
 ## Rules that must always hold
 1. A grain is judged once and as a whole, even if it first appears as pieces that join farther down.
@@ -32,6 +29,8 @@
 4. Every puff is timed for the grain that earned it, on the jets that this grain passes.
 5. If it's too late to fire, nothing fires, and I see that counted as a miss.
 6. A refused row disturbs no grain and fires nothing, and no row makes the sorter ask for memory.
+7. Dirt that stays in view is reported once it has been watched for longer than the travel time, and lost rows
+   never clear that report.
 
 ## Other rules
 - A grain that's right at a limit is within it. A puff that can start at the very last moment is fired.
@@ -46,7 +45,7 @@
   whose number is then skipped counts as lost.
 - `stop` keeps the tally. To change a limit or clear the tally, make a new sorter.
 - A travel time that's too short for the rice isn't refused. Those rejects show up as misses.
-- An obstruction is anything that has been in view for longer than the travel time, with no lost row.
+- Even a speck that would count as dust can be an obstruction.
 - The sorter aborts when a count is full. One limit is 2.2 million km of fall with no lost row or `stop`, which is
   nearly 28 years at 2.5 m/s. Another is 2^56 pixels in one thing, which is 55 years of a fully blocked view of
   2,048 pixels, at 20,000 rows a second. The tally's counts go up to 2^63 - 1.

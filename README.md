@@ -49,6 +49,18 @@ Puffs can overlap, and don't come in order of their start, so keep a jet open wh
 - **Unjudged** things are counted and never fired at. They're clumps, grains that are cut off by the edge of the
   view or a lost row, and dust.
 
+## Dirt on the glass
+Each thing in view has a **watched time**, which starts at 0 and grows by the time from each row to the next. A step
+across lost rows adds nothing. The rows on either side are compared as if they were neighbors, and a thing keeps the
+longest time of whatever it then touches, even at a corner. Things that join take the longest too. `stop` forgets
+all watched time, and a refused row changes none.
+
+**An obstruction** is a thing whose watched time is more than the travel time. The one with the longest is reported,
+and a tie goes to the one whose verdict would come first. The report describes only the piece seen since the latest
+gap. The camera can't know what happened in a gap, so the rule has two limits:
+- Different grains on both sides of a gap can add up, and be reported as one obstruction.
+- If every second row is lost, no time is watched, so new dirt is never reported.
+
 ## What's proved
 These hold for every setup and every series of calls. They're proved of the Stet source, and not of the machine
 code or your C. Here a grain is a patch of touching rice pixels, so grains that touch are one.
@@ -78,13 +90,13 @@ The calls:
 - A setup is refused exactly when it has one of the problems in `BadSetup`, and the error names one that it has.
 - A row is refused exactly when its width, times or order is wrong, and the error names a true fault. It then has
   no verdicts, and changes nothing else.
-- `obstruction` reports something exactly when a thing has been in view for longer than the travel time, and
-  gives the oldest. A lost row or a `stop` starts that time again.
+- `obstruction` reports something exactly when a thing's watched time is more than the travel time, whatever rows
+  were lost. It gives the one with the longest, or of several, the one whose latest piece came into view first.
 - `push_row` and `stop` never allocate or loop forever. Once a sorter is made, no index is ever out of range and
   no buffer is too small.
 
-src/picture.stet and src/ledger.stet say exactly what "a grain" and "once and whole" mean. They exist only for the
-proofs, and cost nothing at run time.
+src/picture.stet and src/ledger.stet say exactly what "a grain", "once and whole" and "watched time" mean. They
+exist only for the proofs, and cost nothing at run time.
 
 ## What's checked at run time
 `new` aborts the process if it can't get its memory. After that, only a full count can, which is why ricesort.h
@@ -99,7 +111,8 @@ don't abort before their limits is only tested.
   The same goes for a lone oval within `max_length` and `max_width` never being called a clump.
 - That the share of stained pixels is the share of the grain that's stained. Only flecks well clear of the limit
   are tested. NOTES.md says how a grain that's near a limit can be misjudged, by its fleck, its speed or its shape.
-- The order of one row's verdicts, which is compared with a plain flood fill, as the grains themselves are.
+- The order of one row's verdicts, which is compared with a plain flood fill, as the grains themselves are. So
+  it's only tested that a tie between obstructions follows that order.
 - The lengths, the widths and the cut-off mark of an obstruction.
 
 test/hosts.sh runs the mill, with blur, noise, stalls, lost rows and touching grains. No real camera has been

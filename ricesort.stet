@@ -148,19 +148,23 @@ export fn Sorter.verdicts(self) -> [Verdict] {
 // The counts of all the verdicts since the sorter was made.
 export fn Sorter.tally(self) -> Tally { @counts }
 
-// Returns the oldest thing in view, if it has been there for longer than rice takes to reach the
-// jets. That's dirt on the glass or a stuck grain. The rice that touches it goes unsorted, so tell
-// the operator. A lost row starts its time again.
+// Returns the thing in view that has been watched for longest, if that's longer than rice takes to
+// reach the jets. It's dirt on the glass or a stuck grain. The rice that touches it goes unsorted,
+// so tell the operator. Lost rows neither add to its time nor clear it, but the result describes
+// only the piece that was seen since the latest gap.
 export fn Sorter.obstruction(self) -> Grain? {
   claim never allocates
   claim never panics
   spec book = @tracker.ledger
-  claim (result is none)
-    == book.is_all_in_view_since(@tracker.picture().seen_at - @setup.jets.travel_time)
-  claim if result is some(dirt) { book.is_oldest_in_view(dirt) }
+  claim (result is not none) == book.has_watched_longer_than(@setup.jets.travel_time)
+  claim if result is some(dirt) {
+    any name in 0..book.groups.names.size {
+      book.is_longest_watched(name) and book.groups.adds_up_to(name, dirt)
+    }
+  }
 
-  oldest = try @tracker.oldest_in_view()
-  if oldest.last_seen - oldest.first_seen > @setup.jets.travel_time { oldest } else { none }
+  (thing, watched_time) = try @tracker.longest_watched()
+  if watched_time > @setup.jets.travel_time { thing } else { none }
 }
 
 fn Sorter.judge_finished_grains(edit self, now: Micros) {
@@ -196,6 +200,7 @@ spec fn Sorter.is_tracking_as_set_up(self) -> Bool {
 }
 
 // The picture has gained the rice in these pixels, after a gap unless this is the very next row.
+// Across a gap, each run has taken over the watched time of what it would have touched.
 spec fn Sorter.has_added_row(
   self,
   before: Sorter,
@@ -203,12 +208,13 @@ spec fn Sorter.has_added_row(
   pixels: [Pixel],
   seen_at: Int,
 ) -> Bool {
-  (runs, earlier) = (@tracker.latest_runs(), before.tracker.picture())
+  (runs, earlier, book) = (@tracker.latest_runs(), before.tracker.picture(), before.tracker.ledger)
   is_next = before.last_row is some(last) and number == last.number + 1
   scan.are_runs_of(runs, pixels, @tracker.levels)
     and Micros.of(seen_at) is some(time)
     and @tracker.picture()
       == (if is_next { earlier } else { earlier.with_gap() }).with_row(runs, number, time)
+    and @tracker.ledger.carried == book.carried + book.carried_to_row(runs, not is_next)
 }
 
 spec fn Sorter.has_added_verdicts(self, before: Sorter) -> Bool {

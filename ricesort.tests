@@ -172,17 +172,6 @@ test "rice that falls on either side doesn't hide an obstruction" {
   expect sorter.verdicts()[0].grain == dirt
 }
 
-test "a lost row starts an obstruction's time again" {
-  var sorter = Sorter(coarse)
-  dirty = ".....x......"
-  _ = sorter.feed(0, List.filled(12, dirty))
-  expect sorter.obstruction() is not none
-  expect sorter.feed(13, List.filled(11, dirty)) == [:unjudged(:cut_off)]
-  expect sorter.obstruction() is none
-  _ = sorter.feed(24, [dirty])
-  expect sorter.obstruction() is some(dirt) and dirt.first_row == 13 and dirt.is_cut_off
-}
-
 test "stopping returns what's in view once, and lets the rows start again" {
   var sorter = Sorter(coarse)
   expect sorter.feed(7, [blank, "..xx........"]) == []

@@ -1,5 +1,6 @@
 // The first rule: a grain is judged once and as a whole. A ledger has all the rice that was ever
-// seen, and every grain that was reported. It's only for claims, and none of it is stored or run.
+// seen, and every grain that was reported. It also says how long each thing in view has been
+// watched. It's only for claims, and none of it is stored or run.
 
 part proofs/ledger
 
@@ -11,12 +12,18 @@ import ./scan { Run }
 // What was said of the group with this name.
 pub spec data Report { name: Int, grain: Grain, outline: Outline }
 
-// The tracker has yet to look at the pieces from `placed` on.
-pub spec data Ledger { groups: Groups, placed: Int, reports: List<Report> }
+pub spec data Ledger {
+  groups: Groups,
+  // The tracker has yet to look at the pieces from this one on.
+  placed: Int,
+  reports: List<Report>,
+  // For each piece, the watched time that it took over from before lost rows.
+  carried: List<Int>,
+}
 
 pub spec fn empty_ledger(width: Int, calipers: Calipers) -> Ledger {
   groups = Groups { picture: picture.empty_picture(width, calipers), names: [] }
-  Ledger { groups, placed: 0, reports: [] }
+  Ledger { groups, placed: 0, reports: [], carried: [] }
 }
 
 // Every grain that has been reported, in order.
@@ -28,19 +35,6 @@ pub spec fn Ledger.is_reported(self, name: Int) -> Bool {
 
 pub spec fn Ledger.is_in_view(self, name: Int) -> Bool {
   @groups.reaches_line(name, @groups.picture.latest_line())
-}
-
-// Nothing that's still in view was seen before this time.
-pub spec fn Ledger.is_all_in_view_since(self, time: Int) -> Bool {
-  every at, piece in @groups.picture.pieces {
-    if @groups.names.get(at) is some(name) and @is_in_view(name) { piece.seen_at >= time }
-  }
-}
-
-// It's all that has been seen of something that's in view, and nothing in view is older.
-pub spec fn Ledger.is_oldest_in_view(self, grain: Grain) -> Bool {
-  @is_all_in_view_since(grain.first_seen)
-    and any name in 0..@groups.names.size { @is_in_view(name) and @groups.adds_up_to(name, grain) }
 }
 
 pub spec fn Ledger.has_no_repeats(self) -> Bool {
@@ -66,4 +60,61 @@ pub spec fn Ledger.has_each_grain_once_and_whole(self) -> Bool {
     and (every name in @groups.names { @is_reported(name) != @is_in_view(name) })
     and @has_no_repeats()
     and every report in @reports { report.is_true_of(@groups) }
+}
+
+// ---- Watched time ----
+
+// It's 0 if there are none.
+spec fn longest(times: [Int]) -> Int {
+  claim result >= 0 and every time in times { time <= result }
+  claim result == 0 or any time in times { time == result }
+
+  last = times.last() else return 0
+  max(longest(times[..times.size - 1]), last)
+}
+
+// When the piece was seen, less the time that it took over.
+pub spec fn Ledger.watched_since(self, at: Int) -> Int {
+  (@groups.picture.pieces.get(at)?.seen_at else 0) - (@carried.get(at) else 0)
+}
+
+// The watched time of a group that's in view, which is the longest that any of its pieces gives it.
+pub spec fn Ledger.watched_time(self, name: Int) -> Int {
+  opaque
+
+  longest(range_list(0, @groups.names.size).map(at => {
+    if @groups.has(name, at) { @groups.picture.seen_at - @watched_since(at) } else { 0 }
+  }))
+}
+
+// The time that a run takes over if it comes after a gap: the longest of all that it would touch in
+// the latest line. After a `stop`, that line is a gap itself, and has nothing to touch.
+pub spec fn Ledger.carried_to(self, run: Run) -> Int {
+  opaque
+
+  longest(range_list(0, @groups.names.size).map(at => {
+    if @groups.picture.would_touch(at, run) {
+      @watched_time(@groups.names.get(at) else 0)
+    } else {
+      0
+    }
+  }))
+}
+
+// The time that each run of the next row takes over.
+pub spec fn Ledger.carried_to_row(self, runs: [Run], is_after_gap: Bool) -> [Int] {
+  runs.map(run => if is_after_gap { @carried_to(run) } else { 0 })
+}
+
+pub spec fn Ledger.has_watched_longer_than(self, time: Int) -> Bool {
+  any name in 0..@groups.names.size { @is_in_view(name) and @watched_time(name) > time }
+}
+
+// No group in view has been watched for longer, or for as long and came into view first.
+pub spec fn Ledger.is_longest_watched(self, name: Int) -> Bool {
+  @is_in_view(name)
+    and not @has_watched_longer_than(@watched_time(name))
+    and every earlier in 0..name {
+      if @is_in_view(earlier) { @watched_time(earlier) < @watched_time(name) }
+    }
 }

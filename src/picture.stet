@@ -70,6 +70,14 @@ pub spec fn touch(a: Piece, b: Piece) -> Bool {
     and b.run.start <= a.run.end
 }
 
+// The piece is on the latest line, and this run would touch it from the next.
+pub spec fn Picture.would_touch(self, at: Int, run: Run) -> Bool {
+  @pieces.get(at) is some(piece)
+    and piece.line == @latest_line()
+    and piece.run.start <= run.end
+    and run.start <= piece.run.end
+}
+
 // Positions in a list of pieces.
 pub spec data Path { steps: List<Int> }
 

@@ -19,8 +19,16 @@ fn count_is_full() -> never {
   panic("too many rows since the last gap, or pixels in one blob")
 }
 
-// The grain's lengths and widths are left at 0 here, and `measured` works them out.
-type Blob { grain: Grain, outline: Outline, origin: ProofOnly<Origin> }
+type Blob {
+  // Its lengths and widths are left at 0 here, and `measured` works them out.
+  grain: Grain,
+  outline: Outline,
+  // When it came into view, less any watched time that it took over from before lost rows.
+  watched_since: Micros,
+  origin: ProofOnly<Origin>,
+}
+
+fn Blob.watched_time(self) -> Int { @grain.last_seen - @watched_since }
 
 fn Blob.merge(edit self, other: Blob) {
   proved require @grain.discolored_pixels <= @grain.pixels,
@@ -30,6 +38,7 @@ fn Blob.merge(edit self, other: Blob) {
 
   @extend(other.grain)
   @outline.merge(other.outline)
+  @watched_since = min(@watched_since, other.watched_since)
 }
 
 fn Blob.extend(edit self, piece: Grain) {
@@ -71,6 +80,8 @@ pub type Tracker {
   parents: List<Size>,
   // Where each blob goes when the gaps are closed at the end of a row.
   moved_to: List<Size>,
+  // In the row after a gap, the watched time that each run starts with.
+  carried: List<Micros>,
   finished: List<Grain>,
   finished_count: Size = 0,
   // Rows since the last gap. Outlines use this, since the caller's numbers may be too large to
@@ -97,10 +108,12 @@ pub fn Tracker.new(width: u16, levels: Levels, calipers: Calipers) -> Tracker {
     blobs: List.filled(capacity, Blob {
       grain: no_grain,
       outline: empty_outline,
+      watched_since: 0,
       origin: proof_only(Origin { at: 0 }),
     }),
     parents: List.filled(capacity, 0),
     moved_to: List.filled(capacity, 0),
+    carried: List.filled(capacity, 0),
     finished: List.filled(capacity, no_grain),
     ledger: proof_only(ledger.empty_ledger(width, calipers)),
   }
@@ -116,21 +129,30 @@ pub spec fn Tracker.latest_runs(self) -> [Run] { @above.used_runs() }
 // The grains that the latest call finished, in the order that they came into view.
 pub fn Tracker.finished_grains(self) -> [Grain] { @finished[..@finished_count] }
 
-// What has been seen so far of the grain that has been in view for longest.
-pub fn Tracker.oldest_in_view(self) -> Grain? {
+// What has been seen of the thing in view that has been watched for longest, and that time. A tie
+// goes to the one that came into view first.
+pub fn Tracker.longest_watched(self) -> (Grain, Int)? {
   proved require @is_valid()
-  claim if result is some(oldest) {
-    @ledger.is_oldest_in_view(oldest) and oldest.last_seen == @picture().seen_at
+  spec book = @ledger
+  claim if result is some((thing, time)) {
+    any name in 0..book.groups.names.size {
+      book.is_longest_watched(name)
+        and book.groups.adds_up_to(name, thing)
+        and book.watched_time(name) == time
+    }
   } else {
-    every name in @ledger.groups.names { not @ledger.is_in_view(name) }
+    every name in 0..book.groups.names.size { not book.is_in_view(name) }
   }
 
-  proof first_blob_is_oldest(self)
-  if @blob_count == 0 { none } else { @measured(0) }
+  proof blobs_are_all_in_view(self)
+  proof blobs_have_watched_times(self)
+  at = try @blobs[..@blob_count].find_min_by(blob => blob.watched_since)
+  prove book.is_longest_watched(@blobs[at].origin.at)
+  (@measured(at), @blobs[at].watched_time())
 }
 
 // Takes the next row, whose number and time have to be higher than the last one's. `is_after_gap`
-// says that the row just before it wasn't seen.
+// says that the row just before it wasn't seen. Then no grain goes on, but watched times do.
 pub fn Tracker.add_row(
   edit self,
   number: u64,
@@ -139,29 +161,38 @@ pub fn Tracker.add_row(
   is_after_gap: Bool,
 ) {
   proved require @is_valid(), pixels.size == @picture().width
-  proved require is_after_gap or @picture().goes_on_with(number, seen_at)
+  proved require @picture().goes_on_with(number, seen_at)
+    or (is_after_gap and @picture().is_gap(@picture().latest_line()))
   spec earlier = if is_after_gap { (old self).picture().with_gap() } else { (old self).picture() }
   claim never panics except [count_is_full]
   claim @is_valid()
   claim scan.are_runs_of(@latest_runs(), pixels, @levels)
   claim @picture() == earlier.with_row(@latest_runs(), number, seen_at)
+  claim @ledger.carried
+    == (old @ledger).carried + (old @ledger).carried_to_row(@latest_runs(), is_after_gap)
   claim @ledger.grains() == (old @ledger).grains() + @finished_grains()
 
   @finished_count = 0
-  if is_after_gap { @cut_off() }
+  @current.count = scan.find_runs(pixels, @levels, edit @current.runs)
+  spec carried = @ledger.carried_to_row(@current.used_runs(), is_after_gap)
+  if is_after_gap {
+    @carry_watched_times()
+    @cut_off()
+  }
+
   if @y > @calipers.max_y { count_is_full() }
 
   proof blobs_are_few(self)
   spec between_rows = self
-  @current.count = scan.find_runs(pixels, @levels, edit @current.runs)
-  @ledger = proof_only(@ledger.with_row(@current.used_runs(), number, seen_at))
-  proof starts_row(between_rows, self, number, seen_at)
+  @ledger = proof_only(@ledger.with_row(@current.used_runs(), carried, number, seen_at))
+  proof starts_row(between_rows, self, carried, number, seen_at)
   spec at_start = @ledger
   var first_above: Size = 0
   for at in 0..@current.count {
     // The runs before this one have their blobs, and the forest agrees with the ledger.
     invariant @is_in_row() and @placed_runs() == at
     invariant @picture() == at_start.groups.picture and @ledger.reports == at_start.reports
+    invariant @ledger.carried == at_start.carried
     invariant @leaves_room(first_above, at, @blob_count - between_rows.blob_count)
 
     run = @current.runs[at]
@@ -187,7 +218,8 @@ pub fn Tracker.add_row(
     }
 
     proof runs_fit(@above, first_above, pixels.size)
-    @current.owners[at] = @add_piece(piece, @join_touching(first_above, run))
+    watched_since = if is_after_gap { seen_at - @carried[at] } else { seen_at }
+    @current.owners[at] = @add_piece(piece, watched_since, @join_touching(first_above, run))
   }
 
   @finish_absent(number)
@@ -195,11 +227,13 @@ pub fn Tracker.add_row(
   @y += 1
 }
 
-// Finishes all that's in view as cut off, because the next row won't be seen.
+// Finishes all that's in view as cut off, because the next row won't be seen. That leaves nothing
+// for a later row to take a watched time from.
 pub fn Tracker.cut_off(edit self) {
   proved require @is_valid()
   claim never panics
   claim @is_valid() and @picture() == (old self).picture().with_gap()
+  claim @ledger.carried == (old @ledger).carried
   claim @ledger.grains() == (old @ledger).grains() + @finished_grains()
   claim every grain in @finished_grains() { grain.is_cut_off }
 
@@ -216,6 +250,51 @@ pub fn Tracker.cut_off(edit self) {
   }
 
   (@blob_count, @above.count, @y) = (0, 0, 0)
+}
+
+// Works out each current run's watched time, as if the row before the gap were its neighbor.
+fn Tracker.carry_watched_times(edit self) {
+  proved require @is_valid(), scan.are_apart(@current.used_runs(), @picture().width)
+  claim never panics
+  claim @is_valid() and @has_carried(@current.count)
+
+  var first_above: Size = 0
+  for at in 0..@current.count {
+    invariant @has_carried(at)
+    invariant @above.ends_before(first_above, @current.start_of(at, @picture().width))
+
+    run = @current.runs[at]
+    while first_above < @above.count and @above.runs[first_above].end < run.start {
+      invariant @above.ends_before(first_above, run.start)
+
+      first_above += 1
+    }
+
+    @carried[at] = @longest_touching(first_above, run)
+  }
+}
+
+// The longest watched time of the runs above that touch `run`, or 0 if none does.
+fn Tracker.longest_touching(self, first_above: Size, run: Run) -> Micros {
+  proved require @is_valid(), @above.ends_before(first_above, run.start)
+  proved require first_above == @above.count or @above.runs[first_above].end >= run.start
+  claim never panics
+  claim @is_carried_to(run, result)
+
+  proof blobs_have_watched_times(self)
+  proof ledger.sound_is_in_order(@ledger)
+  var longest: Micros = 0, at = first_above
+  while at < @above.count and @above.runs[at].start <= run.end {
+    invariant first_above <= at <= @above.count
+    invariant @is_longest_above(longest, first_above, at) and longest <= @picture().seen_at
+
+    prove @blobs[@above.owners[at]].watched_time() == @watched_time_above(at)
+    longest = max(longest, @blobs[@above.owners[at]].watched_time())
+    at += 1
+  }
+
+  proof carries_longest(self, run, first_above, at, longest)
+  longest
 }
 
 // Merges the blobs of the runs above that touch `run`, and returns their root, if there are any.
@@ -252,16 +331,18 @@ fn Tracker.join_touching(edit self, first_above: Size, run: Run) -> Size? {
 }
 
 // Adds one run to its blob, or to a new one, and returns that blob's position.
-fn Tracker.add_piece(edit self, piece: Grain, joined: Size?) -> Size {
+fn Tracker.add_piece(edit self, piece: Grain, watched_since: Micros, joined: Size?) -> Size {
   proved require @is_in_row(), @placed_runs() < @current.count, @is_home_of_next(joined)
   proved require @picture().is_piece(piece, @picture().pieces[@ledger.placed])
   proved require piece.fits(@picture().width), 0 <= @y <= @calipers.max_y
   proved require joined is not none or @blob_count < @capacity()
+  proved require watched_since == @ledger.watched_since(@ledger.placed) <= piece.first_seen
+  proved require joined is none or watched_since == piece.first_seen
   claim never panics except [count_is_full]
   claim @blob_count == old @blob_count + Int(joined is none)
   claim @is_in_row_with((old self).placed_runs()) and @ledger.placed == (old @ledger).placed + 1
   claim @picture() == (old self).picture() and @ledger.reports == (old @ledger).reports
-  claim @is_owner(result, (old @ledger).placed)
+  claim @is_owner(result, (old @ledger).placed) and @ledger.carried == (old @ledger).carried
 
   at = joined else @blob_count
   if joined is none {
@@ -269,6 +350,7 @@ fn Tracker.add_piece(edit self, piece: Grain, joined: Size?) -> Size {
       Blob {
         grain: piece,
         outline: empty_outline,
+        watched_since,
         origin: proof_only(Origin { at: @ledger.placed }),
       },
       at,

@@ -166,5 +166,5 @@ test "a blob can grow to 2^56 pixels" {
   tracker.add_row(0, 0, [backdrop, white, backdrop], true)
   tracker.blobs[0].grain.pixels = (1 << 56) - 1
   tracker.add_row(1, 50, [backdrop, white, backdrop], false)
-  expect tracker.oldest_in_view() is some(dirt) and dirt.pixels == 1 << 56
+  expect tracker.longest_watched() is some((dirt, _)) and dirt.pixels == 1 << 56
 }

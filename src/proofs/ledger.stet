@@ -9,6 +9,7 @@ pub spec fn Ledger.is_sound(self) -> Bool {
   (pieces, latest) = (@groups.picture.pieces, @groups.picture.latest_line())
   latest >= 0
     and (every piece in pieces { 0 <= piece.line <= latest })
+    and @carried.size == pieces.size
     and @groups.are_connected()
     and @is_named_in_order()
     and @groups.are_joined_to(@placed)
@@ -29,6 +30,7 @@ pub spec fn Ledger.is_named_in_order(self) -> Bool {
 pub proof fn sound_is_in_order(ledger: Ledger) {
   require ledger.is_sound()
   claim ledger.is_named_in_order() and ledger.groups.picture.latest_line() >= 0
+  claim ledger.carried.size == ledger.groups.picture.pieces.size
   claim every piece in ledger.groups.picture.pieces {
     piece.line <= ledger.groups.picture.latest_line()
   }
@@ -55,17 +57,25 @@ pub spec fn Ledger.is_open(self, name: Int, grain: Grain, outline: Outline) -> B
 
 // ---- A row ----
 
-pub spec fn Ledger.with_row(self, runs: [Run], number: u64, seen_at: Micros) -> Ledger {
+pub spec fn Ledger.with_row(
+  self,
+  runs: [Run],
+  carried: [Int],
+  number: u64,
+  seen_at: Micros,
+) -> Ledger {
   names = @groups.names + range_list(@groups.names.size, @groups.names.size + runs.size)
   Ledger {
     ..self,
     groups: Groups { picture: @groups.picture.with_row(runs, number, seen_at), names },
+    carried: @carried + carried,
   }
 }
 
 pub proof fn row_spares(
   ledger: Ledger,
   runs: [Run],
+  carried: [Int],
   number: u64,
   seen_at: Micros,
   name: Int,
@@ -75,7 +85,7 @@ pub proof fn row_spares(
   require ledger.is_sound(), ledger.groups.has(name, name)
   require ledger.groups.is_described(name, grain, outline)
 
-  spec later = ledger.with_row(runs, number, seen_at)
+  spec later = ledger.with_row(runs, carried, number, seen_at)
   claim later.groups.has(name, name) and later.groups.is_described(name, grain, outline)
   claim not later.is_in_view(name)
 
@@ -83,10 +93,16 @@ pub proof fn row_spares(
   prove later.groups.is_cut_off(name) == ledger.groups.is_cut_off(name)
 }
 
-pub proof fn row_keeps_sound(ledger: Ledger, runs: [Run], number: u64, seen_at: Micros) {
-  require ledger.is_settled()
+pub proof fn row_keeps_sound(
+  ledger: Ledger,
+  runs: [Run],
+  carried: [Int],
+  number: u64,
+  seen_at: Micros,
+) {
+  require ledger.is_settled(), carried.size == runs.size
 
-  spec later = ledger.with_row(runs, number, seen_at)
+  spec later = ledger.with_row(runs, carried, number, seen_at)
   claim later.is_sound()
 
   spec (pieces, more) = (ledger.groups.picture.pieces, later.groups.picture.pieces)
@@ -98,7 +114,7 @@ pub proof fn row_keeps_sound(ledger: Ledger, runs: [Run], number: u64, seen_at: 
   prove every report in ledger.reports {
     report.is_true_of(later.groups) and not later.is_in_view(report.name)
   } by {
-    row_spares(ledger, runs, number, seen_at, report.name, report.grain, report.outline)
+    row_spares(ledger, runs, carried, number, seen_at, report.name, report.grain, report.outline)
   }
 }
 
@@ -269,4 +285,37 @@ pub proof fn settles(ledger: Ledger) {
   }
 
   claim ledger.is_settled()
+}
+
+// ---- Watched time ----
+
+// Unlike a group's watched time, this doesn't change as rows are added.
+pub spec fn Ledger.is_watched_since(self, name: Int, time: Int) -> Bool {
+  opaque
+
+  (every at in 0..@groups.names.size {
+    if @groups.has(name, at) { time <= @watched_since(at) }
+  }) and any at in 0..@groups.names.size { @groups.has(name, at) and time == @watched_since(at) }
+}
+
+pub proof fn watched_until_now(ledger: Ledger, name: Int, since: Int) {
+  require ledger.is_watched_since(name, since), since <= ledger.groups.picture.seen_at
+  claim ledger.watched_time(name) == ledger.groups.picture.seen_at - since
+}
+
+pub proof fn stays_watched(ledger: Ledger, later: Ledger, name: Int, since: Int) {
+  require ledger.is_watched_since(name, since), ledger.groups.agrees(later.groups, name)
+  require ledger.carried.size == ledger.groups.names.size,
+    ledger.carried.is_prefix_of(later.carried)
+  claim later.is_watched_since(name, since)
+}
+
+pub proof fn merge_takes_longest(ledger: Ledger, kept: Int, gone: Int, a: Int, b: Int) {
+  require ledger.is_watched_since(kept, a), ledger.is_watched_since(gone, b)
+  claim ledger.merged(kept, gone).is_watched_since(kept, min(a, b))
+}
+
+pub proof fn carries_at_least(ledger: Ledger, at: Int, run: Run) {
+  require ledger.groups.picture.would_touch(at, run), at < ledger.groups.names.size
+  claim ledger.watched_time(ledger.groups.names[at]) <= ledger.carried_to(run)
 }

@@ -11,6 +11,7 @@ spec fn Line.used_runs(self) -> [Run] { @runs[..min(@count, @runs.size)] }
 
 spec fn Blob.is_union_of(self, older: Blob, newer: Blob) -> Bool {
   @origin == older.origin
+    and @watched_since == min(older.watched_since, newer.watched_since)
     and picture.is_union(@grain, older.grain, newer.grain)
     and every d in 0..directions {
       @outline.low[d] == min(older.outline.low[d], newer.outline.low[d])
@@ -33,7 +34,8 @@ spec fn Blob.fits(self, width: Int) -> Bool { @grain.fits(width) and @outline.is
 spec fn Blob.is_open(self, book: Ledger) -> Bool {
   book.is_open(@origin.at, @grain, @outline)
     and @fits(book.groups.picture.width)
-    and @grain.first_seen <= @grain.last_seen <= book.groups.picture.seen_at
+    and book.is_watched_since(@origin.at, @watched_since)
+    and @watched_since <= @grain.first_seen <= @grain.last_seen <= book.groups.picture.seen_at
     and (@grain.last_seen == book.groups.picture.seen_at) == book.is_in_view(@origin.at)
     and @grain.last_row <= book.groups.picture.number
     and (@grain.last_row == book.groups.picture.number) == book.is_in_view(@origin.at)
@@ -61,6 +63,7 @@ spec fn Tracker.has_room(self) -> Bool {
     and @blobs.size == capacity
     and @parents.size == capacity
     and @moved_to.size == capacity
+    and @carried.size == capacity
     and @finished.size == capacity
     and @calipers == @picture().calipers
     and every at in 0..@finished_count { @finished[at].fits(@picture().width) }
@@ -121,7 +124,11 @@ spec fn Tracker.is_at_rest(self, line: Line) -> Bool {
     }
 }
 
-pub spec fn Tracker.is_valid(self) -> Bool { @is_at_rest(@above) and 0 <= @y == @picture().next_y }
+pub spec fn Tracker.is_valid(self) -> Bool {
+  @is_at_rest(@above)
+    and 0 <= @y == @picture().next_y
+    and (@above.count == 0 or not @picture().is_gap(@picture().latest_line()))
+}
 
 // ---- In a row ----
 
@@ -155,6 +162,7 @@ spec fn Tracker.has_only_merged_since(self, before: Tracker) -> Bool {
   @picture() == before.picture()
     and @ledger.placed == before.ledger.placed
     and @ledger.reports == before.ledger.reports
+    and @ledger.carried == before.ledger.carried
     and @blob_count == before.blob_count
     and @blob_count <= @blobs.size == before.blobs.size
     and every at in 0..@blob_count { @blobs[at].origin == before.blobs[at].origin }
@@ -163,6 +171,7 @@ spec fn Tracker.has_only_merged_since(self, before: Tracker) -> Bool {
 spec fn Tracker.has_reported_since(self, before: Tracker) -> Bool {
   @ledger.groups == before.ledger.groups
     and @ledger.placed == before.ledger.placed
+    and @ledger.carried == before.ledger.carried
     and before.finished_count <= @finished_count <= @finished.size
     and @finished.size == before.finished.size
     and @finished[..before.finished_count] == before.finished[..before.finished_count]
@@ -195,6 +204,7 @@ spec fn Tracker.has_cut_off(self, done: Int, before: Tracker) -> Bool {
     and @has_room()
     and @ledger.groups == before.ledger.with_gap().groups
     and @ledger.placed == before.ledger.placed
+    and @ledger.carried == before.ledger.carried
     and @finished_count == done
     and @ledger.grains() == before.ledger.grains() + @finished[..done]
     and (every grain in @finished[..done] { grain.is_cut_off })
@@ -272,50 +282,115 @@ proof fn blobs_are_few(tracker: Tracker) {
   )
 }
 
-// ---- Why the first blob is the oldest ----
+// ---- Why the blobs have the ledger's watched times ----
 
-proof fn first_blob_is_oldest(tracker: Tracker) {
+proof fn blobs_have_watched_times(tracker: Tracker) {
+  require tracker.is_valid()
+  claim every k in 0..tracker.blob_count {
+    blob = tracker.blobs[k]
+    tracker.ledger.watched_time(blob.origin.at) == tracker.picture().seen_at - blob.watched_since
+  } by {
+    ledger.watched_until_now(
+      tracker.ledger,
+      tracker.blobs[k].origin.at,
+      tracker.blobs[k].watched_since,
+    )
+  }
+}
+
+proof fn blobs_are_all_in_view(tracker: Tracker) {
   spec (book, blobs) = (tracker.ledger, tracker.blobs)
 
   require tracker.is_valid()
 
-  claim if tracker.blob_count == 0 {
-    every name in book.groups.names { not book.is_in_view(name) }
-  } else {
-    book.is_oldest_in_view(blobs[0].grain)
-  }
-
-  ledger.sound_is_in_order(book)
-  prove every k in 0..tracker.blob_count {
+  claim every k in 0..tracker.blob_count {
     book.groups.adds_up_to(blobs[k].origin.at, blobs[k].grain)
   }
 
-  prove every name in book.groups.names {
+  claim every name in 0..book.groups.names.size {
     if book.is_in_view(name) {
       any k in 0..tracker.blob_count { blobs[k].origin.at == name }
     }
+  }
+
+  ledger.sound_is_in_order(book)
+}
+
+// The first `count` runs are too far left to touch one that starts at this column.
+spec fn Line.ends_before(self, count: Int, column: Int) -> Bool {
+  count <= @count <= @runs.size and every at in 0..count { @runs[at].end < column }
+}
+
+// It's the run's time, and is short enough to take from the time of any row that can come next.
+spec fn Tracker.is_carried_to(self, run: Run, time: Int) -> Bool {
+  time == @ledger.carried_to(run) and time <= if @above.count == 0 { 0 } else { @picture().seen_at }
+}
+
+spec fn Tracker.has_carried(self, done: Int) -> Bool {
+  @has_room()
+    and done <= @current.count
+    and every at in 0..done { @is_carried_to(@current.runs[at], @carried[at]) }
+}
+
+// It's the longest watched time of the runs above in `from..to`, or 0 if there are none.
+spec fn Tracker.is_longest_above(self, time: Int, from: Int, to: Int) -> Bool {
+  (every k in from..to { @watched_time_above(k) <= time })
+    and (time == 0 or any k in from..to { @watched_time_above(k) == time })
+}
+
+spec fn Tracker.watched_time_above(self, at: Int) -> Int {
+  names = @ledger.groups.names
+  @ledger.watched_time(names.get(names.size - @above.count + at) else 0)
+}
+
+// The runs above in `from..to` are just those that `run` touches.
+proof fn carries_longest(tracker: Tracker, run: Run, from: Int, to: Int, time: Int) {
+  spec above = tracker.above
+
+  require tracker.is_valid(), 0 <= from <= to <= above.count
+  require every k in 0..above.count {
+    (from <= k < to) == (above.runs[k].start <= run.end and run.start <= above.runs[k].end)
+  }
+
+  require time >= 0, tracker.is_longest_above(time, from, to)
+
+  claim time == tracker.ledger.carried_to(run)
+
+  ledger.sound_is_in_order(tracker.ledger)
+  spec first = tracker.picture().pieces.size - above.count
+  prove every at in 0..tracker.picture().pieces.size {
+    tracker.picture().would_touch(at, run) == (from <= at - first < to)
+  }
+
+  prove every k in from..to {
+    tracker.watched_time_above(k) <= tracker.ledger.carried_to(run)
+  } by {
+    ledger.carries_at_least(tracker.ledger, first + k, run)
   }
 }
 
 // ---- Why each step keeps the ledger true ----
 
-proof fn starts_row(before: Tracker, after: Tracker, number: u64, seen_at: Micros) {
+proof fn starts_row(before: Tracker, after: Tracker, carried: [Int], number: u64, seen_at: Micros) {
   spec runs = after.current.used_runs()
 
   require before.is_valid(),
     before.blob_count == 0 or before.picture().goes_on_with(number, seen_at)
   require after == Tracker { ..before, current: after.current, ledger: after.ledger }
-  require after.ledger == before.ledger.with_row(runs, number, seen_at)
+  require after.ledger == before.ledger.with_row(runs, carried, number, seen_at),
+    carried.size == runs.size
   require after.has_room(), scan.are_apart(runs, before.picture().width)
 
   claim after.is_in_row() and after.placed_runs() == 0
 
-  ledger.row_keeps_sound(before.ledger, runs, number, seen_at)
+  ledger.row_keeps_sound(before.ledger, runs, carried, number, seen_at)
   prove every at in 0..before.blob_count { before.blobs[at].is_open(after.ledger) } by {
     spec blob = before.blobs[at]
     ledger.row_spares(
-      before.ledger, runs, number, seen_at, blob.origin.at, blob.grain, blob.outline,
+      before.ledger, runs, carried, number, seen_at, blob.origin.at, blob.grain, blob.outline,
     )
+    ledger.sound_is_in_order(before.ledger)
+    ledger.stays_watched(before.ledger, after.ledger, blob.origin.at, blob.watched_since)
   }
 }
 
@@ -337,6 +412,8 @@ proof fn spares_others(tracker: Tracker, kept: Int, gone: Int) {
       tracker.blobs[at].grain,
       tracker.blobs[at].outline,
     )
+    prove tracker.ledger.merged(kept, gone)
+      .is_watched_since(tracker.blobs[at].origin.at, tracker.blobs[at].watched_since)
   }
 }
 
@@ -359,6 +436,7 @@ proof fn merges_blobs(tracker: Tracker, older: Size, newer: Size, both: Blob) {
   spec (groups, kept, gone) = (tracker.ledger.groups, a.origin.at, b.origin.at)
   ledger.merge_keeps_sound(tracker.ledger, kept, gone)
   spares_others(tracker, kept, gone)
+  ledger.merge_takes_longest(tracker.ledger, kept, gone, a.watched_since, b.watched_since)
   picture.merge_adds(groups, kept, gone, a.grain, b.grain, both.grain)
   prove every d in 0..directions {
     later.groups.spans(kept, d, both.outline.low[d], both.outline.high[d])
@@ -384,6 +462,7 @@ proof fn starts_blob(tracker: Tracker, piece: Grain, blob: Blob) {
   require tracker.picture().is_piece(piece, tracker.picture().pieces[next])
   require blob.grain == piece,
     blob.origin.at == next,
+    blob.watched_since == book.watched_since(next) <= piece.first_seen,
     takes_in_next(blob.outline, empty_outline, book)
   require blob.fits(tracker.picture().width)
 
@@ -405,6 +484,7 @@ proof fn grows_blob(tracker: Tracker, root: Size, piece: Grain, grown: Blob) {
   spec blob = tracker.blobs[root]
 
   require grown.origin == blob.origin, picture.is_union(grown.grain, blob.grain, piece)
+  require grown.watched_since == blob.watched_since, book.watched_since(next) == piece.first_seen
   require takes_in_next(grown.outline, blob.outline, book), grown.fits(tracker.picture().width)
 
   spec later = book.with_next_in(blob.origin.at)
@@ -417,6 +497,9 @@ proof fn grows_blob(tracker: Tracker, root: Size, piece: Grain, grown: Blob) {
   ledger.placing_keeps_sound(book, name)
   spares_others(tracker, name, next)
   picture.lone_piece(book.groups, next, piece)
+  prove book.is_watched_since(next, piece.first_seen)
+  ledger.merge_takes_longest(book, name, next, blob.watched_since, piece.first_seen)
+  prove later.is_watched_since(name, blob.watched_since)
   picture.merge_adds(book.groups, name, next, blob.grain, piece, grown.grain)
   prove every d in 0..directions {
     later.groups.spans(name, d, grown.outline.low[d], grown.outline.high[d])
@@ -429,6 +512,16 @@ proof fn grows_blob(tracker: Tracker, root: Size, piece: Grain, grown: Blob) {
       Reach { low: blob.outline.low[d], high: blob.outline.high[d] },
       tracker.picture().pieces[next].reach(tracker.picture().calipers, d),
     )
+  }
+
+  prove every at in 0..tracker.blob_count {
+    other = tracker.blobs[at]
+    if tracker.is_root(at) and at != root {
+      later.is_watched_since(other.origin.at, other.watched_since)
+    }
+  } by {
+    ledger.sound_is_in_order(book)
+    ledger.stays_watched(book, later, tracker.blobs[at].origin.at, tracker.blobs[at].watched_since)
   }
 
   prove later.groups.has(name, next) and later.is_in_view(name)
