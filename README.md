@@ -92,6 +92,8 @@ The calls:
   no verdicts, and changes nothing else.
 - `obstruction` reports something exactly when a thing's watched time is more than the travel time, whatever rows
   were lost. It gives the one with the longest, or of several, the one whose latest piece came into view first.
+- While dirt that has passed that time still covers one of the same columns in each row that arrives, there's always
+  a report, however many rows are lost.
 - `push_row` and `stop` never allocate or loop forever. Once a sorter is made, no index is ever out of range and
   no buffer is too small.
 

@@ -167,6 +167,50 @@ export fn Sorter.obstruction(self) -> Grain? {
   if watched_time > @setup.jets.travel_time { thing } else { none }
 }
 
+// Dirt that stays in one column is reported after any row that takes it past the travel time, and
+// after each row from then on, however many are lost. `piece` is its run in the row before.
+pub proof fn dirt_that_stays_is_reported(
+  before: Sorter,
+  after: Sorter,
+  number: u64,
+  pixels: [Pixel],
+  seen_at: Int,
+  piece: Int,
+  column: Int,
+) {
+  spec (book, shown) = (before.tracker.ledger, before.tracker.picture())
+  spec step = if number == shown.number + 1 { seen_at - shown.seen_at } else { 0 }
+
+  require after.setup == before.setup, after.has_added_row(before, number, pixels, seen_at)
+  require 0 <= piece < shown.pieces.size, shown.pieces[piece].line == shown.latest_line()
+  require shown.pieces[piece].run.start <= column < shown.pieces[piece].run.end
+  require scan.is_rice_at(pixels, after.tracker.levels, column)
+  require book.groups.names.get(piece) is some(name)
+    and book.watched_time(name) + step > before.setup.jets.travel_time
+
+  claim after.obstruction() is not none
+
+  spec (later, runs) = (after.tracker.ledger, after.tracker.latest_runs())
+  prove not shown.is_gap(shown.latest_line())
+  if runs.find_where(run => run.start <= column < run.end) is some(k) {
+    spec next = shown.pieces.size + k
+    ledger.sound_is_in_order(book)
+    ledger.sound_is_in_order(later)
+    prove later.groups.picture.pieces[next].run == runs[k]
+    prove later.is_in_view(later.groups.names[next])
+    if number == shown.number + 1 {
+      tracker.piece_in_view_is_watched(before.tracker, piece)
+      ledger.row_adds_time(book, later, piece, next)
+    } else {
+      ledger.carries_at_least(book, piece, runs[k])
+      prove later.carried[next] == book.carried_to(runs[k])
+      ledger.watched_at_least(later, later.groups.names[next], next)
+    }
+
+    prove later.has_watched_longer_than(before.setup.jets.travel_time)
+  }
+}
+
 fn Sorter.judge_finished_grains(edit self, now: Micros) {
   claim @has_judged_finished_grains(now) and identical(@tracker, old @tracker)
   claim @setup == old @setup and @counts.is_sum_of(old @counts, @verdicts())

@@ -319,3 +319,40 @@ pub proof fn carries_at_least(ledger: Ledger, at: Int, run: Run) {
   require ledger.groups.picture.would_touch(at, run), at < ledger.groups.names.size
   claim ledger.watched_time(ledger.groups.names[at]) <= ledger.carried_to(run)
 }
+
+pub proof fn watched_at_least(ledger: Ledger, name: Int, at: Int) {
+  require ledger.groups.has(name, at)
+  claim ledger.watched_time(name) >= ledger.groups.picture.seen_at - ledger.watched_since(at)
+}
+
+// The piece `next`, of a later row, touches the piece `at`, and so joins all of its group.
+pub proof fn row_adds_time(ledger: Ledger, later: Ledger, at: Int, next: Int) {
+  spec (shown, more) = (ledger.groups.picture, later.groups.picture)
+
+  require ledger.is_settled(), later.is_settled(), shown.pieces.is_prefix_of(more.pieces)
+  require 0 <= at < ledger.groups.names.size,
+    at < shown.pieces.size <= next < more.pieces.size,
+    next < later.groups.names.size
+  require ledger.carried.is_prefix_of(later.carried)
+  require touch(more.pieces[at], more.pieces[next])
+
+  spec name = ledger.groups.names[at]
+  spec since = shown.seen_at - ledger.watched_time(name)
+
+  require ledger.is_watched_since(name, since)
+
+  claim later.watched_time(later.groups.names[next]) >= more.seen_at - since
+
+  picture.groups_are_grains(ledger.groups)
+  picture.groups_are_grains(later.groups)
+  prove later.groups.names[at] == later.groups.names[next]
+  prove every k in 0..ledger.groups.names.size {
+    if ledger.groups.has(name, k) {
+      later.watched_time(later.groups.names[next]) >= more.seen_at - ledger.watched_since(k)
+    }
+  } by {
+    prove are_linked(shown.pieces, k, at)
+    prove are_linked(more.pieces, k, at)
+    watched_at_least(later, later.groups.names[next], k)
+  }
+}

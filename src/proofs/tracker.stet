@@ -298,6 +298,21 @@ proof fn blobs_have_watched_times(tracker: Tracker) {
   }
 }
 
+pub proof fn piece_in_view_is_watched(tracker: Tracker, piece: Int) {
+  spec (book, shown) = (tracker.ledger, tracker.picture())
+
+  require tracker.is_valid(), 0 <= piece < book.groups.names.size, piece < shown.pieces.size
+  require shown.pieces[piece].line == shown.latest_line()
+
+  spec name = book.groups.names[piece]
+  claim book.is_watched_since(name, shown.seen_at - book.watched_time(name))
+
+  ledger.sound_is_in_order(book)
+  blobs_have_watched_times(tracker)
+  blobs_are_all_in_view(tracker)
+  prove book.is_in_view(name)
+}
+
 proof fn blobs_are_all_in_view(tracker: Tracker) {
   spec (book, blobs) = (tracker.ledger, tracker.blobs)
 
