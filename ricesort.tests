@@ -506,34 +506,36 @@ fn Oval.covers(self, x: F64, y: F64) -> Bool {
   along.hypot(aside) <= 0.5
 }
 
-// Each pixel is a blend of rice and backdrop, by how many of nine points in it are covered.
-fn photograph(camera: Camera, ovals: [Oval], color: Pixel, row: Int) -> List<Pixel> {
+// Each pixel is a blend of rice and backdrop, by how many points are covered in a square grid that
+// has `samples` to a side.
+fn photograph(camera: Camera, ovals: [Oval], color: Pixel, row: Int, samples: Int) -> List<Pixel> {
+  points = samples * samples
   List.filled_by(camera.width, column => {
-    var ninths = 0
-    for point in 0..9 {
-      x = (F64(column) + (F64(point % 3) + 0.5) / 3.0) * F64(camera.pixel_width)
-      y = (F64(row) + (F64(point / 3) + 0.5) / 3.0) * F64(camera.row_height)
-      if ovals.any(oval => oval.covers(x, y)) { ninths += 1 }
+    var covered = 0
+    for point in 0..points {
+      x = (F64(column) + (F64(point % samples) + 0.5) / F64(samples)) * F64(camera.pixel_width)
+      y = (F64(row) + (F64(point / samples) + 0.5) / F64(samples)) * F64(camera.row_height)
+      if ovals.any(oval => oval.covers(x, y)) { covered += 1 }
     }
 
     Pixel {
-      red: blend(color.red, camera.backdrop.red, ninths),
-      green: blend(color.green, camera.backdrop.green, ninths),
-      blue: blend(color.blue, camera.backdrop.blue, ninths),
+      red: blend(color.red, camera.backdrop.red, covered, points),
+      green: blend(color.green, camera.backdrop.green, covered, points),
+      blue: blend(color.blue, camera.backdrop.blue, covered, points),
     }
   })
 }
 
-fn blend(rice: Int, behind: Int, ninths: Int) -> u8 {
-  u8((rice * ninths + behind * (9 - ninths)) / 9)
+fn blend(rice: Int, behind: Int, covered: Int, points: Int) -> u8 {
+  u8((rice * covered + behind * (points - covered)) / points)
 }
 
 // What a new sorter makes of these grains, in a view that's as tall as it's wide.
-fn outcomes_of_ovals(setup: Setup, ovals: [Oval], color: Pixel) -> List<Outcome> {
+fn outcomes_of_ovals(setup: Setup, ovals: [Oval], color: Pixel, samples: Int = 3) -> List<Outcome> {
   camera = setup.camera
   var sorter = Sorter(setup), outcomes = List<Outcome>()
   for row in 0..Int(camera.width) * camera.pixel_width / camera.row_height {
-    sorter.push_row(u64(row), photograph(camera, ovals, color, row), 50 * row, 50 * row)
+    sorter.push_row(u64(row), photograph(camera, ovals, color, row, samples), 50 * row, 50 * row)
     outcomes.append(sorter.outcomes())
   }
 
@@ -545,6 +547,21 @@ test "a bad grain that's a little under the largest size isn't let through as a 
   expect outcomes_of_ovals(fine, [oval], brown) is [:puff(Puff { reason: :discolored, .. })]
   expect outcomes_of_ovals(fine, [Oval { ..oval, length: 3500.0 }], white)
     is [:puff(Puff { reason: :broken, .. })]
+}
+
+// Along a row it reads longest, and midway between two of the calipers' directions it reads widest.
+test "a slim, bad grain of the largest size isn't let through as a clump by a very fine camera" {
+  degrees = each(5.625, 0.0)
+  setup = Setup {
+    ..fine,
+    camera: Camera { width: 360, pixel_width: 25, row_height: 25, backdrop },
+    limits: Limits { ..fine.limits, min_length: 5000, max_length: 8400, max_width: 1600 },
+  }
+
+  middle = 180.5 * 25.0
+  oval = Oval { x: middle, y: middle, angle: degrees.to_radians(), length: 8400.0, width: 1600.0 }
+  expect outcomes_of_ovals(setup, [oval], brown, samples: 1)
+    is [:puff(Puff { reason: :discolored, .. })]
 }
 
 // Pixels of any shape, a strong or a pale backdrop, and limits that are exactly this grain's size.
