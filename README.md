@@ -110,7 +110,8 @@ don't abort before their limits is only tested.
 - That the calipers' readings are a real grain's length and width. Their directions, their scale and the allowance
   for each tip are tested against exact distances, and ovals at any angle. So it's proved that a grain which
   *measures* long enough is never called broken, and only tested that one which *is* long enough measures so.
-  The same goes for a lone oval within `max_length` and `max_width` never being called a clump.
+  The same goes for a lone oval within `max_length` and `max_width` never being called a clump, which is
+  tested on ovals up to 12 times as long as they're wide, and with pixels from 4 to nearly 400 µm.
 - That the share of stained pixels is the share of the grain that's stained. Only flecks well clear of the limit
   are tested. NOTES.md says how a grain that's near a limit can be misjudged, by its fleck, its speed or its shape.
 - The order of one row's verdicts, which is compared with a plain flood fill, as the grains themselves are. So

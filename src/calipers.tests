@@ -75,6 +75,67 @@ test "an oval grain's size is between the least and the most that it measures, a
   expect width - 870.0 <= F64(least_width) <= width
 }
 
+// In micrometers, with its middle at (0, 0).
+data Oval { length: F64, width: F64, angle: F64 }
+
+// How far it reaches above and below its middle.
+fn Oval.half_height(self) -> F64 { (@length * @angle.sin()).hypot(@width * @angle.cos()) / 2.0 }
+
+// Where the level line at `y` enters it and leaves it.
+fn Oval.chord(self, y: F64) -> (F64, F64)? {
+  squared = @half_height().powi(2)
+  if y * y > squared { return none }
+
+  lean = (@length * @length - @width * @width) * @angle.sin() * @angle.cos() * y
+  bulge = @length * @width * (squared - y * y).sqrt()
+  ((lean - bulge) / (4.0 * squared), (lean + bulge) / (4.0 * squared))
+}
+
+// A pixel is rice if the oval comes within `blur` of a pixel of its center, across and down.
+// Working out each row's run keeps this quick for tiny pixels.
+fn least_size_of(oval: Oval, pixel: (u16, u16), blur: F64, edit rng: random.Rng) -> (Int, Int) {
+  calipers = Calipers(pixel.0, pixel.1)
+  (pixel_width, row_height) = (F64(pixel.0), F64(pixel.1))
+  rows = whole(oval.half_height() / row_height) + 2
+  (middle_x, middle_y) = (30_000.0 + rng.float(), F64(rows) + rng.float())
+
+  var outline = empty_outline
+  for row in 0..=2 * rows {
+    for edge in [-blur, blur] {
+      (left, right) = oval.chord((F64(row) + edge - middle_y) * row_height) else continue
+      first = whole((middle_x + left / pixel_width - blur).ceil())
+      last = whole(middle_x + right / pixel_width + blur)
+      if first <= last { calipers.add_run(edit outline, u16(first), u16(last), row) }
+    }
+  }
+
+  (length, width) = calipers.measure(outline)
+  calipers.least_size(length, width)
+}
+
+fn whole(x: F64) -> Int { x.floor().to_int() else panic("x is a place in the picture") }
+
+// The allowance for a large pixel would hide a slip in those for scale and slant. Those are all
+// used up when an oval lies along one of the directions, or midway between two.
+test "an oval's least size is never more than its true size, however slim it is or fine the camera" (
+  seed: Int,
+) {
+  var rng = random.new(seed)
+  finest = 4 << rng.below(6)
+  pixel = (u16(rng.between(finest, 3 * finest)), u16(rng.between(finest, 3 * finest)))
+  (length, width) = (rng.between(4000, 12_000), rng.between(1000, 3500))
+  blur = [0.0, 0.5][rng.below(2)]
+  hardest = List.filled_by(2 * directions, step => pi * F64(step) / F64(2 * directions))
+  for angle in hardest + [rng.float() * pi] {
+    oval = Oval { length: F64(length), width: F64(width), angle }
+    (least_length, least_width) = least_size_of(oval, pixel, blur, edit rng)
+    expect least_length <= length and least_width <= width
+
+    // Or a picture that had lost the oval would pass.
+    expect least_length >= length * 99 / 100 - 3 * (pixel.0 + pixel.1)
+  }
+}
+
 test "a grain measures the same in the last rows that fit as in the first" {
   calipers = Calipers(each(1, 65_535), each(1, 125, 65_535))
   var early = empty_outline, late = empty_outline
