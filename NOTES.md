@@ -1,28 +1,13 @@
 # Notes
 
 ## Open questions for the owner
-- **Should a clump of touching grains ever be fired at?** A puff would take the good grains in it too, so
-  today it never is. A bad grain in a clump, or a stone that's bigger than any grain, stays in the rice.
-- **Is a blue backdrop all right?** The spec names no camera. The library expects RGB rows of white rice
-  against bright blue, so that even a black grain has an outline.
-- **Should a reject be spared when a good grain falls right beside it?** Today it's fired at, and the air may
-  take its neighbor too. So is a bad grain that lies on a good one, if together they're the size of one.
-- **Is it all right that two good grains can be rejected when one lies on the other?** If together they're the size
-  of one and both show a fleck, the flecks add up and the pixels don't. Two with 1.97% each read as one with 2.55%.
-  Sparing them would take a test of shape that also spares some bad grains.
-- **Should a stain get the benefit of the doubt, as a length does?** Today the limit counts pixels, and blur makes a
-  dark fleck look bigger. In the mill's camera, with a limit of 2%, a black fleck on 1.8% of a grain gets it rejected
-  about a third of the time, and one on 1.4% didn't. An allowance would pass some grains that are over the limit.
-- **How much does the rice's speed vary, and how is it shaped?** Lengths assume ovals that fall `row_height` in each
-  row. In the mill's camera, an upright grain right at `min_length` is called broken 3% of the time if it's 3% fast,
-  and 69% if it's 5% fast. So is 1 in 300 of slim, pointed ones at the right speed. A blunt grain with straight sides,
-  right at `max_width`, is called a clump a third of the time. Today the operator has to leave room in the limits.
-  A setting for each could do that instead.
+None.
 
 ## Rules that must always hold
 1. A grain is judged once and as a whole, even if it first appears as pieces that join farther down.
 2. A grain within my limits is never marked as a reject, even if it touches another good one, or the camera
-   saw only part of it. The open questions have the cases that the camera can't tell from a bad grain.
+   saw only part of it. The exceptions are what the camera can't tell from a bad grain: two that lie on each other
+   and pass for one, and one that's near a limit and falls fast, is pointed or has a blurred fleck.
 3. A lone grain that's seen whole, and is too short or too stained, is rejected, and I'm told the true reason. One
    that's short by less than about two pixels may pass. It's never let through as a clump if it's an oval within
    `max_length` and `max_width`.
@@ -38,6 +23,10 @@
   grains came into view.
 - The first row after `new` or `stop` counts as following a lost row, so whatever is in it is cut off.
 - Only a skipped number says that a row was lost. A jump in the rows' times doesn't.
+- A clump isn't fired at, for now. So a bad grain in one, or a stone that's bigger than any grain, stays in the rice.
+- A reject is fired at even with a good grain beside it or under it.
+- Two grains that lie on each other, and are the size of one, are judged as one. Their flecks add up and their pixels
+  don't, so two good ones can be rejected.
 - Broken pieces that touch, and together are the size of one whole grain, are counted as one good grain.
 - A grain that a lost row splits is counted once for each piece, and no piece is judged.
 - Something that's unjudged for several reasons is dust first, then cut off, and then a clump.

@@ -41,13 +41,26 @@ Puffs can overlap, and don't come in order of their start, so keep a jet open wh
 - **Broken** means shorter than `min_length`, measured as calipers would, at any angle. The doubt at each tip
   goes to the grain, so a length reads about two pixels high.
 - **Discolored** means that more than the allowed share of its pixels reflect too little blue light, as
-  yellow, red, green and black rice do.
+  yellow, red, green and black rice do. It's a share of the pixels that the camera sees, with no allowance for blur.
 - **A puff** uses the jets that the grain passes, from its first row to its last plus the travel time, with a
   margin at both ends. One that can't start on time isn't fired, and is **a miss**.
 - **A clump** of touching grains is anything that's surely longer than `max_length` or wider than `max_width`. Set
   those to the true size of your largest grain, since the sorter allows for the camera.
 - **Unjudged** things are counted and never fired at. They're clumps, grains that are cut off by the edge of the
   view or a lost row, and dust.
+
+## Leaving room in the limits
+The sorter takes grains to be ovals that fall `row_height` in each row, and has no setting for speed or shape. These
+amounts were measured in the simulated camera, whose pixels are 100 by 125 µm.
+
+| For | Move |
+|-|-|
+| Rice that falls fast | `min_length` down by as much as it's fast, so 5,000 becomes 4,750 for 5%. For slow rice, raise `max_length` and `max_width` by its share. |
+| Pointed grains | `min_length` down by about 100 µm, or 200 for very sharp tips. |
+| Blunt, straight-sided grains | `max_width` up by about 300 µm. For square ends, raise it by 400 and `max_length` by 200. |
+| Blurred flecks | `max_discolored_per_mille` up by about 8, so 28 lets through a black fleck on 2% of a grain. For 5%, add 12. |
+
+Any room also lets through some bad grains that are just past the old limit, or lets more close pairs pass for one grain.
 
 ## Dirt on the glass
 Each thing in view has a **watched time**, which starts at 0 and grows by the time from each row to the next. A step
@@ -113,7 +126,7 @@ don't abort before their limits is only tested.
   The same goes for a lone oval within `max_length` and `max_width` never being called a clump, which is
   tested on ovals up to 12 times as long as they're wide, and with pixels from 4 to nearly 400 µm.
 - That the share of stained pixels is the share of the grain that's stained. Only flecks well clear of the limit
-  are tested. NOTES.md says how a grain that's near a limit can be misjudged, by its fleck, its speed or its shape.
+  are tested. The amounts of room to leave in the limits were measured once, and no test keeps them true.
 - The order of one row's verdicts, which is compared with a plain flood fill, as the grains themselves are. So
   it's only tested that a tie between obstructions follows that order.
 - The lengths, the widths and the cut-off mark of an obstruction.
