@@ -138,4 +138,5 @@ about 0.15% of the good ones. A bad grain that lies on a good one can pass for o
 are rejected, which happened to 16 of 262,000 good grains.
 
 hosts/c/bench.c times it. On one x86-64 core, a row of 2,048 pixels takes about 1.2 µs with ordinary rice, and
-averages 40 µs when every other row starts 1,024 rejects.
+averages 40 µs when every other row starts 1,024 rejects. With 1,024 specks of dirt and every third row lost, a row
+and a call of `obstruction` take about 60 µs.

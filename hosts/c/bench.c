@@ -4,7 +4,7 @@
 #include <time.h>
 #include "rice.h"
 
-enum { WIDEST = UINT16_MAX, RICE_ROWS = 2000 };
+enum { WIDEST = UINT16_MAX, RICE_ROWS = 2000, TRAVEL_TIME = 8000 };
 
 static const ricesort_Pixel black = {.red = 35, .green = 30, .blue = 25};
 
@@ -14,28 +14,36 @@ static double microseconds(void) {
   return time.tv_sec * 1e6 + time.tv_nsec / 1e3;
 }
 
-// Pushes a picture this many times over, and exits unless it gave the expected number of verdicts.
-static void bench(const char *title, const ricesort_Pixel *picture, int width, int rows, int repeats,
-                  int64_t verdicts_per_repeat) {
+static ricesort_Sorter new_sorter(int width) {
   ricesort_Setup setup = {
     .camera = {.width = width, .pixel_width = PIXEL_WIDTH, .row_height = ROW_HEIGHT, .backdrop = backdrop},
     .limits = {.min_length = MIN_LENGTH, .min_whiteness = 150, .max_discolored_per_mille = 20,
                .max_length = MAX_LENGTH, .max_width = MAX_WIDTH, .max_dust_pixels = 0},
-    .jets = {.count = 64, .travel_time = 8000, .margin = 100, .lead_time = 700},
+    .jets = {.count = 64, .travel_time = TRAVEL_TIME, .margin = 100, .lead_time = 700},
   };
   ricesort_SorterOrBadSetup made = ricesort_Sorter_new(&setup);
   if (made.kind != ricesort_SorterOrBadSetup_ok) abort();
+  return made.ok;
+}
 
+static void print_time(const char *title, int width, double start, int64_t rows) {
+  printf("%-32s %5d pixels wide: %8.2f us a row\n", title, width, (microseconds() - start) / rows);
+}
+
+// Pushes a picture this many times over, and exits unless it gave the expected number of verdicts.
+static void bench(const char *title, const ricesort_Pixel *picture, int width, int rows, int repeats,
+                  int64_t verdicts_per_repeat) {
+  ricesort_Sorter sorter = new_sorter(width);
   int64_t total = (int64_t)rows * repeats, verdicts = 0;
   double start = microseconds();
   for (int64_t row = 0; row < total; row++) {
     ricesort_PixelSlice pixels = {picture + row % rows * width, width};
-    ricesort_NothingOrBadRow pushed = ricesort_Sorter_push_row(&made.ok, row, pixels, row * 50, row * 50);
+    ricesort_NothingOrBadRow pushed = ricesort_Sorter_push_row(&sorter, row, pixels, row * 50, row * 50);
     if (pushed.kind != ricesort_NothingOrBadRow_ok) abort();
-    verdicts += ricesort_Sorter_verdicts(&made.ok).size;
+    verdicts += ricesort_Sorter_verdicts(&sorter).size;
   }
-  printf("%-32s %5d pixels wide: %8.2f us a row\n", title, width, (microseconds() - start) / total);
-  ricesort_drop_Sorter(&made.ok);
+  print_time(title, width, start, total);
+  ricesort_drop_Sorter(&sorter);
 
   if (verdicts != verdicts_per_repeat * repeats) {
     printf("FAILED: %lld verdicts\n", (long long)verdicts);
@@ -43,11 +51,31 @@ static void bench(const char *title, const ricesort_Pixel *picture, int width, i
   }
 }
 
+// Pushes one row over and over, with every third one lost, and exits unless it's reported on time.
+static void bench_dirt(const ricesort_Pixel *dirty, int width) {
+  enum { ROWS = 400 };
+  ricesort_Sorter sorter = new_sorter(width);
+  double start = microseconds();
+  for (int seen = 0; seen < ROWS; seen++) {
+    int64_t row = seen + seen / 2, watched = (seen + 1) / 2 * 50;
+    ricesort_PixelSlice pixels = {dirty, width};
+    ricesort_NothingOrBadRow pushed = ricesort_Sorter_push_row(&sorter, row, pixels, row * 50, row * 50);
+    if (pushed.kind != ricesort_NothingOrBadRow_ok) abort();
+    if (ricesort_Sorter_obstruction(&sorter).is_some != (watched > TRAVEL_TIME)) {
+      printf("FAILED: the obstruction after row %lld\n", (long long)row);
+      exit(1);
+    }
+  }
+  print_time("Dirt all over, and lost rows", width, start, ROWS);
+  ricesort_drop_Sorter(&sorter);
+}
+
 static void bench_hardest(int width, int repeats) {
   enum { ROWS = 3 };
   static ricesort_Pixel picture[ROWS * WIDEST];
   for (int i = 0; i < ROWS * width; i++) picture[i] = i < width && i % 2 == 0 ? black : backdrop;
   bench("A reject at every other pixel", picture, width, 2, repeats, (width + 1) / 2);
+  bench_dirt(picture, width);
 
   for (int x = 0; x < width; x++) picture[width + x] = black;
   bench("A comb, whose teeth all join", picture, width, ROWS, repeats, 1);
