@@ -194,20 +194,14 @@ pub proof fn dirt_that_stays_is_reported(
   prove not shown.is_gap(shown.latest_line())
   if runs.find_where(run => run.start <= column < run.end) is some(k) {
     spec next = shown.pieces.size + k
-    ledger.sound_is_in_order(book)
     ledger.sound_is_in_order(later)
-    prove later.groups.picture.pieces[next].run == runs[k]
-    prove later.is_in_view(later.groups.names[next])
     if number == shown.number + 1 {
       tracker.piece_in_view_is_watched(before.tracker, piece)
       ledger.row_adds_time(book, later, piece, next)
     } else {
       ledger.carries_at_least(book, piece, runs[k])
-      prove later.carried[next] == book.carried_to(runs[k])
       ledger.watched_at_least(later, later.groups.names[next], next)
     }
-
-    prove later.has_watched_longer_than(before.setup.jets.travel_time)
   }
 }
 

@@ -211,7 +211,6 @@ pub fn Tracker.add_row(
 
     // Runs that meet only at a corner touch too.
     while first_above < @above.count and @above.runs[first_above].end < run.start {
-      invariant first_above <= @above.count
       invariant @leaves_room(first_above, at, @blob_count - between_rows.blob_count)
 
       first_above += 1
@@ -260,13 +259,12 @@ fn Tracker.carry_watched_times(edit self) {
 
   var first_above: Size = 0
   for at in 0..@current.count {
+    // The runs before this one have their times, and no later one touches a run that was passed.
     invariant @has_carried(at)
     invariant @above.ends_before(first_above, @current.start_of(at, @picture().width))
 
     run = @current.runs[at]
     while first_above < @above.count and @above.runs[first_above].end < run.start {
-      invariant @above.ends_before(first_above, run.start)
-
       first_above += 1
     }
 
@@ -282,13 +280,10 @@ fn Tracker.longest_touching(self, first_above: Size, run: Run) -> Micros {
   claim @is_carried_to(run, result)
 
   proof blobs_have_watched_times(self)
-  proof ledger.sound_is_in_order(@ledger)
   var longest: Micros = 0, at = first_above
   while at < @above.count and @above.runs[at].start <= run.end {
-    invariant first_above <= at <= @above.count
     invariant @is_longest_above(longest, first_above, at) and longest <= @picture().seen_at
 
-    prove @blobs[@above.owners[at]].watched_time() == @watched_time_above(at)
     longest = max(longest, @blobs[@above.owners[at]].watched_time())
     at += 1
   }

@@ -343,9 +343,7 @@ pub proof fn row_adds_time(ledger: Ledger, later: Ledger, at: Int, next: Int) {
 
   claim later.watched_time(later.groups.names[next]) >= more.seen_at - since
 
-  picture.groups_are_grains(ledger.groups)
   picture.groups_are_grains(later.groups)
-  prove later.groups.names[at] == later.groups.names[next]
   prove every k in 0..ledger.groups.names.size {
     if ledger.groups.has(name, k) {
       later.watched_time(later.groups.names[next]) >= more.seen_at - ledger.watched_since(k)

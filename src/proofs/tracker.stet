@@ -307,10 +307,8 @@ pub proof fn piece_in_view_is_watched(tracker: Tracker, piece: Int) {
   spec name = book.groups.names[piece]
   claim book.is_watched_since(name, shown.seen_at - book.watched_time(name))
 
-  ledger.sound_is_in_order(book)
   blobs_have_watched_times(tracker)
   blobs_are_all_in_view(tracker)
-  prove book.is_in_view(name)
 }
 
 proof fn blobs_are_all_in_view(tracker: Tracker) {
@@ -327,8 +325,6 @@ proof fn blobs_are_all_in_view(tracker: Tracker) {
       any k in 0..tracker.blob_count { blobs[k].origin.at == name }
     }
   }
-
-  ledger.sound_is_in_order(book)
 }
 
 // The first `count` runs are too far left to touch one that starts at this column.
@@ -371,7 +367,6 @@ proof fn carries_longest(tracker: Tracker, run: Run, from: Int, to: Int, time: I
 
   claim time == tracker.ledger.carried_to(run)
 
-  ledger.sound_is_in_order(tracker.ledger)
   spec first = tracker.picture().pieces.size - above.count
   prove every at in 0..tracker.picture().pieces.size {
     tracker.picture().would_touch(at, run) == (from <= at - first < to)
@@ -404,7 +399,6 @@ proof fn starts_row(before: Tracker, after: Tracker, carried: [Int], number: u64
     ledger.row_spares(
       before.ledger, runs, carried, number, seen_at, blob.origin.at, blob.grain, blob.outline,
     )
-    ledger.sound_is_in_order(before.ledger)
     ledger.stays_watched(before.ledger, after.ledger, blob.origin.at, blob.watched_since)
   }
 }
@@ -512,7 +506,6 @@ proof fn grows_blob(tracker: Tracker, root: Size, piece: Grain, grown: Blob) {
   ledger.placing_keeps_sound(book, name)
   spares_others(tracker, name, next)
   picture.lone_piece(book.groups, next, piece)
-  prove book.is_watched_since(next, piece.first_seen)
   ledger.merge_takes_longest(book, name, next, blob.watched_since, piece.first_seen)
   prove later.is_watched_since(name, blob.watched_since)
   picture.merge_adds(book.groups, name, next, blob.grain, piece, grown.grain)
