@@ -190,7 +190,16 @@ pub proof fn dirt_that_stays_is_reported(
 
   claim after.obstruction() is not none
 
-  spec (later, runs) = (after.tracker.ledger, after.tracker.latest_runs())
+  // The dirt itself is still past the travel time, so the same goes for the next row.
+  spec later = after.tracker.ledger
+  claim any at in 0..later.groups.names.size {
+    later.groups.picture.pieces.get(at) is some(dirt)
+      and dirt.line == later.groups.picture.latest_line()
+      and dirt.run.start <= column < dirt.run.end
+      and later.watched_time(later.groups.names[at]) > after.setup.jets.travel_time
+  }
+
+  spec runs = after.tracker.latest_runs()
   prove not shown.is_gap(shown.latest_line())
   if runs.find_where(run => run.start <= column < run.end) is some(k) {
     spec next = shown.pieces.size + k
