@@ -7,15 +7,21 @@ None.
 1. A grain is judged once and as a whole, even if it first appears as pieces that join farther down.
 2. A grain within my limits is never marked as a reject, even if it touches another good one, or the camera
    saw only part of it. The exceptions are what the camera can't tell from a bad grain: two that lie on each other
-   and pass for one, and one that's near a limit and falls fast, is pointed or has a blurred fleck.
+   and pass for one, and one that's near a limit and falls fast, is pointed or has a blurred fleck. The reason
+   "stained clump" marks a clump, and not the good grains in it.
 3. A lone grain that's seen whole, and is too short or too stained, is rejected, and I'm told the true reason. One
    that's short by less than about two pixels may pass. It's never let through as a clump if it's an oval within
    `max_length` and `max_width`.
-4. Every puff is timed for the grain that earned it, on the jets that this grain passes.
+4. Every puff is timed for the grain or the clump that earned it, on jets that it passes. A clump's puff covers every
+   discolored pixel in it, and never uses a jet or a moment that a puff at the whole clump wouldn't.
 5. If it's too late to fire, nothing fires, and I see that counted as a miss.
 6. A refused row disturbs no grain and fires nothing, and no row makes the sorter ask for memory.
 7. Dirt that stays in view is reported once it has been watched for longer than the travel time, and lost rows
    never clear that report.
+8. A clump of touching grains that are each within my stain limit is never rejected, however many there are, so long
+   as none lies on another.
+9. With `fire_at_clumps` on, a clump that's seen whole, and is over my stain limit as a whole, is rejected as a stained
+   clump, and is never called broken. With it off, no clump is rejected, and the reaches change nothing.
 
 ## Other rules
 - A grain that's right at a limit is within it. A puff that can start at the very last moment is fired.
@@ -23,7 +29,7 @@ None.
   grains came into view.
 - The first row after `new` or `stop` counts as following a lost row, so whatever is in it is cut off.
 - Only a skipped number says that a row was lost. A jump in the rows' times doesn't.
-- A clump isn't fired at, for now. So a bad grain in one, or a stone that's bigger than any grain, stays in the rice.
+- A verdict and an obstruction say where their discolored pixels are, even with `fire_at_clumps` off.
 - A reject is fired at even with a good grain beside it or under it.
 - Two grains that lie on each other, and are the size of one, are judged as one. Their flecks add up and their pixels
   don't, so two good ones can be rejected.
