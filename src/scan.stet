@@ -25,7 +25,14 @@ fn Levels.is_rice(self, pixel: Pixel) -> Bool { pixel.blueness() < @backdrop_blu
 fn Levels.is_dark(self, pixel: Pixel) -> Bool { pixel.blue < @min_whiteness }
 
 // Rice in the columns `start..end` of a row, and how many of those pixels are discolored.
-pub data Run { start: u16, end: u16, discolored: u16 }
+pub data Run {
+  start: u16,
+  end: u16,
+  discolored: u16,
+  // The columns of the first discolored pixel and the last, if there are any.
+  first_stain: u16 = 0,
+  last_stain: u16 = 0,
+}
 
 // The most runs that a row can have, which is when rice and backdrop alternate.
 pub fn max_runs(width: u16) -> Size { (Int(width) + 1) / 2 }
@@ -33,6 +40,10 @@ pub fn max_runs(width: u16) -> Size { (Int(width) + 1) / 2 }
 // Pixel x is in the row, and is less blue than the level that marks the backdrop.
 pub spec fn is_rice_at(pixels: [Pixel], levels: Levels, x: Int) -> Bool {
   0 <= x < pixels.size and pixels[x].blue - pixels[x].red < levels.backdrop_blueness
+}
+
+pub spec fn is_dark_at(pixels: [Pixel], levels: Levels, x: Int) -> Bool {
+  0 <= x < pixels.size and pixels[x].blue < levels.min_whiteness
 }
 
 pub spec fn stains_in(pixels: [Pixel], levels: Levels) -> Int {
@@ -46,10 +57,22 @@ pub spec fn are_apart(runs: [Run], width: Int) -> Bool {
   }
 }
 
-// The run is all rice, and has the true count of its stains.
+// Both of the columns that the run gives are stains of its own, and it has none outside them.
+pub spec fn has_stains_located(run: Run, pixels: [Pixel], levels: Levels) -> Bool {
+  (first, last) = (run.first_stain, run.last_stain)
+  (run.discolored == 0 or run.start <= first <= last < run.end)
+    and (run.discolored == 0
+      or (is_dark_at(pixels, levels, first) and is_dark_at(pixels, levels, last)))
+    and every x in run.start..run.end {
+      if is_dark_at(pixels, levels, x) { run.discolored > 0 and first <= x <= last }
+    }
+}
+
+// The run is all rice, and has the true count and place of its stains.
 pub spec fn is_rice_run(run: Run, pixels: [Pixel], levels: Levels) -> Bool {
   run.start < run.end <= pixels.size
     and run.discolored == stains_in(pixels[run.start..run.end], levels)
+    and has_stains_located(run, pixels, levels)
     and every x in run.start..run.end { is_rice_at(pixels, levels, x) }
 }
 
@@ -110,12 +133,7 @@ pub simd fn find_runs(pixels: [Pixel], levels: Levels, edit runs: [Run]) -> Size
       discolored_here = discolored_so_far + (discolored & ((u32(1) << bit) - 1)).count_ones()
       if is_in_run {
         proof stains_between(start, at + bit, pixels, levels)
-        runs[count] = Run {
-          start: u16(start),
-          end: u16(at + bit),
-          discolored: u16(discolored_here - discolored_at_start),
-        }
-
+        runs[count] = run_in(start, at + bit, discolored_here - discolored_at_start, pixels, levels)
         count += 1
       } else {
         (start, discolored_at_start) = (at + bit, discolored_here)
@@ -132,6 +150,23 @@ pub simd fn find_runs(pixels: [Pixel], levels: Levels, edit runs: [Run]) -> Size
   }
 
   count
+}
+
+// Makes the run in the columns `start..end`. Few runs have a stain, so only those are read again.
+inline fn run_in(start: Int, end: Int, discolored: Int, pixels: [Pixel], levels: Levels) -> Run {
+  proved require 0 <= start < end <= pixels.size <= u16.max_value()
+  proved require discolored == stains_in(pixels[start..end], levels)
+  claim never panics
+  claim result.start == start and result.end == end and result.discolored == discolored
+  claim has_stains_located(result, pixels, levels)
+
+  run = Run { start: u16(start), end: u16(end), discolored: u16(discolored) }
+  if discolored == 0 { return run }
+
+  var first = start, last = end - 1
+  while first < last and not levels.is_dark(pixels[first]) { first += 1 }
+  while first < last and not levels.is_dark(pixels[last]) { last -= 1 }
+  Run { ..run, first_stain: u16(first), last_stain: u16(last) }
 }
 
 // Returns two masks with a bit for each of the first 32 pixels: which are rice, and which are dark.

@@ -2,10 +2,6 @@
 
 part of scan
 
-spec fn is_dark_at(pixels: [Pixel], levels: Levels, x: Int) -> Bool {
-  0 <= x < pixels.size and pixels[x].blue < levels.min_whiteness
-}
-
 spec fn are_masks_to(end: Int, rice: u32, dark: u32, pixels: [Pixel], levels: Levels) -> Bool {
   every k in 0..32 {
     has_bit32(rice, k) == (k < end and is_rice_at(pixels, levels, k))
