@@ -4,6 +4,27 @@
 // room to add a delay.
 pub type Micros = Int where 0 <= it <= 1 << 62
 
+// A range of columns, and the times when the camera took a range of rows. Both include their ends.
+pub data Extent { first_column: u16, last_column: u16, first_seen: Micros, last_seen: Micros }
+
+// Its ends are the wrong way around, so it holds nothing, and adds nothing to a union.
+pub const empty_extent = Extent {
+  first_column: u16.max_value(),
+  last_column: 0,
+  first_seen: 1 << 62,
+  last_seen: 0,
+}
+
+// The smallest extent that holds both.
+pub fn Extent.union(self, other: Extent) -> Extent {
+  Extent {
+    first_column: min(@first_column, other.first_column),
+    last_column: max(@last_column, other.last_column),
+    first_seen: min(@first_seen, other.first_seen),
+    last_seen: max(@last_seen, other.last_seen),
+  }
+}
+
 // One connected patch of rice. Its rows and columns include both ends.
 pub data Grain {
   first_row: u64,
@@ -24,6 +45,9 @@ pub data Grain {
   // It touches a side of the view, or a row that the camera didn't deliver, so there may be more of
   // it.
   is_cut_off: Bool,
+  // The smallest extent that holds all of its discolored pixels. If it has none, each first is
+  // after its last.
+  stains: Extent,
 }
 
 // It lies in a view of this width, and has no more stains than pixels.
@@ -46,4 +70,5 @@ pub const no_grain = Grain {
   least_length: 0,
   least_width: 0,
   is_cut_off: false,
+  stains: empty_extent,
 }

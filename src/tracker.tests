@@ -76,6 +76,19 @@ fn flood(picture: [Text], x0: Int, y0: Int, edit seen: Set<(Int, Int)>) -> Grain
     least_length,
     least_width,
     is_cut_off,
+    stains: extent_of(patch.filter(p => picture[p.1][p.0] == 'x')),
+  }
+}
+
+fn extent_of(points: [(Int, Int)]) -> Extent {
+  if points.is_empty() { return empty_extent }
+
+  (xs, ys) = (points.map(p => p.0).sorted(), points.map(p => p.1).sorted())
+  Extent {
+    first_column: u16(xs[0]),
+    last_column: u16(xs[xs.size - 1]),
+    first_seen: 50 * ys[0],
+    last_seen: 50 * ys[ys.size - 1],
   }
 }
 
@@ -92,6 +105,22 @@ test "two pieces that join farther down are one grain" {
   expect grain.pixels == 7 and grain.discolored_pixels == 1 and not grain.is_cut_off
   expect (grain.first_row, grain.last_row, grain.first_column, grain.last_column) == (1, 4, 1, 5)
   expect (grain.first_seen, grain.last_seen) == (50, 200)
+}
+
+test "the stains of pieces that join are gathered, and those of a chip between them aren't" {
+  grains = track([
+    "...........",
+    ".#...x...#.",
+    ".#x......#.",
+    ".#......x#.",
+    ".#########.",
+    "...........",
+  ])
+
+  expect grains.map(grain => grain.stains) == [
+    Extent { first_column: 5, last_column: 5, first_seen: 50, last_seen: 50 },
+    Extent { first_column: 2, last_column: 8, first_seen: 100, last_seen: 150 },
+  ]
 }
 
 test "a grain that forks isn't finished until its last branch ends" {
