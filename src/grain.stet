@@ -50,6 +50,15 @@ pub data Grain {
   stains: Extent,
 }
 
+pub fn Grain.extent(self) -> Extent {
+  Extent {
+    first_column: @first_column,
+    last_column: @last_column,
+    first_seen: @first_seen,
+    last_seen: @last_seen,
+  }
+}
+
 // It lies in a view of this width, and has no more stains than pixels.
 pub spec fn Grain.fits(self, width: Int) -> Bool {
   @first_column <= @last_column < width and @discolored_pixels <= @pixels

@@ -2,7 +2,7 @@
 
 must not panic
 
-import ./grain { Grain, Micros }
+import ./grain { Extent, Micros }
 import ./judge { Reason }
 
 // The row of air jets, which are spread evenly across the camera's view, with jet 0 under column 0.
@@ -28,38 +28,38 @@ pub data Miss { late_by: Int, reason: Reason }
 pub type Shot = puff(Puff) | miss(Miss)
 
 // Jet j covers the part of the view from j / count to (j + 1) / count.
-pub spec fn passes_over(grain: Grain, jet: Int, jets: Jets, width: u16) -> Bool {
-  grain.first_column * jets.count < (jet + 1) * width
-    and jet * width < (grain.last_column + 1) * jets.count
+pub spec fn passes_over(target: Extent, jet: Int, jets: Jets, width: u16) -> Bool {
+  target.first_column * jets.count < (jet + 1) * width
+    and jet * width < (target.last_column + 1) * jets.count
 }
 
-// It fires the jets that the grain passes and no others, for as long as the grain is in front of
+// It fires the jets that the target passes and no others, for as long as the target is in front of
 // them.
-pub spec fn is_aimed_at(puff: Puff, grain: Grain, jets: Jets, width: u16) -> Bool {
-  puff.start + jets.margin == grain.first_seen + jets.travel_time
-    and puff.end - jets.margin == grain.last_seen + jets.travel_time
+pub spec fn is_aimed_at(puff: Puff, target: Extent, jets: Jets, width: u16) -> Bool {
+  puff.start + jets.margin == target.first_seen + jets.travel_time
+    and puff.end - jets.margin == target.last_seen + jets.travel_time
     and puff.last_jet < jets.count
     and every jet in 0..jets.count {
-      (puff.first_jet <= jet <= puff.last_jet) == passes_over(grain, jet, jets, width)
+      (puff.first_jet <= jet <= puff.last_jet) == passes_over(target, jet, jets, width)
     }
 }
 
-pub spec fn is_too_late(grain: Grain, jets: Jets, now: Int) -> Bool {
-  now + jets.lead_time > grain.first_seen + jets.travel_time - jets.margin
+pub spec fn is_too_late(target: Extent, jets: Jets, now: Int) -> Bool {
+  now + jets.lead_time > target.first_seen + jets.travel_time - jets.margin
 }
 
 // A puff that can't start on time isn't fired at all. It would only catch the grain's tail, and
 // spin it into the good rice.
-pub fn Jets.aim(self, grain: Grain, reason: Reason, width: u16, now: Micros) -> Shot {
-  require @count > 0, grain.first_column <= grain.last_column < width
-  claim (result is :miss(_)) == is_too_late(grain, self, now)
+pub fn Jets.aim(self, target: Extent, reason: Reason, width: u16, now: Micros) -> Shot {
+  require @count > 0, target.first_column <= target.last_column < width
+  claim (result is :miss(_)) == is_too_late(target, self, now)
   claim if result is :miss(miss) { miss.reason == reason and miss.late_by > 0 }
   claim if result is :miss(miss) {
-    now + @lead_time == grain.first_seen + @travel_time - @margin + miss.late_by
+    now + @lead_time == target.first_seen + @travel_time - @margin + miss.late_by
   }
 
   claim if result is :puff(puff) {
-    puff.reason == reason and is_aimed_at(puff, grain, self, width)
+    puff.reason == reason and is_aimed_at(puff, target, self, width)
   }
 
   // The firmware is never asked for a puff that it has no time for, or that has no jets.
@@ -67,15 +67,15 @@ pub fn Jets.aim(self, grain: Grain, reason: Reason, width: u16, now: Micros) -> 
     puff.start >= now + @lead_time and puff.first_jet <= puff.last_jet
   }
 
-  start = grain.first_seen + @travel_time - @margin
+  start = target.first_seen + @travel_time - @margin
   earliest = now + @lead_time
   if start < earliest { return :miss(Miss { late_by: earliest - start, reason }) }
 
   :puff(Puff {
-    first_jet: u16(Int(grain.first_column) * @count / width),
-    last_jet: u16(((Int(grain.last_column) + 1) * @count - 1) / width),
+    first_jet: u16(Int(target.first_column) * @count / width),
+    last_jet: u16(((Int(target.last_column) + 1) * @count - 1) / width),
     start,
-    end: grain.last_seen + @travel_time + @margin,
+    end: target.last_seen + @travel_time + @margin,
     reason,
   })
 }

@@ -1,14 +1,6 @@
-import ./grain { no_grain }
-
 const row_of_jets = Jets { count: 8, travel_time: 10_000, margin: 100, lead_time: 900 }
 
-const reject = Grain {
-  ..no_grain,
-  first_column: 40,
-  last_column: 70,
-  first_seen: 1000,
-  last_seen: 3000,
-}
+const reject = Extent { first_column: 40, last_column: 70, first_seen: 1000, last_seen: 3000 }
 
 test "a puff covers the grain from its first row to its last" {
   expect row_of_jets.aim(reject, :broken, 256, 3050)
@@ -22,8 +14,8 @@ test "a puff can be asked for at the last moment, and after that it's a miss" {
 }
 
 fn jets_for(first_column: u16, last_column: u16, width: u16) -> (u16, u16)? {
-  grain = Grain { ..reject, first_column, last_column }
-  :puff(puff) = row_of_jets.aim(grain, :broken, width, 3050) else return none
+  target = Extent { ..reject, first_column, last_column }
+  :puff(puff) = row_of_jets.aim(target, :broken, width, 3050) else return none
   (puff.first_jet, puff.last_jet)
 }
 

@@ -15,7 +15,7 @@ pub spec fn is_right(verdict: Verdict, setup: Setup, now: Int) -> Bool {
   grain = verdict.grain
   is_judged = judge.is_lone_and_whole(grain, setup.limits)
   is_reject = is_judged and not judge.is_within(grain, setup.limits)
-  is_late = jets.is_too_late(grain, setup.jets, now)
+  is_late = jets.is_too_late(grain.extent(), setup.jets, now)
   match verdict.outcome {
     :good => is_judged and not is_reject
     :unjudged(why) => not is_judged and judge.is_true_exemption(why, grain, setup.limits)
@@ -23,7 +23,7 @@ pub spec fn is_right(verdict: Verdict, setup: Setup, now: Int) -> Bool {
     :puff(puff) => is_reject
       and not is_late
       and judge.is_true_reason(puff.reason, grain, setup.limits)
-      and jets.is_aimed_at(puff, grain, setup.jets, setup.camera.width)
+      and jets.is_aimed_at(puff, grain.extent(), setup.jets, setup.camera.width)
   }
 }
 
@@ -34,7 +34,7 @@ pub fn decide(grain: Grain, setup: Setup, now: Micros) -> Verdict {
   outcome: Outcome = match judge.judge(grain, setup.limits) {
     :good => :good
     :unjudged(why) => :unjudged(why)
-    :reject(reason) => match setup.jets.aim(grain, reason, setup.camera.width, now) {
+    :reject(reason) => match setup.jets.aim(grain.extent(), reason, setup.camera.width, now) {
       :puff(puff) => :puff(puff)
       :miss(miss) => :miss(miss)
     }
