@@ -288,6 +288,116 @@ test "whatever the firmware does, each pixel of an accepted row ends up in one v
   expect sorter.tally().misses == given.count(each => each.outcome is :miss(_))
 }
 
+// ---- Stained clumps ----
+
+fn Setup.firing_at_clumps(self, side_reach: u32 = 0, time_reach: u32 = 0) -> Setup {
+  Setup {
+    ..self,
+    limits: Limits { ..@limits, fire_at_clumps: true },
+    jets: Jets { ..@jets, side_reach, time_reach },
+  }
+}
+
+// What a new sorter makes of these rows, from row 1 on, with a blank one on either side.
+fn outcomes_of(lines: [Str], setup: Setup = coarse.firing_at_clumps()) -> List<Outcome> {
+  var sorter = Sorter(setup)
+  sorter.feed(0, [blank] + lines + [blank])
+}
+
+fn clump_puff(first_jet: u16, last_jet: u16, start: Int, end: Int) -> Outcome {
+  :puff(Puff { first_jet, last_jet, start, end, reason: :stained_clump })
+}
+
+fn wide_clump() -> List<Str> { List.filled(2, ".#######xx#.") }
+
+fn tall_clump() -> List<Str> {
+  List.filled(7, "....##......") + List.filled(2, "....xx......") + List.filled(3, "....##......")
+}
+
+test "a stained clump gets one puff at its stain, and a verdict about all of it" {
+  var sorter = Sorter(coarse.firing_at_clumps())
+  expect sorter.feed(0, [blank] + wide_clump()) == []
+  expect sorter.feed(3, [blank]) == [clump_puff(2, 3, 1090, 1210)]
+  expect sorter.verdicts()[0].grain is Grain { first_column: 1, last_column: 10, pixels: 20, .. }
+  expect sorter.tally() == Tally { puffs: 1, stained_clumps: 1 }
+}
+
+test "with firing at clumps off, a stained clump is let through, whatever the reaches are" {
+  reach: u32 = each(0, 3000, u32.max_value())
+  var sorter = Sorter(Setup { ..coarse.firing_at_clumps(reach, reach), limits: coarse.limits })
+  expect sorter.feed(0, [blank] + wide_clump() + [blank]) == [:unjudged(:clump)]
+  expect sorter.tally() == Tally { clumps: 1 }
+}
+
+test "a clump that's right at the stain limit is let through" {
+  var sorter = Sorter(coarse.firing_at_clumps())
+  expect sorter.feed(0, [blank, ".#######x##.", ".#######x##.", blank]) == [:unjudged(:clump)]
+  expect sorter.tally() == Tally { clumps: 1 }
+  expect outcomes_of([".#######x##.", ".######xx##."]) == [clump_puff(2, 2, 1090, 1210)]
+}
+
+test "the side reach counts whole pixels, and stops at the clump's sides" {
+  expect outcomes_of(wide_clump(), coarse.firing_at_clumps(2999)) == [clump_puff(2, 3, 1090, 1210)]
+  expect outcomes_of(wide_clump(), coarse.firing_at_clumps(3000)) == [clump_puff(1, 3, 1090, 1210)]
+  expect outcomes_of(wide_clump(), coarse.firing_at_clumps(u32.max_value(), u32.max_value()))
+    == [clump_puff(0, 3, 1090, 1210)]
+}
+
+test "an obstruction that leaves is fired at, though its clean front is late" {
+  var sorter = Sorter(coarse.firing_at_clumps())
+  expect sorter.feed(0, [blank] + tall_clump()) == [] and sorter.obstruction() is not none
+  expect sorter.feed(13, [blank]) == [clump_puff(1, 1, 1790, 1910)]
+  expect outcomes_of(tall_clump(), coarse.firing_at_clumps(50_000, 250))
+    == [clump_puff(1, 1, 1540, 2160)]
+}
+
+test "a time reach that would start the puff too late makes it a miss" {
+  expect outcomes_of(tall_clump(), coarse.firing_at_clumps(time_reach: 440))
+    == [clump_puff(1, 1, 1350, 2210)]
+
+  var sorter = Sorter(coarse.firing_at_clumps(time_reach: 441))
+  expect sorter.feed(0, [blank] + tall_clump() + [blank])
+    == [:miss(Miss { late_by: 1, reason: :stained_clump })]
+
+  expect sorter.tally() == Tally { misses: 1, stained_clumps: 1 }
+}
+
+test "one puff covers the stains of pieces that join farther down" {
+  var sorter = Sorter(coarse.firing_at_clumps())
+  outcomes = sorter.feed(0, [
+    blank,
+    ".#.......#..",
+    ".x.......#..",
+    ".x.......x..",
+    ".#.......x..",
+    ".#########..",
+  ])
+
+  expect outcomes == [] and sorter.feed(6, [blank]) == [clump_puff(0, 3, 1190, 1410)]
+}
+
+test "a dark stone is fired at, and a pale one is let through" {
+  expect outcomes_of(List.filled(7, "...xxxxxxx..")) == [clump_puff(1, 3, 1090, 1710)]
+  expect outcomes_of(List.filled(7, "...#######..")) == [:unjudged(:clump)]
+}
+
+test "a stone that's cut off isn't fired at" {
+  is_stopped = each(true, false)
+  var sorter = Sorter(coarse.firing_at_clumps())
+  expect sorter.feed(0, [blank] + List.filled(7, "...xxxxxxx..")) == []
+  if is_stopped { sorter.stop() } else { _ = sorter.feed(9, [blank]) }
+  expect sorter.outcomes() == [:unjudged(:cut_off)]
+  expect outcomes_of(List.filled(7, ".....xxxxxxx")) == [:unjudged(:cut_off)]
+}
+
+test "firing at clumps leaves a lone grain's puff on all of it, and dust unjudged" {
+  white_rows = List.filled(2, "....#.......")
+  expect outcomes_of(white_rows + ["....x......."] + white_rows)
+    == [:puff(Puff { first_jet: 1, last_jet: 1, start: 1090, end: 1510, reason: :discolored })]
+
+  expect outcomes_of(["....x......."]) == [:unjudged(:dust)]
+}
+
 // ---- Obstructions, when rows are lost ----
 
 fn row_with(columns: [Int], width: Size = 12) -> List<Pixel> {

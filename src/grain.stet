@@ -25,6 +25,12 @@ pub fn Extent.union(self, other: Extent) -> Extent {
   }
 }
 
+// It isn't empty, and has no column or time that the other lacks.
+pub spec fn Extent.is_part_of(self, other: Extent) -> Bool {
+  other.first_column <= @first_column <= @last_column <= other.last_column
+    and other.first_seen <= @first_seen <= @last_seen <= other.last_seen
+}
+
 // One connected patch of rice. Its rows and columns include both ends.
 pub data Grain {
   first_row: u64,
@@ -59,9 +65,15 @@ pub fn Grain.extent(self) -> Extent {
   }
 }
 
-// It lies in a view of this width, and has no more stains than pixels.
+// It lies in a view of this width, and its stains are a part of it.
 pub spec fn Grain.fits(self, width: Int) -> Bool {
-  @first_column <= @last_column < width and @discolored_pixels <= @pixels
+  @first_column <= @last_column < width
+    and @discolored_pixels <= @pixels
+    and if @discolored_pixels == 0 {
+      @stains == empty_extent
+    } else {
+      @stains.is_part_of(@extent())
+    }
 }
 
 // Fills the places in a buffer that aren't in use.

@@ -1,8 +1,8 @@
-// Works out which jets a rejected grain will pass and when, and whether there's still time to fire.
+// Works out which jets a reject will pass and when, and whether there's still time to fire.
 
 must not panic
 
-import ./grain { Extent, Micros }
+import ./grain { Extent, Grain, Micros }
 import ./judge { Reason }
 
 // The row of air jets, which are spread evenly across the camera's view, with jet 0 under column 0.
@@ -16,6 +16,10 @@ pub data Jets {
   // The least notice that the firmware needs, from the `now` that it gives with a row until air
   // blows. It has to cover that call, and the time that a valve takes to open.
   lead_time: u32,
+  // How far past a clump's stains the air goes, since a fleck is smaller than its grain: in
+  // micrometers on each side, and in microseconds at each end. It never goes past the clump.
+  side_reach: u32 = 0,
+  time_reach: u32 = 0,
 }
 
 // Air has to blow from the jets `first_jet` to `last_jet`, including both, from `start` until `end`
@@ -46,6 +50,33 @@ pub spec fn is_aimed_at(puff: Puff, target: Extent, jets: Jets, width: u16) -> B
 
 pub spec fn is_too_late(target: Extent, jets: Jets, now: Int) -> Bool {
   now + jets.lead_time > target.first_seen + jets.travel_time - jets.margin
+}
+
+// The clump's stains, widened by the reaches, and cut back to the clump.
+pub spec fn reach_of_stains(clump: Grain, jets: Jets, pixel_width: u16) -> Extent {
+  columns = if pixel_width == 0 { 0 } else { jets.side_reach / pixel_width }
+  Extent {
+    first_column: u16(max(clump.stains.first_column - columns, clump.first_column)),
+    last_column: u16(min(clump.stains.last_column + columns, clump.last_column)),
+    first_seen: max(clump.stains.first_seen - jets.time_reach, clump.first_seen),
+    last_seen: min(clump.stains.last_seen + jets.time_reach, clump.last_seen),
+  }
+}
+
+// The part of a stained clump to fire at. Blowing away all of it would cost far more good rice.
+pub fn Jets.target_in(self, clump: Grain, pixel_width: u16) -> Extent {
+  proved require pixel_width > 0, clump.stains.is_part_of(clump.extent())
+  claim result == reach_of_stains(clump, self, pixel_width)
+  claim clump.stains.is_part_of(result) and result.is_part_of(clump.extent())
+
+  stains = clump.stains
+  columns = Int(@side_reach) / pixel_width
+  Extent {
+    first_column: u16(max(Int(stains.first_column) - columns, Int(clump.first_column))),
+    last_column: u16(min(Int(stains.last_column) + columns, Int(clump.last_column))),
+    first_seen: max(stains.first_seen - @time_reach, clump.first_seen),
+    last_seen: min(stains.last_seen + @time_reach, clump.last_seen),
+  }
 }
 
 // A puff that can't start on time isn't fired at all. It would only catch the grain's tail, and

@@ -19,10 +19,18 @@ pub data Limits {
   max_width: u32,
   // A speck of this many pixels or fewer is dust, and isn't worth any air.
   max_dust_pixels: u32,
+  // Rejects a clump whose share of discolored pixels, over all of it, is more than a grain may
+  // have. If this is off, every clump is let through.
+  fire_at_clumps: Bool = false,
 }
 
-// Why a grain is rejected.
-pub type Reason = broken | discolored | broken_and_discolored
+// Why a grain or a clump is rejected.
+pub type Reason =
+  | broken
+  | discolored
+  | broken_and_discolored
+  // This marks the clump, and not the good grains in it.
+  | stained_clump
 
 // Why something can't be judged as a grain, and is let through.
 pub type Exemption = dust | cut_off | clump
@@ -49,8 +57,26 @@ pub spec fn is_lone_and_whole(grain: Grain, limits: Limits) -> Bool {
     and grain.least_width <= limits.max_width
 }
 
-// The reason names each limit that the grain is outside, and no other.
+// It's larger than one grain, and the camera saw all of it.
+pub spec fn is_whole_clump(grain: Grain, limits: Limits) -> Bool {
+  grain.pixels > limits.max_dust_pixels
+    and not grain.is_cut_off
+    and (grain.least_length > limits.max_length or grain.least_width > limits.max_width)
+}
+
+pub spec fn is_stained_clump(grain: Grain, limits: Limits) -> Bool {
+  limits.fire_at_clumps and is_whole_clump(grain, limits) and not is_clean_enough(grain, limits)
+}
+
+pub spec fn is_reject(grain: Grain, limits: Limits) -> Bool {
+  (is_lone_and_whole(grain, limits) and not is_within(grain, limits))
+    or is_stained_clump(grain, limits)
+}
+
+// A clump has a reason of its own. A grain's names each limit that it's outside, and no other.
 pub spec fn is_true_reason(reason: Reason, grain: Grain, limits: Limits) -> Bool {
+  if is_whole_clump(grain, limits) { return reason is :stained_clump }
+
   (reason is :broken | :broken_and_discolored) == (not is_long_enough(grain, limits))
     and (reason is :discolored | :broken_and_discolored) == (not is_clean_enough(grain, limits))
 }
@@ -63,22 +89,24 @@ pub spec fn is_true_exemption(why: Exemption, grain: Grain, limits: Limits) -> B
 
 pub fn judge(grain: Grain, limits: Limits) -> Judgment {
   claim (result is :good) == (is_lone_and_whole(grain, limits) and is_within(grain, limits))
-  claim (result is :reject(_))
-    == (is_lone_and_whole(grain, limits) and not is_within(grain, limits))
+  claim (result is :reject(_)) == is_reject(grain, limits)
   claim if result is :reject(reason) { is_true_reason(reason, grain, limits) }
   claim if result is :unjudged(why) { is_true_exemption(why, grain, limits) }
 
-  if exemption(grain, limits) is some(why) { return :unjudged(why) }
-
-  is_broken = grain.length < limits.min_length
   is_discolored = i128(grain.discolored_pixels) * 1000
     > i128(grain.pixels) * i128(limits.max_discolored_per_mille)
 
+  if exemption(grain, limits) is some(why) {
+    if why is :clump and limits.fire_at_clumps and is_discolored { return :reject(:stained_clump) }
+    return :unjudged(why)
+  }
+
+  is_broken = grain.length < limits.min_length
   if reason_for(is_broken, is_discolored) is some(reason) { :reject(reason) } else { :good }
 }
 
-// Part of a good grain can look broken or discolored, and a puff at a clump would take its good
-// grains too. So neither is judged.
+// Part of a good grain can look broken or discolored, and a clump's length says nothing about its
+// grains. So neither is judged as a grain.
 fn exemption(grain: Grain, limits: Limits) -> Exemption? {
   if grain.pixels <= limits.max_dust_pixels { return :dust }
   if grain.is_cut_off { return :cut_off }

@@ -36,6 +36,18 @@ test "grains that lie side by side are a clump" {
   expect judge(Grain { ..whole, width: 3801, least_width: 3201 }, limits) == :unjudged(:clump)
 }
 
+test "a clump that's wide and short isn't called broken" {
+  firing = Limits { ..limits, fire_at_clumps: true }
+  clump = Grain { ..whole, length: 4500, least_length: 4000, width: 4000, least_width: 3500 }
+  expect judge(Grain { ..clump, discolored_pixels: 20 }, firing) == :unjudged(:clump)
+  expect judge(Grain { ..clump, discolored_pixels: 21 }, firing) == :reject(:stained_clump)
+}
+
+test "a dark hair that's within the dust limit isn't a stained clump, however long it is" {
+  hair = Grain { ..no_grain, length: 9500, least_length: 9000, pixels: 12, discolored_pixels: 12 }
+  expect judge(hair, Limits { ..limits, fire_at_clumps: true }) == :unjudged(:dust)
+}
+
 test "a grain that's cut off isn't called broken" {
   expect judge(Grain { ..whole, length: 2000, least_length: 1500, is_cut_off: true }, limits)
     == :unjudged(:cut_off)

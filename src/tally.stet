@@ -8,13 +8,15 @@ pub data Tally {
   good: Int = 0,
   puffs: Int = 0,
   misses: Int = 0,
+  // Only those that were let through.
   clumps: Int = 0,
   cut_off: Int = 0,
   dust: Int = 0,
-  // Each puff and each miss is also counted in one of these three.
+  // Each puff and each miss is also counted in one of these four.
   broken: Int = 0,
   discolored: Int = 0,
   broken_and_discolored: Int = 0,
+  stained_clumps: Int = 0,
 }
 
 // Each count is the one in `before`, plus the number of these verdicts that are of its kind.
@@ -29,6 +31,7 @@ pub spec fn Tally.is_sum_of(self, before: Tally, verdicts: [Verdict]) -> Bool {
     and @discolored == before.discolored + rejects_for(:discolored, verdicts)
     and @broken_and_discolored
       == before.broken_and_discolored + rejects_for(:broken_and_discolored, verdicts)
+    and @stained_clumps == before.stained_clumps + rejects_for(:stained_clump, verdicts)
 }
 
 spec fn rejects_for(reason: Reason, verdicts: [Verdict]) -> Int {
@@ -71,5 +74,6 @@ fn Tally.add_reason(edit self, reason: Reason) {
     :broken => @broken += 1
     :discolored => @discolored += 1
     :broken_and_discolored => @broken_and_discolored += 1
+    :stained_clump => @stained_clumps += 1
   }
 }

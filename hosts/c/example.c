@@ -22,6 +22,7 @@ static const char *const reasons[] = {
   [ricesort_Reason_broken] = "broken",
   [ricesort_Reason_discolored] = "discolored",
   [ricesort_Reason_broken_and_discolored] = "broken and discolored",
+  [ricesort_Reason_stained_clump] = "stained clump",
 };
 
 int main(void) {
