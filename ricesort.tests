@@ -376,6 +376,27 @@ test "one puff covers the stains of pieces that join farther down" {
   expect outcomes == [] and sorter.feed(6, [blank]) == [clump_puff(0, 3, 1190, 1410)]
 }
 
+test "stains that don't touch a clump neither reject it nor widen its puff" {
+  (top, bottom) = (".#....xx..#.", ".##########.")
+  chip = Outcome.puff(Puff {
+    first_jet: 2,
+    last_jet: 2,
+    start: 1090,
+    end: 1110,
+    reason: :broken_and_discolored,
+  })
+
+  expect outcomes_of([top, ".#........#.", ".#........#.", bottom]) == [chip, :unjudged(:clump)]
+  expect outcomes_of([top, ".x........#.", ".x........#.", bottom])
+    == [chip, clump_puff(0, 0, 1190, 1310)]
+}
+
+test "any number of touching grains that are each right at the stain limit are let through" {
+  one: List<Str> = ["..##x##.....", "..#####....."]
+  expect outcomes_of(one) == [:good]
+  expect outcomes_of(List.filled_by(2 * each(4, 5, 1000), y => one[y % 2])) == [:unjudged(:clump)]
+}
+
 test "a dark stone is fired at, and a pale one is let through" {
   expect outcomes_of(List.filled(7, "...xxxxxxx..")) == [clump_puff(1, 3, 1090, 1710)]
   expect outcomes_of(List.filled(7, "...#######..")) == [:unjudged(:clump)]
@@ -586,6 +607,108 @@ test "the obstruction is the one that a plain list of things and their times giv
     var cleared = copy sorter
     cleared.push_row(u64(number + 1), row_with([]), time + 1, time + 1)
     expect cleared.verdicts()[at].grain == dirt
+  }
+}
+
+// ---- Stained clumps, on drawn rows ----
+
+fn draw_reach(edit rng: random.Rng, usual_limit: Int) -> u32 {
+  match rng.below(6) {
+    0 => 0
+    1 => u32.max_value()
+    else => u32(rng.below(usual_limit))
+  }
+}
+
+// Its pixels aren't square, and the lines between its jets can cross them.
+fn draw_setup(edit rng: random.Rng) -> Setup {
+  Setup {
+    camera: Camera { ..coarse.camera, pixel_width: u16(rng.between(400, 2000)) },
+    limits: Limits {
+      ..coarse.limits,
+      min_length: 0,
+      max_length: u32(rng.below(3000)),
+      max_discolored_per_mille: u16(50 * rng.below(5)),
+    },
+    jets: Jets { ..coarse.jets, count: u16(rng.between(1, 30)), travel_time: 2000 },
+  }
+}
+
+// The plain version, from the ticket's words. Pixels are (row, column), and `times` has each row's.
+fn plain_clump_outcome(
+  pixels: [(Int, Int)],
+  stains: [(Int, Int)],
+  times: [Int],
+  setup: Setup,
+  now: Int,
+) -> Outcome {
+  if stains.size * 1000 <= pixels.size * setup.limits.max_discolored_per_mille {
+    return :unjudged(:clump)
+  }
+
+  Jets { count, travel_time, margin, lead_time, side_reach, time_reach } = setup.jets
+  pixel_width = setup.camera.pixel_width
+  columns = pixels.map(pixel => pixel.1).filter(x => {
+    stains.any(stain => (stain.1 - x) * pixel_width <= side_reach)
+      and stains.any(stain => (x - stain.1) * pixel_width <= side_reach)
+  })
+
+  fired = List.filled_by(count, jet => jet).filter(jet => {
+    columns.any(x => x * count < (jet + 1) * 12 and jet * 12 < (x + 1) * count)
+  })
+
+  all_times = pixels.map(pixel => times[pixel.0]).sorted()
+  stain_times = stains.map(stain => times[stain.0]).sorted()
+  start = max(all_times[0], stain_times[0] - time_reach) + travel_time - margin
+  end = min(all_times[pixels.size - 1], stain_times[stains.size - 1] + time_reach)
+    + travel_time
+    + margin
+  late_by = now + lead_time - start
+  if late_by > 0 { return :miss(Miss { late_by, reason: :stained_clump }) }
+
+  clump_puff(u16(fired[0]), u16(fired[fired.size - 1]), start, end)
+}
+
+test "firing at clumps gives each clump the plain version's outcome, and changes nothing else" (
+  seed: Int,
+) {
+  var rng = random.new(seed)
+  plain = draw_setup(edit rng)
+  setup = plain.firing_at_clumps(draw_reach(edit rng, 4000), draw_reach(edit rng, 1000))
+  var on = Sorter(setup)
+  var off = Sorter(plain)
+  var only_reaches = Sorter(Setup { ..plain, jets: setup.jets })
+  var things = List<Thing>(), stains = Set<(Int, Int)>(), times = List<Int>()
+  (rice_percent, stain_percent) = (rng.between(30, 55), rng.between(2, 25))
+  for row in 0..80 {
+    // The sides stay clear, or most clumps would be cut off.
+    columns = List.filled_by(10, x => x + 1).filter(_ => rng.below(100) < rice_percent)
+    var pixels = List.filled(12, backdrop)
+    for x in columns {
+      if rng.below(100) < stain_percent { stains.add((row, x)) }
+      pixels[x] = if stains.has((row, x)) { brown } else { white }
+    }
+
+    times.push(200 * row + rng.below(200))
+    now = times[row] + rng.below(1000)
+    on.push_row(u64(row), pixels, times[row], now)
+    off.push_row(u64(row), pixels, times[row], now)
+    only_reaches.push_row(u64(row), pixels, times[row], now)
+    expect only_reaches.verdicts() == off.verdicts() and on.obstruction() == off.obstruction()
+
+    gone = things.filter(thing => not columns.any(x => thing.is_near(row - 1, x)))
+    expect on.verdicts().size == gone.size
+    for at, thing in gone {
+      var expected = copy off.verdicts()[at]
+      if expected.outcome is :unjudged(:clump) {
+        own_stains = thing.pixels.filter(pixel => stains.has(pixel))
+        expected.outcome = plain_clump_outcome(thing.pixels, own_stains, times, setup, now)
+      }
+
+      expect on.verdicts()[at] == expected
+    }
+
+    things = things_after(things, row, Frame { columns, lost: 0, elapsed: 0 })
   }
 }
 
