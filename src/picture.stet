@@ -4,12 +4,26 @@
 part proofs/picture
 
 import ./calipers { Calipers, Outline, Reach, directions }
-import ./grain { Grain, Micros }
+import ./grain { Extent, Grain, Micros, empty_extent }
 import ./scan { Run }
 
 // A run of rice, and its row. `line` is the row's place in the picture, and `y` counts from the
 // last gap.
 pub spec data Piece { run: Run, line: Int, y: Int, number: u64, seen_at: Micros }
+
+// Where its discolored pixels are. A clean piece's extent is empty, so it never widens a group's.
+pub spec fn Piece.stains(self) -> Extent {
+  if @run.discolored > 0 {
+    Extent {
+      first_column: @run.first_stain,
+      last_column: @run.last_stain,
+      first_seen: @seen_at,
+      last_seen: @seen_at,
+    }
+  } else {
+    empty_extent
+  }
+}
 
 // There's a line for each row that was seen, and one for each gap. Pieces are in reading order.
 pub spec data Picture {
@@ -133,7 +147,17 @@ pub spec fn Groups.total(self, name: Int, of: fn(Piece) -> Int) -> Int {
   range_list(0, @names.size).sum(at => if @has(name, at) { of(@picture.pieces[at]) } else { 0 })
 }
 
-// The grain has the rows, columns, times and pixels of the whole group.
+// It's the smallest extent that holds the stains of all the group's pieces.
+pub spec fn Groups.has_stains(self, name: Int, stains: Extent) -> Bool {
+  opaque
+
+  @is_least(stains.first_column, name, piece => piece.stains().first_column)
+    and @is_greatest(stains.last_column, name, piece => piece.stains().last_column)
+    and @is_least(stains.first_seen, name, piece => piece.stains().first_seen)
+    and @is_greatest(stains.last_seen, name, piece => piece.stains().last_seen)
+}
+
+// The grain has the rows, columns, times, pixels and stains of the whole group.
 pub spec fn Groups.adds_up_to(self, name: Int, grain: Grain) -> Bool {
   opaque
 
@@ -145,6 +169,7 @@ pub spec fn Groups.adds_up_to(self, name: Int, grain: Grain) -> Bool {
     and @is_greatest(grain.last_seen, name, piece => piece.seen_at)
     and grain.pixels == @total(name, piece => piece.run.end - piece.run.start)
     and grain.discolored_pixels == @total(name, piece => piece.run.discolored)
+    and @has_stains(name, grain.stains)
 }
 
 pub spec fn Groups.is_cut_off(self, name: Int) -> Bool {

@@ -106,6 +106,7 @@ pub spec fn is_union(both: Grain, a: Grain, b: Grain) -> Bool {
     and both.pixels == a.pixels + b.pixels
     and both.discolored_pixels == a.discolored_pixels + b.discolored_pixels
     and both.is_cut_off == (a.is_cut_off or b.is_cut_off)
+    and both.stains == a.stains.union(b.stains)
 }
 
 pub proof fn merge_adds(groups: Groups, kept: Int, gone: Int, a: Grain, b: Grain, both: Grain) {
@@ -113,6 +114,13 @@ pub proof fn merge_adds(groups: Groups, kept: Int, gone: Int, a: Grain, b: Grain
   claim groups.merged(kept, gone).adds_up_to(kept, both)
   claim groups.merged(kept, gone).is_cut_off(kept)
     == (groups.is_cut_off(kept) or groups.is_cut_off(gone))
+
+  merge_stains(groups, kept, gone, a.stains, b.stains)
+}
+
+proof fn merge_stains(groups: Groups, kept: Int, gone: Int, a: Extent, b: Extent) {
+  require groups.has_stains(kept, a), groups.has_stains(gone, b)
+  claim groups.merged(kept, gone).has_stains(kept, a.union(b))
 }
 
 pub proof fn merge_spans(groups: Groups, kept: Int, gone: Int, d: Int, a: Reach, b: Reach) {
@@ -153,6 +161,8 @@ pub proof fn stays_described(
 
   same_total(groups, later, name, piece => piece.run.end - piece.run.start)
   same_total(groups, later, name, piece => piece.run.discolored)
+  prove groups.has_stains(name, grain.stains)
+  prove later.has_stains(name, grain.stains)
   prove every d in 0..directions { later.spans(name, d, outline.low[d], outline.high[d]) } by {
     prove groups.spans(name, d, outline.low[d], outline.high[d])
   }
@@ -171,6 +181,7 @@ pub spec fn Picture.is_piece(self, grain: Grain, piece: Piece) -> Bool {
     and grain.pixels == piece.run.end - piece.run.start
     and grain.discolored_pixels == piece.run.discolored
     and grain.is_cut_off == @is_at_edge(piece)
+    and grain.stains == piece.stains()
 }
 
 pub proof fn lone_piece(groups: Groups, at: Int, grain: Grain) {
