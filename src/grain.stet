@@ -57,6 +57,10 @@ pub data Grain {
 }
 
 pub fn Grain.extent(self) -> Extent {
+  // The claims about aim call this too, so they wouldn't notice a slip in it.
+  claim result.first_column == @first_column and result.last_column == @last_column
+  claim result.first_seen == @first_seen and result.last_seen == @last_seen
+
   Extent {
     first_column: @first_column,
     last_column: @last_column,

@@ -48,6 +48,21 @@ pub spec fn is_aimed_at(puff: Puff, target: Extent, jets: Jets, width: u16) -> B
     }
 }
 
+// Each jet that this pixel passes is blowing when it's due, and for the margin before and after.
+pub spec fn covers(puff: Puff, column: u16, seen_at: Micros, jets: Jets, width: u16) -> Bool {
+  pixel = Extent {
+    first_column: column,
+    last_column: column,
+    first_seen: seen_at,
+    last_seen: seen_at,
+  }
+
+  puff.start + jets.margin <= seen_at + jets.travel_time <= puff.end - jets.margin
+    and every jet in 0..jets.count {
+      if passes_over(pixel, jet, jets, width) { puff.first_jet <= jet <= puff.last_jet }
+    }
+}
+
 pub spec fn is_too_late(target: Extent, jets: Jets, now: Int) -> Bool {
   now + jets.lead_time > target.first_seen + jets.travel_time - jets.margin
 }

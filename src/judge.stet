@@ -132,3 +132,18 @@ pub proof fn touching_good_grains_are_safe(a: Grain, b: Grain, both: Grain, limi
   require both.discolored_pixels == a.discolored_pixels + b.discolored_pixels
   claim judge(both, limits) is not :reject(_)
 }
+
+// A clump of grains that are each within the stain limit is never rejected, however many there are.
+// Their pixels add up so long as none lies on another.
+pub proof fn clump_of_clean_grains_is_safe(grains: [Grain], clump: Grain, limits: Limits) {
+  require every each in grains { is_clean_enough(each, limits) }
+  require clump.least_length > limits.max_length or clump.least_width > limits.max_width
+  require clump.pixels == grains.sum(each => each.pixels)
+  require clump.discolored_pixels == grains.sum(each => each.discolored_pixels)
+  claim judge(clump, limits) is :unjudged(_)
+
+  prove every n in 0..=grains.size {
+    1000 * grains[..n].sum(each => each.discolored_pixels)
+      <= limits.max_discolored_per_mille * grains[..n].sum(each => each.pixels)
+  }
+}

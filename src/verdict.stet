@@ -3,6 +3,8 @@
 import ./grain { Grain, Micros }
 import ./jets { Miss, Puff }
 import ./judge { Exemption }
+import ./picture { Groups }
+import ./scan { Levels, Pixel }
 import ./setup { Setup }
 
 // A reject is either a puff or a miss. The others stay in the rice.
@@ -56,4 +58,42 @@ pub fn decide(grain: Grain, setup: Setup, now: Micros) -> Verdict {
   }
 
   Verdict { grain, outcome }
+}
+
+// A puff covers every discolored pixel of the grain or the clump that earned it. The piece `at` is
+// any one of that thing's runs, and `pixels` is the row that it was found in.
+pub proof fn puff_covers_every_stain(
+  verdict: Verdict,
+  setup: Setup,
+  now: Int,
+  groups: Groups,
+  name: Int,
+  at: Int,
+  pixels: [Pixel],
+  levels: Levels,
+  column: u16,
+) {
+  require is_right(verdict, setup, now),
+    groups.adds_up_to(name, verdict.grain),
+    groups.has(name, at)
+
+  spec piece = groups.picture.pieces[at]
+
+  require scan.is_rice_run(piece.run, pixels, levels)
+  require piece.run.start <= column < piece.run.end, scan.is_dark_at(pixels, levels, column)
+
+  claim if verdict.outcome is :puff(puff) {
+    jets.covers(puff, column, piece.seen_at, setup.jets, setup.camera.width)
+  }
+}
+
+// A puff never uses a jet or a moment that `whole`, a puff at all of the same thing, wouldn't.
+pub proof fn puff_stays_within_whole(verdict: Verdict, setup: Setup, now: Int, whole: Puff) {
+  require is_right(verdict, setup, now)
+  require jets.is_aimed_at(whole, verdict.grain.extent(), setup.jets, setup.camera.width)
+  claim if verdict.outcome is :puff(puff) {
+    whole.start <= puff.start
+      and puff.end <= whole.end
+      and every jet in puff.first_jet..=puff.last_jet { whole.first_jet <= jet <= whole.last_jet }
+  }
 }
