@@ -10,12 +10,18 @@ enum { ROW_TIME = 50, TRAVEL_TIME = 8000, VALVE_TIME = 700, READOUT_TIME = 60, R
 enum { PUSH_TIME = 10, STALL_TIME = 12000, JETS = 64 };
 static const int64_t CLOCK_START = 5000000000;
 
-static ricesort_Sorter new_sorter(void) {
+// What to do about stained clumps. The reaches are those that README.md says to start from.
+typedef struct { bool fire; uint32_t side_reach, time_reach; } Clumps;
+static const Clumps let_through = {0}, fire_at = {.fire = true, .side_reach = 500, .time_reach = 200};
+
+static ricesort_Sorter new_sorter(Clumps clumps) {
   ricesort_Setup setup = {
     .camera = {.width = WIDTH, .pixel_width = PIXEL_WIDTH, .row_height = ROW_HEIGHT, .backdrop = backdrop},
     .limits = {.min_length = MIN_LENGTH, .min_whiteness = 150, .max_discolored_per_mille = 20,
-               .max_length = MAX_LENGTH, .max_width = MAX_WIDTH, .max_dust_pixels = 12},
-    .jets = {.count = JETS, .travel_time = TRAVEL_TIME, .margin = 100, .lead_time = VALVE_TIME},
+               .max_length = MAX_LENGTH, .max_width = MAX_WIDTH, .max_dust_pixels = 12,
+               .fire_at_clumps = clumps.fire},
+    .jets = {.count = JETS, .travel_time = TRAVEL_TIME, .margin = 100, .lead_time = VALVE_TIME,
+             .side_reach = clumps.side_reach, .time_reach = clumps.time_reach},
   };
   ricesort_SorterOrBadSetup made = ricesort_Sorter_new(&setup);
   if (made.kind != ricesort_SorterOrBadSetup_ok) abort();
@@ -49,8 +55,8 @@ static void collect(const ricesort_Sorter *sorter, int64_t now, Log *log) {
 // The chance, at each row, that it's lost, and that the firmware is held up while rows wait in a queue.
 typedef struct { double lost_row, stall; } Trouble;
 
-static Log run_shift(const Batch *batch, Trouble trouble, uint64_t *seed) {
-  ricesort_Sorter sorter = new_sorter();
+static Log run_shift(const Batch *batch, Clumps clumps, Trouble trouble, uint64_t *seed) {
+  ricesort_Sorter sorter = new_sorter(clumps);
   Log log = {0};
   int64_t now = 0;
   for (int row = 0; row < batch->rows; row++) {
@@ -106,7 +112,7 @@ static bool is_knocked_out(const Kernel *kernel, const Log *log) {
   return false;
 }
 
-typedef struct { int bad, bad_kept, good_lost; } Score;
+typedef struct { int bad, bad_kept, discolored, discolored_kept, good_lost; } Score;
 
 static Score report(const char *title, const Batch *batch, const Log *log) {
   Score score = {0};
@@ -115,6 +121,8 @@ static Score report(const char *title, const Batch *batch, const Log *log) {
     bool is_out = is_knocked_out(kernel, log);
     score.bad += is_bad(kernel);
     score.bad_kept += is_bad(kernel) && !is_out;
+    score.discolored += kernel->is_discolored;
+    score.discolored_kept += kernel->is_discolored && !is_out;
     score.good_lost += !is_bad(kernel) && is_out;
   }
 
@@ -125,6 +133,8 @@ static Score report(const char *title, const Batch *batch, const Log *log) {
          (long long)tally.cut_off, (long long)tally.dust);
   printf("  really: %d of %d bad grains were knocked out, and %d of %d good ones\n",
          score.bad - score.bad_kept, score.bad, score.good_lost, batch->count - score.bad);
+  printf("  stains: %d of %d discolored grains were knocked out, with %lld stained clumps\n",
+         score.discolored - score.discolored_kept, score.discolored, (long long)tally.stained_clumps);
   return score;
 }
 
@@ -164,7 +174,7 @@ static void expect_earned_rejects(const Batch *batch, const Log *log, Score scor
 
 static void steady_shift(uint64_t *seed) {
   Batch batch = pour_apart(seed, ROWS);
-  Log log = run_shift(&batch, (Trouble){0}, seed);
+  Log log = run_shift(&batch, let_through, (Trouble){0}, seed);
   Score score = report("A steady feed", &batch, &log);
   expect_true_verdicts(&batch, &log);
   expect(score.bad > 0 && score.bad_kept == 0 && log.tally.misses == 0, "every bad grain is knocked out");
@@ -175,7 +185,7 @@ static void steady_shift(uint64_t *seed) {
 
 static void stalling_shift(uint64_t *seed) {
   Batch batch = pour_apart(seed, ROWS);
-  Log log = run_shift(&batch, (Trouble){.stall = 0.002}, seed);
+  Log log = run_shift(&batch, let_through, (Trouble){.stall = 0.002}, seed);
   Score score = report("Firmware that stalls", &batch, &log);
   expect_true_verdicts(&batch, &log);
   expect(log.tally.misses > 0 && log.tally.misses == score.bad_kept, "the misses are the bad grains that stayed");
@@ -186,7 +196,7 @@ static void stalling_shift(uint64_t *seed) {
 
 static void lossy_shift(uint64_t *seed) {
   Batch batch = pour_apart(seed, ROWS);
-  Log log = run_shift(&batch, (Trouble){.lost_row = 0.003}, seed);
+  Log log = run_shift(&batch, let_through, (Trouble){.lost_row = 0.003}, seed);
   Score score = report("A camera that loses rows", &batch, &log);
   expect_earned_rejects(&batch, &log, score);
   expect(log.tally.cut_off > 0 && log.tally.puffs == score.bad - score.bad_kept, "each puff finds its grain");
@@ -197,11 +207,35 @@ static void lossy_shift(uint64_t *seed) {
 
 static void crowded_shift(uint64_t *seed) {
   Batch batch = pour_anyhow(seed, ROWS, 1000);
-  Log log = run_shift(&batch, (Trouble){0}, seed);
+  Log log = run_shift(&batch, let_through, (Trouble){0}, seed);
   Score score = report("Rice that falls anyhow", &batch, &log);
   expect_earned_rejects(&batch, &log, score);
   expect(log.tally.clumps > 0 && log.tally.puffs <= score.bad - score.bad_kept, "each puff finds its grain");
   free(log.verdicts);
+  free(batch.kernels);
+}
+
+// Sorts the very same rows twice, with firing at clumps off and then on.
+static void clump_shifts(int grains_a_second, uint64_t *seed) {
+  Batch batch = pour_anyhow(seed, ROWS, (int)((int64_t)grains_a_second * ROWS * ROW_TIME / 1000000));
+  uint64_t same_seed = *seed;
+  Log off = run_shift(&batch, let_through, (Trouble){0}, &same_seed);
+  Log on = run_shift(&batch, fire_at, (Trouble){0}, seed);
+  printf("%d grains a second, ", grains_a_second);
+  Score before = report("letting clumps through", &batch, &off);
+  printf("%d grains a second, ", grains_a_second);
+  Score after = report("firing at clumps", &batch, &on);
+
+  expect_earned_rejects(&batch, &on, after);
+  expect(off.tally.stained_clumps == 0 && on.tally.stained_clumps + on.tally.clumps == off.tally.clumps,
+         "each clump is either stained or let through");
+  expect(after.discolored_kept < before.discolored_kept, "firing at clumps takes more discolored grains");
+  for (int i = 0; i < batch.count; i++) {
+    const Kernel *kernel = &batch.kernels[i];
+    expect(is_knocked_out(kernel, &on) || !is_knocked_out(kernel, &off), "no lone grain's puff is lost");
+  }
+  free(on.verdicts);
+  free(off.verdicts);
   free(batch.kernels);
 }
 
@@ -211,4 +245,6 @@ int main(int argc, char **argv) {
   stalling_shift(&seed);
   lossy_shift(&seed);
   crowded_shift(&seed);
+  clump_shifts(2000, &seed);
+  clump_shifts(7000, &seed);
 }
