@@ -7,6 +7,7 @@
 enum { WIDEST = UINT16_MAX, RICE_ROWS = 2000, TRAVEL_TIME = 8000 };
 
 static const ricesort_Pixel black = {.red = 35, .green = 30, .blue = 25};
+static const ricesort_Pixel white = {.red = 230, .green = 225, .blue = 210};
 
 static double microseconds(void) {
   struct timespec time;
@@ -14,12 +15,14 @@ static double microseconds(void) {
   return time.tv_sec * 1e6 + time.tv_nsec / 1e3;
 }
 
-static ricesort_Sorter new_sorter(int width) {
+static ricesort_Sorter new_sorter(int width, bool fire_at_clumps) {
   ricesort_Setup setup = {
     .camera = {.width = width, .pixel_width = PIXEL_WIDTH, .row_height = ROW_HEIGHT, .backdrop = backdrop},
     .limits = {.min_length = MIN_LENGTH, .min_whiteness = 150, .max_discolored_per_mille = 20,
-               .max_length = MAX_LENGTH, .max_width = MAX_WIDTH, .max_dust_pixels = 0},
-    .jets = {.count = 64, .travel_time = TRAVEL_TIME, .margin = 100, .lead_time = 700},
+               .max_length = MAX_LENGTH, .max_width = MAX_WIDTH, .max_dust_pixels = 0,
+               .fire_at_clumps = fire_at_clumps},
+    .jets = {.count = 64, .travel_time = TRAVEL_TIME, .margin = 100, .lead_time = 700,
+             .side_reach = UINT32_MAX, .time_reach = UINT32_MAX},
   };
   ricesort_SorterOrBadSetup made = ricesort_Sorter_new(&setup);
   if (made.kind != ricesort_SorterOrBadSetup_ok) abort();
@@ -33,7 +36,7 @@ static void print_time(const char *title, int width, double start, int64_t rows)
 // Pushes a picture this many times over, and exits unless it gave the expected number of verdicts.
 static void bench(const char *title, const ricesort_Pixel *picture, int width, int rows, int repeats,
                   int64_t verdicts_per_repeat) {
-  ricesort_Sorter sorter = new_sorter(width);
+  ricesort_Sorter sorter = new_sorter(width, false);
   int64_t total = (int64_t)rows * repeats, verdicts = 0;
   double start = microseconds();
   for (int64_t row = 0; row < total; row++) {
@@ -54,7 +57,7 @@ static void bench(const char *title, const ricesort_Pixel *picture, int width, i
 // Pushes one row over and over, with every third one lost, and exits unless it's reported on time.
 static void bench_dirt(const ricesort_Pixel *dirty, int width) {
   enum { ROWS = 400 };
-  ricesort_Sorter sorter = new_sorter(width);
+  ricesort_Sorter sorter = new_sorter(width, false);
   double start = microseconds();
   for (int seen = 0; seen < ROWS; seen++) {
     int64_t row = seen + seen / 2, watched = (seen + 1) / 2 * 50;
@@ -70,6 +73,35 @@ static void bench_dirt(const ricesort_Pixel *dirty, int width) {
   ricesort_drop_Sorter(&sorter);
 }
 
+// Pushes clumps that all but fill the view, with a stain in the middle, which is the slowest place to find
+// one. Exits unless the longest reaches take each puff just to its clump's edges.
+static void bench_clumps(int width, int repeats) {
+  enum { ROWS = 3 };
+  static ricesort_Pixel clump[WIDEST], blank[WIDEST];
+  for (int x = 0; x < width; x++) clump[x] = blank[x] = backdrop;
+  for (int x = 1; x < width - 1; x++) clump[x] = abs(x - width / 2) < width / 64 ? black : white;
+
+  ricesort_Sorter sorter = new_sorter(width, true);
+  double start = microseconds();
+  for (int64_t row = 0; row <= ROWS * repeats; row++) {
+    ricesort_PixelSlice pixels = {row % ROWS == 0 ? blank : clump, width};
+    ricesort_NothingOrBadRow pushed = ricesort_Sorter_push_row(&sorter, row, pixels, row * 50, row * 50);
+    if (pushed.kind != ricesort_NothingOrBadRow_ok) abort();
+    if (row == 0 || row % ROWS != 0) continue;
+
+    ricesort_VerdictSlice verdicts = ricesort_Sorter_verdicts(&sorter);
+    if (verdicts.size != 1 || verdicts.data[0].outcome.kind != ricesort_Outcome_puff) abort();
+    ricesort_Puff puff = verdicts.data[0].outcome.puff;
+    if (puff.reason != ricesort_Reason_stained_clump || puff.first_jet != 0 || puff.last_jet != 63 ||
+        puff.start != (row - 2) * 50 + TRAVEL_TIME - 100 || puff.end != (row - 1) * 50 + TRAVEL_TIME + 100) {
+      printf("FAILED: the puff after row %lld\n", (long long)row);
+      exit(1);
+    }
+  }
+  print_time("A stained clump across the view", width, start, ROWS * repeats + 1);
+  ricesort_drop_Sorter(&sorter);
+}
+
 static void bench_hardest(int width, int repeats) {
   enum { ROWS = 3 };
   static ricesort_Pixel picture[ROWS * WIDEST];
@@ -79,6 +111,7 @@ static void bench_hardest(int width, int repeats) {
 
   for (int x = 0; x < width; x++) picture[width + x] = black;
   bench("A comb, whose teeth all join", picture, width, ROWS, repeats, 1);
+  bench_clumps(width, repeats);
 }
 
 int main(void) {
