@@ -354,15 +354,13 @@ fn Tracker.add_piece(edit self, piece: Grain, watched_since: Micros, joined: Siz
 
   at = joined else @blob_count
   if joined is none {
-    (@blobs[at], @parents[at]) = (
-      Blob {
-        grain: piece,
-        outline: empty_outline,
-        watched_since,
-        origin: proof_only(Origin { at: @ledger.placed }),
-      },
-      at,
-    )
+    // A blob is large, so it's filled in where it lies, and not built and then copied.
+    edit blob = @blobs[at]
+    blob.grain = piece
+    blob.outline = empty_outline
+    blob.watched_since = watched_since
+    blob.origin = proof_only(Origin { at: @ledger.placed })
+    @parents[at] = at
     @blob_count += 1
   } else {
     @blobs[at].extend(piece)
