@@ -26,7 +26,7 @@ Lengths are in micrometers, and times are in microseconds on your clock. Use a s
 
 | Call | What it does |
 |-|-|
-| `ricesort_Sorter_new` | Takes the camera's sizes, the operator's limits and the jets' timing. Only this call allocates, about 300 bytes for each pixel of a row. |
+| `ricesort_Sorter_new` | Takes the camera's sizes, the operator's limits and the jets' timing. Only this call allocates, about 400 bytes for each pixel of a row. |
 | `ricesort_Sorter_push_row` | Takes a row's number, its RGB pixels, when it was taken, and the time now. |
 | `ricesort_Sorter_verdicts` | Gives the grains that the last call finished. Each is good, a puff, a miss or unjudged. |
 | `ricesort_Sorter_tally` | Gives the running counts, including the misses. |
@@ -46,8 +46,40 @@ Puffs can overlap, and don't come in order of their start, so keep a jet open wh
   margin at both ends. One that can't start on time isn't fired, and is **a miss**.
 - **A clump** of touching grains is anything that's surely longer than `max_length` or wider than `max_width`. Set
   those to the true size of your largest grain, since the sorter allows for the camera.
-- **Unjudged** things are counted and never fired at. They're clumps, grains that are cut off by the edge of the
-  view or a lost row, and dust.
+- **Unjudged** things are counted and never fired at. They're dust, whatever is cut off by the edge of the view or
+  a lost row, and the clumps that are let through. That's every clump, unless you fire at clumps.
+
+## Firing at clumps
+To knock stained grains and dark stones out of clumps, set these before `ricesort_Sorter_new`. Firmware that leaves
+them at zero has it off, and while it's off the reaches change nothing.
+```c
+setup.limits.fire_at_clumps = true;
+setup.jets.side_reach = 500;  // Micrometers
+setup.jets.time_reach = 200;  // Microseconds, which is 500 µm of fall at 2.5 m/s
+```
+A clump is then rejected, as a **stained clump**, if its share of discolored pixels is more than
+`max_discolored_per_mille`. It gets one puff, from its first discolored column and row to its last. The side reach
+widens that by as many whole pixels as fit, and the time reach lengthens it at both ends, but never past the clump's
+own edges. If that puff can't start on time, none of it is fired, and it's a miss, as dark dirt is when it comes off the
+glass. The tally counts it as a puff or a miss, and in `stained_clumps`. `clumps` has only those that were let through.
+
+Start from the reaches above. With them, the simulated mill does this on a chute 20 cm wide:
+
+| Grains a second | Firing at clumps | Bad rice knocked out | Discolored rice knocked out | Good rice lost |
+|-|-|-|-|-|
+| 2,000 | off | 82% | 78% | 0.14% |
+| 2,000 | on | 90% | 96% | 0.69% |
+| 7,000 | off | 54% | 47% | 0.31% |
+| 7,000 | on | 73% | 94% | 2.4% |
+
+Those are the totals of `dist/mill 1` to `dist/mill 100`. Bad rice is broken (8% of the grains) or discolored (5%), and
+a grain counts as knocked out if the air meets its middle. At 7,000 a second, reaches of 0 took about 91% of the
+discolored rice and 1.9% of the good. Blowing away whole clumps took 93% and 5.4%, with more misses.
+
+These all still pass:
+- **A clean broken grain in a clump,** since a clump is never called broken. That's most of the bad rice that's left.
+- **A pale stone,** which has no discolored pixels.
+- **A small fleck in a large clump,** since the share is of the whole clump.
 
 ## Leaving room in the limits
 The sorter takes grains to be ovals that fall `row_height` in each row, and has no setting for speed or shape. These
@@ -83,17 +115,23 @@ Finding grains:
 - Each grain gets exactly one verdict, from the first call that has none of it in view. Pieces that join, however
   far down, share that verdict, and patches that never touch don't. There are no other verdicts.
 - The verdict has the rows, columns, times, pixels and stains of the whole grain. Its length and width are the
-  greatest and least of the calipers' 16 readings of the whole grain.
+  greatest and least of the calipers' 16 readings of the whole grain. Its `stains` has the first and last columns and
+  times of its own discolored pixels, and no other's.
 - It's marked as cut off exactly when it touches a side of the view, any number of lost rows, the first row after
   `new` or `stop`, or the last row before a `stop`.
 
 Judging each grain, as it was measured:
-- A grain within the limits is never a reject, and nor is a clump, a speck or a grain that's cut off. Each of
-  those three gets its true label. Two good grains that are measured as one aren't rejected either, if their
+- A clump is a reject exactly when firing at clumps is on, it's over the stain limit, and it's neither dust nor cut
+  off. Its reason is then "stained clump", which nothing else gets.
+- A clump of any number of grains that are each within the stain limit is never rejected, if their pixels add up.
+- A grain within the limits is never a reject, and nor is a speck or a grain that's cut off. Whatever is unjudged
+  gets its true label. Two good grains that are measured as one aren't rejected either, if their
   pixels add up and the pair is at least as long as each. Pixels don't add up when one lies on the other.
-- Any other grain is a reject, and its reason names just the limits that it's outside.
-- A puff has exactly the jets and the times of the grain that earned it, and leaves the firmware its lead
-  time. A reject is a miss exactly when there isn't that much time.
+- Any other lone grain is a reject, and its reason names just the limits that it's outside.
+- A lone grain's puff has exactly its jets and its times. A clump's has exactly those of its stains, widened by the
+  reaches and cut back to the clump.
+- A puff covers every discolored pixel of what earned it, and uses no jet or moment that a puff at all of it wouldn't.
+- A puff leaves the firmware its lead time. A reject is a miss exactly when its puff wouldn't.
 
 The calls:
 - The tally counts each verdict once. ricesort.h lists that as proved under `push_row` and `stop`, which are the
@@ -127,15 +165,16 @@ don't abort before their limits is only tested.
   tested on ovals up to 12 times as long as they're wide, and with pixels from 4 to nearly 400 µm.
 - That the share of stained pixels is the share of the grain that's stained. Only flecks well clear of the limit
   are tested. The amounts of room to leave in the limits were measured once, and no test keeps them true.
+- That firing at clumps knocks out more discolored rice. Its table was measured once too, and the mill has no stones,
+  which are only tested as drawn rows.
 - The order of one row's verdicts, which is compared with a plain flood fill, as the grains themselves are. So
   it's only tested that a tie between obstructions follows that order.
 - The lengths, the widths and the cut-off mark of an obstruction.
 
 test/hosts.sh runs the mill, with blur, noise, stalls, lost rows and touching grains. No real camera has been
-tried. Where grains are well spaced, it judges every one correctly. Where 2,000 a second fall anyhow on a chute
-20 cm wide, about 83% of the bad ones are knocked out, since the rest are mostly in clumps. The air also takes
-about 0.15% of the good ones. A bad grain that lies on a good one can pass for one stained grain, and then both
-are rejected, which happened to 16 of 262,000 good grains.
+tried. Where grains are well spaced, it judges every one correctly. "Firing at clumps" has the figures for rice
+that falls anyhow. A bad grain that lies on a good one can pass for one stained grain, and then both are rejected,
+which happened to 16 of 262,000 good grains, at 2,000 a second.
 
 hosts/c/bench.c times it. On one x86-64 core, a row of 2,048 pixels takes about 1.2 µs with ordinary rice, and
 averages 40 µs when every other row starts 1,024 rejects. With 1,024 specks of dirt and every third row lost, a row
