@@ -200,7 +200,6 @@ pub proof fn dirt_that_stays_is_reported(
   }
 
   spec runs = after.tracker.latest_runs()
-  prove not shown.is_gap(shown.latest_line())
   if runs.find_where(run => run.start <= column < run.end) is some(k) {
     spec next = shown.pieces.size + k
     ledger.sound_is_in_order(later)

@@ -119,6 +119,8 @@ pub simd fn find_runs(pixels: [Pixel], levels: Levels, edit runs: [Run]) -> Size
       decreases 32 - done
 
       bit = edges.trailing_zeros()
+
+      // The lowest bit is the next edge, so no run starts or ends on the way to it.
       proof next_edge(done, edges, at, pixels, levels)
       proof passes_level_pixels(
         at + done,
@@ -178,6 +180,7 @@ inline fn classify(pixels: [Pixel], levels: Levels) -> (u32, u32) {
   if pixels.size >= block_size {
     // A fixed count lets this loop become vector code.
     for k in 0..block_size {
+      // The bits below k are those of their pixels, and the rest are still clear.
       invariant are_masks_to(k, rice, dark, pixels, levels)
 
       rice |= if levels.is_rice(pixels[k]) { u32(1) << k } else { 0 }

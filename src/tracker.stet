@@ -295,6 +295,7 @@ fn Tracker.longest_touching(self, first_above: Size, run: Run) -> Micros {
   proof blobs_have_watched_times(self)
   var longest: Micros = 0, at = first_above
   while at < @above.count and @above.runs[at].start <= run.end {
+    // It's the longest of the runs that have been looked at so far.
     invariant @is_longest_above(longest, first_above, at) and longest <= @picture().seen_at
 
     longest = max(longest, @blobs[@above.owners[at]].watched_time())
@@ -430,6 +431,8 @@ fn Tracker.finish_absent(edit self, row: u64) {
   claim @has_reported_since(old self)
 
   proof ledger.sound_is_in_order(@ledger)
+
+  // With no runs above, every root is new, so none is finished and `finished` can't overflow.
   prove every k in 0..@blob_count {
     if @above.count == 0 and @parents[k] == k { @ledger.is_in_view(@blobs[k].origin.at) }
   }

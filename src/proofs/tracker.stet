@@ -308,7 +308,6 @@ pub proof fn piece_in_view_is_watched(tracker: Tracker, piece: Int) {
   claim book.is_watched_since(name, shown.seen_at - book.watched_time(name))
 
   blobs_have_watched_times(tracker)
-  blobs_are_all_in_view(tracker)
 }
 
 proof fn blobs_are_all_in_view(tracker: Tracker) {
