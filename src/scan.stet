@@ -154,6 +154,18 @@ pub simd fn find_runs(pixels: [Pixel], levels: Levels, edit runs: [Run]) -> Size
   count
 }
 
+// The same run, with its stains counted by these levels.
+pub fn recount(run: Run, pixels: [Pixel], levels: Levels) -> Run {
+  proved require run.start < run.end <= pixels.size <= u16.max_value()
+  claim never panics
+  claim result.start == run.start and result.end == run.end
+  claim result.discolored == stains_in(pixels[run.start..run.end], levels)
+  claim has_stains_located(result, pixels, levels)
+
+  discolored = pixels[run.start..run.end].count(pixel => levels.is_dark(pixel))
+  run_in(run.start, run.end, discolored, pixels, levels)
+}
+
 // Makes the run in the columns `start..end`. Few runs have a stain, so only those are read again.
 inline fn run_in(start: Int, end: Int, discolored: Int, pixels: [Pixel], levels: Levels) -> Run {
   proved require 0 <= start < end <= pixels.size <= u16.max_value()

@@ -6,9 +6,9 @@ const yellow = Pixel { red: 215, green: 180, blue: 90 }
 const black = Pixel { red: 30, green: 25, blue: 20 }
 const levels = Levels(backdrop, 150)
 
-fn runs_of(pixels: [Pixel]) -> List<Run> {
+fn runs_of(pixels: [Pixel], chosen: Levels = levels) -> List<Run> {
   var runs = List.filled(max_runs(u16(pixels.size)), Run { start: 0, end: 0, discolored: 0 })
-  runs.truncate(find_runs(pixels, levels, edit runs))
+  runs.truncate(find_runs(pixels, chosen, edit runs))
   runs
 }
 
@@ -77,4 +77,12 @@ test "runs that cross blocks agree with the plain version" (seed: Int, width: u8
   }
 
   expect runs_of(pixels) == plain_runs_of(pixels)
+}
+
+test "a recount gives the runs that a scan by that whiteness does" (
+  pixels: List<Pixel>,
+  min_whiteness: u8,
+) {
+  other = Levels(backdrop, min_whiteness)
+  expect runs_of(pixels).map(run => recount(run, pixels, other)) == runs_of(pixels, other)
 }
