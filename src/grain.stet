@@ -31,6 +31,17 @@ pub spec fn Extent.is_part_of(self, other: Extent) -> Bool {
     and other.first_seen <= @first_seen <= @last_seen <= other.last_seen
 }
 
+// How many of something's pixels are discolored, and the smallest extent that holds them.
+pub data Stains { pixels: Size, extent: Extent }
+
+pub const no_stains = Stains { pixels: 0, extent: empty_extent }
+
+pub fn Stains.plus(self, other: Stains) -> Stains {
+  proved require @pixels + other.pixels <= 1 << 56
+
+  Stains { pixels: @pixels + other.pixels, extent: @extent.union(other.extent) }
+}
+
 // One connected patch of rice. Its rows and columns include both ends.
 pub data Grain {
   first_row: u64,

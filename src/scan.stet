@@ -7,6 +7,8 @@
 
 part proofs/scan
 
+import ./grain { Extent, Micros, Stains, no_stains }
+
 pub data Pixel { red: u8, green: u8, blue: u8 }
 
 // How much bluer than red the pixel is.
@@ -32,6 +34,19 @@ pub data Run {
   // The columns of the first discolored pixel and the last, if there are any.
   first_stain: u16 = 0,
   last_stain: u16 = 0,
+}
+
+pub fn Run.stains(self, seen_at: Micros) -> Stains {
+  if @discolored == 0 { return no_stains }
+
+  extent = Extent {
+    first_column: @first_stain,
+    last_column: @last_stain,
+    first_seen: seen_at,
+    last_seen: seen_at,
+  }
+
+  Stains { pixels: @discolored, extent }
 }
 
 // The most runs that a row can have, which is when rice and backdrop alternate.

@@ -9,7 +9,7 @@
 part proofs/tracker
 
 import ./calipers { Calipers, Outline, Reach, directions, empty_outline }
-import ./grain { Extent, Grain, Micros, empty_extent, no_grain }
+import ./grain { Grain, Micros, no_grain }
 import ./ledger { Ledger, Report }
 import ./picture { Picture, are_linked, touch }
 import ./scan { Levels, Pixel, Run }
@@ -54,17 +54,6 @@ fn Blob.extend(edit self, piece: Grain) {
     discolored_pixels: @grain.discolored_pixels + piece.discolored_pixels,
     is_cut_off: @grain.is_cut_off or piece.is_cut_off,
     stains: @grain.stains.union(piece.stains),
-  }
-}
-
-fn stains_of(run: Run, seen_at: Micros) -> Extent {
-  if run.discolored == 0 { return empty_extent }
-
-  Extent {
-    first_column: run.first_stain,
-    last_column: run.last_stain,
-    first_seen: seen_at,
-    last_seen: seen_at,
   }
 }
 
@@ -219,7 +208,7 @@ pub fn Tracker.add_row(
       pixels: run.end - run.start,
       discolored_pixels: run.discolored,
       is_cut_off: is_after_gap or run.start == 0 or run.end == pixels.size,
-      stains: stains_of(run, seen_at),
+      stains: run.stains(seen_at).extent,
     }
 
     // Runs that meet only at a corner touch too.

@@ -1,4 +1,5 @@
 import random
+import ./grain { Extent, empty_extent }
 
 const backdrop = Pixel { red: 20, green: 60, blue: 220 }
 const white = Pixel { red: 230, green: 225, blue: 210 }
