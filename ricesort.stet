@@ -7,7 +7,7 @@ must only panic explicitly
 import ./src/calipers { Calipers }
 import ./src/grain { Grain, Micros, no_grain }
 import ./src/ledger
-import ./src/scan { Levels, Pixel }
+import ./src/scan { Pixel }
 import ./src/setup { BadSetup, Setup }
 import ./src/tally { Tally }
 import ./src/tracker { Tracker }
@@ -58,8 +58,8 @@ export fn Sorter.new(setup: Setup) -> Sorter fails BadSetup {
   if setup.problem() is some(problem) { fail problem }
 
   camera = setup.camera
-  levels = Levels(camera.backdrop, setup.limits.min_whiteness)
-  tracker = Tracker(camera.width, levels, Calipers(camera.pixel_width, camera.row_height))
+  gauge = Calipers(camera.pixel_width, camera.row_height)
+  tracker = Tracker(camera.width, camera.backdrop, setup.limits, gauge)
   Sorter {
     setup,
     tracker,

@@ -80,6 +80,14 @@ pub fn Grain.extent(self) -> Extent {
   }
 }
 
+pub fn Grain.counted_stains(self) -> Stains {
+  Stains { pixels: @discolored_pixels, extent: @stains }
+}
+
+pub fn Grain.with_stains(self, stains: Stains) -> Grain {
+  Grain { ..self, discolored_pixels: stains.pixels, stains: stains.extent }
+}
+
 // It lies in a view of this width, and its stains are a part of it.
 pub spec fn Grain.fits(self, width: Int) -> Bool {
   @first_column <= @last_column < width

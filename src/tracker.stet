@@ -4,14 +4,19 @@
 // Only the latest row's runs are kept. Each belongs to a blob, which is all that has been seen of a
 // grain so far. A run that touches two blobs shows that they're one grain, and they're merged.
 //
+// A grain keeps the limits that it came into view under. If they've changed since, its stains come
+// from the recounts, so that all of its pixels are held against the same whiteness.
+//
 // Each step is also written in a ledger, which exists only for the proofs.
 
 part proofs/tracker
 
 import ./calipers { Calipers, Outline, Reach, directions, empty_outline }
 import ./grain { Grain, Micros, no_grain }
+import ./judge { Limits }
 import ./ledger { Ledger, Report }
 import ./picture { Picture, are_linked, touch }
+import ./recounts { Recounts, whitenesses }
 import ./scan { Levels, Pixel, Run }
 
 // This is the only way that tracking can panic. Either count takes years to fill.
@@ -25,6 +30,9 @@ type Blob {
   outline: Outline,
   // When it came into view, less any watched time that it took over from before lost rows.
   watched_since: Micros,
+  // The limits that it came into view under, if there has been a change since. The stains in
+  // `grain` may then be a mix of several whitenesses, and `measured` replaces them.
+  earlier_limits: Limits? = none,
   origin: ProofOnly<Origin>,
 }
 
@@ -69,6 +77,8 @@ fn Line.new(capacity: Size) -> Line {
 
 // Each list has a fixed size, and a count of the places that are in use.
 pub type Tracker {
+  // These are for the rice that comes into view from the next row on.
+  pub readonly limits: Limits,
   pub readonly levels: Levels,
   calipers: Calipers,
   above: Line,
@@ -76,6 +86,7 @@ pub type Tracker {
   // The oldest blob comes first.
   blobs: List<Blob>,
   blob_count: Size = 0,
+  recounts: Recounts,
   // The union-find forest. A blob that has been merged points to an older one, and a root to
   // itself.
   parents: List<Size>,
@@ -84,6 +95,7 @@ pub type Tracker {
   // In the row after a gap, the watched time that each run starts with.
   carried: List<Micros>,
   finished: List<Grain>,
+  finished_under: List<Limits>,
   finished_count: Size = 0,
   // Rows since the last gap. Outlines use this, since the caller's numbers may be too large to
   // scale.
@@ -91,10 +103,11 @@ pub type Tracker {
   // For claims, all that has been seen and reported.
   pub readonly ledger: ProofOnly<Ledger>,
 }
-  claim @finished_count <= @finished.size
+  claim @finished_count <= @finished.size == @finished_under.size
 
-pub fn Tracker.new(width: u16, levels: Levels, calipers: Calipers) -> Tracker {
-  claim result.is_valid() and result.levels == levels
+pub fn Tracker.new(width: u16, backdrop: Pixel, limits: Limits, calipers: Calipers) -> Tracker {
+  claim result.is_valid() and result.limits == limits
+  claim result.levels == Levels(backdrop, limits.min_whiteness)
   claim result.ledger == ledger.empty_ledger(width, calipers)
 
   // A run only starts a blob if it touches no run above. So even if both rows' runs were laid in
@@ -102,7 +115,8 @@ pub fn Tracker.new(width: u16, levels: Levels, calipers: Calipers) -> Tracker {
   // runs.
   capacity = scan.max_runs(width)
   Tracker {
-    levels,
+    limits,
+    levels: Levels(backdrop, limits.min_whiteness),
     calipers,
     above: Line(capacity),
     current: Line(capacity),
@@ -112,10 +126,12 @@ pub fn Tracker.new(width: u16, levels: Levels, calipers: Calipers) -> Tracker {
       watched_since: 0,
       origin: proof_only(Origin { at: 0 }),
     }),
+    recounts: Recounts(capacity),
     parents: List.filled(capacity, 0),
     moved_to: List.filled(capacity, 0),
     carried: List.filled(capacity, 0),
     finished: List.filled(capacity, no_grain),
+    finished_under: List.filled(capacity, limits),
     ledger: proof_only(ledger.empty_ledger(width, calipers)),
   }
 }
@@ -129,6 +145,32 @@ pub spec fn Tracker.latest_runs(self) -> [Run] { @above.used_runs() }
 
 // The grains that the latest call finished, in the order that they came into view.
 pub fn Tracker.finished_grains(self) -> [Grain] { @finished[..@finished_count] }
+
+// The limits that each of those grains came into view under.
+pub fn Tracker.finished_limits(self) -> [Limits] { @finished_under[..@finished_count] }
+
+// Sets the limits for what comes into view from the next row on.
+pub fn Tracker.set_limits(edit self, limits: Limits) {
+  proved require @is_valid()
+
+  if limits == @limits { return }
+
+  // A whiteness that isn't kept yet is only needed for the blobs that came into view since the last
+  // change, and those have been counted by it all along.
+  whiteness = @limits.min_whiteness
+  is_kept = @recounts.keeps(whiteness)
+  for at in 0..@blob_count {
+    if not is_kept {
+      @recounts.set(whiteness, at, @blobs[at].grain.counted_stains())
+    }
+
+    if @blobs[at].earlier_limits is none { @blobs[at].earlier_limits = @limits }
+  }
+
+  @limits = limits
+  @levels.min_whiteness = limits.min_whiteness
+  @keep_needed_recounts()
+}
 
 // What has been seen of the thing in view that has been watched for longest, and that time. A tie
 // goes to the one that came into view first.
@@ -220,10 +262,18 @@ pub fn Tracker.add_row(
 
     proof runs_fit(@above, first_above, pixels.size)
     watched_since = if is_after_gap { seen_at - @carried[at] } else { seen_at }
-    @current.owners[at] = @add_piece(piece, watched_since, @join_touching(first_above, run))
+    joined = @join_touching(first_above, run)
+    owner = @add_piece(piece, watched_since, joined)
+    if not @recounts.is_idle() {
+      if joined is none { @recounts.clear(owner) }
+      @recounts.add_run(owner, run, pixels, @levels, seen_at)
+    }
+
+    @current.owners[at] = owner
   }
 
   @finish_absent(number)
+  if not @recounts.is_idle() { @keep_needed_recounts() }
   swap(edit @above, edit @current)
   @y += 1
 }
@@ -251,6 +301,16 @@ pub fn Tracker.cut_off(edit self) {
   }
 
   (@blob_count, @above.count, @y) = (0, 0, 0)
+}
+
+// Keeps the recounts that something in view will be judged by, and no others.
+fn Tracker.keep_needed_recounts(edit self) {
+  var is_needed = [false; whitenesses]
+  for blob in @blobs[..@blob_count] {
+    if blob.earlier_limits is some(limits) { is_needed[limits.min_whiteness] = true }
+  }
+
+  @recounts.keep_only(is_needed)
 }
 
 // Works out each current run's watched time, as if the row before the gap were its neighbor.
@@ -349,6 +409,7 @@ fn Tracker.add_piece(edit self, piece: Grain, watched_since: Micros, joined: Siz
     blob.grain = piece
     blob.outline = empty_outline
     blob.watched_since = watched_since
+    blob.earlier_limits = none
     blob.origin = proof_only(Origin { at: @ledger.placed })
     @parents[at] = at
     @blob_count += 1
@@ -400,6 +461,7 @@ fn Tracker.union(edit self, a: Size, b: Size) -> Size {
   (older, newer) = (min(a, b), max(a, b))
   if older != newer {
     @blobs.edit_two(older, newer, (kept, merged) => kept.merge(merged))
+    @recounts.merge(from: newer, into: older)
     @parents[newer] = older
     proof merges_blobs(old self, older, newer, @blobs[older])
     @ledger = proof_only(@ledger.merged(@blobs[older].origin.at, @blobs[newer].origin.at))
@@ -437,7 +499,11 @@ fn Tracker.finish_absent(edit self, row: u64) {
     } else if @blobs[at].grain.last_row != row {
       @finish(at)
     } else {
-      if kept != at { @blobs[kept] = @blobs[at] }
+      if kept != at {
+        @blobs[kept] = @blobs[at]
+        @recounts.move(from: at, to: kept)
+      }
+
       @moved_to[at] = kept
       kept += 1
     }
@@ -473,6 +539,7 @@ fn Tracker.finish(edit self, at: Size) {
   }
 
   @finished[@finished_count] = @measured(at)
+  @finished_under[@finished_count] = @blobs[at].earlier_limits else @limits
   spec report = Report {
     name: blob.origin.at,
     grain: @finished[@finished_count],
@@ -489,5 +556,7 @@ fn Tracker.measured(self, at: Size) -> Grain {
 
   (length, width) = @calipers.measure(@blobs[at].outline)
   (least_length, least_width) = @calipers.least_size(length, width)
-  Grain { ..@blobs[at].grain, length, width, least_length, least_width }
+  sized = Grain { ..@blobs[at].grain, length, width, least_length, least_width }
+  limits = @blobs[at].earlier_limits else return sized
+  sized.with_stains(@recounts.get(limits.min_whiteness, at))
 }

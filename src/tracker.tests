@@ -5,10 +5,19 @@ const backdrop = Pixel { red: 20, green: 60, blue: 220 }
 const white = Pixel { red: 230, green: 225, blue: 210 }
 const brown = Pixel { red: 120, green: 80, blue: 40 }
 
+const usual = Limits {
+  min_length: 5000,
+  min_whiteness: 150,
+  max_discolored_per_mille: 20,
+  max_length: 8000,
+  max_width: 3200,
+  max_dust_pixels: 12,
+}
+
 // In a picture, # is clean rice, x is discolored rice, and a row that's empty was lost.
 fn track(picture: [Text]) -> List<Grain> {
   width = u16(picture.map(line => line.size).max() else 0)
-  var tracker = Tracker(width, Levels(backdrop, 150), Calipers(100, 120))
+  var tracker = Tracker(width, backdrop, usual, Calipers(100, 120))
   var grains = List<Grain>()
   for y, line in picture {
     if line.is_empty() { continue }
@@ -183,7 +192,7 @@ test "the most crowded rows fit" {
 
 // No claim says when `count_is_full` may be called, so these check that it isn't early.
 test "a grain in the last row that fits is tracked like any other" {
-  var tracker = Tracker(3, Levels(backdrop, 150), Calipers(100, 120))
+  var tracker = Tracker(3, backdrop, usual, Calipers(100, 120))
   tracker.add_row(0, 0, [backdrop, backdrop, backdrop], true)
   tracker.y = tracker.calipers.max_y - 1
   tracker.add_row(1, 50, [backdrop, white, backdrop], false)
@@ -192,9 +201,44 @@ test "a grain in the last row that fits is tracked like any other" {
 }
 
 test "a blob can grow to 2^56 pixels" {
-  var tracker = Tracker(3, Levels(backdrop, 150), Calipers(100, 120))
+  var tracker = Tracker(3, backdrop, usual, Calipers(100, 120))
   tracker.add_row(0, 0, [backdrop, white, backdrop], true)
   tracker.blobs[0].grain.pixels = (1 << 56) - 1
   tracker.add_row(1, 50, [backdrop, white, backdrop], false)
   expect tracker.longest_watched() is some((dirt, _)) and dirt.pixels == 1 << 56
+}
+
+// ---- Changing the limits ----
+
+test "teeth that came into view under every whiteness are all counted by the first one's" {
+  first = each(0, 1, 100, 255)
+  width = 2 * whitenesses + 1
+  limits = Limits { ..usual, min_whiteness: u8(first) }
+  var steady = Tracker(u16(width), backdrop, limits, Calipers(100, 120))
+  var changing = copy steady
+
+  // Each row starts one more tooth of a comb, and the last but one joins them.
+  for y in 0..whitenesses + 2 {
+    pixels = List.filled_by(width, x => {
+      is_rice = y == whitenesses or (y < whitenesses and x % 2 == 1 and x / 2 <= y)
+      if is_rice { Pixel { ..white, blue: u8((7 * x + y) % 256) } } else { backdrop }
+    })
+
+    changing.set_limits(Limits { ..usual, min_whiteness: u8((first + y) % 256) })
+    changing.add_row(u64(y), 50 * y, pixels, y == 0)
+    steady.add_row(u64(y), 50 * y, pixels, y == 0)
+  }
+
+  expect changing.finished_grains() == steady.finished_grains()
+  expect changing.finished_limits() == [limits]
+}
+
+test "recounting ends when the rice that was in view at the change has left" {
+  var tracker = Tracker(3, backdrop, usual, Calipers(100, 120))
+  tracker.add_row(0, 0, [white, backdrop, backdrop], true)
+  tracker.set_limits(Limits { ..usual, min_whiteness: each(150, 160), min_length: 0 })
+  tracker.add_row(1, 50, [white, backdrop, white], false)
+  expect tracker.recounts.keeps(150)
+  tracker.add_row(2, 100, [backdrop, backdrop, white], false)
+  expect tracker.recounts.is_idle()
 }
