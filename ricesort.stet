@@ -6,6 +6,7 @@ must only panic explicitly
 
 import ./src/calipers { Calipers }
 import ./src/grain { Grain, Micros, no_grain }
+import ./src/judge { Limits }
 import ./src/ledger
 import ./src/scan { Pixel }
 import ./src/setup { BadSetup, Setup }
@@ -40,14 +41,14 @@ pub type Sorter {
   // This is proved of `push_row` and `stop`, which repeat it. It's here to bind methods that are
   // added later. The C header calls it not proved, as Stet code could edit a sorter without a
   // method.
-  claim every pub method {
+  claim every pub method except [set_limits] {
     @setup == old @setup and @tally().is_sum_of((old self).tally(), @verdicts())
   }
 
 // Makes a sorter, with all the memory that it will ever need.
 export fn Sorter.new(setup: Setup) -> Sorter fails BadSetup {
   claim succeeds == setup.is_sound()
-  claim if fails problem { setup.has(problem) }
+  claim if fails problem { setup.has(problem) and setup.problem() == problem }
   claim if succeeds { result.setup == setup and result.tally() == Tally {} }
   claim if succeeds {
     gauge = Calipers(setup.camera.pixel_width, setup.camera.row_height)
@@ -138,6 +139,34 @@ export fn Sorter.stop(edit self) {
   @judge_finished_grains(0)  // Nothing that's cut off is fired at, so the time makes no difference.
 }
 
+// Changes the limits for the rice that comes into view from the next row on. What's already in view
+// is still judged, all of it, by the limits that it came into view under.
+//
+// It fails just as `new` would with these limits, and then changes nothing.
+export fn Sorter.set_limits(edit self, limits: Limits) fails BadSetup {
+  claim never allocates
+  claim terminates
+  claim never panics
+
+  spec wanted = Setup { ..old @setup, limits }
+  claim succeeds == wanted.is_sound()
+  claim if fails problem { wanted.has(problem) and wanted.problem() == problem }
+  claim if succeeds { @setup == wanted }
+
+  // A refused change leaves no trace, and nor does one to the limits that are already in force.
+  claim if fails or limits == old @setup.limits { identical(self, old self) }
+
+  // The ledger has all that was seen, with its watched time and the limits that it came under.
+  claim @tracker.ledger == (old self).tracker.ledger and @last_row == old @last_row
+  claim @verdicts() == (old self).verdicts() and @tally() == (old self).tally()
+
+  setup = Setup { ..@setup, limits }
+  if setup.problem() is some(problem) { fail problem }
+
+  @tracker.set_limits(limits)
+  @setup = setup
+}
+
 // The verdicts of the latest `push_row` or `stop`, which last until the next.
 export fn Sorter.verdicts(self) -> [Verdict] {
   claim never panics
@@ -217,8 +246,11 @@ fn Sorter.judge_finished_grains(edit self, now: Micros) {
   claim @has_judged_finished_grains(now) and identical(@tracker, old @tracker)
   claim @setup == old @setup and @counts.is_sum_of(old @counts, @verdicts())
 
-  grains = @tracker.finished_grains()
-  for at, each in grains { @buffer[at] = verdict.decide(each, @setup, now) }
+  (grains, limits) = (@tracker.finished_grains(), @tracker.finished_limits())
+  for at, each in grains {
+    @buffer[at] = verdict.decide(each, Setup { ..@setup, limits: limits[at] }, now)
+  }
+
   @verdict_count = grains.size
   @counts.add_all(@buffer[..@verdict_count])
 }
@@ -268,10 +300,11 @@ spec fn Sorter.has_added_verdicts(self, before: Sorter) -> Bool {
 }
 
 // There's exactly one verdict for each grain that the tracker has just finished, and it's the right
-// one.
+// one by the limits that the grain came into view under.
 spec fn Sorter.has_judged_finished_grains(self, now: Int) -> Bool {
   (grains, given) = (@tracker.finished_grains(), @verdicts())
   given.size == grains.size and every at in 0..grains.size {
-    given[at].grain == grains[at] and verdict.is_right(given[at], @setup, now)
+    setup = Setup { ..@setup, limits: @tracker.finished_limits()[at] }
+    given[at].grain == grains[at] and verdict.is_right(given[at], setup, now)
   }
 }

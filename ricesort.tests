@@ -1,12 +1,13 @@
 import math { pi }
 import random
 import ./src/jets { Jets, Miss, Puff }
-import ./src/judge { Limits }
+import ./src/judge { Reason }
 import ./src/setup { Camera }
 import ./src/verdict { Outcome }
 
 const backdrop = Pixel { red: 20, green: 60, blue: 220 }
 const white = Pixel { red: 230, green: 225, blue: 210 }
+const cream = Pixel { red: 230, green: 215, blue: 160 }
 const brown = Pixel { red: 120, green: 80, blue: 40 }
 
 // Its pixels are a whole millimeter across, so that a grain can be drawn in a few characters. A bar
@@ -29,6 +30,7 @@ const blank = "............"
 fn pixels_of(line: Str) -> List<Pixel> {
   line.bytes.map(c => match c {
     '#' => white
+    'c' => cream
     'x' => brown
     else => backdrop
   })
@@ -710,6 +712,85 @@ test "firing at clumps gives each clump the plain version's outcome, and changes
 
     things = things_after(things, row, Frame { columns, lost: 0, elapsed: 0 })
   }
+}
+
+// ---- Changing the limits ----
+
+fn puff_on(jet: u16, start: Int, end: Int, reason: Reason) -> Outcome {
+  :puff(Puff { first_jet: jet, last_jet: jet, start, end, reason })
+}
+
+fn with_whiteness(min_whiteness: u8) -> Limits { Limits { ..coarse.limits, min_whiteness } }
+
+fn cream_grain() -> List<Str> { List.filled(5, "....c.......") + [blank] }
+
+test "a new shortest length judges the next grain, and the counts carry on" {
+  bar: List<Str> = List.filled(4, "....#.......") + [blank]
+  var sorter = sorter_after_blank_row()
+  expect sorter.feed(1, bar) == [:good]
+  sorter.set_limits(Limits { ..coarse.limits, min_length: 6000 })
+  expect sorter.feed(6, bar) == [puff_on(1, 1590, 1910, :broken)]
+  expect sorter.tally() == Tally { good: 1, puffs: 1, broken: 1 }
+}
+
+test "a new whiteness judges the next grain" {
+  (whiteness, outcome): (u8, Outcome) =
+    each((161, puff_on(1, 1690, 2110, :discolored)), (160, :good))
+  var sorter = sorter_after_blank_row()
+  expect sorter.feed(1, cream_grain()) == [:good]
+  sorter.set_limits(with_whiteness(whiteness))
+  expect sorter.feed(7, cream_grain()) == [outcome]
+}
+
+test "firing at clumps can be turned on, with the reaches that were set up" {
+  var sorter = Sorter(Setup { ..coarse, jets: Jets { ..coarse.jets, side_reach: 3000 } })
+  expect sorter.feed(0, [blank] + wide_clump() + [blank]) == [:unjudged(:clump)]
+  sorter.set_limits(Limits { ..coarse.limits, fire_at_clumps: true })
+  expect sorter.feed(4, wide_clump() + [blank]) == [clump_puff(1, 3, 1390, 1510)]
+  expect sorter.tally() == Tally { clumps: 1, puffs: 1, stained_clumps: 1 }
+}
+
+test "a refused change changes nothing, not even the limits in it that were sound" {
+  var sorter = sorter_after_blank_row()
+  too_lax = Limits { ..coarse.limits, max_discolored_per_mille: 1001 }
+  too_long = Limits { ..with_whiteness(161), min_length: 6001 }
+  expect sorter.set_limits(with_whiteness(221)) fails :backdrop_too_dark
+  expect sorter.set_limits(too_lax) fails :per_mille_over_1000
+  expect sorter.set_limits(too_long) fails :min_length_over_max
+  expect sorter.feed(1, cream_grain()) == [:good]
+}
+
+test "the last change that was accepted counts, even through a stop" {
+  (stops_before, stops_after) = (each(false, true), each(false, true))
+  var sorter = Sorter(coarse)
+  if stops_before { sorter.stop() }
+  sorter.set_limits(with_whiteness(220))
+  sorter.set_limits(with_whiteness(161))
+  expect sorter.set_limits(with_whiteness(221)) fails :backdrop_too_dark
+  if stops_after { sorter.stop() }
+  expect sorter.feed(0, [blank] + List.filled(5, ".#..c.......")) == []
+  expect sorter.feed(6, [blank]) == [:good, puff_on(1, 1090, 1510, :discolored)]
+}
+
+test "a change leaves the latest verdicts, the counts and the order of the rows" {
+  var sorter = sorter_after_blank_row()
+  expect sorter.feed(1, ["....#.......", "....#.......", blank])
+    == [puff_on(1, 1090, 1210, :broken)]
+  given = copy sorter.verdicts()
+  sorter.set_limits(Limits { ..coarse.limits, min_length: 0 })
+  expect sorter.verdicts() == given and sorter.tally() == Tally { puffs: 1, broken: 1 }
+  expect sorter.feed(3, [blank]) fails :out_of_order
+}
+
+test "dirt keeps its watched time, whether the same limits are set or others" {
+  var sorter = sorter_after_blank_row()
+  for row in 1..=12 {
+    expect sorter.obstruction() is none and sorter.feed(row, ["..#........."]) == []
+    if row == 6 { sorter.set_limits(with_whiteness(each(150, 220))) }
+  }
+
+  expect sorter.obstructed_rows() == (1, 12)
+  expect sorter.obstruction() is some(Grain { discolored_pixels: 0, is_cut_off: false, .. })
 }
 
 // ---- Grains of a known size, in micrometers, as a real camera would show them ----
