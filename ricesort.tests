@@ -793,6 +793,120 @@ test "dirt keeps its watched time, whether the same limits are set or others" {
   expect sorter.obstruction() is some(Grain { discolored_pixels: 0, is_cut_off: false, .. })
 }
 
+test "a change is refused just as a new sorter would be" (limits: Limits) {
+  var sorter = Sorter(coarse)
+  _ = Sorter(Setup { ..coarse, limits }) catch problem {
+    sorter.set_limits(limits) catch same {
+      expect same == problem
+      return
+    }
+
+    panic("the change should be refused")
+  }
+
+  sorter.set_limits(limits)
+}
+
+// What a sorter makes of these rows, from row 1 on, if its limits change after the first `split`.
+fn outcomes_across(lines: [Str], split: Size, before: Limits, after: Limits) -> List<Outcome> {
+  var sorter = Sorter(Setup { ..coarse, limits: before })
+  early = sorter.feed(0, [blank] + lines[..split])
+  sorter.set_limits(after)
+  early + sorter.feed(split + 1, lines[split..] + [blank])
+}
+
+// Half of it is cream, and that half comes into view later, as a piece of its own.
+fn half_cream_fork() -> List<Str> {
+  ["...#........", "...#.cc.....", "...#.c......", "...#c......."]
+}
+
+fn stain_limits(min_whiteness: u8, max_discolored_per_mille: u16) -> Limits {
+  Limits { ..coarse.limits, min_whiteness, max_discolored_per_mille }
+}
+
+test "a grain that's within both the old limits and the new is good, wherever the change comes" {
+  (a, b) = (stain_limits(150, 0), stain_limits(161, 500))
+  (before, after) = each((a, b), (b, a))
+  expect outcomes_across(half_cream_fork(), each(0..=4), before, after) == [:good]
+}
+
+test "a grain that's outside both the old limits and the new is rejected, wherever it comes" {
+  (a, b) = (stain_limits(150, 0), stain_limits(161, 500))
+  (before, after) = each((a, b), (b, a))
+  expect outcomes_across(half_cream_fork() + ["...x........"], each(0..=5), before, after)
+    == [:puff(Puff { first_jet: 1, last_jet: 2, start: 1090, end: 1510, reason: :discolored })]
+}
+
+test "a clump is fired at if that was on when it came into view" {
+  (off, on) = (coarse.limits, coarse.firing_at_clumps().limits)
+  expect outcomes_across(wide_clump(), 1, off, on) == [:unjudged(:clump)]
+  expect outcomes_across(wide_clump(), 1, on, off) == [clump_puff(2, 3, 1090, 1210)]
+}
+
+// There are few whitenesses, so that sets often share one, and one often comes back.
+fn draw_limits(edit rng: random.Rng) -> Limits {
+  max_length = rng.below(12_000)
+  Limits {
+    min_length: u32(rng.below(max_length + 1)),
+    min_whiteness: u8(150 + rng.below(5)),
+    max_discolored_per_mille: u16(rng.below(1001)),
+    max_length: u32(max_length),
+    max_width: u32(rng.below(6000)),
+    max_dust_pixels: u32(rng.below(4)),
+    fire_at_clumps: rng.below(2) == 0,
+  }
+}
+
+test "each thing gets the answer of a sorter that always had the limits that it came in under" (
+  seed: Int,
+) {
+  var rng = random.new(seed)
+  sets = List.filled_by(6, _ => draw_limits(edit rng))
+  var steady = sets.map(limits => Sorter(Setup { ..coarse, limits }))
+  var sorter = copy steady[0], tally = Tally {}
+  var in_force = 0, number = 0, set_of_row = Map<u64, Int>()
+  (rice_percent, change_percent) = (rng.between(20, 55), rng.between(5, 70))
+  for _ in 0..150 {
+    if rng.below(100) < change_percent {
+      given = copy sorter.verdicts()
+      in_force = rng.below(sets.size)
+      sorter.set_limits(sets[in_force])
+      unsound = Limits { ..draw_limits(edit rng), max_discolored_per_mille: 1001 }
+      expect sorter.set_limits(unsound) fails :per_mille_over_1000
+      expect sorter.verdicts() == given
+    } else {
+      if rng.below(50) == 0 {
+        sorter.stop()
+        for edit other in steady { other.stop() }
+      } else {
+        number += if rng.below(30) == 0 { 2 } else { 1 }
+        set_of_row[u64(number)] = in_force
+
+        // The sides stay clear, or most things would be cut off.
+        pixels = List.filled_by(12, x => {
+          is_rice = 0 < x < 11 and rng.below(100) < rice_percent
+          if is_rice { Pixel { ..white, blue: u8(149 + rng.below(8)) } } else { backdrop }
+        })
+
+        time = 100 * number
+        sorter.push_row(u64(number), pixels, time, time)
+        for edit other in steady { other.push_row(u64(number), pixels, time, time) }
+      }
+
+      expect sorter.verdicts().size == steady[0].verdicts().size
+      for at, given in sorter.verdicts() {
+        expect given == steady[set_of_row[given.grain.first_row]].verdicts()[at]
+      }
+
+      tally.add_all(sorter.verdicts())
+    }
+
+    expect sorter.tally() == tally
+    dirt_set = steady[0].obstruction().map(dirt => set_of_row[dirt.first_row]) else in_force
+    expect sorter.obstruction() == steady[dirt_set].obstruction()
+  }
+}
+
 // ---- Grains of a known size, in micrometers, as a real camera would show them ----
 
 // Its limits are the true sizes of the rice.
