@@ -15,12 +15,21 @@ static double microseconds(void) {
   return time.tv_sec * 1e6 + time.tv_nsec / 1e3;
 }
 
+static ricesort_Limits limits_with(uint8_t min_whiteness, bool fire_at_clumps) {
+  return (ricesort_Limits){.min_length = MIN_LENGTH, .min_whiteness = min_whiteness, .max_discolored_per_mille = 20,
+                           .max_length = MAX_LENGTH, .max_width = MAX_WIDTH, .max_dust_pixels = 0,
+                           .fire_at_clumps = fire_at_clumps};
+}
+
+static ricesort_NothingOrBadSetup set_whiteness(ricesort_Sorter *sorter, uint8_t min_whiteness) {
+  ricesort_Limits limits = limits_with(min_whiteness, false);
+  return ricesort_Sorter_set_limits(sorter, &limits);
+}
+
 static ricesort_Sorter new_sorter(int width, bool fire_at_clumps) {
   ricesort_Setup setup = {
     .camera = {.width = width, .pixel_width = PIXEL_WIDTH, .row_height = ROW_HEIGHT, .backdrop = backdrop},
-    .limits = {.min_length = MIN_LENGTH, .min_whiteness = 150, .max_discolored_per_mille = 20,
-               .max_length = MAX_LENGTH, .max_width = MAX_WIDTH, .max_dust_pixels = 0,
-               .fire_at_clumps = fire_at_clumps},
+    .limits = limits_with(150, fire_at_clumps),
     .jets = {.count = 64, .travel_time = TRAVEL_TIME, .margin = 100, .lead_time = 700,
              .side_reach = UINT32_MAX, .time_reach = UINT32_MAX},
   };
@@ -102,6 +111,59 @@ static void bench_clumps(int width, int repeats) {
   ricesort_drop_Sorter(&sorter);
 }
 
+// Pushes ordinary rice with another whiteness for each row, and exits unless each grain has a verdict.
+static void bench_nudges(const ricesort_Pixel *rice, int64_t grains) {
+  enum { REPEATS = 20 };
+  ricesort_Sorter sorter = new_sorter(WIDTH, false);
+  int64_t verdicts = 0;
+  double start = microseconds();
+  for (int64_t row = 0; row < RICE_ROWS * REPEATS; row++) {
+    if (set_whiteness(&sorter, 148 + row % 5).kind != ricesort_NothingOrBadSetup_ok) abort();
+    ricesort_PixelSlice pixels = {rice + row % RICE_ROWS * WIDTH, WIDTH};
+    ricesort_NothingOrBadRow pushed = ricesort_Sorter_push_row(&sorter, row, pixels, row * 50, row * 50);
+    if (pushed.kind != ricesort_NothingOrBadRow_ok) abort();
+    verdicts += ricesort_Sorter_verdicts(&sorter).size;
+  }
+  print_time("Rice, and a change at every row", WIDTH, start, RICE_ROWS * REPEATS);
+  ricesort_drop_Sorter(&sorter);
+
+  if (verdicts != grains * REPEATS) {
+    printf("FAILED: %lld verdicts\n", (long long)verdicts);
+    exit(1);
+  }
+}
+
+// Starts a tooth of a black comb under each whiteness that's allowed, and then fills the view with teeth.
+// Exits unless, once they join, all of it is judged by the first whiteness, which is 0 and stains nothing.
+static void bench_whitenesses(int width) {
+  enum { FULL_ROWS = 10 };
+  static ricesort_Pixel comb[WIDEST];
+  int64_t full = backdrop.blue + 1, joined = full + FULL_ROWS;
+  ricesort_Sorter sorter = new_sorter(width, false);
+  double start = 0;
+  for (int64_t row = 0; row <= joined + 1; row++) {
+    ricesort_NothingOrBadSetup changed = set_whiteness(&sorter, row);
+    if ((changed.kind == ricesort_NothingOrBadSetup_ok) != (row < full)) abort();
+    for (int x = 0; x < width; x++) {
+      bool is_tooth = x % 2 == 0 && (row >= full || x / 2 <= row);
+      comb[x] = row == joined || (row < joined && is_tooth) ? black : backdrop;
+    }
+
+    if (row == full) start = microseconds();
+    if (row == joined) print_time("A comb, under every whiteness", width, start, FULL_ROWS);
+    ricesort_PixelSlice pixels = {comb, width};
+    ricesort_NothingOrBadRow pushed = ricesort_Sorter_push_row(&sorter, row, pixels, row * 50, row * 50);
+    if (pushed.kind != ricesort_NothingOrBadRow_ok) abort();
+  }
+
+  ricesort_VerdictSlice verdicts = ricesort_Sorter_verdicts(&sorter);
+  if (verdicts.size != 1 || verdicts.data[0].grain.discolored_pixels != 0) {
+    printf("FAILED: the comb's stains\n");
+    exit(1);
+  }
+  ricesort_drop_Sorter(&sorter);
+}
+
 static void bench_hardest(int width, int repeats) {
   enum { ROWS = 3 };
   static ricesort_Pixel picture[ROWS * WIDEST];
@@ -112,6 +174,7 @@ static void bench_hardest(int width, int repeats) {
   for (int x = 0; x < width; x++) picture[width + x] = black;
   bench("A comb, whose teeth all join", picture, width, ROWS, repeats, 1);
   bench_clumps(width, repeats);
+  bench_whitenesses(width);
 }
 
 int main(void) {
@@ -120,6 +183,7 @@ int main(void) {
   Batch batch = pour_apart(&seed, RICE_ROWS);
   for (int row = 0; row < RICE_ROWS; row++) photograph(&batch, row, &seed, rice[row]);
   bench("A minute of rice", &rice[0][0], WIDTH, RICE_ROWS, 600, batch.count);
+  bench_nudges(&rice[0][0], batch.count);
   free(batch.kernels);
 
   bench_hardest(WIDTH, 2000);
