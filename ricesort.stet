@@ -8,6 +8,7 @@ import ./src/calipers { Calipers }
 import ./src/grain { Grain, Micros, no_grain }
 import ./src/judge { Limits }
 import ./src/ledger
+import ./src/picture
 import ./src/scan { Pixel }
 import ./src/setup { BadSetup, Setup }
 import ./src/tally { Tally }
@@ -188,7 +189,9 @@ export fn Sorter.obstruction(self) -> Grain? {
   claim (result is not none) == book.has_watched_longer_than(@setup.jets.travel_time)
   claim if result is some(dirt) {
     any name in 0..book.groups.names.size {
-      book.is_longest_watched(name) and book.groups.adds_up_to(name, dirt)
+      book.is_longest_watched(name)
+        and book.groups.adds_up_to(name, dirt)
+        and book.groups.has_own_stains(name, dirt)
     }
   }
 
@@ -263,11 +266,12 @@ spec fn Sorter.is_in_order(self, number: u64, seen_at: Int) -> Bool {
   if @last_row is some(last) { number > last.number and seen_at > last.seen_at } else { true }
 }
 
-// The tracker has the camera's width and the operator's levels, and its latest row is `last_row`.
+// The tracker has the camera's width and the operator's limits, and its latest row is `last_row`.
 spec fn Sorter.is_tracking_as_set_up(self) -> Bool {
   (camera, levels, shown) = (@setup.camera, @tracker.levels, @tracker.picture())
   shown.width == camera.width
     and levels.backdrop_blueness == (camera.backdrop.blue - camera.backdrop.red) / 2
+    and @tracker.limits == @setup.limits
     and levels.min_whiteness == @setup.limits.min_whiteness
     and shown.is_gap(shown.latest_line()) == (@last_row is none)
     and if @last_row is some(last) {
@@ -277,8 +281,9 @@ spec fn Sorter.is_tracking_as_set_up(self) -> Bool {
     }
 }
 
-// The picture has gained the rice in these pixels, after a gap unless this is the very next row.
-// Across a gap, each run has taken over the watched time of what it would have touched.
+// The picture has gained the rice in these pixels, under the limits in force, after a gap unless
+// this is the very next row. Across a gap, each run has taken over the watched time of what it
+// would have touched.
 spec fn Sorter.has_added_row(
   self,
   before: Sorter,
@@ -291,7 +296,12 @@ spec fn Sorter.has_added_row(
   scan.are_runs_of(runs, pixels, @tracker.levels)
     and Micros.of(seen_at) is some(time)
     and @tracker.picture()
-      == (if is_next { earlier } else { earlier.with_gap() }).with_row(runs, number, time)
+      == (if is_next { earlier } else { earlier.with_gap() }).with_row(runs, picture.Row {
+        number,
+        seen_at: time,
+        pixels,
+        limits: before.setup.limits,
+      })
     and @tracker.ledger.carried == book.carried + book.carried_to_row(runs, not is_next)
 }
 
@@ -303,8 +313,9 @@ spec fn Sorter.has_added_verdicts(self, before: Sorter) -> Bool {
 // one by the limits that the grain came into view under.
 spec fn Sorter.has_judged_finished_grains(self, now: Int) -> Bool {
   (grains, given) = (@tracker.finished_grains(), @verdicts())
-  given.size == grains.size and every at in 0..grains.size {
-    setup = Setup { ..@setup, limits: @tracker.finished_limits()[at] }
+  reports = @tracker.ledger.reports
+  given.size == grains.size <= reports.size and every at in 0..grains.size {
+    setup = Setup { ..@setup, limits: reports[reports.size - grains.size + at].limits }
     given[at].grain == grains[at] and verdict.is_right(given[at], setup, now)
   }
 }

@@ -36,6 +36,10 @@ pub data Stains { pixels: Size, extent: Extent }
 
 pub const no_stains = Stains { pixels: 0, extent: empty_extent }
 
+pub spec fn Stains.is_sum_of(self, a: Stains, b: Stains) -> Bool {
+  @pixels == a.pixels + b.pixels and @extent == a.extent.union(b.extent)
+}
+
 pub fn Stains.plus(self, other: Stains) -> Stains {
   proved require @pixels + other.pixels <= 1 << 56
 
@@ -81,6 +85,9 @@ pub fn Grain.extent(self) -> Extent {
 }
 
 pub fn Grain.counted_stains(self) -> Stains {
+  // The claims about stains call this too, so they wouldn't notice a slip in it.
+  claim result.pixels == @discolored_pixels and result.extent == @stains
+
   Stains { pixels: @discolored_pixels, extent: @stains }
 }
 
@@ -88,15 +95,19 @@ pub fn Grain.with_stains(self, stains: Stains) -> Grain {
   Grain { ..self, discolored_pixels: stains.pixels, stains: stains.extent }
 }
 
+// The stains are a part of it.
+pub spec fn Grain.holds(self, stains: Stains) -> Bool {
+  stains.pixels <= @pixels
+    and if stains.pixels == 0 {
+      stains.extent == empty_extent
+    } else {
+      stains.extent.is_part_of(@extent())
+    }
+}
+
 // It lies in a view of this width, and its stains are a part of it.
 pub spec fn Grain.fits(self, width: Int) -> Bool {
-  @first_column <= @last_column < width
-    and @discolored_pixels <= @pixels
-    and if @discolored_pixels == 0 {
-      @stains == empty_extent
-    } else {
-      @stains.is_part_of(@extent())
-    }
+  @first_column <= @last_column < width and @holds(@counted_stains())
 }
 
 // Fills the places in a buffer that aren't in use.

@@ -5,12 +5,13 @@
 part proofs/ledger
 
 import ./calipers { Calipers, Outline, Reach, directions }
-import ./grain { Grain, Micros }
-import ./picture { Groups, Picture, are_linked, touch }
+import ./grain { Grain }
+import ./judge { Limits }
+import ./picture { Groups, Picture, Row, are_linked, touch }
 import ./scan { Run }
 
-// What was said of the group with this name.
-pub spec data Report { name: Int, grain: Grain, outline: Outline }
+// What was said of the group with this name, and the limits to judge it by.
+pub spec data Report { name: Int, grain: Grain, outline: Outline, limits: Limits }
 
 pub spec data Ledger {
   groups: Groups,
@@ -46,17 +47,20 @@ pub spec fn Ledger.has_no_repeats(self) -> Bool {
 pub spec fn Report.is_true_of(self, groups: Groups) -> Bool {
   groups.has(@name, @name)
     and groups.is_described(@name, @grain, @outline)
+    and groups.picture.came_under(@name, @limits)
+    and groups.has_own_stains(@name, @grain)
     and groups.picture.calipers.reads(@outline, @grain.length, @grain.width)
     and groups.picture.calipers.least_size(@grain.length, @grain.width)
       == (@grain.least_length, @grain.least_width)
 }
 
 // The groups are the picture's grains. Each one that has left the view has been reported once, with
-// the measures of all of it, and nothing else has been reported.
+// the measures of all of it and the limits of its first piece, and nothing else has been reported.
 pub spec fn Ledger.has_each_grain_once_and_whole(self) -> Bool {
   opaque
 
   @groups.are_whole_grains()
+    and (every at in 0..@groups.names.size { @groups.names[at] <= at })
     and (every name in @groups.names { @is_reported(name) != @is_in_view(name) })
     and @has_no_repeats()
     and every report in @reports { report.is_true_of(@groups) }

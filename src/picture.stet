@@ -4,25 +4,28 @@
 part proofs/picture
 
 import ./calipers { Calipers, Outline, Reach, directions }
-import ./grain { Extent, Grain, Micros, empty_extent }
-import ./scan { Run }
+import ./grain { Grain, Micros, Stains }
+import ./judge { Limits }
+import ./scan { Pixel, Run }
+
+// A row as the camera gave it, and the limits that were then in force.
+pub spec data Row { number: u64, seen_at: Micros, pixels: List<Pixel>, limits: Limits }
 
 // A run of rice, and its row. `line` is the row's place in the picture, and `y` counts from the
 // last gap.
-pub spec data Piece { run: Run, line: Int, y: Int, number: u64, seen_at: Micros }
+pub spec data Piece {
+  run: Run,
+  line: Int,
+  y: Int,
+  number: u64,
+  seen_at: Micros,
+  pixels: List<Pixel>,
+  limits: Limits,
+}
 
-// Where its discolored pixels are. A clean piece's extent is empty, so it never widens a group's.
-pub spec fn Piece.stains(self) -> Extent {
-  if @run.discolored > 0 {
-    Extent {
-      first_column: @run.first_stain,
-      last_column: @run.last_stain,
-      first_seen: @seen_at,
-      last_seen: @seen_at,
-    }
-  } else {
-    empty_extent
-  }
+// Its discolored pixels. A clean piece's extent is empty, so it never widens a group's.
+pub spec fn Piece.stains(self, whiteness: u8) -> Stains {
+  scan.stains_by(whiteness, @run, @pixels, @seen_at)
 }
 
 // There's a line for each row that was seen, and one for each gap. Pieces are in reading order.
@@ -42,12 +45,13 @@ pub spec fn empty_picture(width: Int, calipers: Calipers) -> Picture {
   Picture { width, calipers, was_seen: [false], pieces: [], next_y: 0, number: 0, seen_at: 0 }
 }
 
-pub spec fn Picture.with_row(self, runs: [Run], number: u64, seen_at: Micros) -> Picture {
+pub spec fn Picture.with_row(self, runs: [Run], row: Row) -> Picture {
+  Row { number, seen_at, pixels, limits } = row
   (line, y) = (@was_seen.size, @next_y)
   Picture {
     ..self,
     was_seen: @was_seen + [true],
-    pieces: @pieces + runs.map(run => Piece { run, line, y, number, seen_at }),
+    pieces: @pieces + runs.map(run => Piece { run, line, y, number, seen_at, pixels, limits }),
     next_y: y + 1,
     number,
     seen_at,
@@ -67,6 +71,11 @@ pub spec fn Picture.goes_on_with(self, number: u64, seen_at: Micros) -> Bool {
 
 pub spec fn Picture.is_gap(self, line: Int) -> Bool {
   0 <= line < @was_seen.size and not @was_seen[line]
+}
+
+// These limits were in force when the piece was seen.
+pub spec fn Picture.came_under(self, at: Int, limits: Limits) -> Bool {
+  0 <= at < @pieces.size and @pieces[at].limits == limits
 }
 
 // It's at a side of the view, or next to a row that wasn't seen.
@@ -147,17 +156,26 @@ pub spec fn Groups.total(self, name: Int, of: fn(Piece) -> Int) -> Int {
   range_list(0, @names.size).sum(at => if @has(name, at) { of(@picture.pieces[at]) } else { 0 })
 }
 
-// It's the smallest extent that holds the stains of all the group's pieces.
-pub spec fn Groups.has_stains(self, name: Int, stains: Extent) -> Bool {
+// They're the count and the smallest extent of all the group's stains, by this whiteness.
+pub spec fn Groups.has_stains(self, name: Int, whiteness: u8, stains: Stains) -> Bool {
   opaque
 
-  @is_least(stains.first_column, name, piece => piece.stains().first_column)
-    and @is_greatest(stains.last_column, name, piece => piece.stains().last_column)
-    and @is_least(stains.first_seen, name, piece => piece.stains().first_seen)
-    and @is_greatest(stains.last_seen, name, piece => piece.stains().last_seen)
+  extent = stains.extent
+  stains.pixels == @total(name, piece => piece.stains(whiteness).pixels)
+    and @is_least(extent.first_column, name, piece => piece.stains(whiteness).extent.first_column)
+    and @is_greatest(extent.last_column, name, piece => piece.stains(whiteness).extent.last_column)
+    and @is_least(extent.first_seen, name, piece => piece.stains(whiteness).extent.first_seen)
+    and @is_greatest(extent.last_seen, name, piece => piece.stains(whiteness).extent.last_seen)
 }
 
-// The grain has the rows, columns, times, pixels and stains of the whole group.
+// The grain has the stains of the whole group, by the whiteness that was in force for its first
+// piece, which is the one that it's named for.
+pub spec fn Groups.has_own_stains(self, name: Int, grain: Grain) -> Bool {
+  0 <= name < @picture.pieces.size
+    and @has_stains(name, @picture.pieces[name].limits.min_whiteness, grain.counted_stains())
+}
+
+// The grain has the rows, columns, times and pixels of the whole group.
 pub spec fn Groups.adds_up_to(self, name: Int, grain: Grain) -> Bool {
   opaque
 
@@ -168,8 +186,6 @@ pub spec fn Groups.adds_up_to(self, name: Int, grain: Grain) -> Bool {
     and @is_least(grain.first_seen, name, piece => piece.seen_at)
     and @is_greatest(grain.last_seen, name, piece => piece.seen_at)
     and grain.pixels == @total(name, piece => piece.run.end - piece.run.start)
-    and grain.discolored_pixels == @total(name, piece => piece.run.discolored)
-    and @has_stains(name, grain.stains)
 }
 
 pub spec fn Groups.is_cut_off(self, name: Int) -> Bool {

@@ -11,28 +11,91 @@ import ./scan { Levels, Pixel, Run }
 pub const whitenesses = 256
 
 pub type Recounts {
+  // The number of positions that a blob can have.
+  pub readonly capacity: Size,
   // For each whiteness, the stains of the blob at each position.
   tables: List<List<Stains>>,
   // The whitenesses whose tables are kept up to date, in rising order.
   kept: [u8; whitenesses],
   kept_count: Size = 0,
 }
+  claim @tables.size == whitenesses and every each in @tables { each.size == @capacity }
+  claim @kept_count <= whitenesses and every j in 0..@kept_count {
+    every i in 0..j { @kept[i] < @kept[j] }
+  }
 
 pub fn Recounts.new(capacity: Size) -> Recounts {
+  claim result.capacity == capacity
+
   Recounts {
+    capacity,
     tables: List.filled(whitenesses, List.filled(capacity, no_stains)),
     kept: [0; whitenesses],
   }
 }
 
+spec fn Recounts.is_among_first(self, count: Int, whiteness: u8) -> Bool {
+  any k in 0..min(count, whitenesses) { @kept[k] == whiteness }
+}
+
+pub spec fn Recounts.is_kept(self, whiteness: u8) -> Bool {
+  opaque
+
+  @is_among_first(@kept_count, whiteness)
+}
+
+pub spec fn Recounts.stains(self, whiteness: u8, blob: Int) -> Stains {
+  @tables[whiteness].get(blob) else no_stains
+}
+
+// It keeps the same whitenesses, and no other blob's stains have changed.
+pub spec fn Recounts.differs_at(self, before: Recounts, blob: Int) -> Bool {
+  @capacity == before.capacity
+    and (every whiteness: u8 { @is_kept(whiteness) == before.is_kept(whiteness) })
+    and every whiteness: u8 {
+      every other: Int {
+        other == blob or @stains(whiteness, other) == before.stains(whiteness, other)
+      }
+    }
+}
+
+pub spec fn Recounts.has_merged(self, before: Recounts, from: Int, into: Int) -> Bool {
+  every whiteness: u8 {
+    if before.is_kept(whiteness) {
+      @stains(whiteness, into)
+        .is_sum_of(before.stains(whiteness, into), before.stains(whiteness, from))
+    }
+  }
+}
+
+pub spec fn Recounts.has_moved(self, before: Recounts, from: Int, to: Int) -> Bool {
+  every whiteness: u8 {
+    if before.is_kept(whiteness) { @stains(whiteness, to) == before.stains(whiteness, from) }
+  }
+}
+
 pub fn Recounts.is_idle(self) -> Bool { @kept_count == 0 }
 
-pub fn Recounts.keeps(self, whiteness: u8) -> Bool { @kept[..@kept_count].has(whiteness) }
+pub fn Recounts.keeps(self, whiteness: u8) -> Bool {
+  claim result == @is_kept(whiteness)
+
+  @kept[..@kept_count].has(whiteness)
+}
 
 // From now on, keeps just these whitenesses up to date. One that's new has to be `set` first.
 pub fn Recounts.keep_only(edit self, is_needed: [Bool; whitenesses]) {
+  claim every whiteness: u8 { @is_kept(whiteness) == is_needed[whiteness] }
+
   @kept_count = 0
   for whiteness in 0..whitenesses {
+    invariant @kept_count <= whiteness and every j in 0..@kept_count {
+      @kept[j] < whiteness and every i in 0..j { @kept[i] < @kept[j] }
+    }
+
+    invariant every each: u8 {
+      @is_among_first(@kept_count, each) == (each < whiteness and is_needed[each])
+    }
+
     if is_needed[whiteness] {
       @kept[@kept_count] = u8(whiteness)
       @kept_count += 1
@@ -40,14 +103,31 @@ pub fn Recounts.keep_only(edit self, is_needed: [Bool; whitenesses]) {
   }
 }
 
-pub fn Recounts.get(self, whiteness: u8, blob: Size) -> Stains { @tables[whiteness][blob] }
+pub fn Recounts.get(self, whiteness: u8, blob: Size) -> Stains {
+  proved require blob < @capacity
+
+  @tables[whiteness][blob]
+}
 
 pub fn Recounts.set(edit self, whiteness: u8, blob: Size, stains: Stains) {
+  proved require blob < @capacity
+
   @tables[whiteness][blob] = stains
 }
 
 pub fn Recounts.clear(edit self, blob: Size) {
-  for k in 0..@kept_count { @set(@kept[k], blob, no_stains) }
+  proved require blob < @capacity
+  claim @differs_at(old self, blob)
+  claim every whiteness: u8 {
+    if @is_kept(whiteness) { @stains(whiteness, blob) == no_stains }
+  }
+
+  for k in 0..@kept_count {
+    invariant @differs_at(old self, blob)
+    invariant every i in 0..k { @stains(@kept[i], blob) == no_stains }
+
+    @set(@kept[k], blob, no_stains)
+  }
 }
 
 // `levels` are those that found the run in `pixels`.
@@ -59,20 +139,70 @@ pub fn Recounts.add_run(
   levels: Levels,
   seen_at: Micros,
 ) {
+  proved require blob < @capacity, run.start < run.end <= pixels.size <= u16.max_value()
+  proved require every whiteness: u8 {
+    if @is_kept(whiteness) {
+      @stains(whiteness, blob).pixels + run.end - run.start <= 1 << 56
+    }
+  }
+
+  claim @differs_at(old self, blob)
+  claim every whiteness: u8 {
+    added = scan.stains_by(whiteness, run, pixels, seen_at)
+    if @is_kept(whiteness) {
+      @stains(whiteness, blob).is_sum_of((old self).stains(whiteness, blob), added)
+    }
+  }
+
   for k in 0..@kept_count {
+    invariant @differs_at(old self, blob)
+    invariant every i in 0..@kept_count {
+      (now, was) = (@stains(@kept[i], blob), (old self).stains(@kept[i], blob))
+      if i < k {
+        now.is_sum_of(was, scan.stains_by(@kept[i], run, pixels, seen_at))
+      } else {
+        now == was
+      }
+    }
+
     whiteness = @kept[k]
-    recounted = scan.recount(run, pixels, Levels { ..levels, min_whiteness: whiteness })
+    earlier = Levels { ..levels, min_whiteness: whiteness }
+    recounted = scan.recount(run, pixels, earlier)
+    proof scan.has_true_stains(run, recounted, pixels, earlier, seen_at)
     @set(whiteness, blob, @get(whiteness, blob).plus(recounted.stains(seen_at)))
   }
 }
 
 pub fn Recounts.merge(edit self, from: Size, into: Size) {
+  proved require into < from < @capacity
+  proved require every whiteness: u8 {
+    if @is_kept(whiteness) {
+      @stains(whiteness, into).pixels + @stains(whiteness, from).pixels <= 1 << 56
+    }
+  }
+
+  claim @differs_at(old self, into) and @has_merged(old self, from, into)
+
   for k in 0..@kept_count {
+    invariant @differs_at(old self, into)
+    invariant every i in 0..@kept_count {
+      (now, was) = (@stains(@kept[i], into), (old self).stains(@kept[i], into))
+      if i < k { now.is_sum_of(was, (old self).stains(@kept[i], from)) } else { now == was }
+    }
+
     whiteness = @kept[k]
     @set(whiteness, into, @get(whiteness, into).plus(@get(whiteness, from)))
   }
 }
 
 pub fn Recounts.move(edit self, from: Size, to: Size) {
-  for k in 0..@kept_count { @set(@kept[k], to, @get(@kept[k], from)) }
+  proved require to < from < @capacity
+  claim @differs_at(old self, to) and @has_moved(old self, from, to)
+
+  for k in 0..@kept_count {
+    invariant @differs_at(old self, to)
+    invariant every i in 0..k { @stains(@kept[i], to) == (old self).stains(@kept[i], from) }
+
+    @set(@kept[k], to, @get(@kept[k], from))
+  }
 }

@@ -91,6 +91,25 @@ pub spec fn is_rice_run(run: Run, pixels: [Pixel], levels: Levels) -> Bool {
     and every x in run.start..run.end { is_rice_at(pixels, levels, x) }
 }
 
+// The stains in the run's columns, by any whiteness, of a row that was taken at this time.
+pub spec fn stains_by(whiteness: u8, run: Run, pixels: [Pixel], seen_at: Micros) -> Stains {
+  opaque
+
+  if not run.start < run.end <= pixels.size { return no_stains }
+
+  rice = pixels[run.start..run.end]
+  first = rice.find_where(pixel => pixel.blue < whiteness) else return no_stains
+  last = rice.find_last_where(pixel => pixel.blue < whiteness) else return no_stains
+  extent = Extent {
+    first_column: u16(run.start + first),
+    last_column: u16(run.start + last),
+    first_seen: seen_at,
+    last_seen: seen_at,
+  }
+
+  Stains { pixels: rice.count(pixel => pixel.blue < whiteness), extent }
+}
+
 pub spec fn covers(runs: [Run], x: Int) -> Bool {
   any i in 0..runs.size { runs[i].start <= x < runs[i].end }
 }

@@ -9,13 +9,13 @@
 //
 // Each step is also written in a ledger, which exists only for the proofs.
 
-part proofs/tracker
+part proofs/stains, proofs/tracker
 
 import ./calipers { Calipers, Outline, Reach, directions, empty_outline }
-import ./grain { Grain, Micros, no_grain }
+import ./grain { Grain, Micros, Stains, no_grain, no_stains }
 import ./judge { Limits }
 import ./ledger { Ledger, Report }
-import ./picture { Picture, are_linked, touch }
+import ./picture { Groups, Picture, Row, are_linked, touch }
 import ./recounts { Recounts, whitenesses }
 import ./scan { Levels, Pixel, Run }
 
@@ -152,24 +152,30 @@ pub fn Tracker.finished_limits(self) -> [Limits] { @finished_under[..@finished_c
 // Sets the limits for what comes into view from the next row on.
 pub fn Tracker.set_limits(edit self, limits: Limits) {
   proved require @is_valid()
+  claim never panics
+  claim @is_valid() and @limits == limits
+  claim if limits == old @limits { identical(self, old self) }
 
   if limits == @limits { return }
 
-  // A whiteness that isn't kept yet is only needed for the blobs that came into view since the last
-  // change, and those have been counted by it all along.
+  // The blobs that came into view since the last change have been counted by this whiteness all
+  // along, so their recounts start from there. An older one's may be in use already.
   whiteness = @limits.min_whiteness
   is_kept = @recounts.keeps(whiteness)
   for at in 0..@blob_count {
-    if not is_kept {
+    invariant @counts().has_held((old self).counts(), at)
+
+    is_new = @blobs[at].earlier_limits is none
+    if is_new { @blobs[at].earlier_limits = @limits }
+    if is_new or not is_kept {
       @recounts.set(whiteness, at, @blobs[at].grain.counted_stains())
     }
-
-    if @blobs[at].earlier_limits is none { @blobs[at].earlier_limits = @limits }
   }
 
   @limits = limits
   @levels.min_whiteness = limits.min_whiteness
   @keep_needed_recounts()
+  proof change_keeps_counted((old self).counts(), @counts(), @blob_count)
 }
 
 // What has been seen of the thing in view that has been watched for longest, and that time. A tie
@@ -181,6 +187,7 @@ pub fn Tracker.longest_watched(self) -> (Grain, Int)? {
     any name in 0..book.groups.names.size {
       book.is_longest_watched(name)
         and book.groups.adds_up_to(name, thing)
+        and book.groups.has_own_stains(name, thing)
         and book.watched_time(name) == time
     }
   } else {
@@ -191,6 +198,7 @@ pub fn Tracker.longest_watched(self) -> (Grain, Int)? {
   proof blobs_have_watched_times(self)
   at = try @blobs[..@blob_count].find_min_by(blob => blob.watched_since)
   prove book.is_longest_watched(@blobs[at].origin.at)
+  proof root_is_counted(@counts(), @blob_count, 0, 0, at)
   (@measured(at), @blobs[at].watched_time())
 }
 
@@ -206,11 +214,12 @@ pub fn Tracker.add_row(
   proved require @is_valid(), pixels.size == @picture().width
   proved require @picture().goes_on_with(number, seen_at)
     or (is_after_gap and @picture().is_gap(@picture().latest_line()))
+  spec row = Row { number, seen_at, pixels, limits: old @limits }
   spec earlier = if is_after_gap { (old self).picture().with_gap() } else { (old self).picture() }
   claim never panics except [count_is_full]
   claim @is_valid()
   claim scan.are_runs_of(@latest_runs(), pixels, @levels)
-  claim @picture() == earlier.with_row(@latest_runs(), number, seen_at)
+  claim @picture() == earlier.with_row(@latest_runs(), row)
   claim @ledger.carried
     == (old @ledger).carried + (old @ledger).carried_to_row(@latest_runs(), is_after_gap)
   claim @ledger.grains() == (old @ledger).grains() + @finished_grains()
@@ -227,13 +236,13 @@ pub fn Tracker.add_row(
 
   proof blobs_are_few(self)
   spec between_rows = self
-  @ledger = proof_only(@ledger.with_row(@current.used_runs(), carried, number, seen_at))
-  proof starts_row(between_rows, self, carried, number, seen_at)
+  @ledger = proof_only(@ledger.with_row(@current.used_runs(), carried, row))
+  proof starts_row(between_rows, self, carried, row)
   spec at_start = @ledger
   var first_above: Size = 0
   for at in 0..@current.count {
     // The runs before this one have their blobs, and the forest agrees with the ledger.
-    invariant @is_in_row() and @placed_runs() == at
+    invariant @is_in_row() and @placed_runs() == at and @is_counted()
     invariant @picture() == at_start.groups.picture and @ledger.reports == at_start.reports
     invariant @ledger.carried == at_start.carried
     invariant @leaves_room(first_above, at, @blob_count - between_rows.blob_count)
@@ -262,18 +271,18 @@ pub fn Tracker.add_row(
 
     proof runs_fit(@above, first_above, pixels.size)
     watched_since = if is_after_gap { seen_at - @carried[at] } else { seen_at }
+    proof scan.has_true_stains(run, run, pixels, @levels, seen_at)
     joined = @join_touching(first_above, run)
-    owner = @add_piece(piece, watched_since, joined)
-    if not @recounts.is_idle() {
-      if joined is none { @recounts.clear(owner) }
-      @recounts.add_run(owner, run, pixels, @levels, seen_at)
-    }
-
-    @current.owners[at] = owner
+    @current.owners[at] = @add_piece(piece, run, pixels, watched_since, joined)
   }
 
   @finish_absent(number)
-  if not @recounts.is_idle() { @keep_needed_recounts() }
+  if not @recounts.is_idle() {
+    spec packed = @counts()
+    @keep_needed_recounts()
+    proof dropping_keeps_counted(packed, @counts(), @blob_count)
+  }
+
   swap(edit @above, edit @current)
   @y += 1
 }
@@ -296,6 +305,7 @@ pub fn Tracker.cut_off(edit self) {
     invariant @has_cut_off(at, old self)
 
     proof ledger.gap_cuts(old @ledger, @blobs[at].origin.at, @blobs[at].grain, @blobs[at].outline)
+    proof root_is_counted((old self).counts(), @blob_count, 0, 0, at)
     @blobs[at].grain.is_cut_off = true
     @finish(at)
   }
@@ -305,8 +315,15 @@ pub fn Tracker.cut_off(edit self) {
 
 // Keeps the recounts that something in view will be judged by, and no others.
 fn Tracker.keep_needed_recounts(edit self) {
+  proved require @blob_count <= @blobs.size
+  claim @counts().keeps_what_is_needed(old @recounts, @blob_count)
+
   var is_needed = [false; whitenesses]
-  for blob in @blobs[..@blob_count] {
+  for at, blob in @blobs[..@blob_count] {
+    invariant every whiteness: u8 {
+      is_needed[whiteness] == any k in 0..at { @blobs[k].needs(whiteness) }
+    }
+
     if blob.earlier_limits is some(limits) { is_needed[limits.min_whiteness] = true }
   }
 
@@ -361,7 +378,8 @@ fn Tracker.join_touching(edit self, first_above: Size, run: Run) -> Size? {
   proved require first_above <= @above.count
   proved require every k in 0..first_above { @above.runs[k].end < run.start }
   proved require first_above == @above.count or @above.runs[first_above].end >= run.start
-  claim @is_in_row() and @has_only_merged_since(old self)
+  proved require @is_counted()
+  claim @is_in_row() and @has_only_merged_since(old self) and @is_counted()
   claim @is_home_of_next(result)
   claim if result is none { @above.start_of(first_above, @picture().width) > run.end }
   claim never panics except [count_is_full]
@@ -369,7 +387,7 @@ fn Tracker.join_touching(edit self, first_above: Size, run: Run) -> Size? {
   proof ledger.sound_is_in_order(@ledger)
   var joined: Size? = none
   for at in first_above..@above.count {
-    invariant @is_in_row() and @has_only_merged_since(old self)
+    invariant @is_in_row() and @has_only_merged_since(old self) and @is_counted()
     invariant (joined is none) == (at == first_above)
 
     // All the runs above that have been looked at are now in one group.
@@ -389,13 +407,26 @@ fn Tracker.join_touching(edit self, first_above: Size, run: Run) -> Size? {
 }
 
 // Adds one run to its blob, or to a new one, and returns that blob's position.
-fn Tracker.add_piece(edit self, piece: Grain, watched_since: Micros, joined: Size?) -> Size {
+fn Tracker.add_piece(
+  edit self,
+  piece: Grain,
+  run: Run,
+  pixels: [Pixel],
+  watched_since: Micros,
+  joined: Size?,
+) -> Size {
   proved require @is_in_row(), @placed_runs() < @current.count, @is_home_of_next(joined)
   proved require @picture().is_piece(piece, @picture().pieces[@ledger.placed])
   proved require piece.fits(@picture().width), 0 <= @y <= @calipers.max_y
   proved require joined is not none or @blob_count < @capacity()
   proved require watched_since == @ledger.watched_since(@ledger.placed) <= piece.first_seen
   proved require joined is none or watched_since == piece.first_seen
+
+  spec next = (old self).picture().pieces[(old @ledger).placed]
+  proved require next.run == run, next.pixels == pixels, next.limits == @limits
+  proved require piece.counted_stains() == next.stains(@limits.min_whiteness)
+  proved require pixels.size == @picture().width, @is_counted()
+  claim @is_counted()
   claim never panics except [count_is_full]
   claim @blob_count == old @blob_count + Int(joined is none)
   claim @is_in_row_with((old self).placed_runs()) and @ledger.placed == (old @ledger).placed + 1
@@ -411,6 +442,7 @@ fn Tracker.add_piece(edit self, piece: Grain, watched_since: Micros, joined: Siz
     blob.watched_since = watched_since
     blob.earlier_limits = none
     blob.origin = proof_only(Origin { at: @ledger.placed })
+    @recounts.clear(at)
     @parents[at] = at
     @blob_count += 1
   } else {
@@ -418,6 +450,7 @@ fn Tracker.add_piece(edit self, piece: Grain, watched_since: Micros, joined: Siz
   }
 
   @calipers.add_run(edit @blobs[at].outline, piece.first_column, piece.last_column, @y)
+  @recounts.add_run(at, run, pixels, @levels, piece.first_seen)
   proof if joined is none {
     starts_blob(old self, piece, @blobs[at])
   } else {
@@ -425,6 +458,19 @@ fn Tracker.add_piece(edit self, piece: Grain, watched_since: Micros, joined: Siz
   }
 
   @ledger = proof_only(@ledger.with_next_in(@blobs[at].origin.at))
+  proof {
+    ledger.sound_is_in_order(old @ledger)
+    picture.piece_holds_stains(@picture(), piece, next)
+    piece_keeps_counted(
+      (old self).counts(),
+      @counts(),
+      old @blob_count,
+      at,
+      (old @ledger).placed,
+      piece,
+    )
+  }
+
   at
 }
 
@@ -451,9 +497,9 @@ fn Tracker.find(edit self, blob: Size) -> Size {
 
 // Merges two roots into the older one, and returns it.
 fn Tracker.union(edit self, a: Size, b: Size) -> Size {
-  proved require @is_in_row(), @is_linked_root(a), @is_linked_root(b)
+  proved require @is_in_row(), @is_linked_root(a), @is_linked_root(b), @is_counted()
   claim never panics except [count_is_full]
-  claim @is_in_row() and @has_only_merged_since(old self)
+  claim @is_in_row() and @has_only_merged_since(old self) and @is_counted()
   claim result == min(a, b) and @is_linked_root(result)
   claim @ledger
     == (old @ledger).merged((old @blobs)[result].origin.at, (old @blobs)[max(a, b)].origin.at)
@@ -465,6 +511,7 @@ fn Tracker.union(edit self, a: Size, b: Size) -> Size {
     @parents[newer] = older
     proof merges_blobs(old self, older, newer, @blobs[older])
     @ledger = proof_only(@ledger.merged(@blobs[older].origin.at, @blobs[newer].origin.at))
+    proof merge_keeps_counted((old self).counts(), @counts(), @blob_count, older, newer)
   }
 
   older
@@ -477,9 +524,10 @@ fn Tracker.finish_absent(edit self, row: u64) {
 
   // If a gap has just finished some grains, then all that's left is new, and stays in view.
   proved require @finished_count == 0 or @above.count == 0
+  proved require @is_counted()
   claim never panics
   claim @is_at_rest(@current) and @picture() == (old self).picture() and @has_room()
-  claim @has_reported_since(old self)
+  claim @has_reported_since(old self) and @is_counted()
 
   proof ledger.sound_is_in_order(@ledger)
 
@@ -492,16 +540,21 @@ fn Tracker.finish_absent(edit self, row: u64) {
   var kept: Size = 0
   for at in 0..@blob_count {
     invariant @has_packed(at, kept, old self)
+    invariant @counts().are_true(@blob_count, kept, at)
 
+    proof skip_keeps_counted(@counts(), @blob_count, kept, at)
     parent = @parents[at]
     if parent != at {
       @moved_to[at] = @moved_to[parent]  // A parent is older, so it has been placed already.
     } else if @blobs[at].grain.last_row != row {
+      proof root_is_counted(@counts(), @blob_count, kept, at, at)
       @finish(at)
     } else {
       if kept != at {
+        spec unmoved = @counts()
         @blobs[kept] = @blobs[at]
         @recounts.move(from: at, to: kept)
+        proof move_keeps_counted(unmoved, @counts(), @blob_count, kept, at)
       }
 
       @moved_to[at] = kept
@@ -511,6 +564,7 @@ fn Tracker.finish_absent(edit self, row: u64) {
 
   prove every k in 0..kept { not @ledger.is_reported(@blobs[k].origin.at) }
 
+  proof skip_keeps_counted(@counts(), @blob_count, kept, @blob_count)
   proof ledger.settles(@ledger)
   prove every k in 0..@current.count {
     @ledger.groups.has(names[@current_at() + k], @current_at() + k)
@@ -527,7 +581,7 @@ fn Tracker.finish(edit self, at: Size) {
   spec blob = (old @blobs)[at]
   proved require @ledger.is_open(blob.origin.at, blob.grain, blob.outline),
     not @ledger.is_in_view(blob.origin.at)
-  proved require blob.fits(@picture().width), @finished_count < @capacity()
+  proved require blob.fits(@picture().width), @finished_count < @capacity(), @counts().is_ready(at)
   claim never panics
   claim @ledger.is_sound()
     and @has_room()
@@ -544,6 +598,7 @@ fn Tracker.finish(edit self, at: Size) {
     name: blob.origin.at,
     grain: @finished[@finished_count],
     outline: blob.outline,
+    limits: @finished_under[@finished_count],
   }
 
   proof ledger.report_keeps_sound(@ledger, report)
@@ -552,7 +607,7 @@ fn Tracker.finish(edit self, at: Size) {
 }
 
 fn Tracker.measured(self, at: Size) -> Grain {
-  proved require at < @blobs.size and @blobs[at].outline.is_measurable()
+  proved require at < @blobs.size and @blobs[at].outline.is_measurable(), at < @recounts.capacity
 
   (length, width) = @calipers.measure(@blobs[at].outline)
   (least_length, least_width) = @calipers.least_size(length, width)

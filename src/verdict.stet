@@ -4,7 +4,6 @@ import ./grain { Grain, Micros }
 import ./jets { Miss, Puff }
 import ./judge { Exemption }
 import ./picture { Groups }
-import ./scan { Levels, Pixel }
 import ./setup { Setup }
 
 // A reject is either a puff or a miss. The others stay in the rice.
@@ -61,7 +60,7 @@ pub fn decide(grain: Grain, setup: Setup, now: Micros) -> Verdict {
 }
 
 // A puff covers every discolored pixel of the grain or the clump that earned it. The piece `at` is
-// any one of that thing's runs, and `pixels` is the row that it was found in.
+// any one of that thing's runs, even one that was seen after the limits had changed.
 pub proof fn puff_covers_every_stain(
   verdict: Verdict,
   setup: Setup,
@@ -69,22 +68,27 @@ pub proof fn puff_covers_every_stain(
   groups: Groups,
   name: Int,
   at: Int,
-  pixels: [Pixel],
-  levels: Levels,
   column: u16,
 ) {
   require is_right(verdict, setup, now),
     groups.adds_up_to(name, verdict.grain),
     groups.has(name, at)
+  require groups.picture.came_under(name, setup.limits), groups.has_own_stains(name, verdict.grain)
 
   spec piece = groups.picture.pieces[at]
 
-  require scan.is_rice_run(piece.run, pixels, levels)
-  require piece.run.start <= column < piece.run.end, scan.is_dark_at(pixels, levels, column)
+  require piece.run.start <= column < piece.run.end <= piece.pixels.size
+  require piece.pixels[column].blue < setup.limits.min_whiteness
 
   claim if verdict.outcome is :puff(puff) {
     jets.covers(puff, column, piece.seen_at, setup.jets, setup.camera.width)
   }
+
+  spec stains = piece.stains(setup.limits.min_whiteness).extent
+  prove stains.first_column <= column <= stains.last_column
+  prove stains.first_seen == piece.seen_at == stains.last_seen
+  prove stains.is_part_of(verdict.grain.stains)
+  prove stains.is_part_of(verdict.grain.extent())
 }
 
 // A puff never uses a jet or a moment that `whole`, a puff at all of the same thing, wouldn't.

@@ -57,17 +57,11 @@ pub spec fn Ledger.is_open(self, name: Int, grain: Grain, outline: Outline) -> B
 
 // ---- A row ----
 
-pub spec fn Ledger.with_row(
-  self,
-  runs: [Run],
-  carried: [Int],
-  number: u64,
-  seen_at: Micros,
-) -> Ledger {
+pub spec fn Ledger.with_row(self, runs: [Run], carried: [Int], row: Row) -> Ledger {
   names = @groups.names + range_list(@groups.names.size, @groups.names.size + runs.size)
   Ledger {
     ..self,
-    groups: Groups { picture: @groups.picture.with_row(runs, number, seen_at), names },
+    groups: Groups { picture: @groups.picture.with_row(runs, row), names },
     carried: @carried + carried,
   }
 }
@@ -76,8 +70,7 @@ pub proof fn row_spares(
   ledger: Ledger,
   runs: [Run],
   carried: [Int],
-  number: u64,
-  seen_at: Micros,
+  row: Row,
   name: Int,
   grain: Grain,
   outline: Outline,
@@ -85,7 +78,7 @@ pub proof fn row_spares(
   require ledger.is_sound(), ledger.groups.has(name, name)
   require ledger.groups.is_described(name, grain, outline)
 
-  spec later = ledger.with_row(runs, carried, number, seen_at)
+  spec later = ledger.with_row(runs, carried, row)
   claim later.groups.has(name, name) and later.groups.is_described(name, grain, outline)
   claim not later.is_in_view(name)
 
@@ -93,16 +86,10 @@ pub proof fn row_spares(
   prove later.groups.is_cut_off(name) == ledger.groups.is_cut_off(name)
 }
 
-pub proof fn row_keeps_sound(
-  ledger: Ledger,
-  runs: [Run],
-  carried: [Int],
-  number: u64,
-  seen_at: Micros,
-) {
+pub proof fn row_keeps_sound(ledger: Ledger, runs: [Run], carried: [Int], row: Row) {
   require ledger.is_settled(), carried.size == runs.size
 
-  spec later = ledger.with_row(runs, carried, number, seen_at)
+  spec later = ledger.with_row(runs, carried, row)
   claim later.is_sound()
 
   spec (pieces, more) = (ledger.groups.picture.pieces, later.groups.picture.pieces)
@@ -114,7 +101,8 @@ pub proof fn row_keeps_sound(
   prove every report in ledger.reports {
     report.is_true_of(later.groups) and not later.is_in_view(report.name)
   } by {
-    row_spares(ledger, runs, carried, number, seen_at, report.name, report.grain, report.outline)
+    row_spares(ledger, runs, carried, row, report.name, report.grain, report.outline)
+    picture.stays_stained(ledger.groups, later.groups, report.name)
   }
 }
 
@@ -145,6 +133,7 @@ pub proof fn gap_keeps_sound(ledger: Ledger) {
     report.is_true_of(later.groups) and not later.is_in_view(report.name)
   } by {
     gap_cuts(ledger, report.name, report.grain, report.outline)
+    picture.stays_stained(ledger.groups, later.groups, report.name)
   }
 }
 
@@ -229,6 +218,7 @@ proof fn merge_keeps(ledger: Ledger, kept: Int, gone: Int) {
     report.is_true_of(later.groups) and not later.is_in_view(report.name)
   } by {
     merge_spares(ledger.groups, kept, gone, report.name, report.grain, report.outline)
+    picture.stays_stained(ledger.groups, later.groups, report.name)
   }
 }
 

@@ -114,13 +114,20 @@ pub proof fn merge_adds(groups: Groups, kept: Int, gone: Int, a: Grain, b: Grain
   claim groups.merged(kept, gone).adds_up_to(kept, both)
   claim groups.merged(kept, gone).is_cut_off(kept)
     == (groups.is_cut_off(kept) or groups.is_cut_off(gone))
-
-  merge_stains(groups, kept, gone, a.stains, b.stains)
 }
 
-proof fn merge_stains(groups: Groups, kept: Int, gone: Int, a: Extent, b: Extent) {
-  require groups.has_stains(kept, a), groups.has_stains(gone, b)
-  claim groups.merged(kept, gone).has_stains(kept, a.union(b))
+pub proof fn merge_stains(
+  groups: Groups,
+  kept: Int,
+  gone: Int,
+  whiteness: u8,
+  a: Stains,
+  b: Stains,
+  both: Stains,
+) {
+  require groups.has_stains(kept, whiteness, a), groups.has_stains(gone, whiteness, b)
+  require kept != gone, both.is_sum_of(a, b)
+  claim groups.merged(kept, gone).has_stains(kept, whiteness, both)
 }
 
 pub proof fn merge_spans(groups: Groups, kept: Int, gone: Int, d: Int, a: Reach, b: Reach) {
@@ -160,17 +167,36 @@ pub proof fn stays_described(
   claim later.is_described(name, Grain { ..grain, is_cut_off: later.is_cut_off(name) }, outline)
 
   same_total(groups, later, name, piece => piece.run.end - piece.run.start)
-  same_total(groups, later, name, piece => piece.run.discolored)
-  prove groups.has_stains(name, grain.stains)
-  prove later.has_stains(name, grain.stains)
   prove every d in 0..directions { later.spans(name, d, outline.low[d], outline.high[d]) } by {
     prove groups.spans(name, d, outline.low[d], outline.high[d])
   }
 }
 
+proof fn same_stains(groups: Groups, later: Groups, name: Int, whiteness: u8, stains: Stains) {
+  require groups.agrees(later, name), groups.has_stains(name, whiteness, stains)
+  claim later.has_stains(name, whiteness, stains)
+
+  same_total(groups, later, name, piece => piece.stains(whiteness).pixels)
+}
+
+pub proof fn stays_stained(groups: Groups, later: Groups, name: Int) {
+  require groups.agrees(later, name)
+  claim every whiteness: u8 {
+    every stains: Stains {
+      if groups.has_stains(name, whiteness, stains) { later.has_stains(name, whiteness, stains) }
+    }
+  } by {
+    same_stains(groups, later, name, whiteness, stains)
+  }
+}
+
 // ---- A piece by itself ----
 
-// The grain is just this piece.
+pub spec fn Groups.is_alone(self, at: Int) -> Bool {
+  @has(at, at) and every i in 0..@names.size { i == at or @names[i] != at }
+}
+
+// Apart from its stains, the grain is just this piece.
 pub spec fn Picture.is_piece(self, grain: Grain, piece: Piece) -> Bool {
   grain.first_row == piece.number
     and grain.last_row == piece.number
@@ -179,17 +205,24 @@ pub spec fn Picture.is_piece(self, grain: Grain, piece: Piece) -> Bool {
     and grain.first_seen == piece.seen_at
     and grain.last_seen == piece.seen_at
     and grain.pixels == piece.run.end - piece.run.start
-    and grain.discolored_pixels == piece.run.discolored
     and grain.is_cut_off == @is_at_edge(piece)
-    and grain.stains == piece.stains()
 }
 
 pub proof fn lone_piece(groups: Groups, at: Int, grain: Grain) {
-  require groups.has(at, at), every i in 0..groups.names.size { i == at or groups.names[i] != at }
-  require groups.picture.is_piece(grain, groups.picture.pieces[at])
+  require groups.is_alone(at), groups.picture.is_piece(grain, groups.picture.pieces[at])
   claim groups.adds_up_to(at, grain) and grain.is_cut_off == groups.is_cut_off(at)
   claim every d in 0..directions {
     reach = groups.picture.pieces[at].reach(groups.picture.calipers, d)
     groups.spans(at, d, reach.low, reach.high)
   }
+}
+
+pub proof fn lone_stains(groups: Groups, at: Int, whiteness: u8) {
+  require groups.is_alone(at)
+  claim groups.has_stains(at, whiteness, groups.picture.pieces[at].stains(whiteness))
+}
+
+pub proof fn piece_holds_stains(shown: Picture, grain: Grain, piece: Piece) {
+  require shown.is_piece(grain, piece)
+  claim every whiteness: u8 { grain.holds(piece.stains(whiteness)) }
 }

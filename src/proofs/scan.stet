@@ -82,6 +82,20 @@ proof fn counts_stains(dark: u32, n: Int, at: Int, pixels: [Pixel], levels: Leve
   }
 }
 
+// `counted` is the run, with the stains that these levels give it.
+pub proof fn has_true_stains(
+  run: Run,
+  counted: Run,
+  pixels: [Pixel],
+  levels: Levels,
+  seen_at: Micros,
+) {
+  require counted.start == run.start, counted.end == run.end, run.start < run.end <= pixels.size
+  require counted.discolored == stains_in(pixels[run.start..run.end], levels)
+  require has_stains_located(counted, pixels, levels)
+  claim counted.stains(seen_at) == stains_by(levels.min_whiteness, run, pixels, seen_at)
+}
+
 // ---- Runs ----
 
 // The pixels before x are in `runs`, apart from a run from `start` that hasn't ended yet.

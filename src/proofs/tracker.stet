@@ -11,6 +11,7 @@ spec fn Line.used_runs(self) -> [Run] { @runs[..min(@count, @runs.size)] }
 
 spec fn Blob.is_union_of(self, older: Blob, newer: Blob) -> Bool {
   @origin == older.origin
+    and @earlier_limits == older.earlier_limits
     and @watched_since == min(older.watched_since, newer.watched_since)
     and picture.is_union(@grain, older.grain, newer.grain)
     and every d in 0..directions {
@@ -65,8 +66,18 @@ spec fn Tracker.has_room(self) -> Bool {
     and @moved_to.size == capacity
     and @carried.size == capacity
     and @finished.size == capacity
+    and @recounts.capacity == capacity
+    and @levels.min_whiteness == @limits.min_whiteness
+    and @has_reported_limits()
     and @calipers == @picture().calipers
     and every at in 0..@finished_count { @finished[at].fits(@picture().width) }
+}
+
+// The finished grains have the limits of the latest reports.
+spec fn Tracker.has_reported_limits(self) -> Bool {
+  first = @ledger.reports.size - @finished_count
+  first >= 0
+    and every at in 0..@finished_count { @finished_under[at] == @ledger.reports[first + at].limits }
 }
 
 spec fn Line.has_room(self, capacity: Int) -> Bool {
@@ -126,6 +137,7 @@ spec fn Tracker.is_at_rest(self, line: Line) -> Bool {
 
 pub spec fn Tracker.is_valid(self) -> Bool {
   @is_at_rest(@above)
+    and @is_counted()
     and 0 <= @y == @picture().next_y
     and (@above.count == 0 or not @picture().is_gap(@picture().latest_line()))
 }
@@ -380,24 +392,22 @@ proof fn carries_longest(tracker: Tracker, run: Run, from: Int, to: Int, time: I
 
 // ---- Why each step keeps the ledger true ----
 
-proof fn starts_row(before: Tracker, after: Tracker, carried: [Int], number: u64, seen_at: Micros) {
+proof fn starts_row(before: Tracker, after: Tracker, carried: [Int], row: Row) {
   spec runs = after.current.used_runs()
 
   require before.is_valid(),
-    before.blob_count == 0 or before.picture().goes_on_with(number, seen_at)
+    before.blob_count == 0 or before.picture().goes_on_with(row.number, row.seen_at)
   require after == Tracker { ..before, current: after.current, ledger: after.ledger }
-  require after.ledger == before.ledger.with_row(runs, carried, number, seen_at),
-    carried.size == runs.size
+  require after.ledger == before.ledger.with_row(runs, carried, row), carried.size == runs.size
   require after.has_room(), scan.are_apart(runs, before.picture().width)
 
-  claim after.is_in_row() and after.placed_runs() == 0
+  claim after.is_in_row() and after.placed_runs() == 0 and after.is_counted()
 
-  ledger.row_keeps_sound(before.ledger, runs, carried, number, seen_at)
+  row_keeps_counted(before.counts(), after.ledger.groups, before.blob_count)
+  ledger.row_keeps_sound(before.ledger, runs, carried, row)
   prove every at in 0..before.blob_count { before.blobs[at].is_open(after.ledger) } by {
     spec blob = before.blobs[at]
-    ledger.row_spares(
-      before.ledger, runs, carried, number, seen_at, blob.origin.at, blob.grain, blob.outline,
-    )
+    ledger.row_spares(before.ledger, runs, carried, row, blob.origin.at, blob.grain, blob.outline)
     ledger.stays_watched(before.ledger, after.ledger, blob.origin.at, blob.watched_since)
   }
 }

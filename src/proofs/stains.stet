@@ -1,0 +1,300 @@
+// Why a grain's stains are those of all of it, by the whiteness that it came into view under.
+
+part of tracker
+
+// The parts of a tracker that its counts of stains depend on.
+spec data Counts { groups: Groups, blobs: List<Blob>, recounts: Recounts, limits: Limits }
+
+spec fn Tracker.counts(self) -> Counts {
+  Counts { groups: @ledger.groups, blobs: @blobs, recounts: @recounts, limits: @limits }
+}
+
+spec fn Tracker.is_counted(self) -> Bool { @counts().are_true(@blob_count, 0, 0) }
+
+spec fn Counts.is_root(self, at: Int) -> Bool {
+  0 <= at < @blobs.size and @groups.has(@blobs[at].origin.at, @blobs[at].origin.at)
+}
+
+// The root has the limits of its first piece. Even a recount that it won't need lies within it, so
+// that no sum overflows.
+spec fn Counts.has_own_limits(self, at: Int) -> Bool {
+  0 <= at < @blobs.size
+    and @groups.picture.came_under(@blobs[at].origin.at, @blobs[at].earlier_limits else @limits)
+    and every whiteness: u8 {
+      if @recounts.is_kept(whiteness) { @blobs[at].grain.holds(@recounts.stains(whiteness, at)) }
+    }
+}
+
+spec fn Counts.whiteness_of(self, at: Int) -> u8 {
+  require 0 <= at < @blobs.size
+
+  (@blobs[at].earlier_limits else @limits).min_whiteness
+}
+
+// The stains that the blob `at` would add to an older one.
+spec fn Counts.stains_for(self, older: Int, at: Int) -> Stains {
+  require 0 <= older <= at < @blobs.size
+
+  limits = @blobs[older].earlier_limits else return @blobs[at].grain.counted_stains()
+  @recounts.stains(limits.min_whiteness, at)
+}
+
+// The root `at` has its true stains by the older blob's whiteness, in case they join.
+spec fn Counts.can_join(self, older: Int, at: Int) -> Bool {
+  0 <= older <= at < @blobs.size
+    and @groups.has_stains(@blobs[at].origin.at, @whiteness_of(older), @stains_for(older, at))
+    and (@blobs[older].earlier_limits is not none or @blobs[at].earlier_limits is none)
+}
+
+spec fn Blob.needs(self, whiteness: Int) -> Bool {
+  @earlier_limits is some(limits) and limits.min_whiteness == whiteness
+}
+
+spec fn Counts.is_recounted(self, at: Int) -> Bool {
+  0 <= at < @blobs.size
+    and if @blobs[at].earlier_limits is some(limits) {
+      @recounts.is_kept(limits.min_whiteness)
+    } else {
+      true
+    }
+}
+
+// This is about the first `count` blobs, apart from the places `from..to`, which packing has left.
+spec fn Counts.are_true(self, count: Int, from: Int, to: Int) -> Bool {
+  opaque
+
+  (every at in 0..count { from <= at < to or @is_recounted(at) })
+    and (every at in 0..count {
+      if not (from <= at < to) and @is_root(at) { @has_own_limits(at) }
+    })
+    and every at in 0..count {
+      every older in 0..=at {
+        if not (from <= at < to) and not (from <= older < to) and @is_root(at) {
+          @can_join(older, at)
+        }
+      }
+    }
+}
+
+// Apart from the groups, only the blob at this place and its recounts are different.
+spec fn Counts.differs_at(self, before: Counts, at: Int) -> Bool {
+  @limits == before.limits
+    and 0 <= at < @blobs.size == before.blobs.size
+    and @recounts.differs_at(before.recounts, at)
+    and every k in 0..@blobs.size { k == at or @blobs[k] == before.blobs[k] }
+}
+
+proof fn root_is_counted(counts: Counts, count: Int, from: Int, to: Int, at: Int) {
+  require counts.are_true(count, from, to), to <= at < count, counts.is_root(at)
+  claim counts.is_ready(at)
+}
+
+// The blob has all that its verdict needs.
+spec fn Counts.is_ready(self, at: Int) -> Bool {
+  @is_recounted(at) and @has_own_limits(at) and @can_join(at, at)
+}
+
+// A change to one blob leaves the other roots' counts true, if they have the same pieces.
+proof fn others_stay_counted(before: Counts, after: Counts, count: Int, changed: Int) {
+  require before.are_true(count, 0, 0),
+    after.differs_at(before, changed),
+    count <= before.blobs.size
+  require every at in 0..count {
+    if at != changed and after.is_root(at) {
+      before.groups.agrees(after.groups, before.blobs[at].origin.at)
+    }
+  }
+
+  require changed >= count
+    or after.blobs[changed].earlier_limits == before.blobs[changed].earlier_limits
+
+  claim every at in 0..count {
+    if at != changed and after.is_root(at) {
+      after.has_own_limits(at) and every older in 0..=at { after.can_join(older, at) }
+    }
+  } by {
+    picture.stays_stained(before.groups, after.groups, before.blobs[at].origin.at)
+  }
+}
+
+proof fn row_keeps_counted(before: Counts, later: Groups, count: Int) {
+  require before.are_true(count, 0, 0), count <= before.blobs.size
+  require every at in 0..count { before.groups.agrees(later, before.blobs[at].origin.at) }
+
+  spec after = Counts { ..before, groups: later }
+  claim after.are_true(count, 0, 0)
+
+  prove every at in 0..count {
+    if after.is_root(at) {
+      after.has_own_limits(at) and every older in 0..=at { after.can_join(older, at) }
+    }
+  } by {
+    picture.stays_stained(before.groups, later, before.blobs[at].origin.at)
+  }
+}
+
+proof fn merge_keeps_counted(before: Counts, after: Counts, count: Int, older: Int, newer: Int) {
+  require before.are_true(count, 0, 0), after.differs_at(before, older)
+  require older < newer < count <= before.blobs.size, before.is_root(older), before.is_root(newer)
+  require are_in_order(before.blobs[..count])
+
+  spec (a, b, both) = (before.blobs[older], before.blobs[newer], after.blobs[older])
+
+  require after.groups == before.groups.merged(a.origin.at, b.origin.at)
+  require both.origin == a.origin, both.earlier_limits == a.earlier_limits
+  require picture.is_union(both.grain, a.grain, b.grain)
+  require after.recounts.has_merged(before.recounts, newer, older)
+
+  claim after.are_true(count, 0, 0)
+
+  others_stay_counted(before, after, count, older)
+  prove after.has_own_limits(older)
+  prove every k in 0..=older { after.can_join(k, older) } by {
+    prove before.can_join(k, older) and before.can_join(k, newer)
+    picture.merge_stains(
+      before.groups,
+      a.origin.at,
+      b.origin.at,
+      before.whiteness_of(k),
+      before.stains_for(k, older),
+      before.stains_for(k, newer),
+      after.stains_for(k, older),
+    )
+  }
+}
+
+// The piece `next` joins the root `at`, or starts a blob there if that's `count`.
+proof fn piece_keeps_counted(
+  before: Counts,
+  after: Counts,
+  count: Int,
+  at: Int,
+  next: Int,
+  grain: Grain,
+) {
+  require before.are_true(count, 0, 0), after.differs_at(before, at)
+  require at <= count <= before.blobs.size, are_in_order(before.blobs[..count])
+  require before.groups.is_alone(next), every k in 0..count { before.blobs[k].origin.at < next }
+
+  spec (piece, was, blob) = (before.groups.picture.pieces[next], before.blobs[at], after.blobs[at])
+
+  require piece.limits == before.limits,
+    every whiteness: u8 { grain.holds(piece.stains(whiteness)) }
+  require grain.counted_stains() == piece.stains(before.limits.min_whiteness)
+  require if at == count {
+    after.groups == before.groups
+      and blob.origin.at == next
+      and blob.earlier_limits is none
+      and blob.grain == grain
+  } else {
+    before.is_root(at)
+      and after.groups == before.groups.merged(was.origin.at, next)
+      and blob.origin == was.origin
+      and blob.earlier_limits == was.earlier_limits
+      and picture.is_union(blob.grain, was.grain, grain)
+  }
+
+  require every whiteness: u8 {
+    if before.recounts.is_kept(whiteness) {
+      so_far = if at == count { no_stains } else { before.recounts.stains(whiteness, at) }
+      after.recounts.stains(whiteness, at).is_sum_of(so_far, piece.stains(whiteness))
+    }
+  }
+
+  claim after.are_true(max(count, at + 1), 0, 0)
+
+  others_stay_counted(before, after, count, at)
+  prove after.has_own_limits(at)
+  prove every k in 0..=at { after.can_join(k, at) } by {
+    spec whiteness = after.whiteness_of(k)
+    picture.lone_stains(before.groups, next, whiteness)
+    if at < count {
+      prove before.can_join(k, at)
+      picture.merge_stains(
+        before.groups,
+        was.origin.at,
+        next,
+        whiteness,
+        before.stains_for(k, at),
+        piece.stains(whiteness),
+        after.stains_for(k, at),
+      )
+    }
+  }
+}
+
+// Packing passes over the blob `at`, or moves it to the place `kept`.
+proof fn skip_keeps_counted(counts: Counts, count: Int, kept: Int, at: Int) {
+  require counts.are_true(count, kept, at)
+  claim counts.are_true(count, kept, at + 1)
+  claim if kept == at { counts.are_true(count, at + 1, at + 1) }
+  claim if kept <= count { counts.are_true(kept, 0, 0) }
+}
+
+proof fn move_keeps_counted(before: Counts, after: Counts, count: Int, kept: Int, at: Int) {
+  require before.are_true(count, kept, at), after.differs_at(before, kept)
+  require kept < at < count <= before.blobs.size, after.groups == before.groups
+  require after.blobs[kept] == before.blobs[at], after.recounts.has_moved(before.recounts, at, kept)
+  claim after.are_true(count, kept + 1, at + 1)
+}
+
+// ---- Changing the limits ----
+
+// It keeps just the whitenesses that the first `count` blobs need, and has the same stains.
+spec fn Counts.keeps_what_is_needed(self, before: Recounts, count: Int) -> Bool {
+  @recounts.capacity == before.capacity and @keeps_only_needed(count) and every whiteness: u8 {
+    every at: Int {
+      @recounts.stains(whiteness, at) == before.stains(whiteness, at)
+    }
+  }
+}
+
+spec fn Counts.keeps_only_needed(self, count: Int) -> Bool {
+  count <= @blobs.size and every whiteness: u8 {
+    @recounts.is_kept(whiteness) == any at in 0..count { @blobs[at].needs(whiteness) }
+  }
+}
+
+proof fn dropping_keeps_counted(before: Counts, after: Counts, count: Int) {
+  require before.are_true(count, 0, 0), after.keeps_what_is_needed(before.recounts, count)
+  require after == Counts { ..before, recounts: after.recounts }
+  claim after.are_true(count, 0, 0)
+}
+
+// The first `done` blobs have been made ready for a change of limits.
+spec fn Counts.has_held(self, before: Counts, done: Int) -> Bool {
+  (limits, was) = (before.limits, before.blobs)
+  0 <= done <= @blobs.size == was.size
+    and @recounts.capacity == before.recounts.capacity
+    and (every at in 0..was.size {
+      @blobs[at]
+        == if at < done {
+          Blob { ..was[at], earlier_limits: some(was[at].earlier_limits else limits) }
+        } else {
+          was[at]
+        }
+    })
+    and every whiteness: u8 {
+      every at in 0..was.size {
+        is_set = at < done
+          and whiteness == limits.min_whiteness
+          and (was[at].earlier_limits is none or not before.recounts.is_kept(whiteness))
+        @recounts.stains(whiteness, at)
+          == if is_set {
+            was[at].grain.counted_stains()
+          } else {
+            before.recounts.stains(whiteness, at)
+          }
+      }
+    }
+}
+
+proof fn change_keeps_counted(before: Counts, after: Counts, count: Int) {
+  require before.are_true(count, 0, 0), after.groups == before.groups
+  require after.has_held(before, count), after.keeps_only_needed(count)
+  require every at in 0..count {
+    before.blobs[at].grain.holds(before.blobs[at].grain.counted_stains())
+  }
+
+  claim after.are_true(count, 0, 0)
+}
