@@ -92,10 +92,6 @@ pub fn Recounts.keep_only(edit self, is_needed: [Bool; whitenesses]) {
       @kept[j] < whiteness and every i in 0..j { @kept[i] < @kept[j] }
     }
 
-    invariant every each: u8 {
-      @is_among_first(@kept_count, each) == (each < whiteness and is_needed[each])
-    }
-
     if is_needed[whiteness] {
       @kept[@kept_count] = u8(whiteness)
       @kept_count += 1
@@ -122,12 +118,7 @@ pub fn Recounts.clear(edit self, blob: Size) {
     if @is_kept(whiteness) { @stains(whiteness, blob) == no_stains }
   }
 
-  for k in 0..@kept_count {
-    invariant @differs_at(old self, blob)
-    invariant every i in 0..k { @stains(@kept[i], blob) == no_stains }
-
-    @set(@kept[k], blob, no_stains)
-  }
+  for k in 0..@kept_count { @set(@kept[k], blob, no_stains) }
 }
 
 // `levels` are those that found the run in `pixels`.
@@ -155,7 +146,6 @@ pub fn Recounts.add_run(
   }
 
   for k in 0..@kept_count {
-    invariant @differs_at(old self, blob)
     invariant every i in 0..@kept_count {
       (now, was) = (@stains(@kept[i], blob), (old self).stains(@kept[i], blob))
       if i < k {
@@ -168,7 +158,6 @@ pub fn Recounts.add_run(
     whiteness = @kept[k]
     earlier = Levels { ..levels, min_whiteness: whiteness }
     recounted = scan.recount(run, pixels, earlier)
-    proof scan.has_true_stains(run, recounted, pixels, earlier, seen_at)
     @set(whiteness, blob, @get(whiteness, blob).plus(recounted.stains(seen_at)))
   }
 }
@@ -199,10 +188,5 @@ pub fn Recounts.move(edit self, from: Size, to: Size) {
   proved require to < from < @capacity
   claim @differs_at(old self, to) and @has_moved(old self, from, to)
 
-  for k in 0..@kept_count {
-    invariant @differs_at(old self, to)
-    invariant every i in 0..k { @stains(@kept[i], to) == (old self).stains(@kept[i], from) }
-
-    @set(@kept[k], to, @get(@kept[k], from))
-  }
+  for k in 0..@kept_count { @set(@kept[k], to, @get(@kept[k], from)) }
 }

@@ -542,12 +542,10 @@ fn Tracker.finish_absent(edit self, row: u64) {
     invariant @has_packed(at, kept, old self)
     invariant @counts().are_true(@blob_count, kept, at)
 
-    proof skip_keeps_counted(@counts(), @blob_count, kept, at)
     parent = @parents[at]
     if parent != at {
       @moved_to[at] = @moved_to[parent]  // A parent is older, so it has been placed already.
     } else if @blobs[at].grain.last_row != row {
-      proof root_is_counted(@counts(), @blob_count, kept, at, at)
       @finish(at)
     } else {
       if kept != at {
@@ -564,7 +562,6 @@ fn Tracker.finish_absent(edit self, row: u64) {
 
   prove every k in 0..kept { not @ledger.is_reported(@blobs[k].origin.at) }
 
-  proof skip_keeps_counted(@counts(), @blob_count, kept, @blob_count)
   proof ledger.settles(@ledger)
   prove every k in 0..@current.count {
     @ledger.groups.has(names[@current_at() + k], @current_at() + k)

@@ -223,14 +223,7 @@ proof fn piece_keeps_counted(
   }
 }
 
-// Packing passes over the blob `at`, or moves it to the place `kept`.
-proof fn skip_keeps_counted(counts: Counts, count: Int, kept: Int, at: Int) {
-  require counts.are_true(count, kept, at)
-  claim counts.are_true(count, kept, at + 1)
-  claim if kept == at { counts.are_true(count, at + 1, at + 1) }
-  claim if kept <= count { counts.are_true(kept, 0, 0) }
-}
-
+// Packing moves the blob `at` to the place `kept`.
 proof fn move_keeps_counted(before: Counts, after: Counts, count: Int, kept: Int, at: Int) {
   require before.are_true(count, kept, at), after.differs_at(before, kept)
   require kept < at < count <= before.blobs.size, after.groups == before.groups
