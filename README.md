@@ -26,11 +26,12 @@ Lengths are in micrometers, and times are in microseconds on your clock. Use a s
 
 | Call | What it does |
 |-|-|
-| `ricesort_Sorter_new` | Takes the camera's sizes, the operator's limits and the jets' timing. Only this call allocates, about 400 bytes for each pixel of a row. |
+| `ricesort_Sorter_new` | Takes the camera's sizes, the operator's limits and the jets' timing. Only this call allocates, about 4,500 bytes for each pixel of a row. |
 | `ricesort_Sorter_push_row` | Takes a row's number, its RGB pixels, when it was taken, and the time now. |
 | `ricesort_Sorter_verdicts` | Gives the grains that the last call finished. Each is good, a puff, a miss or unjudged. |
 | `ricesort_Sorter_tally` | Gives the running counts, including the misses. |
 | `ricesort_Sorter_obstruction` | Reports dirt or a stuck grain that stays in view. |
+| `ricesort_Sorter_set_limits` | Changes the operator's limits while the rice is running. |
 | `ricesort_Sorter_stop` | Finishes what's in view when the camera stops. |
 
 Puffs can overlap, and don't come in order of their start, so keep a jet open while any puff wants it.
@@ -49,9 +50,34 @@ Puffs can overlap, and don't come in order of their start, so keep a jet open wh
 - **Unjudged** things are counted and never fired at. They're dust, whatever is cut off by the edge of the view or
   a lost row, and the clumps that are let through. That's every clump, unless you fire at clumps.
 
+## Changing the limits
+Give the sorter a whole set of limits, between any two rows, before the first, or after a stop.
+```c
+ricesort_Limits limits = setup.limits;
+limits.min_whiteness = 161;
+ricesort_NothingOrBadSetup changed = ricesort_Sorter_set_limits(sorter, &limits);
+if (changed.kind == ricesort_NothingOrBadSetup_ok) {
+  setup.limits = limits;  // The next nudge starts from these.
+} else {
+  // Nothing has changed. changed.failed is the error that ricesort_Sorter_new would give.
+}
+```
+Rice that comes into view from the next row on is judged by the new limits, until the next change. The camera, the jets
+and their reaches stay as they were set up. The counts, the rows' order and the dirt's watched time carry on, and the latest
+verdicts can still be read.
+
+**What's already in view keeps the limits that it came in under,** for all of it, however often they change. Pieces that
+join take those of the first. So a change leaves no grain unjudged, and judges none by a mix of two sets. It also means
+that a clump that's in view when you turn firing at clumps off can still be fired at.
+
+A new piece may turn out to belong to any older one, so the sorter counts its stains by each earlier whiteness that's
+still in view. The room for that is nine tenths of the memory that `new` takes. It only costs time while something from
+before a change is in view, which for dirt is until it comes off or a row is lost.
+
 ## Firing at clumps
 To knock stained grains and dark stones out of clumps, set these before `ricesort_Sorter_new`. Firmware that leaves
-them at zero has it off, and while it's off the reaches change nothing.
+them at zero has it off, and while it's off the reaches change nothing. `set_limits` can turn it on or off later, but
+can't change the reaches.
 ```c
 setup.limits.fire_at_clumps = true;
 setup.jets.side_reach = 500;  // Micrometers
@@ -111,7 +137,8 @@ These hold for every setup and every series of calls. They're proved of the Stet
 code or your C. Here a grain is a patch of touching rice pixels, so grains that touch are one.
 
 Finding grains:
-- A pixel is rice, or stained, exactly when your backdrop and `min_whiteness` say so.
+- A grain's limits, here and below, are those that were in force at its first row, whatever changes came after.
+- A pixel is rice, or stained, exactly when your backdrop and its grain's `min_whiteness` say so.
 - Each grain gets exactly one verdict, from the first call that has none of it in view. Pieces that join, however
   far down, share that verdict, and patches that never touch don't. There are no other verdicts.
 - The verdict has the rows, columns, times, pixels and stains of the whole grain. Its length and width are the
@@ -135,18 +162,22 @@ Judging each grain, as it was measured:
 
 The calls:
 - The tally counts each verdict once. ricesort.h lists that as proved under `push_row` and `stop`, which are the
-  only calls that change a sorter. Above the Sorter type it lists the same rule, worded for every method, as "not
-  proved". That form is proved of each method too, but doesn't cover Stet code that might edit a sorter without
-  calling one. None does.
+  only calls that give verdicts. Above the Sorter type it lists the same rule, worded for every method but
+  `set_limits`, as "not proved". That form is proved of each method too, but doesn't cover Stet code that might edit
+  a sorter without calling one. None does.
 - A setup is refused exactly when it has one of the problems in `BadSetup`, and the error names one that it has.
+- A change of limits is refused exactly when `new` would refuse them, and with the same error. One that's refused, or
+  that sets the limits already in force, leaves the sorter exactly as it was.
+- Any other change puts its limits in force. It keeps the camera, the jets, the latest verdicts, the tally, the last
+  row's number and time, and all that's in view, with its watched time.
 - A row is refused exactly when its width, times or order is wrong, and the error names a true fault. It then has
   no verdicts, and changes nothing else.
 - `obstruction` reports something exactly when a thing's watched time is more than the travel time, whatever rows
   were lost. It gives the one with the longest, or of several, the one whose latest piece came into view first.
 - While dirt that has passed that time still covers one of the same columns in each row that arrives, there's always
   a report, however many rows are lost.
-- `push_row` and `stop` never allocate or loop forever. Once a sorter is made, no index is ever out of range and
-  no buffer is too small.
+- `push_row`, `stop` and `set_limits` never allocate or loop forever, and `set_limits` never aborts. Once a sorter is
+  made, no index is ever out of range and no buffer is too small.
 
 src/picture.stet and src/ledger.stet say exactly what "a grain", "once and whole" and "watched time" mean. They
 exist only for the proofs, and cost nothing at run time.
@@ -178,4 +209,5 @@ which happened to 16 of 262,000 good grains, at 2,000 a second.
 
 hosts/c/bench.c times it. On one x86-64 core, a row of 2,048 pixels takes about 1.2 µs with ordinary rice, and
 averages 40 µs when every other row starts 1,024 rejects. With 1,024 specks of dirt and every third row lost, a row
-and a call of `obstruction` take about 60 µs.
+and a call of `obstruction` take about 60 µs. Ordinary rice with a change at every row, among five whitenesses, takes
+about 3 µs. The worst case is about 4 ms, for a row of 1,024 specks that came into view under 221 different whitenesses.
