@@ -134,10 +134,12 @@ gap. The camera can't know what happened in a gap, so the rule has two limits:
 
 ## What's proved
 These hold for every setup and every series of calls. They're proved of the Stet source, and not of the machine
-code or your C. Here a grain is a patch of touching rice pixels, so grains that touch are one.
+code or your C. Here a grain is a patch of touching rice pixels, so grains that touch are one, along
+with any dirt that they touch.
 
 Finding grains:
-- A grain's limits, here and below, are those that were in force at its first row, whatever changes came after.
+- A grain's limits, here and below, are those that were in force at its first row, whatever changes came after. So
+  rice that touches older rice or dirt gets the older limits.
 - A pixel is rice, or stained, exactly when your backdrop and its grain's `min_whiteness` say so.
 - Each grain gets exactly one verdict, from the first call that has none of it in view. Pieces that join, however
   far down, share that verdict, and patches that never touch don't. There are no other verdicts.
@@ -147,24 +149,24 @@ Finding grains:
 - It's marked as cut off exactly when it touches a side of the view, any number of lost rows, the first row after
   `new` or `stop`, or the last row before a `stop`.
 
-Judging each grain, as it was measured:
-- A clump is a reject exactly when firing at clumps is on, it's over the stain limit, and it's neither dust nor cut
-  off. Its reason is then "stained clump", which nothing else gets.
-- A clump of any number of grains that are each within the stain limit is never rejected, if their pixels add up.
-- A grain within the limits is never a reject, and nor is a speck or a grain that's cut off. Whatever is unjudged
-  gets its true label. Two good grains that are measured as one aren't rejected either, if their
-  pixels add up and the pair is at least as long as each. Pixels don't add up when one lies on the other.
+Judging. These rules are about a grain as it was measured. That the measures fit the real grain, and tell a lone
+grain from a clump, is only tested.
+- Dust, whatever is cut off, and a grain that measures within the limits are never rejects. Whatever is unjudged
+  is rightly labeled as dust, cut off or a clump.
 - Any other lone grain is a reject, and its reason names just the limits that it's outside.
+- A clump is a reject exactly when its limits say to fire at clumps, it's over the stain limit, and it's neither dust
+  nor cut off. Its reason is then "stained clump", which nothing else gets.
+- Good grains aren't rejected for touching, so long as their pixels add up, which they don't when one lies on another.
+  That covers a clump of any number that are each within the clump's stain limit. It also covers a pair that passes
+  for one grain, if each is within the pair's limits and no longer than the pair.
 - A lone grain's puff has exactly its jets and its times. A clump's has exactly those of its stains, widened by the
   reaches and cut back to the clump.
 - A puff covers every discolored pixel of what earned it, and uses no jet or moment that a puff at all of it wouldn't.
 - A puff leaves the firmware its lead time. A reject is a miss exactly when its puff wouldn't.
 
 The calls:
-- The tally counts each verdict once. ricesort.h lists that as proved under `push_row` and `stop`, which are the
-  only calls that give verdicts. Above the Sorter type it lists the same rule, worded for every method but
-  `set_limits`, as "not proved". That form is proved of each method too, but doesn't cover Stet code that might edit
-  a sorter without calling one. None does.
+- The tally counts each verdict once. (ricesort.h lists this as proved under `push_row` and `stop`, the only calls
+  that give verdicts. The "not proved" above its Sorter type is about Stet code that edits a sorter directly, and there's none.)
 - A setup is refused exactly when it has one of the problems in `BadSetup`, and the error names one that it has.
 - A change of limits is refused exactly when `new` would refuse them, and with the same error. One that's refused, or
   that sets the limits already in force, leaves the sorter exactly as it was.
@@ -173,9 +175,9 @@ The calls:
 - A row is refused exactly when its width, times or order is wrong, and the error names a true fault. It then has
   no verdicts, and changes nothing else.
 - `obstruction` reports something exactly when a thing's watched time is more than the travel time, whatever rows
-  were lost. It gives the one with the longest, or of several, the one whose latest piece came into view first.
+  were lost. It gives the one with the longest. A tie goes to the one that came into view first since the latest gap.
 - While dirt that has passed that time still covers one of the same columns in each row that arrives, there's always
-  a report, however many rows are lost.
+  a report until a `stop`, however many rows are lost.
 - `push_row`, `stop` and `set_limits` never allocate or loop forever, and `set_limits` never aborts. Once a sorter is
   made, no index is ever out of range and no buffer is too small.
 
@@ -189,11 +191,12 @@ that stays in view, and the tally's. NOTES.md has their limits, which take years
 don't abort before their limits is only tested.
 
 ## What's only tested
-- That the calipers' readings are a real grain's length and width. Their directions, their scale and the allowance
-  for each tip are tested against exact distances, and ovals at any angle. So it's proved that a grain which
-  *measures* long enough is never called broken, and only tested that one which *is* long enough measures so.
-  The same goes for a lone oval within `max_length` and `max_width` never being called a clump, which is
-  tested on ovals up to 12 times as long as they're wide, and with pixels from 4 to nearly 400 µm.
+- That a grain which *is* long enough measures so. The calipers are tested against exact distances, and on ovals at any
+  angle with pixels of 80 to 300 µm. It can fail with a coarse camera: with pixels of 700 or 1,000 µm, a slim oval
+  right at `min_length` is sometimes called broken. REVIEWS.md has the case.
+- That the measures tell a lone grain from a clump. That an oval within `max_length` and `max_width` is never called
+  a clump is tested on ovals up to 12 times as long as they're wide, with pixels from 4 to nearly 400 µm. That touching
+  grains are called one is tested on pairs of the largest size, end to end and side by side.
 - That the share of stained pixels is the share of the grain that's stained. Only flecks well clear of the limit
   are tested. The amounts of room to leave in the limits were measured once, and no test keeps them true.
 - That firing at clumps knocks out more discolored rice. Its table was measured once too, and the mill has no stones,
