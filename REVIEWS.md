@@ -56,3 +56,62 @@ Each of these follows from README.md or NOTES.md, so none is counted as a bug. E
    passes 31% of the time, and one that's 350 short never did.
 
 Fast, pointed and blunt grains, and blurred flecks, weren't measured again. README.md has the room to leave for them.
+
+## 2027-01-07, at d72cbab
+There's one more small bug, where blurred flecks meet. This review looked where the last one didn't.
+
+### What was tried
+All of it went through the C library, from callers that aren't committed.
+- **Other rice:** fast, slow, pointed, blunt, snapped, flecked, streaked, touching, and hanging over a side of the view.
+  README.md's room to leave held, apart from item 5 below and 1 of 800 grains with square ends.
+- **Other cameras:** pixels up to ten times as tall as they're wide and the reverse, five backdrops, and noise.
+- **The mill with faults:** smears on the glass, a dim lamp, a dead pixel, and up to 20,000 grains a second.
+- **One thing changed at a time,** on 3,000 drawn sorters with 1.3 million verdicts. No answer changed that shouldn't with
+  mirrored rows, another clock, other jets, other green levels, or refused rows in between.
+- **The C side,** on the same sorters: rows that are unaligned, read-only or next to unmapped memory, a sorter that's
+  moved at every row, junk in a struct's padding, other floating-point modes, and four sorters on threads with 32 KB
+  stacks. None changed an answer, and dropping a sorter leaked nothing. The example works under six sets of compiler flags.
+- **README.md's table for firing at clumps,** from seeds 1 to 100. All twelve figures are right.
+
+### Bug: two good grains can be rejected for touching, with neither lying on the other
+- **Input.** The setup, colors and times are those of TICKET.md's cases, with a stain limit of 40 and firing at clumps on.
+  Two white grains, each 2,000 by 5,500 µm, meet tip to tip. Each has a brown tip that covers 0.3 of a pixel, which is 29
+  in 1,000 of the grain. Rows 1 to 5 and 7 to 11 are `....##......`. Row 6 is backdrop, but for column 4, which both tips
+  share. That's 60% brown, or (80, 72, 112).
+- **Right answer.** An unjudged clump. NOTES.md's rule 8 says that a clump of grains that are each within the stain limit is
+  never rejected, so long as none lies on another. Rule 2 has an exception for blurred flecks, but rule 8 has none, and
+  these are within the limit as measured too. Either one alone, with (50, 66, 166) in row 6, is called good, with no stains.
+- **What it did.** Row 12 gave a puff on jet 1, from 1,590 to 1,610, as a stained clump, with 1 of 21 pixels discolored.
+- **How often.** It happens with the mill's camera and limits too, when flecks touch. Take ovals of 6,200 by 1,900 µm, each
+  with a black fleck on under 1.8% of it. Of pairs that were both called good alone, 25 of 736 were rejected tip to tip, and
+  9 of 704 side by side. In one, 14 of 739 and 14 of 747 pixels became 30 of 1,488. With README.md's room for blurred
+  flecks, none of 3,000 pairs was rejected.
+
+README.md's proved rule isn't false, since it needs the grains' pixels to add up. But it names only lying on another as a
+way that they don't.
+
+### For the owner to decide
+Each of these follows from README.md or NOTES.md, so none is counted as a bug. Each was seen, and could hurt. The camera and
+limits are the mill's. Items 1 to 3 are from five seconds of its rows, with well-spaced rice where there's any.
+1. **A faint smear, or a dim lamp, throws out good rice with no warning.** A smear 5 pixels wide that passes 70% of the
+   light had 955 of 17,759 good grains knocked out as discolored. With the whole lamp at 70%, all 17,759 were. No
+   obstruction was reported. At 80%, none was lost.
+2. **Dirt that passes about half of the light fires the jets at nothing, and may never be reported.** Noise makes it come
+   and go, so each showing is a new grain with a new watched time. That same smear at 50%, with no rice at all, got 5,788
+   puffs and no obstruction. At 48% it was reported, and got none. A smear with soft edges did much the same, at 48 to 50%.
+3. **One dead pixel cuts good grains in two.** With one column's red level stuck at 0, 650 of 17,759 good grains were
+   knocked out, and the count of broken ones rose from 1,555 to 2,777. Nothing was reported.
+4. **Crowded rice is reported as dirt.** With clean glass and no lost rows, an obstruction came and went 15 times in five
+   seconds at 7,000 grains a second, and 694 times at 20,000. There was none at 2,000. Firmware that tells the operator at
+   each report, as ricesort.h says to, will raise false alarms.
+5. **The room for blurred flecks only fits a round fleck, at a whiteness near 150.** README.md says that 28 lets through a
+   black fleck on 2% of a grain. On an oval of 5,000 by 1,900 µm, that fleck was rejected 24% of the time at a whiteness of
+   180, and 84% at 195. At 150, a black streak of 45 by 4,000 µm, on 1.95% of a larger grain, was rejected 95% of the time.
+6. **Blur also hides pale flecks.** One with a blue level of 140, on 2.5% of a grain, passed a limit of 2% from 83 to 97% of
+   the time. On 5% it never did. Rule 3 has no exception for that.
+7. **A piece that has snapped squarely can be well short and pass,** since its length is measured to a corner. With a
+   `min_length` of 5,000, one of 4,600 µm passed two times in three. One of 4,500 with both ends snapped always did. Tall
+   pixels also let more through, at any angle. With pixels of 100 by 500 µm, an oval of 4,300 passed 89% of the time.
+8. **The weakest backdrop that's accepted can shred bluish rice.** Against (156, 170, 220), with noise of 8 levels, a good
+   grain of (200, 210, 230) came apart into several verdicts in 412 of 500 tries, and drew a puff in 68. The mill's white
+   rice was always good against it.
