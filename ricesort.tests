@@ -215,7 +215,7 @@ test "the highest row numbers and times work" {
 }
 
 test "a setup that can't work is refused" {
-  Setup { camera, limits, jets: row_of_jets } = coarse
+  Setup { camera, limits, jets: row_of_jets, .. } = coarse
   gray = Pixel { red: 200, green: 200, blue: 220 }
   expect Sorter(Setup {
     ..coarse,
@@ -511,6 +511,15 @@ test "things that join take the longest of their times" {
   expect sorter.watch(1, 6, [8]) == [] and sorter.watch(8, 9, [2, 8]) == []
   expect sorter.watch(10, 10, [2, 3, 4, 5, 6, 7, 8]) == []
   expect sorter.watch(11, 14, [2]) == [14] and sorter.obstructed_columns() == (2, 8)
+}
+
+test "an obstruction waits for the longer of the waiting time and the travel time" {
+  (waiting_time, first_report): (u32, Int) = each((2000, 22), (0, 12), (500, 12))
+  var sorter = Sorter(Setup { ..coarse, waiting_time })
+  _ = sorter.feed(0, [blank] + List.filled(first_report - 1, "..#..x......"))
+  expect sorter.obstruction() is none
+  _ = sorter.feed(first_report, ["..#..x......"])
+  expect sorter.obstructed_columns() == (2, 2)
 }
 
 // A row of a made-up film. `lost` rows come before it, and it's taken `elapsed` after the last one.

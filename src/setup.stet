@@ -15,7 +15,14 @@ pub data Camera {
   backdrop: Pixel,
 }
 
-pub data Setup { camera: Camera, limits: Limits, jets: Jets }
+pub data Setup {
+  camera: Camera,
+  limits: Limits,
+  jets: Jets,
+  // In microseconds, how long something may stay in view before it's reported. Crowded rice can
+  // stay for longer than the travel time, which is used instead if this is shorter.
+  waiting_time: u32 = 0,
+}
 
 pub type BadSetup =
   | camera_size_is_zero

@@ -20,7 +20,10 @@ jets 3 to 3, from 10150 to 11100 us: discolored
 END
 
 compile mill hosts/c/mill.c hosts/c/rice.c
+dist/mill 1 faults &
+long_shifts=$!
 for seed in 1 2 3; do dist/mill $seed; done
+wait $long_shifts
 
 compile bench hosts/c/bench.c hosts/c/rice.c
 dist/bench

@@ -1,13 +1,15 @@
 // A simulated mill. It pours test rice past the sorter, works the valves as it's told, and then checks
-// what happened to each grain against what that grain really was. It takes an optional seed.
+// what happened to each grain against what that grain really was. It takes an optional seed, and after
+// that, the word "faults" runs the longer shifts, which are about what the operator is told.
 #include <math.h>
 #include <stdio.h>
 #include <stdlib.h>
+#include <string.h>
 #include "rice.h"
 
-// Times are in microseconds. Rice falls at 2.5 m/s, and a shift lasts half a second.
+// Times are in microseconds. Rice falls at 2.5 m/s, and a shift lasts half a second, or a long one two.
 enum { ROW_TIME = 50, TRAVEL_TIME = 8000, VALVE_TIME = 700, READOUT_TIME = 60, ROWS = 10000 };
-enum { PUSH_TIME = 10, STALL_TIME = 12000, JETS = 64 };
+enum { PUSH_TIME = 10, STALL_TIME = 12000, JETS = 64, WAITING_TIME = 100000, LONG_ROWS = 40000 };
 static const int64_t CLOCK_START = 5000000000;
 
 // What to do about stained clumps. The reaches are those that README.md says to start from.
@@ -22,6 +24,7 @@ static ricesort_Sorter new_sorter(Clumps clumps) {
                .fire_at_clumps = clumps.fire},
     .jets = {.count = JETS, .travel_time = TRAVEL_TIME, .margin = 100, .lead_time = VALVE_TIME,
              .side_reach = clumps.side_reach, .time_reach = clumps.time_reach},
+    .waiting_time = WAITING_TIME,
   };
   ricesort_SorterOrBadSetup made = ricesort_Sorter_new(&setup);
   if (made.kind != ricesort_SorterOrBadSetup_ok) abort();
@@ -37,7 +40,7 @@ static void expect(bool is_true, const char *what) {
 // ---- The firmware ----
 
 // All that the sorter said in a shift.
-typedef struct { ricesort_Verdict *verdicts; int count; ricesort_Tally tally; } Log;
+typedef struct { ricesort_Verdict *verdicts; int count, obstructed_rows; ricesort_Tally tally; } Log;
 
 static void collect(const ricesort_Sorter *sorter, int64_t now, Log *log) {
   ricesort_VerdictSlice verdicts = ricesort_Sorter_verdicts(sorter);
@@ -72,6 +75,7 @@ static Log run_shift(const Batch *batch, Clumps clumps, Trouble trouble, uint64_
       ricesort_Sorter_push_row(&sorter, (uint64_t)row, (ricesort_PixelSlice){pixels, WIDTH}, seen_at, now);
     expect(pushed.kind == ricesort_NothingOrBadRow_ok, "each row is accepted");
     collect(&sorter, now, &log);
+    log.obstructed_rows += ricesort_Sorter_obstruction(&sorter).is_some;
   }
 
   ricesort_Sorter_stop(&sorter);
@@ -239,8 +243,30 @@ static void clump_shifts(int grains_a_second, uint64_t *seed) {
   free(batch.kernels);
 }
 
+// ---- The long shifts ----
+
+static void clean_glass_shift(int grains_a_second, uint64_t seed) {
+  Batch batch = pour_anyhow(&seed, LONG_ROWS, (int)((int64_t)grains_a_second * LONG_ROWS * ROW_TIME / 1000000));
+  Log log = run_shift(&batch, let_through, (Trouble){0}, &seed);
+  printf("Clean glass, at %d grains a second\n  %d rows had an obstruction\n", grains_a_second, log.obstructed_rows);
+  expect(log.obstructed_rows == 0, "crowded rice isn't reported as dirt");
+  free(log.verdicts);
+  free(batch.kernels);
+}
+
+static void fault_shifts(uint64_t seed) {
+  clean_glass_shift(7000, seed);
+  clean_glass_shift(20000, seed);
+}
+
 int main(int argc, char **argv) {
   uint64_t seed = argc > 1 ? strtoull(argv[1], NULL, 10) : 1;
+  if (argc > 2) {
+    expect(strcmp(argv[2], "faults") == 0, "the second argument is \"faults\"");
+    fault_shifts(seed);
+    return 0;
+  }
+
   steady_shift(&seed);
   stalling_shift(&seed);
   lossy_shift(&seed);
