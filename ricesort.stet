@@ -186,7 +186,10 @@ export fn Sorter.obstruction(self) -> Grain? {
   claim never allocates
   claim never panics
   spec book = @tracker.ledger
-  claim (result is not none) == book.has_watched_longer_than(@setup.jets.travel_time)
+  claim (result is not none) == any name in 0..book.groups.names.size {
+    book.is_in_view(name) and @setup.is_past_the_wait(book.watched_time(name))
+  }
+
   claim if result is some(dirt) {
     any name in 0..book.groups.names.size {
       book.is_longest_watched(name)
@@ -199,7 +202,7 @@ export fn Sorter.obstruction(self) -> Grain? {
   if watched_time > @setup.jets.travel_time { thing } else { none }
 }
 
-// Dirt that stays in one column is reported after any row that takes it past the travel time, and
+// Dirt that stays in one column is reported after any row that takes it past the wait, and
 // after each row from then on, however many are lost. `piece` is its run in the row before.
 pub proof fn dirt_that_stays_is_reported(
   before: Sorter,
@@ -218,17 +221,17 @@ pub proof fn dirt_that_stays_is_reported(
   require shown.pieces[piece].run.start <= column < shown.pieces[piece].run.end
   require scan.is_rice_at(pixels, after.tracker.levels, column)
   require book.groups.names.get(piece) is some(name)
-    and book.watched_time(name) + step > before.setup.jets.travel_time
+    and before.setup.is_past_the_wait(book.watched_time(name) + step)
 
   claim after.obstruction() is not none
 
-  // The dirt itself is still past the travel time, so the same goes for the next row.
+  // The dirt itself is still past the wait, so the same goes for the next row.
   spec later = after.tracker.ledger
   claim any at in 0..later.groups.names.size {
     later.groups.picture.pieces.get(at) is some(dirt)
       and dirt.line == later.groups.picture.latest_line()
       and dirt.run.start <= column < dirt.run.end
-      and later.watched_time(later.groups.names[at]) > after.setup.jets.travel_time
+      and after.setup.is_past_the_wait(later.watched_time(later.groups.names[at]))
   }
 
   spec runs = after.tracker.latest_runs()

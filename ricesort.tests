@@ -541,10 +541,17 @@ fn draw_film(edit rng: random.Rng) -> List<Frame> {
   film
 }
 
+// A third of them are 0, and the others are on both sides of the travel time, and right at it.
+fn draw_waiting_time(edit rng: random.Rng) -> u32 {
+  if rng.below(3) == 0 { 0 } else { u32(250 * rng.below(13)) }
+}
+
 test "dirt that stays is reported once watched for long enough, whatever is lost or falls past" (
   seed: Int,
 ) {
-  var rng = random.new(seed), sorter = Sorter(coarse)
+  var rng = random.new(seed)
+  waiting_time = draw_waiting_time(edit rng)
+  var sorter = Sorter(Setup { ..coarse, waiting_time })
   var number = 0, time = 0, watched = 0
   dirt = rng.below(12)
   sorter.push_row(0, row_with([dirt]), 0, 0)
@@ -552,7 +559,8 @@ test "dirt that stays is reported once watched for long enough, whatever is lost
     (number, time) = (number + frame.lost + 1, time + frame.elapsed)
     sorter.push_row(u64(number), row_with(frame.columns + [dirt]), time, time)
     if frame.lost == 0 { watched += frame.elapsed }
-    expect (sorter.obstruction() is not none) == (watched > coarse.jets.travel_time)
+    expect (sorter.obstruction() is not none)
+      == (watched > max(waiting_time, coarse.jets.travel_time))
   }
 }
 
@@ -592,7 +600,9 @@ fn things_after(before: [Thing], row: Int, frame: Frame) -> List<Thing> {
 }
 
 test "the obstruction is the one that a plain list of things and their times gives" (seed: Int) {
-  var rng = random.new(seed), sorter = Sorter(coarse)
+  var rng = random.new(seed)
+  waiting_time = draw_waiting_time(edit rng)
+  var sorter = Sorter(Setup { ..coarse, waiting_time })
   var number = 0, time = 0, things = List<Thing>()
   for frame in draw_film(edit rng) {
     match rng.below(30) {
@@ -609,7 +619,8 @@ test "the obstruction is the one that a plain list of things and their times giv
     }
 
     longest = things.map(thing => thing.watched).max() else 0
-    expect (sorter.obstruction() is not none) == (longest > coarse.jets.travel_time)
+    expect (sorter.obstruction() is not none)
+      == (longest > max(waiting_time, coarse.jets.travel_time))
     dirt = sorter.obstruction() else continue
     at = things.find_where(thing => thing.watched == longest) else panic("one is the longest")
     expect dirt.pixels == things[at].pixels.size

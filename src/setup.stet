@@ -54,6 +54,11 @@ pub spec fn Setup.is_sound(self) -> Bool {
   every problem in BadSetup.all { not @has(problem) }
 }
 
+// Something that has stayed in view for this long has to be reported, and nothing else may be.
+pub spec fn Setup.is_past_the_wait(self, time: Int) -> Bool {
+  time > @waiting_time and time > @jets.travel_time
+}
+
 const min_backdrop_blueness = 64
 
 pub fn Setup.problem(self) -> BadSetup? {
