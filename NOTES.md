@@ -21,8 +21,8 @@
    discolored pixel in it, and never uses a jet or a moment that a puff at the whole clump wouldn't.
 5. If it's too late to fire, nothing fires, and I see that counted as a miss.
 6. A refused row disturbs no grain and fires nothing, and no row makes the sorter ask for memory.
-7. Dirt that stays in view is reported once it has been watched for longer than the travel time, and lost rows
-   never clear that report.
+7. Dirt that stays in view is reported once it has been watched for longer than the wait, and lost rows never
+   clear that report. The wait is the longer of the waiting time and the travel time.
 8. A clump of touching grains that are each within my stain limit is never rejected, however many there are, so long
    as none lies on another.
 9. With `fire_at_clumps` on, a clump that's seen whole, and is over my stain limit as a whole, is rejected as a stained

@@ -26,7 +26,7 @@ Lengths are in micrometers, and times are in microseconds on your clock. Use a s
 
 | Call | What it does |
 |-|-|
-| `ricesort_Sorter_new` | Takes the camera's sizes, the operator's limits and the jets' timing. Only this call allocates, about 4,500 bytes for each pixel of a row. |
+| `ricesort_Sorter_new` | Takes the camera's sizes, the operator's limits, the jets' timing and the waiting time. Only this call allocates, about 4,500 bytes for each pixel of a row. |
 | `ricesort_Sorter_push_row` | Takes a row's number, its RGB pixels, when it was taken, and the time now. |
 | `ricesort_Sorter_verdicts` | Gives the grains that the last call finished. Each is good, a puff, a miss or unjudged. |
 | `ricesort_Sorter_tally` | Gives the running counts, including the misses. |
@@ -62,9 +62,9 @@ if (changed.kind == ricesort_NothingOrBadSetup_ok) {
   // Nothing has changed. changed.failed is the error that ricesort_Sorter_new would give.
 }
 ```
-Rice that comes into view from the next row on is judged by the new limits, until the next change. The camera, the jets
-and their reaches stay as they were set up. The counts, the rows' order and the dirt's watched time carry on, and the latest
-verdicts can still be read.
+Rice that comes into view from the next row on is judged by the new limits, until the next change. The camera, the jets,
+their reaches and the waiting time stay as they were set up. The counts, the rows' order and the dirt's watched time carry on,
+and the latest verdicts can still be read.
 
 **What's already in view keeps the limits that it came in under,** for all of it, however often they change. Pieces that
 join take those of the first. So a change leaves no grain unjudged, and judges none by a mix of two sets. It also means
@@ -120,13 +120,23 @@ amounts were measured in the simulated camera, whose pixels are 100 by 125 µm.
 
 Any room also lets through some bad grains that are just past the old limit, or lets more close pairs pass for one grain.
 
+## The wait
+Nothing is reported until it has stayed for longer than **the wait,** which is the longer of the setup's waiting time and
+the travel time. Start from this, before `ricesort_Sorter_new`:
+```c
+setup.waiting_time = 100000;  // Microseconds
+```
+Firmware that leaves it at zero waits only for the travel time, and a chain of touching grains can stay in view for longer
+than that. In two seconds of the simulated mill, with clean glass, that gave 8 false alarms at 7,000 grains a second, and
+271 at 20,000. At 100,000 µs there were none.
+
 ## Dirt on the glass
 Each thing in view has a **watched time**, which starts at 0 and grows by the time from each row to the next. A step
 across lost rows adds nothing. The rows on either side are compared as if they were neighbors, and a thing keeps the
 longest time of whatever it then touches, even at a corner. Things that join take the longest too. `stop` forgets
 all watched time, and a refused row changes none.
 
-**An obstruction** is a thing whose watched time is more than the travel time. The one with the longest is reported,
+**An obstruction** is a thing whose watched time is more than the wait. The one with the longest is reported,
 and a tie goes to the one whose verdict would come first. The report describes only the piece seen since the latest
 gap. The camera can't know what happened in a gap, so the rule has two limits:
 - Different grains on both sides of a gap can add up, and be reported as one obstruction.
@@ -174,7 +184,7 @@ The calls:
   row's number and time, and all that's in view, with its watched time.
 - A row is refused exactly when its width, times or order is wrong, and the error names a true fault. It then has
   no verdicts, and changes nothing else.
-- `obstruction` reports something exactly when a thing's watched time is more than the travel time, whatever rows
+- `obstruction` reports something exactly when a thing's watched time is more than the wait, whatever rows
   were lost. It gives the one with the longest. A tie goes to the one that came into view first since the latest gap.
 - While dirt that has passed that time still covers one of the same columns in each row that arrives, there's always
   a report until a `stop`, however many rows are lost.

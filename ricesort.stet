@@ -178,10 +178,10 @@ export fn Sorter.verdicts(self) -> [Verdict] {
 // The counts of all the verdicts since the sorter was made.
 export fn Sorter.tally(self) -> Tally { @counts }
 
-// Returns the thing in view that has been watched for longest, if that's longer than rice takes to
-// reach the jets. It's dirt on the glass or a stuck grain. The rice that touches it goes unsorted,
-// so tell the operator. Lost rows neither add to its time nor clear it, but the result describes
-// only the piece that was seen since the latest gap.
+// Returns the thing in view that has been watched for longest, if that's longer than both the
+// waiting time and the travel time. It's dirt on the glass or a stuck grain. The rice that touches
+// it goes unsorted, so tell the operator. Lost rows neither add to its time nor clear it, but the
+// result describes only the piece that was seen since the latest gap.
 export fn Sorter.obstruction(self) -> Grain? {
   claim never allocates
   claim never panics
@@ -199,7 +199,7 @@ export fn Sorter.obstruction(self) -> Grain? {
   }
 
   (thing, watched_time) = try @tracker.longest_watched()
-  if watched_time > @setup.jets.travel_time { thing } else { none }
+  if watched_time > @setup.wait() { thing } else { none }
 }
 
 // Dirt that stays in one column is reported after any row that takes it past the wait, and

@@ -20,7 +20,7 @@ pub data Setup {
   limits: Limits,
   jets: Jets,
   // In microseconds, how long something may stay in view before it's reported. Crowded rice can
-  // stay for longer than the travel time, which is used instead if this is shorter.
+  // stay for longer than the travel time, so start from 100,000. The wait is the longer of the two.
   waiting_time: u32 = 0,
 }
 
@@ -58,6 +58,8 @@ pub spec fn Setup.is_sound(self) -> Bool {
 pub spec fn Setup.is_past_the_wait(self, time: Int) -> Bool {
   time > @waiting_time and time > @jets.travel_time
 }
+
+pub fn Setup.wait(self) -> u32 { max(@waiting_time, @jets.travel_time) }
 
 const min_backdrop_blueness = 64
 

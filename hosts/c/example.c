@@ -32,6 +32,7 @@ int main(void) {
     .limits = {.min_length = 5500, .min_whiteness = 150, .max_discolored_per_mille = 20,
                .max_length = 7400, .max_width = 2300, .max_dust_pixels = 1},
     .jets = {.count = 4, .travel_time = 10000, .margin = 100, .lead_time = 800},
+    .waiting_time = 100000,
   };
 
   ricesort_SorterOrBadSetup made = ricesort_Sorter_new(&setup);
