@@ -5,6 +5,7 @@
 must only panic explicitly
 
 import ./src/calipers { Calipers }
+import ./src/dimness { DimColumns }
 import ./src/grain { Grain, Micros, no_grain }
 import ./src/judge { Limits }
 import ./src/ledger
@@ -201,6 +202,8 @@ export fn Sorter.obstruction(self) -> Grain? {
   (thing, watched_time) = try @tracker.longest_watched()
   if watched_time > @setup.wait() { thing } else { none }
 }
+
+export fn Sorter.dim_columns(self) -> DimColumns? { none }
 
 // Dirt that stays in one column is reported after any row that takes it past the wait, and
 // after each row from then on, however many are lost. `piece` is its run in the row before.

@@ -9,6 +9,7 @@ const backdrop = Pixel { red: 20, green: 60, blue: 220 }
 const white = Pixel { red: 230, green: 225, blue: 210 }
 const cream = Pixel { red: 230, green: 215, blue: 160 }
 const brown = Pixel { red: 120, green: 80, blue: 40 }
+const shade = Pixel { red: 14, green: 42, blue: 154 }  // The backdrop, in 70% of the light.
 
 // Its pixels are a whole millimeter across, so that a grain can be drawn in a few characters. A bar
 // of four pixels is long enough, and one of three is broken.
@@ -27,11 +28,12 @@ const coarse = Setup {
 
 const blank = "............"
 
-fn pixels_of(line: Str) -> List<Pixel> {
+fn pixels_of(line: Str, dim: Pixel = shade) -> List<Pixel> {
   line.bytes.map(c => match c {
     '#' => white
     'c' => cream
     'x' => brown
+    'd' => dim
     else => backdrop
   })
 }
@@ -630,6 +632,81 @@ test "the obstruction is the one that a plain list of things and their times giv
     cleared.push_row(u64(number + 1), row_with([]), time + 1, time + 1)
     expect cleared.verdicts()[at].grain == dirt
   }
+}
+
+// ---- Dim columns ----
+
+fn dim_from(first_column: u16, last_column: u16, count: u16) -> DimColumns? {
+  DimColumns { first_column, last_column, count }
+}
+
+// Pushes this line as the rows `first..=last`, and returns the report after each.
+fn Sorter.dim_reports(edit self, first: Int, last: Int, line: [Pixel]) -> List<DimColumns?> {
+  var reports = List<DimColumns?>()
+  for row in first..=last {
+    @push_row(u64(row), line, 100 * row, 100 * row)
+    reports.push(@dim_columns())
+  }
+
+  reports
+}
+
+fn Sorter.stays_quiet(edit self, first: Int, last: Int, line: [Pixel]) -> Bool {
+  @dim_reports(first, last, line).all(report => report is none)
+}
+
+test "columns are reported once they have been dim for longer than the wait, until they aren't" {
+  dim = each(shade, Pixel { ..backdrop, blue: 197 })
+  var sorter = sorter_after_blank_row()
+  expect sorter.stays_quiet(1, 11, pixels_of("..d..dd.....", dim))
+  expect sorter.dim_reports(12, 12, pixels_of("..d..dd.....", dim)) == [dim_from(2, 6, 3)]
+  expect sorter.obstruction() is none
+  expect sorter.dim_reports(13, 13, pixels_of("..d.........", dim)) == [dim_from(2, 2, 1)]
+  expect sorter.obstruction() is none
+  expect sorter.stays_quiet(14, 14, pixels_of(blank)) and sorter.tally() == Tally {}
+}
+
+test "a pixel with just nine tenths of the backdrop's blue isn't dim" {
+  var sorter = sorter_after_blank_row()
+  expect sorter.stays_quiet(1, 14, pixels_of("..d..dd.....", Pixel { ..backdrop, blue: 198 }))
+}
+
+test "a dim time lasts through lost rows, a refused row and a change of limits, but not a stop" {
+  smear = pixels_of("..d.........")
+  var sorter = sorter_after_blank_row()
+  expect sorter.stays_quiet(1, 6, smear)
+  expect sorter.feed(6, [blank]) fails :out_of_order
+  sorter.set_limits(with_whiteness(161))
+  expect sorter.stays_quiet(8, 13, smear)
+  expect sorter.dim_reports(14, 14, smear) == [dim_from(2, 2, 1)]
+  expect sorter.dim_reports(16, 16, smear) == [dim_from(2, 2, 1)]
+  sorter.stop()
+  expect sorter.dim_columns() is none and sorter.stays_quiet(17, 27, smear)
+}
+
+test "a smear that flickers in and out of being rice is dim, though it's never an obstruction" {
+  var sorter = sorter_after_blank_row()
+  for row in 1..=12 {
+    is_even = row % 2 == 0
+    smear =
+      pixels_of("....dd......", Pixel { red: 10, green: 30, blue: if is_even { 112 } else { 108 } })
+    expect sorter.dim_reports(row, row, smear) == [if row == 12 { dim_from(4, 5, 2) } else { none }]
+    expect sorter.obstruction() is none and sorter.verdicts().size == Int(is_even)
+    if is_even {
+      expect sorter.outcomes()
+        == [puff_on(1, 100 * row + 890, 100 * row + 910, :broken_and_discolored)]
+    }
+  }
+}
+
+test "both reports have the same wait, and dark dirt is dim though white dirt isn't" {
+  (waiting_time, first_report): (u32, Int) = each((2000, 22), (0, 12), (500, 12))
+  dirty = pixels_of("..#..x..d...")
+  var sorter = Sorter(Setup { ..coarse, waiting_time })
+  _ = sorter.feed(0, [blank])
+  expect sorter.stays_quiet(1, first_report - 1, dirty) and sorter.obstruction() is none
+  expect sorter.dim_reports(first_report, first_report, dirty) == [dim_from(5, 8, 2)]
+  expect sorter.obstructed_columns() == (2, 2)
 }
 
 // ---- Stained clumps, on drawn rows ----

@@ -40,7 +40,14 @@ static void expect(bool is_true, const char *what) {
 // ---- The firmware ----
 
 // All that the sorter said in a shift.
-typedef struct { ricesort_Verdict *verdicts; int count, obstructed_rows; ricesort_Tally tally; } Log;
+typedef struct {
+  ricesort_Verdict *verdicts;
+  int count;
+  ricesort_Tally tally;
+  int obstructed_rows, dim_rows, first_dim_row;
+  ricesort_DimColumns dim;  // The first report.
+  bool has_dim_changed;
+} Log;
 
 static void collect(const ricesort_Sorter *sorter, int64_t now, Log *log) {
   ricesort_VerdictSlice verdicts = ricesort_Sorter_verdicts(sorter);
@@ -55,8 +62,31 @@ static void collect(const ricesort_Sorter *sorter, int64_t now, Log *log) {
   }
 }
 
-// The chance, at each row, that it's lost, and that the firmware is held up while rows wait in a queue.
-typedef struct { double lost_row, stall; } Trouble;
+static void collect_reports(const ricesort_Sorter *sorter, int row, Log *log) {
+  log->obstructed_rows += ricesort_Sorter_obstruction(sorter).is_some;
+  ricesort_DimColumnsOrNone dim = ricesort_Sorter_dim_columns(sorter);
+  if (!dim.is_some) return;
+  if (log->dim_rows++ == 0) log->first_dim_row = row, log->dim = dim.value;
+  log->has_dim_changed |= dim.value.first_column != log->dim.first_column ||
+                          dim.value.last_column != log->dim.last_column || dim.value.count != log->dim.count;
+}
+
+// This many columns, from the first, get only a part of the light.
+typedef struct { int first, count, percent; } Shade;
+
+static void darken(Shade shade, ricesort_Pixel pixels[WIDTH]) {
+  for (int x = shade.first; x < shade.first + shade.count; x++) {
+    pixels[x].red = pixels[x].red * shade.percent / 100;
+    pixels[x].green = pixels[x].green * shade.percent / 100;
+    pixels[x].blue = pixels[x].blue * shade.percent / 100;
+  }
+}
+
+typedef struct {
+  // The chance, at each row, that it's lost, and that the firmware is held up while rows wait in a queue.
+  double lost_row, stall;
+  Shade shade;
+} Trouble;
 
 static Log run_shift(const Batch *batch, Clumps clumps, Trouble trouble, uint64_t *seed) {
   ricesort_Sorter sorter = new_sorter(clumps);
@@ -66,6 +96,7 @@ static Log run_shift(const Batch *batch, Clumps clumps, Trouble trouble, uint64_
     if (uniform(seed, 0, 1) < trouble.lost_row) continue;
     ricesort_Pixel pixels[WIDTH];
     photograph(batch, row, seed, pixels);
+    darken(trouble.shade, pixels);
     int64_t seen_at = CLOCK_START + (int64_t)row * ROW_TIME;
     now += PUSH_TIME;
     if (now < seen_at + READOUT_TIME) now = seen_at + READOUT_TIME;
@@ -75,7 +106,7 @@ static Log run_shift(const Batch *batch, Clumps clumps, Trouble trouble, uint64_
       ricesort_Sorter_push_row(&sorter, (uint64_t)row, (ricesort_PixelSlice){pixels, WIDTH}, seen_at, now);
     expect(pushed.kind == ricesort_NothingOrBadRow_ok, "each row is accepted");
     collect(&sorter, now, &log);
-    log.obstructed_rows += ricesort_Sorter_obstruction(&sorter).is_some;
+    collect_reports(&sorter, row, &log);
   }
 
   ricesort_Sorter_stop(&sorter);
@@ -245,11 +276,28 @@ static void clump_shifts(int grains_a_second, uint64_t *seed) {
 
 // ---- The long shifts ----
 
+static void print_reports(const Log *log) {
+  printf("  reports: %d rows had an obstruction, and %d had dim columns\n", log->obstructed_rows, log->dim_rows);
+}
+
 static void clean_glass_shift(int grains_a_second, uint64_t seed) {
   Batch batch = pour_anyhow(&seed, LONG_ROWS, (int)((int64_t)grains_a_second * LONG_ROWS * ROW_TIME / 1000000));
   Log log = run_shift(&batch, let_through, (Trouble){0}, &seed);
-  printf("Clean glass, at %d grains a second\n  %d rows had an obstruction\n", grains_a_second, log.obstructed_rows);
-  expect(log.obstructed_rows == 0, "crowded rice isn't reported as dirt");
+  printf("Clean glass, at %d grains a second\n", grains_a_second);
+  print_reports(&log);
+  expect(log.obstructed_rows == 0 && log.dim_rows == 0, "crowded rice isn't reported as dirt, or as dim");
+  free(log.verdicts);
+  free(batch.kernels);
+}
+
+static void dim_shift(const char *title, Shade shade, uint64_t seed) {
+  Batch batch = pour_apart(&seed, LONG_ROWS);
+  Log log = run_shift(&batch, let_through, (Trouble){.shade = shade}, &seed);
+  report(title, &batch, &log);
+  print_reports(&log);
+  expect(log.first_dim_row == 2001 && log.dim_rows == LONG_ROWS - 2001, "dim columns are reported after the wait");
+  expect(log.dim.first_column == shade.first && log.dim.last_column == shade.first + shade.count - 1 &&
+         log.dim.count == shade.count && !log.has_dim_changed, "just the shaded columns are dim");
   free(log.verdicts);
   free(batch.kernels);
 }
@@ -257,6 +305,9 @@ static void clean_glass_shift(int grains_a_second, uint64_t seed) {
 static void fault_shifts(uint64_t seed) {
   clean_glass_shift(7000, seed);
   clean_glass_shift(20000, seed);
+  dim_shift("The lamp at 70%", (Shade){.count = WIDTH, .percent = 70}, seed);
+  dim_shift("A smear that passes 70%", (Shade){.first = 1040, .count = 5, .percent = 70}, seed);
+  dim_shift("A smear that passes 50%", (Shade){.first = 1040, .count = 5, .percent = 50}, seed);
 }
 
 int main(int argc, char **argv) {
