@@ -709,6 +709,88 @@ test "both reports have the same wait, and dark dirt is dim though white dirt is
   expect sorter.obstructed_columns() == (2, 2)
 }
 
+// A row that was accepted.
+data SeenRow { number: Int, seen_at: Int, pixels: List<Pixel> }
+
+// The plain version, from the ticket's words. It looks back through the rows since the last stop.
+fn plain_dim_columns(rows: [SeenRow], setup: Setup) -> DimColumns? {
+  level = Int(setup.camera.backdrop.blue)
+  columns = List.filled_by(setup.camera.width, x => x).filter(x => {
+    lit = rows.find_last_where(row => 10 * Int(row.pixels[x].blue) >= 9 * level) else -1
+    var time = 0
+    for at in lit + 2..rows.size {
+      (before, row) = (rows[at - 1], rows[at])
+      if row.number == before.number + 1 { time += row.seen_at - before.seen_at }
+    }
+
+    time > max(setup.waiting_time, setup.jets.travel_time)
+  })
+
+  dim_from(u16(try columns.first()), u16(try columns.last()), u16(columns.size))
+}
+
+// It may be rice or not, and its blue level is often right at nine tenths of the backdrop's.
+fn draw_pixel(edit rng: random.Rng, level: u8) -> Pixel {
+  blue = if rng.below(3) == 0 { rng.below(256) } else { Int(level) * 9 / 10 + rng.between(-1, 2) }
+  Pixel { red: u8(rng.below(256)), green: u8(rng.below(256)), blue: u8(blue) }
+}
+
+test "the dim columns are the plain version's, and no waiting time changes a verdict or a count" (
+  seed: Int,
+) {
+  var rng = random.new(seed)
+  (width, level) = ([1, 12, 31, 32, 33, 64, 65, 100][rng.below(8)], u8(rng.between(64, 255)))
+  setup = Setup {
+    camera: Camera {
+      ..coarse.camera,
+      width: u16(width),
+      backdrop: Pixel { red: 0, green: 0, blue: level },
+    },
+    limits: with_whiteness(level),
+    jets: Jets { ..coarse.jets, travel_time: u32(500 * rng.below(3)) },
+    waiting_time: draw_waiting_time(edit rng),
+  }
+
+  var sorter = Sorter(setup), patient = Sorter(Setup { ..setup, waiting_time: u32.max_value() })
+  var rows = List<SeenRow>(), pixels = List.filled(width, setup.camera.backdrop)
+  var number = 0, time = 0
+  change_percent = rng.between(2, 40)
+  for frame in draw_film(edit rng) {
+    match rng.below(30) {
+      0 => {
+        sorter.stop()
+        patient.stop()
+        (time, rows) = (rng.below(2 * time + 1), [])
+      }
+      1 => {
+        limits = Limits { ..draw_limits(edit rng), min_whiteness: u8(rng.between(0, level)) }
+        sorter.set_limits(limits)
+        patient.set_limits(limits)
+      }
+      2 => {
+        (other, later) = (List.filled_by(width, _ => draw_pixel(edit rng, level)), time + 5000)
+        expect sorter.push_row(u64(number + 1), other, later, time) fails :bad_time
+        expect patient.push_row(u64(number + 1), other[1..], later, later) fails :wrong_width
+      }
+      else => {
+        for edit pixel in pixels {
+          if rng.below(100) < change_percent { pixel = draw_pixel(edit rng, level) }
+        }
+
+        number += frame.lost + 1
+        time += if rng.below(50) == 0 { 1 << 32 } else { frame.elapsed }
+        sorter.push_row(u64(number), pixels, time, time)
+        patient.push_row(u64(number), pixels, time, time)
+        rows.push(SeenRow { number, seen_at: time, pixels })
+      }
+    }
+
+    expect sorter.dim_columns() == plain_dim_columns(rows, setup)
+    expect patient.dim_columns() == plain_dim_columns(rows, patient.setup)
+    expect sorter.verdicts() == patient.verdicts() and sorter.tally() == patient.tally()
+  }
+}
+
 // ---- Stained clumps, on drawn rows ----
 
 fn draw_reach(edit rng: random.Rng, usual_limit: Int) -> u32 {
