@@ -34,6 +34,9 @@
 12. Setting the limits that are already in force changes no answer.
 13. A change never makes the sorter ask for memory. It gives no verdicts, and disturbs none of the latest verdicts,
     the counts, the rows' order or the watched times.
+14. A column is reported exactly when it has been dim for longer than the wait, and lost rows never clear that report.
+15. Neither report, and no waiting time, changes a verdict or a count.
+16. A refused row or a change of limits disturbs neither report.
 
 ## Other rules
 - A grain that's right at a limit is within it. A puff that can start at the very last moment is fired.
@@ -55,6 +58,7 @@
   piece is new, and has the limits that are then in force.
 - A travel time that's too short for the rice isn't refused. Those rejects show up as misses.
 - Even a speck that would count as dust can be an obstruction.
+- The row after a gap is read like any other, so a pixel in it that isn't dim ends its column's dim time.
 - The sorter aborts when a count is full. One limit is 2.2 million km of fall with no lost row or `stop`, which is
   nearly 28 years at 2.5 m/s. Another is 2^56 pixels in one thing, which is 55 years of a fully blocked view of
   2,048 pixels, at 20,000 rows a second. The tally's counts go up to 2^63 - 1.

@@ -31,6 +31,7 @@ Lengths are in micrometers, and times are in microseconds on your clock. Use a s
 | `ricesort_Sorter_verdicts` | Gives the grains that the last call finished. Each is good, a puff, a miss or unjudged. |
 | `ricesort_Sorter_tally` | Gives the running counts, including the misses. |
 | `ricesort_Sorter_obstruction` | Reports dirt or a stuck grain that stays in view. |
+| `ricesort_Sorter_dim_columns` | Reports the columns that a dim lamp or a smear keeps short of light. |
 | `ricesort_Sorter_set_limits` | Changes the operator's limits while the rice is running. |
 | `ricesort_Sorter_stop` | Finishes what's in view when the camera stops. |
 
@@ -63,8 +64,8 @@ if (changed.kind == ricesort_NothingOrBadSetup_ok) {
 }
 ```
 Rice that comes into view from the next row on is judged by the new limits, until the next change. The camera, the jets,
-their reaches and the waiting time stay as they were set up. The counts, the rows' order and the dirt's watched time carry on,
-and the latest verdicts can still be read.
+their reaches and the waiting time stay as they were set up. The counts, the rows' order and both reports carry on, and the
+latest verdicts can still be read.
 
 **What's already in view keeps the limits that it came in under,** for all of it, however often they change. Pieces that
 join take those of the first. So a change leaves no grain unjudged, and judges none by a mix of two sets. It also means
@@ -141,6 +142,31 @@ and a tie goes to the one whose verdict would come first. The report describes o
 gap. The camera can't know what happened in a gap, so the rule has two limits:
 - Different grains on both sides of a gap can add up, and be reported as one obstruction.
 - If every second row is lost, no time is watched, so new dirt is never reported.
+
+## A dim lamp or a smear
+Too little light makes good rice look discolored. A smear that passes about half of it can also fire the jets at nothing,
+and never be an obstruction. The sorter goes on firing, so check this report as well, and tell the operator.
+```c
+ricesort_DimColumnsOrNone dim = ricesort_Sorter_dim_columns(sorter);
+if (dim.is_some) {
+  // dim.value.count columns are dim. The first is dim.value.first_column, and the last is dim.value.last_column.
+}
+```
+A pixel is **dim** if its blue level is under nine tenths of that of the setup's backdrop, whether or not it's rice. A
+column's **dim time** starts at 0 with a dim pixel, and grows from row to row while its pixels stay dim. Any other pixel
+ends it. A step across lost rows adds nothing and ends nothing, `stop` forgets it, and a refused row changes nothing. A
+column is reported while its dim time is more than the wait. Dark dirt is in both reports.
+
+**It misses these:**
+- **A loss of a tenth of the light or less.** That's harmless at a whiteness of 150, but at 195 it can throw out all of
+  the good rice.
+- **A loss of a little more, with noise.** One pixel that isn't dim starts the time again. With the mill's noise of 8
+  levels, the light has to fall to 87%. Until then, a whiteness over about 175 can lose good rice with no report.
+- **Dimming that keeps being interrupted,** by a lamp that flickers, or by rice that's so much brighter in blue than the
+  backdrop that it isn't dim when the backdrop is. The rice that's lost during the wait has no warning either.
+- **A loss of only red or green,** or of only the light that falls on the rice, if the backdrop has its own.
+- **Dimming that was there when the setup's backdrop was measured.** Measure it with clean glass and a good lamp.
+- **New dimming while every second row is lost,** since no time is watched.
 
 ## What's proved
 These hold for every setup and every series of calls. They're proved of the Stet source, and not of the machine

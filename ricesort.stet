@@ -5,7 +5,7 @@
 must only panic explicitly
 
 import ./src/calipers { Calipers }
-import ./src/dimness { DimColumns }
+import ./src/dimness { DimColumns, DimTimes }
 import ./src/grain { Grain, Micros, no_grain }
 import ./src/judge { Limits }
 import ./src/ledger
@@ -29,6 +29,7 @@ type Stamp { number: u64, seen_at: Micros }
 pub type Sorter {
   setup: Setup,
   tracker: Tracker,
+  dim_times: DimTimes,
   last_row: Stamp? = none,
   // Has room for all the grains that one row can finish.
   buffer: List<Verdict>,
@@ -66,6 +67,7 @@ export fn Sorter.new(setup: Setup) -> Sorter fails BadSetup {
   Sorter {
     setup,
     tracker,
+    dim_times: DimTimes(camera.width, camera.backdrop),
     buffer: List.filled(scan.max_runs(camera.width), Verdict { grain: no_grain, outcome: :good }),
   }
 }
@@ -116,6 +118,8 @@ export fn Sorter.push_row(edit self, number: u64, pixels: [Pixel], seen_at: Int,
 
   is_next = @last_row is some(last) and number - last.number == 1
   @tracker.add_row(number, row_time, pixels, not is_next)
+  step = if is_next and @last_row is some(last) { row_time - last.seen_at } else { 0 }
+  @dim_times.add_row(pixels, step)
   @last_row = Stamp { number, seen_at: row_time }
   proof ledger.settled_is_right(@tracker.ledger)
   @judge_finished_grains(call_time)
@@ -136,6 +140,7 @@ export fn Sorter.stop(edit self) {
   claim @setup == old @setup and @tally().is_sum_of((old self).tally(), @verdicts())
 
   @tracker.cut_off()
+  @dim_times.forget()
   @last_row = none
   proof ledger.settled_is_right(@tracker.ledger)
   @judge_finished_grains(0)  // Nothing that's cut off is fired at, so the time makes no difference.
@@ -203,8 +208,6 @@ export fn Sorter.obstruction(self) -> Grain? {
   if watched_time > @setup.wait() { thing } else { none }
 }
 
-export fn Sorter.dim_columns(self) -> DimColumns? { none }
-
 // Dirt that stays in one column is reported after any row that takes it past the wait, and
 // after each row from then on, however many are lost. `piece` is its run in the row before.
 pub proof fn dirt_that_stays_is_reported(
@@ -249,6 +252,16 @@ pub proof fn dirt_that_stays_is_reported(
       ledger.watched_at_least(later, later.groups.names[next], next)
     }
   }
+}
+
+// Returns the columns that have been dim for longer than both the waiting time and the travel time.
+// A pixel is dim if its blue level is under nine tenths of the backdrop's, whether or not it's
+// rice. The lamp is failing or the glass is smeared, and good rice there may be thrown out, so tell
+// the operator. Lost rows neither add to a column's dim time nor end it, and a `stop` forgets it.
+export fn Sorter.dim_columns(self) -> DimColumns? {
+  claim never allocates
+
+  @dim_times.longer_than(@setup.wait())
 }
 
 fn Sorter.judge_finished_grains(edit self, now: Micros) {

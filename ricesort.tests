@@ -709,6 +709,17 @@ test "both reports have the same wait, and dark dirt is dim though white dirt is
   expect sorter.obstructed_columns() == (2, 2)
 }
 
+test "a loss of a tenth of the light isn't reported, though a high whiteness then rejects good rice" {
+  (whiteness, outcome): (u8, Outcome) =
+    each((150, :good), (195, puff_on(1, 3090, 3410, :discolored)))
+  var sorter = Sorter(Setup { ..coarse, limits: with_whiteness(whiteness) })
+  dimmed = List.filled(12, Pixel { red: 18, green: 54, blue: 198 })
+  var with_rice = copy dimmed
+  with_rice[4] = Pixel { red: 207, green: 202, blue: 189 }
+  expect sorter.stays_quiet(0, 20, dimmed) and sorter.stays_quiet(21, 24, with_rice)
+  expect sorter.stays_quiet(25, 25, dimmed) and sorter.outcomes() == [outcome]
+}
+
 // A row that was accepted.
 data SeenRow { number: Int, seen_at: Int, pixels: List<Pixel> }
 

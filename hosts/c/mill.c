@@ -305,6 +305,7 @@ static void dim_shift(const char *title, Shade shade, uint64_t seed) {
 static void fault_shifts(uint64_t seed) {
   clean_glass_shift(7000, seed);
   clean_glass_shift(20000, seed);
+  dim_shift("The lamp at 87%", (Shade){.count = WIDTH, .percent = 87}, seed);
   dim_shift("The lamp at 70%", (Shade){.count = WIDTH, .percent = 70}, seed);
   dim_shift("A smear that passes 70%", (Shade){.first = 1040, .count = 5, .percent = 70}, seed);
   dim_shift("A smear that passes 50%", (Shade){.first = 1040, .count = 5, .percent = 50}, seed);
