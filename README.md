@@ -19,6 +19,7 @@ mill, which generates rice and checks what the air did to each grain:
 ```sh
 cc -O2 -iquote dist/c hosts/c/mill.c hosts/c/rice.c dist/c/libricesort.a -pthread -lm -o dist/mill
 dist/mill
+dist/mill 1 faults  # Crowded rice, a dim lamp and smears, with the seed 1
 ```
 
 ## Calling it
@@ -207,13 +208,18 @@ The calls:
 - A change of limits is refused exactly when `new` would refuse them, and with the same error. One that's refused, or
   that sets the limits already in force, leaves the sorter exactly as it was.
 - Any other change puts its limits in force. It keeps the camera, the jets, the latest verdicts, the tally, the last
-  row's number and time, and all that's in view, with its watched time.
+  row's number and time, all that's in view, with its watched time, and each column's dim time.
 - A row is refused exactly when its width, times or order is wrong, and the error names a true fault. It then has
   no verdicts, and changes nothing else.
 - `obstruction` reports something exactly when a thing's watched time is more than the wait, whatever rows
   were lost. It gives the one with the longest. A tie goes to the one that came into view first since the latest gap.
 - While dirt that has passed that time still covers one of the same columns in each row that arrives, there's always
   a report until a `stop`, however many rows are lost.
+- Each column's dim time follows the rule in "A dim lamp or a smear". `dim_columns` reports something exactly when one is
+  more than the wait, and gives the first such column, the last and their number. A reported column stays in the report
+  while its pixels are dim, until a `stop`, however many rows are lost.
+- Asking for either report changes nothing, and never allocates or aborts. A grain gets the same outcome whatever the
+  waiting time is.
 - `push_row`, `stop` and `set_limits` never allocate or loop forever, and `set_limits` never aborts. Once a sorter is
   made, no index is ever out of range and no buffer is too small.
 
@@ -240,6 +246,9 @@ don't abort before their limits is only tested.
 - The order of one row's verdicts, which is compared with a plain flood fill, as the grains themselves are. So
   it's only tested that a tie between obstructions follows that order.
 - The lengths, the widths and the cut-off mark of an obstruction.
+- That two sorters with different waiting times give the same verdicts, in the same order, and the same counts.
+- That 100,000 µs is long enough for crowded rice, and that a dim lamp or a smear makes columns dim. Both are tested in
+  the simulated mill.
 
 test/hosts.sh runs the mill, with blur, noise, stalls, lost rows and touching grains. No real camera has been
 tried. Where grains are well spaced, it judges every one correctly. "Firing at clumps" has the figures for rice

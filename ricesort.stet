@@ -38,6 +38,8 @@ pub type Sorter {
 }
   claim @verdict_count <= @buffer.size == @tracker.capacity() and @setup.is_sound()
   claim @tracker.is_valid() and @is_tracking_as_set_up()
+  claim @dim_times.width() == @setup.camera.width and @dim_times.is_for(@setup.camera.backdrop)
+  claim @dim_times.clock <= (@last_row?.seen_at else 0)
   // Each patch of touching rice that has left the view has had one verdict, about all of it, and
   // nothing else has had one. src/ledger.stet spells that out.
   claim @tracker.ledger.has_each_grain_once_and_whole()
@@ -53,6 +55,7 @@ export fn Sorter.new(setup: Setup) -> Sorter fails BadSetup {
   claim succeeds == setup.is_sound()
   claim if fails problem { setup.has(problem) and setup.problem() == problem }
   claim if succeeds { result.setup == setup and result.tally() == Tally {} }
+  claim if succeeds { result.dim_times.is_clear() }
   claim if succeeds {
     gauge = Calipers(setup.camera.pixel_width, setup.camera.row_height)
     result.tracker.ledger == ledger.empty_ledger(setup.camera.width, gauge)
@@ -99,6 +102,7 @@ export fn Sorter.push_row(edit self, number: u64, pixels: [Pixel], seen_at: Int,
   // sees.
   claim if succeeds { @has_added_row(old self, number, pixels, seen_at) }
   claim @has_added_verdicts(old self)
+  claim if succeeds { @has_added_dim_time(old self, number, pixels, seen_at) }
 
   // Each verdict is counted once, and nothing else is.
   claim @setup == old @setup and @tally().is_sum_of((old self).tally(), @verdicts())
@@ -131,7 +135,7 @@ export fn Sorter.stop(edit self) {
   claim never allocates
   claim terminates
   claim never panics except [Tally.add, Tally.add_reason]
-  claim @last_row is none and @has_judged_finished_grains(0)
+  claim @last_row is none and @has_judged_finished_grains(0) and @dim_times.is_clear()
   claim every each in @verdicts() { each.outcome is :unjudged(_) }
   claim @tracker.picture() == (old self).tracker.picture().with_gap()
     and @has_added_verdicts(old self)
@@ -166,6 +170,7 @@ export fn Sorter.set_limits(edit self, limits: Limits) fails BadSetup {
   // The ledger has all that was seen, with its watched time and the limits that it came under.
   claim @tracker.ledger == (old self).tracker.ledger and @last_row == old @last_row
   claim @verdicts() == (old self).verdicts() and @tally() == (old self).tally()
+  claim identical(@dim_times, old @dim_times)
 
   setup = Setup { ..@setup, limits }
   if setup.problem() is some(problem) { fail problem }
@@ -260,12 +265,41 @@ pub proof fn dirt_that_stays_is_reported(
 // the operator. Lost rows neither add to a column's dim time nor end it, and a `stop` forgets it.
 export fn Sorter.dim_columns(self) -> DimColumns? {
   claim never allocates
+  claim never panics
+
+  claim (result is none) == every x in 0..@setup.camera.width { not @is_dim_past_the_wait(x) }
+  claim if result is some(report) {
+    @is_dim_past_the_wait(report.first_column)
+      and @is_dim_past_the_wait(report.last_column)
+      and report.count == range_list(0, @setup.camera.width).count(x => @is_dim_past_the_wait(x))
+      and every x in 0..@setup.camera.width {
+        if @is_dim_past_the_wait(x) { report.first_column <= x <= report.last_column }
+      }
+  }
 
   @dim_times.longer_than(@setup.wait())
 }
 
+// A column that's in the report stays in it while its pixels are dim, however many rows are lost.
+pub proof fn dim_column_stays_reported(
+  before: Sorter,
+  after: Sorter,
+  number: u64,
+  pixels: [Pixel],
+  seen_at: Int,
+  column: Int,
+) {
+  require after.setup == before.setup, before.accepts(number, pixels.size, seen_at, seen_at)
+  require after.has_added_dim_time(before, number, pixels, seen_at)
+  require 0 <= column < pixels.size, before.is_dim_past_the_wait(column)
+  require 10 * pixels[column].blue < 9 * before.setup.camera.backdrop.blue
+  claim after.is_dim_past_the_wait(column)
+  claim after.dim_columns() is some(report) and report.first_column <= column <= report.last_column
+}
+
 fn Sorter.judge_finished_grains(edit self, now: Micros) {
   claim @has_judged_finished_grains(now) and identical(@tracker, old @tracker)
+  claim identical(@dim_times, old @dim_times)
   claim @setup == old @setup and @counts.is_sum_of(old @counts, @verdicts())
 
   (grains, limits) = (@tracker.finished_grains(), @tracker.finished_limits())
@@ -322,6 +356,27 @@ spec fn Sorter.has_added_row(
         limits: before.setup.limits,
       })
     and @tracker.ledger.carried == book.carried + book.carried_to_row(runs, not is_next)
+}
+
+// The dim times follow from these pixels. Only the very next row adds any time.
+spec fn Sorter.has_added_dim_time(
+  self,
+  before: Sorter,
+  number: u64,
+  pixels: [Pixel],
+  seen_at: Int,
+) -> Bool {
+  step = if before.last_row is some(last) and number == last.number + 1 {
+    seen_at - last.seen_at
+  } else {
+    0
+  }
+
+  @dim_times.follows(before.dim_times, pixels, before.setup.camera.backdrop, step)
+}
+
+spec fn Sorter.is_dim_past_the_wait(self, column: Int) -> Bool {
+  @dim_times.time(column) is some(time) and @setup.is_past_the_wait(time)
 }
 
 spec fn Sorter.has_added_verdicts(self, before: Sorter) -> Bool {

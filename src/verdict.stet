@@ -59,6 +59,12 @@ pub fn decide(grain: Grain, setup: Setup, now: Micros) -> Verdict {
   Verdict { grain, outcome }
 }
 
+// The waiting time changes no verdict.
+pub proof fn waiting_time_is_ignored(grain: Grain, setup: Setup, now: Micros, waiting_time: u32) {
+  require setup.jets.count > 0, setup.camera.pixel_width > 0, grain.fits(setup.camera.width)
+  claim decide(grain, Setup { ..setup, waiting_time }, now) == decide(grain, setup, now)
+}
+
 // A puff covers every discolored pixel of the grain or the clump that earned it. The piece `at` is
 // any one of that thing's runs, even one that was seen after the limits had changed.
 pub proof fn puff_covers_every_stain(
