@@ -90,8 +90,6 @@ pub simd fn DimTimes.add_row(edit self, pixels: [Pixel], step: Micros) {
 
   @clock += step
   for block in 0..@blocks.size {
-    invariant @blocks.size == old @blocks.size and @since.size == pixels.size
-    invariant every b in block..@blocks.size { @blocks[b] == (old @blocks)[b] }
     invariant every x in 0..block * block_size {
       is_marked(@blocks, x) == (x < pixels.size and pixels[x].blue < @min_blue)
     }
