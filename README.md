@@ -255,7 +255,8 @@ tried. Where grains are well spaced, it judges every one correctly. "Firing at c
 that falls anyhow. A bad grain that lies on a good one can pass for one stained grain, and then both are rejected,
 which happened to 16 of 262,000 good grains, at 2,000 a second.
 
-hosts/c/bench.c times it. On one x86-64 core, a row of 2,048 pixels takes about 1.2 µs with ordinary rice, and
-averages 40 µs when every other row starts 1,024 rejects. With 1,024 specks of dirt and every third row lost, a row
-and a call of `obstruction` take about 60 µs. Ordinary rice with a change at every row, among five whitenesses, takes
-about 3 µs. The worst case is about 4 ms, for a row of 1,024 specks that came into view under 221 different whitenesses.
+hosts/c/bench.c times it. On one x86-64 core, a row of 2,048 pixels takes about 0.9 µs with ordinary rice, and
+averages 40 µs when every other row starts 1,024 rejects. A call of `dim_columns` adds about 0.1 µs, or 1.5 when every
+column is dim. With 1,024 specks of dirt and every third row lost, a row and a call of `obstruction` take about 60 µs.
+Ordinary rice with a change at every row, among five whitenesses, takes about 2 µs. The worst case is about 4 ms, for a
+row of 1,024 specks that came into view under 221 different whitenesses.

@@ -82,6 +82,38 @@ static void bench_dirt(const ricesort_Pixel *dirty, int width) {
   ricesort_drop_Sorter(&sorter);
 }
 
+// Pushes a picture over and over, and asks for the dim columns after each row. Exits unless just the last
+// `dim` of them are reported, and on time.
+static void bench_dim(const char *title, const ricesort_Pixel *picture, int width, int rows, int repeats, int dim) {
+  ricesort_Sorter sorter = new_sorter(width, false);
+  int64_t total = (int64_t)rows * repeats;
+  double start = microseconds();
+  for (int64_t row = 0; row < total; row++) {
+    ricesort_PixelSlice pixels = {picture + row % rows * width, width};
+    ricesort_NothingOrBadRow pushed = ricesort_Sorter_push_row(&sorter, row, pixels, row * 50, row * 50);
+    if (pushed.kind != ricesort_NothingOrBadRow_ok) abort();
+
+    ricesort_DimColumnsOrNone report = ricesort_Sorter_dim_columns(&sorter);
+    bool is_right = dim == 0 || row * 50 <= TRAVEL_TIME ? !report.is_some :
+      report.is_some && report.value.first_column == width - dim && report.value.last_column == width - 1 &&
+      report.value.count == dim;
+    if (!is_right) {
+      printf("FAILED: the dim columns after row %lld\n", (long long)row);
+      exit(1);
+    }
+  }
+  print_time(title, width, start, total);
+  ricesort_drop_Sorter(&sorter);
+}
+
+static void bench_lamps(int width, int repeats) {
+  static const ricesort_Pixel shade = {.red = 14, .green = 42, .blue = 154};
+  static ricesort_Pixel picture[2 * WIDEST];
+  for (int i = 0; i < 2 * width; i++) picture[i] = i < width ? shade : backdrop;
+  bench_dim("A dim lamp, and its report", picture, width, 1, 10 * repeats, width);
+  bench_dim("A lamp that flickers at each row", picture, width, 2, 5 * repeats, 0);
+}
+
 // Pushes clumps that all but fill the view, with a stain in the middle, which is the slowest place to find
 // one. Exits unless the longest reaches take each puff just to its clump's edges.
 static void bench_clumps(int width, int repeats) {
@@ -175,6 +207,7 @@ static void bench_hardest(int width, int repeats) {
   bench("A comb, whose teeth all join", picture, width, ROWS, repeats, 1);
   bench_clumps(width, repeats);
   bench_whitenesses(width);
+  bench_lamps(width, repeats);
 }
 
 int main(void) {
@@ -183,6 +216,7 @@ int main(void) {
   Batch batch = pour_apart(&seed, RICE_ROWS);
   for (int row = 0; row < RICE_ROWS; row++) photograph(&batch, row, &seed, rice[row]);
   bench("A minute of rice", &rice[0][0], WIDTH, RICE_ROWS, 600, batch.count);
+  bench_dim("Rice, and asking for dim columns", &rice[0][0], WIDTH, RICE_ROWS, 600, 0);
   bench_nudges(&rice[0][0], batch.count);
   free(batch.kernels);
 
