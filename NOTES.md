@@ -13,7 +13,8 @@
 2. A grain within my limits is never marked as a reject, even if it touches another good one, or the camera
    saw only part of it. The exceptions are what the camera can't tell from a bad grain: two that lie on each other
    and pass for one, and one that's near a limit and falls fast, is pointed or has a blurred fleck. The reason
-   "stained clump" marks a clump, and not the good grains in it.
+   "stained clump" marks a clump, and not the good grains in it. The sorter has to trust its pixels, so the firmware
+   copies a neighbor over a dead one, and too little light is reported (rule 14) and not made up for.
 3. A lone grain that's seen whole, and is too short or too stained, is rejected, and I'm told the true reason. One
    that's short by less than about two pixels may pass. It's never let through as a clump if it's an oval within
    `max_length` and `max_width`.

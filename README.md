@@ -19,7 +19,7 @@ mill, which generates rice and checks what the air did to each grain:
 ```sh
 cc -O2 -iquote dist/c hosts/c/mill.c hosts/c/rice.c dist/c/libricesort.a -pthread -lm -o dist/mill
 dist/mill
-dist/mill 1 faults  # Crowded rice, a dim lamp and smears, with the seed 1
+dist/mill 1 faults  # Crowded rice, a dim lamp, smears and a dead pixel, with the seed 1
 ```
 
 ## Calling it
@@ -169,6 +169,19 @@ column is reported while its dim time is more than the wait. Dark dirt is in bot
 - **Dimming that was there when the setup's backdrop was measured.** Measure it with clean glass and a good lamp.
 - **New dimming while every second row is lost,** since no time is watched.
 
+## A dead pixel
+**The sorter has to trust its pixels.** One whose red is stuck at 0 shows white rice as backdrop, so it cuts each grain that
+crosses it in two, and the pieces are fired at as broken. In the simulated mill, one such column cost 4% of the good rice.
+
+**The sign** is a rise in `broken`, with the extra puffs all at one place. Their verdicts end just beside the dead column, so
+for column 1,042 they have a `last_column` of 1,041 or a `first_column` of 1,043. Neither report shows it. A dead pixel is
+only reported if it makes the backdrop look like rice, or dim, as one whose blue is stuck at 0 does.
+
+**The remedy** is for the firmware to copy a neighbor over it, in every row that it pushes. The mill then lost no good rice.
+```c
+row[1042] = row[1041];
+```
+
 ## What's proved
 These hold for every setup and every series of calls. They're proved of the Stet source, and not of the machine
 code or your C. Here a grain is a patch of touching rice pixels, so grains that touch are one, along
@@ -247,8 +260,8 @@ don't abort before their limits is only tested.
   it's only tested that a tie between obstructions follows that order.
 - The lengths, the widths and the cut-off mark of an obstruction.
 - That two sorters with different waiting times give the same verdicts, in the same order, and the same counts.
-- That 100,000 µs is long enough for crowded rice, and that a dim lamp or a smear makes columns dim. Both are tested in
-  the simulated mill.
+- That 100,000 µs is long enough for crowded rice, that a dim lamp or a smear makes columns dim, and that copying a
+  neighbor mends a dead pixel. Those are tested in the simulated mill.
 
 test/hosts.sh runs the mill, with blur, noise, stalls, lost rows and touching grains. No real camera has been
 tried. Where grains are well spaced, it judges every one correctly. "Firing at clumps" has the figures for rice

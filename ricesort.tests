@@ -802,6 +802,32 @@ test "the dim columns are the plain version's, and no waiting time changes a ver
   }
 }
 
+// ---- A dead pixel ----
+
+test "a pixel whose red is dead cuts a good grain in two, until a neighbor is copied over it" {
+  is_patched = each(false, true)
+  var sorter = sorter_after_blank_row(), pixels = pixels_of("...#####....")
+  pixels[5].red = 0
+  if is_patched { pixels[5] = pixels[4] }
+  sorter.push_row(1, pixels, 100, 100)
+  halves: List<Outcome> = [puff_on(1, 1090, 1110, :broken), puff_on(2, 1090, 1110, :broken)]
+  expect sorter.feed(2, [blank]) == if is_patched { [:good] } else { halves }
+}
+
+test "a dead pixel is only reported if it makes the backdrop look like rice, or dim" {
+  (dead, is_obstruction, is_dim) = each(
+    (Pixel { ..backdrop, red: 0 }, false, false),
+    (Pixel { ..backdrop, blue: 255 }, false, false),
+    (Pixel { ..backdrop, red: 255 }, true, false),
+    (Pixel { ..backdrop, blue: 0 }, true, true),
+  )
+
+  var sorter = sorter_after_blank_row()
+  _ = sorter.dim_reports(1, 12, pixels_of(".....d......", dead))
+  expect (sorter.obstruction() is not none) == is_obstruction
+  expect (sorter.dim_columns() is not none) == is_dim
+}
+
 // ---- Stained clumps, on drawn rows ----
 
 fn draw_reach(edit rng: random.Rng, usual_limit: Int) -> u32 {

@@ -86,7 +86,11 @@ typedef struct {
   // The chance, at each row, that it's lost, and that the firmware is held up while rows wait in a queue.
   double lost_row, stall;
   Shade shade;
+  // Whether DEAD_COLUMN's red level is stuck at 0, and whether the firmware copies a neighbor over it.
+  bool has_dead_pixel, patches_it;
 } Trouble;
+
+enum { DEAD_COLUMN = 1042 };
 
 static Log run_shift(const Batch *batch, Clumps clumps, Trouble trouble, uint64_t *seed) {
   ricesort_Sorter sorter = new_sorter(clumps);
@@ -97,6 +101,8 @@ static Log run_shift(const Batch *batch, Clumps clumps, Trouble trouble, uint64_
     ricesort_Pixel pixels[WIDTH];
     photograph(batch, row, seed, pixels);
     darken(trouble.shade, pixels);
+    if (trouble.has_dead_pixel) pixels[DEAD_COLUMN].red = 0;
+    if (trouble.patches_it) pixels[DEAD_COLUMN] = pixels[DEAD_COLUMN - 1];
     int64_t seen_at = CLOCK_START + (int64_t)row * ROW_TIME;
     now += PUSH_TIME;
     if (now < seen_at + READOUT_TIME) now = seen_at + READOUT_TIME;
@@ -302,6 +308,36 @@ static void dim_shift(const char *title, Shade shade, uint64_t seed) {
   free(batch.kernels);
 }
 
+// Counts the things that were called broken, and that end right beside the dead pixel.
+static int broken_beside_dead_pixel(const Log *log) {
+  int count = 0;
+  for (int i = 0; i < log->count; i++) {
+    ricesort_Verdict verdict = log->verdicts[i];
+    count += verdict.outcome.kind == ricesort_Outcome_puff && verdict.outcome.puff.reason == ricesort_Reason_broken &&
+             (verdict.grain.last_column == DEAD_COLUMN - 1 || verdict.grain.first_column == DEAD_COLUMN + 1);
+  }
+  return count;
+}
+
+// Sorts the very same rows twice, without README.md's remedy and then with it.
+static void dead_pixel_shifts(uint64_t seed) {
+  Batch batch = pour_apart(&seed, LONG_ROWS);
+  uint64_t same_seed = seed;
+  Log dead = run_shift(&batch, let_through, (Trouble){.has_dead_pixel = true}, &same_seed);
+  Log patched = run_shift(&batch, let_through, (Trouble){.has_dead_pixel = true, .patches_it = true}, &seed);
+  Score before = report("A dead pixel", &batch, &dead);
+  Score after = report("A dead pixel, with its neighbor copied over it", &batch, &patched);
+
+  expect(before.good_lost > 0 && dead.obstructed_rows == 0 && dead.dim_rows == 0, "neither report shows a dead pixel");
+  expect(dead.tally.broken > patched.tally.broken && broken_beside_dead_pixel(&dead) >= before.good_lost,
+         "its sign is more broken grains, which end beside it");
+  expect_true_verdicts(&batch, &patched);
+  expect(after.good_lost == 0 && after.bad_kept == 0, "with the remedy, just the bad grains are knocked out");
+  free(dead.verdicts);
+  free(patched.verdicts);
+  free(batch.kernels);
+}
+
 static void fault_shifts(uint64_t seed) {
   clean_glass_shift(7000, seed);
   clean_glass_shift(20000, seed);
@@ -309,6 +345,7 @@ static void fault_shifts(uint64_t seed) {
   dim_shift("The lamp at 70%", (Shade){.count = WIDTH, .percent = 70}, seed);
   dim_shift("A smear that passes 70%", (Shade){.first = 1040, .count = 5, .percent = 70}, seed);
   dim_shift("A smear that passes 50%", (Shade){.first = 1040, .count = 5, .percent = 50}, seed);
+  dead_pixel_shifts(seed);
 }
 
 int main(int argc, char **argv) {
