@@ -101,6 +101,11 @@ static void paint(const Kernel *kernel, int row, ricesort_Pixel pixels[WIDTH]) {
   int first = (int)fmax(0, (kernel->x - REACH) / PIXEL_WIDTH);
   int last = (int)fmin(WIDTH - 1, (kernel->x + REACH) / PIXEL_WIDTH);
   for (int x = first; x <= last; x++) {
+    // Most of these pixels are well off to one side of the grain.
+    double aside = ((row + 0.5) * ROW_HEIGHT - kernel->y) * kernel->cos_angle -
+                   ((x + 0.5) * PIXEL_WIDTH - kernel->x) * kernel->sin_angle;
+    if (fabs(aside) > (kernel->oval_width + PIXEL_WIDTH + ROW_HEIGHT) / 2) continue;
+
     int red = 0, green = 0, blue = 0;
     for (int sample = 0; sample < 9; sample++) {
       const ricesort_Pixel *color = color_at(kernel, (x + (sample % 3 + 0.5) / 3) * PIXEL_WIDTH,
