@@ -25,5 +25,8 @@ long_shifts=$!
 for seed in 1 2 3; do dist/mill $seed; done
 wait $long_shifts
 
+compile flecks hosts/c/flecks.c hosts/c/rice.c
+dist/flecks
+
 compile bench hosts/c/bench.c hosts/c/rice.c
 dist/bench
