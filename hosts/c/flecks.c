@@ -167,17 +167,53 @@ static bool rejects(ricesort_Sorter *sorter, const Picture *picture) {
   return after.puffs + after.misses > before.puffs + before.misses;
 }
 
-int main(int argc, char **argv) {
-  int draws = argc > 1 ? atoi(argv[1]) : 500, rejected = 0;
-  uint64_t seed = 1;
-  ricesort_Sorter sorter = new_sorter(195, 28);
+// A row of README.md's table, with a stain limit for each whiteness.
+enum { WHITENESSES = 3 };
+static const int whitenesses[WHITENESSES] = {150, 180, 195};
+typedef struct { const char *name; bool is_streak; double share; int limits[WHITENESSES]; } Room;
+
+static const Room rooms[] = {
+  {"A round fleck on 2% of a grain", false, 0.02, {28, 28, 28}},
+  {"A round fleck on 5%", false, 0.05, {62, 62, 62}},
+  {"A straight streak on 2%, of any length", true, 0.02, {28, 28, 28}},
+};
+
+// Half of the draws are of touching pairs. A limit that's a third lower has to reject some, or there would be
+// far more room than is needed, or no marks in the pictures.
+static bool is_right(Room room, int draws, uint64_t *seed) {
+  ricesort_Sorter roomy[WHITENESSES], tight[WHITENESSES];
+  int rejected[WHITENESSES] = {0}, rejected_if_tight[WHITENESSES] = {0};
+  for (int w = 0; w < WHITENESSES; w++) {
+    roomy[w] = new_sorter(whitenesses[w], room.limits[w]);
+    tight[w] = new_sorter(whitenesses[w], room.limits[w] * 2 / 3);
+  }
+
   for (int i = 0; i < draws; i++) {
     static Picture picture;
-    Scene scene = draw_scene(&seed, false, 0.02, black, 1);
-    take_picture(&scene, 3, &seed, &picture);
-    rejected += rejects(&sorter, &picture);
+    Scene scene = draw_scene(seed, room.is_streak, room.share, black, 1 + i % 2);
+    take_picture(&scene, i / 2 % 2 == 0 ? 3 : 16, seed, &picture);
+    for (int w = 0; w < WHITENESSES; w++) {
+      rejected[w] += rejects(&roomy[w], &picture);
+      rejected_if_tight[w] += rejects(&tight[w], &picture);
+    }
   }
-  ricesort_drop_Sorter(&sorter);
-  if (rejected > 0) printf("FAILED: %d of %d were rejected\n", rejected, draws);
-  return rejected > 0;
+
+  bool is_true = true;
+  for (int w = 0; w < WHITENESSES; w++) {
+    ricesort_drop_Sorter(&roomy[w]);
+    ricesort_drop_Sorter(&tight[w]);
+    if (rejected[w] == 0 && rejected_if_tight[w] > 0) continue;
+    fprintf(stderr, "FAILED: %s, at a whiteness of %d: %d of %d were rejected, and %d by a tighter limit\n",
+            room.name, whitenesses[w], rejected[w], draws, rejected_if_tight[w]);
+    is_true = false;
+  }
+  return is_true;
+}
+
+int main(int argc, char **argv) {
+  int draws = argc > 1 ? atoi(argv[1]) : 2000;
+  uint64_t seed = 1;
+  bool is_true = true;
+  for (size_t i = 0; i < sizeof rooms / sizeof *rooms; i++) is_true &= is_right(rooms[i], draws, &seed);
+  return !is_true;
 }
