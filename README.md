@@ -118,9 +118,24 @@ amounts were measured in the simulated camera, whose pixels are 100 by 125 µm.
 | Rice that falls fast | `min_length` down by as much as it's fast, so 5,000 becomes 4,750 for 5%. For slow rice, raise `max_length` and `max_width` by its share. |
 | Pointed grains | `min_length` down by about 100 µm, or 200 for very sharp tips. |
 | Blunt, straight-sided grains | `max_width` up by about 300 µm. For square ends, raise it by 400 and `max_length` by 200. |
-| Blurred flecks | `max_discolored_per_mille` up by about 8, so 28 lets through a black fleck on 2% of a grain. For 5%, add 12. |
+
+**Flecks need room too,** since the camera can't tell blur from a stain. A black mark can darken every pixel that it touches,
+and the higher the whiteness, the less of a pixel it takes. Flecks on two grains that touch can also share a pixel and darken
+it, so that the pair is rejected though each is good alone. To let these marks through, alone or touching, set
+`max_discolored_per_mille` to:
+
+| One black mark | Whiteness up to 150 | Up to 180 | Up to 195 |
+|-|-|-|-|
+| A round fleck on 2% of a grain | 30 | 35 | 40 |
+| A round fleck on 5% | 65 | 75 | 80 |
+| A straight streak on 2%, of any length | 90 | 135 | 190 |
+
+Those are for the simulated camera, and grains of at least 5,000 by 1,900 µm. Smaller grains, larger pixels or several marks
+on one grain need more. For those, pour rice that you'd accept, and stay above the highest share of `discolored_pixels` in
+its verdicts.
 
 Any room also lets through some bad grains that are just past the old limit, or lets more close pairs pass for one grain.
+The room for streaks costs the most, since a limit of 190 can let through a solid stain on about a sixth of a grain.
 
 ## The wait
 Nothing is reported until it has stayed for longer than **the wait,** which is the longer of the setup's waiting time and
@@ -252,8 +267,9 @@ don't abort before their limits is only tested.
 - That the measures tell a lone grain from a clump. That an oval within `max_length` and `max_width` is never called
   a clump is tested on ovals up to 12 times as long as they're wide, with pixels from 4 to nearly 400 µm. That touching
   grains are called one is tested on pairs of the largest size, end to end and side by side.
-- That the share of stained pixels is the share of the grain that's stained. Only flecks well clear of the limit
-  are tested. The amounts of room to leave in the limits were measured once, and no test keeps them true.
+- That the share of stained pixels is near the share of the grain that's stained. hosts/c/flecks.c tests each stain limit
+  in the table for flecks, on 2,000 drawn grains and touching pairs. The room for speed and shape was measured once, and no
+  test keeps it true.
 - That firing at clumps knocks out more discolored rice. Its table was measured once too, and the mill has no stones,
   which are only tested as drawn rows.
 - The order of one row's verdicts, which is compared with a plain flood fill, as the grains themselves are. So

@@ -26,7 +26,11 @@ for seed in 1 2 3; do dist/mill $seed; done
 wait $long_shifts
 
 compile flecks hosts/c/flecks.c hosts/c/rice.c
-dist/flecks
+dist/flecks > dist/flecks.txt
+if grep -vxFf README.md dist/flecks.txt; then
+  echo "FAILED: README.md's table of stain limits lacks those rows"
+  exit 1
+fi
 
 compile bench hosts/c/bench.c hosts/c/rice.c
 dist/bench

@@ -67,25 +67,28 @@ static bool chance(uint64_t *seed, double probability) { return uniform(seed, 0,
 
 typedef struct { Grain grains[2]; int count; } Scene;
 
-// Blur costs the most on the smallest grain, and when a streak runs along the rows or the columns, so those
-// come up often. A pair meets at one point, without lying on each other, and both marks are at that point.
+// Blur costs the most on the smallest grain, and when a streak runs along the line between two rows or two
+// columns, so a quarter of the scenes are lined up that way.
+// A pair meets at one point, without lying on each other, and both marks are at that point.
 static Scene draw_scene(uint64_t *seed, bool is_streak, double share, ricesort_Pixel color, int count) {
   Point middle = {(COLUMNS / 2 + uniform(seed, 0, 1)) * PIXEL_WIDTH, (ROWS / 2 + uniform(seed, 0, 1)) * ROW_HEIGHT};
-  double angle = chance(seed, 0.3) ? M_PI / 2 * floor(uniform(seed, 0, 2)) : uniform(seed, 0, M_PI);
+  bool is_lined_up = chance(seed, 0.25);
+  if (is_lined_up) middle = (Point){COLUMNS / 2 * PIXEL_WIDTH, ROWS / 2 * ROW_HEIGHT};
+  double angle = is_lined_up || chance(seed, 0.3) ? M_PI / 2 * floor(uniform(seed, 0, 2)) : uniform(seed, 0, M_PI);
   Shape oval = {.pose = pose_at(middle, angle), .length = MIN_LENGTH, .width = MIN_WIDTH};
   if (chance(seed, 0.3)) oval.length = uniform(seed, MIN_LENGTH, MAX_LENGTH);
   if (chance(seed, 0.3)) oval.width = uniform(seed, MIN_WIDTH, MAX_WIDTH);
 
   // The spot is on the rim for a pair, and anywhere for a lone grain.
   double around = chance(seed, 0.5) ? M_PI / 2 * floor(uniform(seed, 0, 2)) : uniform(seed, 0, 2 * M_PI);
-  double out = count == 2 ? 1 : chance(seed, 0.5) ? 0 : uniform(seed, 0, 1);
+  double out = count == 2 ? 1 : is_lined_up || chance(seed, 0.3) ? 0 : uniform(seed, 0, 1);
   Point spot = {out * oval.length / 2 * cos(around), out * oval.width / 2 * sin(around)};
   if (count == 2) oval.pose.middle = placed_by(oval.pose, (Point){-spot.x, -spot.y});
 
   // The mark's middle is inside the spot by up to a fleck's radius. A streak may run the whole length of the grain.
   double radius = sqrt(share * oval.length * oval.width) / 2;
   double inward = 1 - uniform(seed, 0.1, 1) * radius / fmax(radius, hypot(spot.x, spot.y));
-  double slant = chance(seed, 0.5) ? 0 : uniform(seed, 0, M_PI);
+  double slant = is_lined_up || chance(seed, 0.5) ? 0 : uniform(seed, 0, M_PI);
   Shape mark = {.pose = pose_at(placed_by(oval.pose, (Point){inward * spot.x, inward * spot.y}), angle + slant),
                 .length = is_streak ? uniform(seed, 1000, 2 * oval.length) : 100, .width = 100, .is_streak = is_streak};
   Grain grain = {oval, mark, color};
@@ -173,9 +176,9 @@ static const int whitenesses[WHITENESSES] = {150, 180, 195};
 typedef struct { const char *name; bool is_streak; double share; int limits[WHITENESSES]; } Room;
 
 static const Room rooms[] = {
-  {"A round fleck on 2% of a grain", false, 0.02, {28, 28, 28}},
-  {"A round fleck on 5%", false, 0.05, {62, 62, 62}},
-  {"A straight streak on 2%, of any length", true, 0.02, {28, 28, 28}},
+  {"A round fleck on 2% of a grain", false, 0.02, {30, 35, 40}},
+  {"A round fleck on 5%", false, 0.05, {65, 75, 80}},
+  {"A straight streak on 2%, of any length", true, 0.02, {90, 135, 190}},
 };
 
 // Half of the draws are of touching pairs. A limit that's a third lower has to reject some, or there would be
@@ -214,6 +217,10 @@ int main(int argc, char **argv) {
   int draws = argc > 1 ? atoi(argv[1]) : 2000;
   uint64_t seed = 1;
   bool is_true = true;
-  for (size_t i = 0; i < sizeof rooms / sizeof *rooms; i++) is_true &= is_right(rooms[i], draws, &seed);
+  for (size_t i = 0; i < sizeof rooms / sizeof *rooms; i++) {
+    Room room = rooms[i];
+    is_true &= is_right(room, draws, &seed);
+    printf("| %s | %d | %d | %d |\n", room.name, room.limits[0], room.limits[1], room.limits[2]);
+  }
   return !is_true;
 }
