@@ -16,8 +16,8 @@
    "stained clump" marks a clump, and not the good grains in it. The sorter has to trust its pixels, so the firmware
    copies a neighbor over a dead one, and too little light is reported (rule 14) and not made up for.
 3. A lone grain that's seen whole, and is too short or too stained, is rejected, and I'm told the true reason. One
-   that's short by less than about two pixels may pass. It's never let through as a clump if it's an oval within
-   `max_length` and `max_width`.
+   that's short by less than about two pixels may pass, and so may one whose pale fleck is just over the limit. It's
+   never let through as a clump if it's an oval within `max_length` and `max_width`.
 4. Every puff is timed for the grain or the clump that earned it, on jets that it passes. A clump's puff covers every
    discolored pixel in it, and never uses a jet or a moment that a puff at the whole clump wouldn't.
 5. If it's too late to fire, nothing fires, and I see that counted as a miss.
@@ -25,7 +25,8 @@
 7. Dirt that stays in view is reported once it has been watched for longer than the wait, and lost rows never
    clear that report. The wait is the longer of the waiting time and the travel time.
 8. A clump of touching grains that are each within my stain limit is never rejected, however many there are, so long
-   as none lies on another.
+   as none lies on another. The exception is blurred flecks, which can darken a shared pixel where they touch, though each
+   grain is good alone. The camera can't tell that from a stain, so I leave room for it in the stain limit.
 9. With `fire_at_clumps` on, a clump that's seen whole, and is over my stain limit as a whole, is rejected as a stained
    clump, and is never called broken. With it off, no clump is rejected, and the reaches change nothing.
 10. All of a grain or a clump is judged by one set of limits, which is the one in force when its first piece came into

@@ -134,6 +134,9 @@ Those are for the simulated camera, and grains of at least 5,000 by 1,900 µm. S
 on one grain need more. For those, pour rice that you'd accept, and stay above the highest share of `discolored_pixels` in
 its verdicts.
 
+**A pale fleck that's just over the limit can pass,** since blur shrinks it. At a whiteness of 150 and a limit of 20, one with
+a blue level of 140 usually passes on 2.5% of a grain, and is rejected on 5%.
+
 Any room also lets through some bad grains that are just past the old limit, or lets more close pairs pass for one grain.
 The room for streaks costs the most, since a limit of 190 can let through a solid stain on about a sixth of a grain.
 
@@ -221,9 +224,9 @@ grain from a clump, is only tested.
 - Any other lone grain is a reject, and its reason names just the limits that it's outside.
 - A clump is a reject exactly when its limits say to fire at clumps, it's over the stain limit, and it's neither dust
   nor cut off. Its reason is then "stained clump", which nothing else gets.
-- Good grains aren't rejected for touching, so long as their pixels add up, which they don't when one lies on another.
-  That covers a clump of any number that are each within the clump's stain limit. It also covers a pair that passes
-  for one grain, if each is within the pair's limits and no longer than the pair.
+- Good grains aren't rejected for touching, so long as their pixels add up, which they don't when one lies on another,
+  and may not when their flecks touch. That covers a clump of any number that are each within the clump's stain limit. It
+  also covers a pair that passes for one grain, if each is within the pair's limits and no longer than the pair.
 - A lone grain's puff has exactly its jets and its times. A clump's has exactly those of its stains, widened by the
   reaches and cut back to the clump.
 - A puff covers every discolored pixel of what earned it, and uses no jet or moment that a puff at all of it wouldn't.

@@ -401,6 +401,25 @@ test "any number of touching grains that are each right at the stain limit are l
   expect outcomes_of(List.filled_by(2 * each(4, 5, 1000), y => one[y % 2])) == [:unjudged(:clump)]
 }
 
+// Each tip is 30% of a pixel alone, and 60% of it when they meet.
+test "two good grains whose flecks darken a shared pixel are rejected, unless there's room left" {
+  (limit, outcome): (u16, Outcome) =
+    each((40, clump_puff(1, 1, 1590, 1610)), (48, :unjudged(:clump)))
+  var setup = coarse.firing_at_clumps(3000)
+  setup.limits.max_discolored_per_mille = limit
+  body: List<Str> = List.filled(5, "....##......")
+
+  var alone = Sorter(setup)
+  _ = alone.feed(0, [blank] + body)
+  alone.push_row(6, pixels_of("....d.......", Pixel { red: 50, green: 66, blue: 166 }), 600, 600)
+  expect alone.outcomes() == [:good]
+
+  var pair = Sorter(setup)
+  _ = pair.feed(0, [blank] + body)
+  pair.push_row(6, pixels_of("....d.......", Pixel { red: 80, green: 72, blue: 112 }), 600, 600)
+  expect pair.feed(7, body) == [] and pair.feed(12, [blank]) == [outcome]
+}
+
 test "a dark stone is fired at, and a pale one is let through" {
   expect outcomes_of(List.filled(7, "...xxxxxxx..")) == [clump_puff(1, 3, 1090, 1710)]
   expect outcomes_of(List.filled(7, "...#######..")) == [:unjudged(:clump)]

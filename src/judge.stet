@@ -134,7 +134,7 @@ pub proof fn touching_good_grains_are_safe(a: Grain, b: Grain, both: Grain, limi
 }
 
 // A clump of grains that are each within the stain limit is never rejected, however many there are.
-// Their pixels add up so long as none lies on another.
+// Their pixels add up so long as none lies on another, and their flecks don't share a pixel.
 pub proof fn clump_of_clean_grains_is_safe(grains: [Grain], clump: Grain, limits: Limits) {
   require every each in grains { is_clean_enough(each, limits) }
   require clump.least_length > limits.max_length or clump.least_width > limits.max_width

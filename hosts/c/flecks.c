@@ -11,6 +11,7 @@ enum { COLUMNS = 160, ROWS = 128, MIN_WIDTH = 1900 };
 
 static const ricesort_Pixel white = {.red = 230, .green = 225, .blue = 210};
 static const ricesort_Pixel black = {.red = 35, .green = 30, .blue = 25};
+static const ricesort_Pixel pale = {.red = 220, .green = 200, .blue = 140};
 
 typedef struct { double x, y; } Point;
 
@@ -213,6 +214,20 @@ static bool is_right(Room room, int draws, uint64_t *seed) {
   return is_true;
 }
 
+// How many of 200 lone grains pass a limit of 2% and a whiteness of 150, with a pale fleck on this share.
+static int pale_flecks_passed(double share, uint64_t *seed) {
+  ricesort_Sorter sorter = new_sorter(150, 20);
+  int passed = 0;
+  for (int i = 0; i < 200; i++) {
+    static Picture picture;
+    Scene scene = draw_scene(seed, false, share, pale, 1);
+    take_picture(&scene, 3, seed, &picture);
+    passed += !rejects(&sorter, &picture);
+  }
+  ricesort_drop_Sorter(&sorter);
+  return passed;
+}
+
 int main(int argc, char **argv) {
   int draws = argc > 1 ? atoi(argv[1]) : 2000;
   uint64_t seed = 1;
@@ -221,6 +236,12 @@ int main(int argc, char **argv) {
     Room room = rooms[i];
     is_true &= is_right(room, draws, &seed);
     printf("| %s | %d | %d | %d |\n", room.name, room.limits[0], room.limits[1], room.limits[2]);
+  }
+
+  int just_over = pale_flecks_passed(0.025, &seed), well_over = pale_flecks_passed(0.05, &seed);
+  if (just_over <= 100 || well_over > 0) {
+    fprintf(stderr, "FAILED: %d pale flecks passed just over the limit, and %d well over\n", just_over, well_over);
+    is_true = false;
   }
   return !is_true;
 }
