@@ -14,7 +14,8 @@
    saw only part of it. The exceptions are what the camera can't tell from a bad grain: two that lie on each other
    and pass for one, and one that's near a limit and falls fast, is pointed or has a blurred fleck. The reason
    "stained clump" marks a clump, and not the good grains in it. The sorter has to trust its pixels, so the firmware
-   copies a neighbor over a dead one, and too little light is reported (rule 14) and not made up for.
+   copies a neighbor over a dead one, and too little light is reported (rule 14) and not made up for. The promise about
+   length holds where a pixel's longer side is at most the grain's width squared, over its length.
 3. A lone grain that's seen whole, and is too short or too stained, is rejected, and I'm told the true reason. One
    that's short by less than about two pixels may pass, and so may one whose pale fleck is just over the limit. It's
    never let through as a clump if it's an oval within `max_length` and `max_width`.
@@ -59,6 +60,7 @@
 - Dirt keeps the limits that it came into view under, and rice that touches it is a part of it. After a lost row, each
   piece is new, and has the limits that are then in force.
 - A travel time that's too short for the rice isn't refused. Those rejects show up as misses.
+- A camera that's too coarse for the rice isn't refused, since the setup doesn't say how slim a grain can be.
 - Even a speck that would count as dust can be an obstruction.
 - The row after a gap is read like any other, so a pixel in it that isn't dim ends its column's dim time.
 - The sorter aborts when a count is full. One limit is 2.2 million km of fall with no lost row or `stop`, which is

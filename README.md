@@ -43,6 +43,10 @@ Puffs can overlap, and don't come in order of their start, so keep a jet open wh
   that touch, even at a corner, are one grain.
 - **Broken** means shorter than `min_length`, measured as calipers would, at any angle. The doubt at each tip
   goes to the grain, so a length reads about two pixels high.
+- **The camera has to be fine enough.** The promise that a grain which is long enough isn't called broken holds where a
+  pixel's longer side is at most the grain's width squared, over its length. For 7,000 by 1,600 µm, that's 365 µm, for
+  both `pixel_width` and `row_height`. Work it out for your slimmest rice, since `new` can't. With larger pixels, a
+  shorter grain can give the very same picture.
 - **Discolored** means that more than the allowed share of its pixels reflect too little blue light, as
   yellow, red, green and black rice do. It's a share of the pixels that the camera sees, with no allowance for blur.
 - **A puff** uses the jets that the grain passes, from its first row to its last plus the travel time, with a
@@ -265,8 +269,8 @@ don't abort before their limits is only tested.
 
 ## What's only tested
 - That a grain which *is* long enough measures so. The calipers are tested against exact distances, and on ovals at any
-  angle with pixels of 80 to 300 µm. It can fail with a coarse camera: with pixels of 700 or 1,000 µm, a slim oval
-  right at `min_length` is sometimes called broken. REVIEWS.md has the case.
+  angle, with pixels of 80 to 300 µm and with pixels right at the limit in "How it judges". Past that limit it can fail:
+  with pixels of 1,000 µm, an oval of 7,000 by 1,600 can measure 6,970.
 - That the measures tell a lone grain from a clump. That an oval within `max_length` and `max_width` is never called
   a clump is tested on ovals up to 12 times as long as they're wide, with pixels from 4 to nearly 400 µm. That touching
   grains are called one is tested on pairs of the largest size, end to end and side by side.

@@ -1271,3 +1271,76 @@ test "two grains end to end or side by side are a clump, by either limit alone" 
   expect outcomes_of_ovals(any_length, pair_of(oval, oval.width, oval.angle + pi / 2.0), brown)
     == [:unjudged(:clump)]
 }
+
+// ---- How coarse a camera may be ----
+
+const slim_oval = Oval {
+  x: 6000.0,
+  y: 6500.0,
+  angle: 109.0 * pi / 180.0,
+  length: 7000.0,
+  width: 1600.0,
+}
+
+const for_slim_oval = Setup {
+  ..coarse,
+  limits: Limits { ..coarse.limits, min_length: 7000, max_length: 7400 },
+}
+
+test "pixels that are past the limit can call a whole, slim grain broken" {
+  var sorter = Sorter(for_slim_oval)
+  for row in 0..=9 {
+    pixels = photograph(coarse.camera, [slim_oval], white, row, samples: 32)
+    sorter.push_row(u64(row), pixels, 100 * row, 100 * row)
+  }
+
+  expect sorter.outcomes()
+    == [:puff(Puff { first_jet: 1, last_jet: 2, start: 1390, end: 1810, reason: :broken })]
+  expect sorter.verdicts()[0].grain.length == 6970
+}
+
+// The limit is 1,600 * 1,600 / 7,000, or 365.7.
+test "pixels that are right at the limit call that grain good, at any place and angle" (seed: Int) {
+  var rng = random.new(seed)
+  camera = Camera { width: 33, pixel_width: 365, row_height: 365, backdrop }
+  (x, y) = (6000.0 + 365.0 * rng.float(), 6000.0 + 365.0 * rng.float())
+  oval = Oval { ..slim_oval, x, y, angle: rng.float() * pi }
+  expect outcomes_of_ovals(Setup { ..for_slim_oval, camera }, [oval], white, samples: 8) == [:good]
+}
+
+test "any oval that's just long enough is good, with pixels that are right at its limit" (
+  seed: Int,
+) {
+  var rng = random.new(seed)
+  length = rng.between(4000, 12_000)
+  width = length * 10 / rng.between(15, 60)
+  longer = width * width / length
+  shorter = if rng.below(2) == 0 { longer } else { rng.between(longer / 3, longer) }
+  (pixel_width, row_height) = if rng.below(2) == 0 { (longer, shorter) } else { (shorter, longer) }
+  camera = Camera {
+    width: u16((length + 7 * longer) / pixel_width),
+    pixel_width: u16(pixel_width),
+    row_height: u16(row_height),
+    backdrop: Pixel { ..backdrop, red: u8(rng.between(0, 156)) },
+  }
+
+  limits = Limits {
+    ..coarse.limits,
+    min_length: u32(length),
+    max_length: u32(length),
+    max_width: u32(width),
+    max_dust_pixels: 0,
+  }
+
+  (x, y) =
+    (length / 2 + 2 * longer + rng.below(longer), length / 2 + 2 * longer + rng.below(longer))
+  oval = Oval {
+    x: F64(x),
+    y: F64(y),
+    angle: rng.float() * pi,
+    length: F64(length),
+    width: F64(width),
+  }
+
+  expect outcomes_of_ovals(Setup { ..coarse, camera, limits }, [oval], white, samples: 8) == [:good]
+}
