@@ -1,12 +1,7 @@
 # Notes
 
 ## Open questions for the owner
-- Which limits should judge rice that's already in view when they change? The ticket doesn't say. For now it keeps
-  those that it came into view under (rule 10), since a mix of two sets can reject a grain that's within both. So a
-  clump that's in view when firing at clumps is turned off can still be fired at.
-- Can the firmware spare the memory for that? `new` takes about 9 MB for a row of 2,048 pixels. About 8 of them are so
-  that rules 2 and 3 hold for pieces that join after any number of changes to the whiteness. A limit on how many
-  whitenesses can be in view at once would save most of that, but some changes would then have to wait or be refused.
+There are none.
 
 ## Rules that must always hold
 1. A grain is judged once and as a whole, even if it first appears as pieces that join farther down.
@@ -31,7 +26,8 @@
 9. With `fire_at_clumps` on, a clump that's seen whole, and is over my stain limit as a whole, is rejected as a stained
    clump, and is never called broken. With it off, no clump is rejected, and the reaches change nothing.
 10. All of a grain or a clump is judged by one set of limits, which is the one in force when its first piece came into
-    view. Those are "my limits" in the rules above, and they also say which of its pixels are discolored.
+    view. Those are "my limits" in the rules above, and they also say which of its pixels are discolored. So a clump
+    that's in view when firing at clumps is turned off can still be fired at.
 11. A change of limits is refused exactly when a new sorter with them would be, with the same error. A refused change
     changes nothing.
 12. Setting the limits that are already in force changes no answer.
@@ -59,6 +55,7 @@
 - `stop` keeps the tally and the limits. To clear the tally, or change the camera or the jets, make a new sorter.
 - Dirt keeps the limits that it came into view under, and rice that touches it is a part of it. After a lost row, each
   piece is new, and has the limits that are then in force.
+- `new` may take about 9 MB for a row of 2,048 pixels, so that no change of limits ever has to wait or be refused.
 - A travel time that's too short for the rice isn't refused. Those rejects show up as misses.
 - A camera that's too coarse for the rice isn't refused, since the setup doesn't say how slim a grain can be.
 - Even a speck that would count as dust can be an obstruction.
