@@ -9,7 +9,7 @@ There are none.
    saw only part of it. The exceptions are what the camera can't tell from a bad grain: two that lie on each other
    and pass for one, and one that's near a limit and falls fast, is pointed or has a blurred fleck. The reason
    "stained clump" marks a clump, and not the good grains in it. The sorter has to trust its pixels, so the firmware
-   copies a neighbor over a dead one, and too little light is reported (rule 14) and not made up for. The promise about
+   copies a neighbor over a dead one, and nothing makes up for too little light (rule 14 has its report). The promise about
    length holds where a pixel's longer side is at most the grain's width squared, over its length.
 3. A lone grain that's seen whole, and is too short or too stained, is rejected, and I'm told the true reason. One
    that's short by less than about two pixels may pass, and so may one whose pale fleck is just over the limit. It's

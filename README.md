@@ -181,10 +181,10 @@ ends it. A step across lost rows adds nothing and ends nothing, `stop` forgets i
 column is reported while its dim time is more than the wait. Dark dirt is in both reports.
 
 **It misses these:**
-- **A loss of a tenth of the light or less.** That's harmless at a whiteness of 150, but at 195 it can throw out all of
-  the good rice.
+- **A loss of a tenth of the light or less.** That can still throw out all of the good rice, if its blue level is within
+  a tenth of your whiteness. The mill's white rice is safe at a whiteness of 150, and is all lost at 195.
 - **A loss of a little more, with noise.** One pixel that isn't dim starts the time again. With the mill's noise of 8
-  levels, the light has to fall to 87%. Until then, a whiteness over about 175 can lose good rice with no report.
+  levels, the light has to fall to 87%. Until then, a whiteness over about 175 can lose its good rice with no report.
 - **Dimming that keeps being interrupted,** by a lamp that flickers, or by rice that's so much brighter in blue than the
   backdrop that it isn't dim when the backdrop is. The rice that's lost during the wait has no warning either.
 - **A loss of only red or green,** or of only the light that falls on the rice, if the backdrop has its own.
