@@ -4,38 +4,28 @@
 There are none.
 
 ## Rules that must always hold
-1. A grain is judged once and as a whole, even if it first appears as pieces that join farther down.
-2. A grain within my limits is never marked as a reject, even if it touches another good one, or the camera
-   saw only part of it. The exceptions are what the camera can't tell from a bad grain: two that lie on each other
-   and pass for one, and one that's near a limit and falls fast, is pointed or has a blurred fleck. The reason
-   "stained clump" marks a clump, and not the good grains in it. The sorter has to trust its pixels, so the firmware
-   copies a neighbor over a dead one, and nothing makes up for too little light (rule 14 has its report). The promise about
-   length holds where a pixel's longer side is at most the grain's width squared, over its length.
+1. A grain is judged once and as a whole, even if it first appears as pieces that join farther down. All of a grain or a
+   clump is judged by the limits that were in force when its first piece came into view. Those are "my limits" below.
+2. A grain within my limits is never marked as a reject, even if the camera saw only part of it. Nor is a clump of grains
+   that are each within my stain limit, however many there are. The reason "stained clump" marks a clump, and not the good
+   grains in it. The only exceptions are what the camera can't tell from a bad grain:
+   - grains that lie on each other
+   - a grain near a limit that falls fast, is pointed or has a blurred fleck, and flecks that touch and darken a shared pixel
+   - a dead pixel, or too little light, since the sorter has to trust its pixels
+   - for length, a pixel whose longer side is more than the grain's width squared, over its length
 3. A lone grain that's seen whole, and is too short or too stained, is rejected, and I'm told the true reason. One
    that's short by less than about two pixels may pass, and so may one whose pale fleck is just over the limit. It's
    never let through as a clump if it's an oval within `max_length` and `max_width`.
-4. Every puff is timed for the grain or the clump that earned it, on jets that it passes. A clump's puff covers every
+4. With `fire_at_clumps` on, a clump that's seen whole, and is over my stain limit as a whole, is rejected as a stained
+   clump, and is never called broken. With it off, no clump is rejected.
+5. Every puff is timed for the grain or the clump that earned it, on jets that it passes. A clump's puff covers every
    discolored pixel in it, and never uses a jet or a moment that a puff at the whole clump wouldn't.
-5. If it's too late to fire, nothing fires, and I see that counted as a miss.
-6. A refused row disturbs no grain and fires nothing, and no row makes the sorter ask for memory.
-7. Dirt that stays in view is reported once it has been watched for longer than the wait, and lost rows never
-   clear that report. The wait is the longer of the waiting time and the travel time.
-8. A clump of touching grains that are each within my stain limit is never rejected, however many there are, so long
-   as none lies on another. The exception is blurred flecks, which can darken a shared pixel where they touch, though each
-   grain is good alone. The camera can't tell that from a stain, so I leave room for it in the stain limit.
-9. With `fire_at_clumps` on, a clump that's seen whole, and is over my stain limit as a whole, is rejected as a stained
-   clump, and is never called broken. With it off, no clump is rejected, and the reaches change nothing.
-10. All of a grain or a clump is judged by one set of limits, which is the one in force when its first piece came into
-    view. Those are "my limits" in the rules above, and they also say which of its pixels are discolored. So a clump
-    that's in view when firing at clumps is turned off can still be fired at.
-11. A change of limits is refused exactly when a new sorter with them would be, with the same error. A refused change
-    changes nothing.
-12. Setting the limits that are already in force changes no answer.
-13. A change never makes the sorter ask for memory. It gives no verdicts, and disturbs none of the latest verdicts,
-    the counts, the rows' order or the watched times.
-14. A column is reported exactly when it has been dim for longer than the wait, and lost rows never clear that report.
-15. Neither report, and no waiting time, changes a verdict or a count.
-16. A refused row or a change of limits disturbs neither report.
+6. If it's too late to fire, nothing fires, and I see that counted as a miss.
+7. Dirt that stays in view is reported once it has been watched for longer than the wait, and a column is reported exactly
+   when it has been dim for longer than that. Lost rows never clear either report.
+8. A change of limits is refused exactly when a new sorter with them would be, with the same error, and then changes nothing.
+9. A refused row or a change of limits gives no verdicts, and doesn't disturb a grain, the counts, the rows' order or either
+   report. A change also keeps the latest verdicts. No row and no change ever makes the sorter ask for memory.
 
 ## Other rules
 - A grain that's right at a limit is within it. A puff that can start at the very last moment is fired.
