@@ -1,60 +1,16 @@
 import math { pi }
 import random
 import ./src/jets { Jets, Miss, Puff }
-import ./src/judge { Reason }
 import ./src/setup { Camera }
 import ./src/verdict { Outcome }
-
-const backdrop = Pixel { red: 20, green: 60, blue: 220 }
-const white = Pixel { red: 230, green: 225, blue: 210 }
-const cream = Pixel { red: 230, green: 215, blue: 160 }
-const brown = Pixel { red: 120, green: 80, blue: 40 }
-const shade = Pixel { red: 14, green: 42, blue: 154 }  // The backdrop, in 70% of the light.
-
-// Its pixels are a whole millimeter across, so that a grain can be drawn in a few characters. A bar
-// of four pixels is long enough, and one of three is broken.
-const coarse = Setup {
-  camera: Camera { width: 12, pixel_width: 1000, row_height: 1000, backdrop },
-  limits: Limits {
-    min_length: 5500,
-    min_whiteness: 150,
-    max_discolored_per_mille: 100,
-    max_length: 6000,
-    max_width: 3000,
-    max_dust_pixels: 1,
-  },
-  jets: Jets { count: 4, travel_time: 1000, margin: 10, lead_time: 50 },
-}
-
-const blank = "............"
-
-fn pixels_of(line: Str, dim: Pixel = shade) -> List<Pixel> {
-  line.bytes.map(c => match c {
-    '#' => white
-    'c' => cream
-    'x' => brown
-    'd' => dim
-    else => backdrop
-  })
-}
-
-fn Sorter.outcomes(self) -> List<Outcome> { @verdicts().map(each => each.outcome) }
-
-// Row n is taken at the time 100 * n, and is pushed `delay` later.
-fn Sorter.feed(edit self, first_row: Int, lines: [Str], delay: Int = 0) -> List<Outcome> {
-  var outcomes = List<Outcome>()
-  for at, line in lines {
-    row = first_row + at
-    @push_row(u64(row), pixels_of(line), 100 * row, 100 * row + delay)
-    outcomes.append(@outcomes())
-  }
-
-  outcomes
+import ./test/helpers {
+  Change, backdrop, blank, brown, clump_puff, coarse, feed, firing_at_clumps, hold, latest_outcomes,
+  outcomes_of, pixels_of, puff_on, push_rows, shade, sorter_after_blank_row, white, with_whiteness,
 }
 
 test "each reject gets its own puff, and the good grain between them gets none" {
   var sorter = Sorter(coarse)
-  outcomes = sorter.feed(0, [
+  outcomes = feed(edit sorter, 0, [
     blank,
     ".#..#.......",
     ".#..#....#..",
@@ -73,18 +29,18 @@ test "each reject gets its own puff, and the good grain between them gets none" 
 
 test "two short pieces that join farther down are one good grain" {
   var sorter = Sorter(coarse)
-  expect sorter.feed(0, [blank, ".#...#......", "..###.......", blank]) == [:good]
+  expect feed(edit sorter, 0, [blank, ".#...#......", "..###.......", blank]) == [:good]
 }
 
 test "a stain on one piece times the puff from the top of the other" {
   var sorter = Sorter(coarse)
-  expect sorter.feed(0, [blank, ".....#......", ".x...#......", "..###.......", blank])
+  expect feed(edit sorter, 0, [blank, ".....#......", ".x...#......", "..###.......", blank])
     == [:puff(Puff { first_jet: 0, last_jet: 1, start: 1090, end: 1310, reason: :discolored })]
 }
 
 test "when the firmware falls behind, the taller reject is missed first" {
   var sorter = Sorter(coarse)
-  outcomes = sorter.feed(0, [blank, ".x..........", ".x..##......", blank], delay: 800)
+  outcomes = feed(edit sorter, 0, [blank, ".x..........", ".x..##......", blank], delay: 800)
   expect outcomes == [
     :miss(Miss { late_by: 60, reason: :broken_and_discolored }),
     :puff(Puff { first_jet: 1, last_jet: 1, start: 1190, end: 1210, reason: :broken }),
@@ -93,8 +49,16 @@ test "when the firmware falls behind, the taller reject is missed first" {
 
 test "the tally counts each kind of verdict, and a miss isn't counted as a puff" {
   var sorter = Sorter(coarse)
-  _ = sorter.feed(0, [blank, ".####.xxxx..", blank, ".#.##.xx..##", blank, ".#########..", blank])
-  _ = sorter.feed(7, [".##.##......", blank], delay: 900)
+  _ = feed(edit sorter, 0, [
+    blank,
+    ".####.xxxx..",
+    blank,
+    ".#.##.xx..##",
+    blank,
+    ".#########..",
+    blank,
+  ])
+  _ = feed(edit sorter, 7, [".##.##......", blank], delay: 900)
   expect sorter.tally() == Tally {
     good: 1,
     puffs: 3,
@@ -111,30 +75,16 @@ test "the tally counts each kind of verdict, and a miss isn't counted as a puff"
 test "lost rows don't turn a good grain into two broken ones" {
   lost = each(1, 2, 3, 256, 1 << 32)
   var sorter = Sorter(coarse)
-  expect sorter.feed(0, [blank, "..#.........", "..#........."]) == []
-  expect sorter.feed(3 + lost, ["..#.........", "..#.........", blank])
+  expect feed(edit sorter, 0, [blank, "..#.........", "..#........."]) == []
+  expect feed(edit sorter, 3 + lost, ["..#.........", "..#.........", blank])
     == [:unjudged(:cut_off), :unjudged(:cut_off)]
-}
-
-// What a new sorter makes of a bar of four pixels of one color, across its second row.
-fn outcomes_of_bar(setup: Setup, color: Pixel) -> List<Outcome> {
-  var sorter = Sorter(setup)
-  for row in 0..3 {
-    pixels = List.filled_by(12, x => {
-      if row == 1 and 2 <= x < 6 { color } else { setup.camera.backdrop }
-    })
-
-    sorter.push_row(u64(row), pixels, 100 * row, 100 * row)
-  }
-
-  sorter.outcomes()
 }
 
 test "a stain is judged by the operator's whiteness" {
   min_whiteness: u8 = each(1, 100, 150, 200, 220)
   setup = Setup { ..coarse, limits: Limits { ..coarse.limits, min_whiteness } }
-  expect outcomes_of_bar(setup, Pixel { ..white, blue: min_whiteness }) == [:good]
-  expect outcomes_of_bar(setup, Pixel { ..white, blue: min_whiteness - 1 })
+  expect outcomes_of(["..????......"], setup, Pixel { ..white, blue: min_whiteness }) == [:good]
+  expect outcomes_of(["..????......"], setup, Pixel { ..white, blue: min_whiteness - 1 })
     is [:puff(Puff { reason: :discolored, .. })]
 }
 
@@ -142,54 +92,60 @@ test "rice is what's less than half as blue as this camera's backdrop" {
   (blueness, half): (u8, u8) = each((64, 32), (65, 32), (200, 100), (255, 127))
   camera = Camera { ..coarse.camera, backdrop: Pixel { red: 255 - blueness, green: 0, blue: 255 } }
   setup = Setup { ..coarse, camera }
-  expect outcomes_of_bar(setup, Pixel { red: 255 - half + 1, green: 0, blue: 255 }) == [:good]
-  expect outcomes_of_bar(setup, Pixel { red: 255 - half, green: 0, blue: 255 }) == []
+  expect outcomes_of(["..????......"], setup, Pixel { red: 255 - half + 1, green: 0, blue: 255 })
+    == [:good]
+  expect outcomes_of(["..????......"], setup, Pixel { red: 255 - half, green: 0, blue: 255 }) == []
 }
 
 test "a pixel's width and a row's height aren't mixed up" {
   var sorter = Sorter(Setup { ..coarse, camera: Camera { ..coarse.camera, row_height: 500 } })
-  expect sorter.feed(0, [blank, ".#####..#...", "........#...", "........#...", "........#..."])
-    == [:good]
+  expect feed(edit sorter, 0, [
+    blank,
+    ".#####..#...",
+    "........#...",
+    "........#...",
+    "........#...",
+  ]) == [:good]
 
-  expect sorter.feed(5, ["........#...", blank]) is [:puff(Puff { reason: :broken, .. })]
+  expect feed(edit sorter, 5, ["........#...", blank]) is [:puff(Puff { reason: :broken, .. })]
 }
 
 test "dirt on the glass is reported while it's there, and the rice beside it is still sorted" {
   var sorter = Sorter(coarse)
   dirty = ".........x.."
-  expect sorter.feed(0, [blank]) == [] and sorter.obstruction() is none
-  expect sorter.feed(1, List.filled(11, dirty)) == [] and sorter.obstruction() is none
-  expect sorter.feed(12, [".##......x..", dirty]) is [:puff(_)]
+  expect feed(edit sorter, 0, [blank]) == [] and sorter.obstruction() is none
+  expect feed(edit sorter, 1, List.filled(11, dirty)) == [] and sorter.obstruction() is none
+  expect feed(edit sorter, 12, [".##......x..", dirty]) is [:puff(_)]
   expect sorter.obstruction() is some(dirt) and dirt.first_column == 9 and dirt.first_row == 1
-  expect sorter.feed(14, [blank]) == [:unjudged(:clump)] and sorter.obstruction() is none
+  expect feed(edit sorter, 14, [blank]) == [:unjudged(:clump)] and sorter.obstruction() is none
 }
 
 test "rice that falls on either side doesn't hide an obstruction" {
   var sorter = Sorter(coarse)
-  _ = sorter.feed(0, [blank] + List.filled(12, ".....x......"))
-  _ = sorter.feed(13, [each(".##..x......", ".....x..##..", ".##..x..##..")])
+  _ = feed(edit sorter, 0, [blank] + List.filled(12, ".....x......"))
+  _ = feed(edit sorter, 13, [each(".##..x......", ".....x..##..", ".##..x..##..")])
   dirt = sorter.obstruction() else panic("the dirt should be reported")
   expect dirt.first_column == 5 and dirt.first_row == 1
 
   // It has the measures that its verdict will have, if it goes now.
-  _ = sorter.feed(14, [blank])
+  _ = feed(edit sorter, 14, [blank])
   expect sorter.verdicts()[0].grain == dirt
 }
 
 test "stopping returns what's in view once, and lets the rows start again" {
   var sorter = Sorter(coarse)
-  expect sorter.feed(7, [blank, "..xx........"]) == []
+  expect feed(edit sorter, 7, [blank, "..xx........"]) == []
   sorter.stop()
-  expect sorter.outcomes() == [:unjudged(:cut_off)]
+  expect latest_outcomes(sorter) == [:unjudged(:cut_off)]
   sorter.stop()
-  expect sorter.outcomes() == []
-  expect sorter.feed(0, ["..##........", blank, "..####......", blank])
+  expect latest_outcomes(sorter) == []
+  expect feed(edit sorter, 0, ["..##........", blank, "..####......", blank])
     == [:unjudged(:cut_off), :good]
 }
 
 test "a bad row is refused, and the grain in view isn't disturbed" {
   var sorter = Sorter(coarse)
-  expect sorter.feed(0, [blank, "..##........"]) == []
+  expect feed(edit sorter, 0, [blank, "..##........"]) == []
   row = pixels_of(blank)
   expect sorter.push_row(2, row[1..], 200, 200) fails :wrong_width
   expect sorter.push_row(1, row, 200, 200) fails :out_of_order
@@ -197,14 +153,14 @@ test "a bad row is refused, and the grain in view isn't disturbed" {
   expect sorter.push_row(2, row, 200, 199) fails :bad_time
   expect sorter.push_row(2, row, -1, 200) fails :bad_time
   expect sorter.push_row(2, row, 200, Int.max_value()) fails :bad_time
-  expect sorter.feed(2, ["....##......", blank]) == [:good]
+  expect feed(edit sorter, 2, ["....##......", blank]) == [:good]
 }
 
 test "a row that's sent twice doesn't fire its puff twice" {
   var sorter = Sorter(coarse)
-  expect sorter.feed(0, [blank, "..##........", blank]) is [:puff(_)]
+  expect feed(edit sorter, 0, [blank, "..##........", blank]) is [:puff(_)]
   expect sorter.push_row(2, pixels_of(blank), 200, 200) fails :out_of_order
-  expect sorter.outcomes() == []
+  expect latest_outcomes(sorter) == []
 }
 
 test "the highest row numbers and times work" {
@@ -213,7 +169,7 @@ test "the highest row numbers and times work" {
   sorter.push_row(last_row - 2, pixels_of(blank), last_time - 2, last_time)
   sorter.push_row(last_row - 1, pixels_of("..##........"), last_time - 1, last_time)
   sorter.push_row(last_row, pixels_of(blank), last_time, last_time)
-  expect sorter.outcomes() is [:puff(puff)] and puff.start == last_time + 989
+  expect latest_outcomes(sorter) is [:puff(puff)] and puff.start == last_time + 989
 }
 
 test "a setup that can't work is refused" {
@@ -294,24 +250,6 @@ test "whatever the firmware does, each pixel of an accepted row ends up in one v
 
 // ---- Stained clumps ----
 
-fn Setup.firing_at_clumps(self, side_reach: u32 = 0, time_reach: u32 = 0) -> Setup {
-  Setup {
-    ..self,
-    limits: Limits { ..@limits, fire_at_clumps: true },
-    jets: Jets { ..@jets, side_reach, time_reach },
-  }
-}
-
-// What a new sorter makes of these rows, from row 1 on, with a blank one on either side.
-fn outcomes_of(lines: [Str], setup: Setup = coarse.firing_at_clumps()) -> List<Outcome> {
-  var sorter = Sorter(setup)
-  sorter.feed(0, [blank] + lines + [blank])
-}
-
-fn clump_puff(first_jet: u16, last_jet: u16, start: Int, end: Int) -> Outcome {
-  :puff(Puff { first_jet, last_jet, start, end, reason: :stained_clump })
-}
-
 fn wide_clump() -> List<Str> { List.filled(2, ".#######xx#.") }
 
 fn tall_clump() -> List<Str> {
@@ -319,56 +257,56 @@ fn tall_clump() -> List<Str> {
 }
 
 test "a stained clump gets one puff at its stain, and a verdict about all of it" {
-  var sorter = Sorter(coarse.firing_at_clumps())
-  expect sorter.feed(0, [blank] + wide_clump()) == []
-  expect sorter.feed(3, [blank]) == [clump_puff(2, 3, 1090, 1210)]
+  var sorter = Sorter(firing_at_clumps())
+  expect feed(edit sorter, 0, [blank] + wide_clump()) == []
+  expect feed(edit sorter, 3, [blank]) == [clump_puff(2, 3, 1090, 1210)]
   expect sorter.verdicts()[0].grain is Grain { first_column: 1, last_column: 10, pixels: 20, .. }
   expect sorter.tally() == Tally { puffs: 1, stained_clumps: 1 }
 }
 
 test "with firing at clumps off, a stained clump is let through, whatever the reaches are" {
   reach: u32 = each(0, 3000, u32.max_value())
-  var sorter = Sorter(Setup { ..coarse.firing_at_clumps(reach, reach), limits: coarse.limits })
-  expect sorter.feed(0, [blank] + wide_clump() + [blank]) == [:unjudged(:clump)]
+  var sorter = Sorter(Setup { ..firing_at_clumps(reach, reach), limits: coarse.limits })
+  expect feed(edit sorter, 0, [blank] + wide_clump() + [blank]) == [:unjudged(:clump)]
   expect sorter.tally() == Tally { clumps: 1 }
 }
 
 test "a clump that's right at the stain limit is let through" {
-  var sorter = Sorter(coarse.firing_at_clumps())
-  expect sorter.feed(0, [blank, ".#######x##.", ".#######x##.", blank]) == [:unjudged(:clump)]
+  var sorter = Sorter(firing_at_clumps())
+  expect feed(edit sorter, 0, [blank, ".#######x##.", ".#######x##.", blank]) == [:unjudged(:clump)]
   expect sorter.tally() == Tally { clumps: 1 }
-  expect outcomes_of([".#######x##.", ".######xx##."]) == [clump_puff(2, 2, 1090, 1210)]
+  expect outcomes_of([".#######x##.", ".######xx##."], firing_at_clumps())
+    == [clump_puff(2, 2, 1090, 1210)]
 }
 
 test "the side reach counts whole pixels, and stops at the clump's sides" {
-  expect outcomes_of(wide_clump(), coarse.firing_at_clumps(2999)) == [clump_puff(2, 3, 1090, 1210)]
-  expect outcomes_of(wide_clump(), coarse.firing_at_clumps(3000)) == [clump_puff(1, 3, 1090, 1210)]
-  expect outcomes_of(wide_clump(), coarse.firing_at_clumps(u32.max_value(), u32.max_value()))
+  expect outcomes_of(wide_clump(), firing_at_clumps(2999)) == [clump_puff(2, 3, 1090, 1210)]
+  expect outcomes_of(wide_clump(), firing_at_clumps(3000)) == [clump_puff(1, 3, 1090, 1210)]
+  expect outcomes_of(wide_clump(), firing_at_clumps(u32.max_value(), u32.max_value()))
     == [clump_puff(0, 3, 1090, 1210)]
 }
 
 test "an obstruction that leaves is fired at, though its clean front is late" {
-  var sorter = Sorter(coarse.firing_at_clumps())
-  expect sorter.feed(0, [blank] + tall_clump()) == [] and sorter.obstruction() is not none
-  expect sorter.feed(13, [blank]) == [clump_puff(1, 1, 1790, 1910)]
-  expect outcomes_of(tall_clump(), coarse.firing_at_clumps(50_000, 250))
-    == [clump_puff(1, 1, 1540, 2160)]
+  var sorter = Sorter(firing_at_clumps())
+  expect feed(edit sorter, 0, [blank] + tall_clump()) == [] and sorter.obstruction() is not none
+  expect feed(edit sorter, 13, [blank]) == [clump_puff(1, 1, 1790, 1910)]
+  expect outcomes_of(tall_clump(), firing_at_clumps(50_000, 250)) == [clump_puff(1, 1, 1540, 2160)]
 }
 
 test "a time reach that would start the puff too late makes it a miss" {
-  expect outcomes_of(tall_clump(), coarse.firing_at_clumps(time_reach: 440))
+  expect outcomes_of(tall_clump(), firing_at_clumps(time_reach: 440))
     == [clump_puff(1, 1, 1350, 2210)]
 
-  var sorter = Sorter(coarse.firing_at_clumps(time_reach: 441))
-  expect sorter.feed(0, [blank] + tall_clump() + [blank])
+  var sorter = Sorter(firing_at_clumps(time_reach: 441))
+  expect feed(edit sorter, 0, [blank] + tall_clump() + [blank])
     == [:miss(Miss { late_by: 1, reason: :stained_clump })]
 
   expect sorter.tally() == Tally { misses: 1, stained_clumps: 1 }
 }
 
 test "one puff covers the stains of pieces that join farther down" {
-  var sorter = Sorter(coarse.firing_at_clumps())
-  outcomes = sorter.feed(0, [
+  var sorter = Sorter(firing_at_clumps())
+  outcomes = feed(edit sorter, 0, [
     blank,
     ".#.......#..",
     ".x.......#..",
@@ -377,7 +315,7 @@ test "one puff covers the stains of pieces that join farther down" {
     ".#########..",
   ])
 
-  expect outcomes == [] and sorter.feed(6, [blank]) == [clump_puff(0, 3, 1190, 1410)]
+  expect outcomes == [] and feed(edit sorter, 6, [blank]) == [clump_puff(0, 3, 1190, 1410)]
 }
 
 test "stains that don't touch a clump neither reject it nor widen its puff" {
@@ -390,56 +328,59 @@ test "stains that don't touch a clump neither reject it nor widen its puff" {
     reason: :broken_and_discolored,
   })
 
-  expect outcomes_of([top, ".#........#.", ".#........#.", bottom]) == [chip, :unjudged(:clump)]
-  expect outcomes_of([top, ".x........#.", ".x........#.", bottom])
+  expect outcomes_of([top, ".#........#.", ".#........#.", bottom], firing_at_clumps())
+    == [chip, :unjudged(:clump)]
+  expect outcomes_of([top, ".x........#.", ".x........#.", bottom], firing_at_clumps())
     == [chip, clump_puff(0, 0, 1190, 1310)]
 }
 
 test "any number of touching grains that are each right at the stain limit are let through" {
   one: List<Str> = ["..##x##.....", "..#####....."]
-  expect outcomes_of(one) == [:good]
-  expect outcomes_of(List.filled_by(2 * each(4, 5, 1000), y => one[y % 2])) == [:unjudged(:clump)]
+  expect outcomes_of(one, firing_at_clumps()) == [:good]
+  expect outcomes_of(List.filled_by(2 * each(4, 5, 1000), y => one[y % 2]), firing_at_clumps())
+    == [:unjudged(:clump)]
 }
 
 // Each tip is 30% of a pixel alone, and 60% of it when they meet.
 test "two good grains whose flecks darken a shared pixel are rejected, unless there's room left" {
   (limit, outcome): (u16, Outcome) =
     each((40, clump_puff(1, 1, 1590, 1610)), (48, :unjudged(:clump)))
-  var setup = coarse.firing_at_clumps(3000)
+  var setup = firing_at_clumps(3000)
   setup.limits.max_discolored_per_mille = limit
   body: List<Str> = List.filled(5, "....##......")
 
   var alone = Sorter(setup)
-  _ = alone.feed(0, [blank] + body)
-  alone.push_row(6, pixels_of("....d.......", Pixel { red: 50, green: 66, blue: 166 }), 600, 600)
-  expect alone.outcomes() == [:good]
+  _ = feed(edit alone, 0, [blank] + body)
+  alone.push_row(6, pixels_of("....?.......", Pixel { red: 50, green: 66, blue: 166 }), 600, 600)
+  expect latest_outcomes(alone) == [:good]
 
   var pair = Sorter(setup)
-  _ = pair.feed(0, [blank] + body)
-  pair.push_row(6, pixels_of("....d.......", Pixel { red: 80, green: 72, blue: 112 }), 600, 600)
-  expect pair.feed(7, body) == [] and pair.feed(12, [blank]) == [outcome]
+  _ = feed(edit pair, 0, [blank] + body)
+  pair.push_row(6, pixels_of("....?.......", Pixel { red: 80, green: 72, blue: 112 }), 600, 600)
+  expect feed(edit pair, 7, body) == [] and feed(edit pair, 12, [blank]) == [outcome]
 }
 
 test "a dark stone is fired at, and a pale one is let through" {
-  expect outcomes_of(List.filled(7, "...xxxxxxx..")) == [clump_puff(1, 3, 1090, 1710)]
-  expect outcomes_of(List.filled(7, "...#######..")) == [:unjudged(:clump)]
+  expect outcomes_of(List.filled(7, "...xxxxxxx.."), firing_at_clumps())
+    == [clump_puff(1, 3, 1090, 1710)]
+  expect outcomes_of(List.filled(7, "...#######.."), firing_at_clumps()) == [:unjudged(:clump)]
 }
 
 test "a stone that's cut off isn't fired at" {
   is_stopped = each(true, false)
-  var sorter = Sorter(coarse.firing_at_clumps())
-  expect sorter.feed(0, [blank] + List.filled(7, "...xxxxxxx..")) == []
-  if is_stopped { sorter.stop() } else { _ = sorter.feed(9, [blank]) }
-  expect sorter.outcomes() == [:unjudged(:cut_off)]
-  expect outcomes_of(List.filled(7, ".....xxxxxxx")) == [:unjudged(:cut_off)]
+  var sorter = Sorter(firing_at_clumps())
+  expect feed(edit sorter, 0, [blank] + List.filled(7, "...xxxxxxx..")) == []
+  if is_stopped { sorter.stop() } else { _ = feed(edit sorter, 9, [blank]) }
+  expect latest_outcomes(sorter) == [:unjudged(:cut_off)]
+  expect outcomes_of(List.filled(7, ".....xxxxxxx"), firing_at_clumps()) == [:unjudged(:cut_off)]
 }
 
 test "firing at clumps leaves a lone grain's puff on all of it, and dust unjudged" {
   white_rows = List.filled(2, "....#.......")
-  expect outcomes_of(white_rows + ["....x......."] + white_rows)
+  expect outcomes_of(white_rows + ["....x......."] + white_rows, firing_at_clumps())
     == [:puff(Puff { first_jet: 1, last_jet: 1, start: 1090, end: 1510, reason: :discolored })]
 
-  expect outcomes_of(["....x......."]) == [:unjudged(:dust)]
+  expect outcomes_of(["....x......."], firing_at_clumps()) == [:unjudged(:dust)]
 }
 
 // ---- Obstructions, when rows are lost ----
@@ -448,15 +389,9 @@ fn row_with(columns: [Int], width: Size = 12) -> List<Pixel> {
   List.filled_by(width, x => if columns.has(x) { brown } else { backdrop })
 }
 
-// Pushes the rows `first..=last`, and returns those after which an obstruction was reported.
+// Pushes dirt in these columns, and returns the rows after which an obstruction was reported.
 fn Sorter.watch(edit self, first: Int, last: Int, columns: [Int]) -> List<Int> {
-  var reported = List<Int>()
-  for row in first..=last {
-    @push_row(u64(row), row_with(columns), 100 * row, 100 * row)
-    if @obstruction() is not none { reported.push(row) }
-  }
-
-  reported
+  hold(edit self, first, last, row_with(columns)).obstructed_after
 }
 
 fn Sorter.obstructed_rows(self) -> (u64, u64)? {
@@ -465,12 +400,6 @@ fn Sorter.obstructed_rows(self) -> (u64, u64)? {
 
 fn Sorter.obstructed_columns(self) -> (u16, u16)? {
   @obstruction().map(dirt => (dirt.first_column, dirt.last_column))
-}
-
-fn sorter_after_blank_row() -> Sorter {
-  var sorter = Sorter(coarse)
-  _ = sorter.feed(0, [blank])
-  sorter
 }
 
 test "dirt is reported, and stays so, though every 100th row is lost" {
@@ -492,7 +421,7 @@ test "dirt is reported, and stays so, though every 100th row is lost" {
 test "dirt keeps its time across lost rows, and its report is of the latest piece" {
   var sorter = sorter_after_blank_row()
   expect sorter.watch(1, 6, [5]) == []
-  expect sorter.watch(8, 8, [5]) == [] and sorter.outcomes() == [:unjudged(:cut_off)]
+  expect sorter.watch(8, 8, [5]) == [] and latest_outcomes(sorter) == [:unjudged(:cut_off)]
   expect sorter.watch(9, 14, [5]) == [14] and sorter.obstructed_rows() == (8, 14)
   expect sorter.obstruction() is some(dirt) and dirt.is_cut_off
   expect sorter.watch(16, 16, [5]) == [16] and sorter.obstructed_rows() == (16, 16)
@@ -537,9 +466,9 @@ test "things that join take the longest of their times" {
 test "an obstruction waits for the longer of the waiting time and the travel time" {
   (waiting_time, first_report): (u32, Int) = each((2000, 22), (0, 12), (500, 12))
   var sorter = Sorter(Setup { ..coarse, waiting_time })
-  _ = sorter.feed(0, [blank] + List.filled(first_report - 1, "..#..x......"))
+  _ = feed(edit sorter, 0, [blank] + List.filled(first_report - 1, "..#..x......"))
   expect sorter.obstruction() is none
-  _ = sorter.feed(first_report, ["..#..x......"])
+  _ = feed(edit sorter, first_report, ["..#..x......"])
   expect sorter.obstructed_columns() == (2, 2)
 }
 
@@ -659,46 +588,37 @@ fn dim_from(first_column: u16, last_column: u16, count: u16) -> DimColumns? {
   DimColumns { first_column, last_column, count }
 }
 
-// Pushes this line as the rows `first..=last`, and returns the report after each.
-fn Sorter.dim_reports(edit self, first: Int, last: Int, line: [Pixel]) -> List<DimColumns?> {
-  var reports = List<DimColumns?>()
-  for row in first..=last {
-    @push_row(u64(row), line, 100 * row, 100 * row)
-    reports.push(@dim_columns())
-  }
-
-  reports
-}
-
-fn Sorter.stays_quiet(edit self, first: Int, last: Int, line: [Pixel]) -> Bool {
-  @dim_reports(first, last, line).all(report => report is none)
+fn Sorter.stays_quiet(edit self, first: Int, last: Int, pixels: List<Pixel>) -> Bool {
+  hold(edit self, first, last, pixels).dim_reports.all(report => report is none)
 }
 
 test "columns are reported once they have been dim for longer than the wait, until they aren't" {
   dim = each(shade, Pixel { ..backdrop, blue: 197 })
   var sorter = sorter_after_blank_row()
-  expect sorter.stays_quiet(1, 11, pixels_of("..d..dd.....", dim))
-  expect sorter.dim_reports(12, 12, pixels_of("..d..dd.....", dim)) == [dim_from(2, 6, 3)]
+  expect sorter.stays_quiet(1, 11, pixels_of("..?..??.....", dim))
+  expect hold(edit sorter, 12, 12, pixels_of("..?..??.....", dim)).dim_reports
+    == [dim_from(2, 6, 3)]
   expect sorter.obstruction() is none
-  expect sorter.dim_reports(13, 13, pixels_of("..d.........", dim)) == [dim_from(2, 2, 1)]
+  expect hold(edit sorter, 13, 13, pixels_of("..?.........", dim)).dim_reports
+    == [dim_from(2, 2, 1)]
   expect sorter.obstruction() is none
   expect sorter.stays_quiet(14, 14, pixels_of(blank)) and sorter.tally() == Tally {}
 }
 
 test "a pixel with just nine tenths of the backdrop's blue isn't dim" {
   var sorter = sorter_after_blank_row()
-  expect sorter.stays_quiet(1, 14, pixels_of("..d..dd.....", Pixel { ..backdrop, blue: 198 }))
+  expect sorter.stays_quiet(1, 14, pixels_of("..?..??.....", Pixel { ..backdrop, blue: 198 }))
 }
 
 test "a dim time lasts through lost rows, a refused row and a change of limits, but not a stop" {
   smear = pixels_of("..d.........")
   var sorter = sorter_after_blank_row()
   expect sorter.stays_quiet(1, 6, smear)
-  expect sorter.feed(6, [blank]) fails :out_of_order
+  expect feed(edit sorter, 6, [blank]) fails :out_of_order
   sorter.set_limits(with_whiteness(161))
   expect sorter.stays_quiet(8, 13, smear)
-  expect sorter.dim_reports(14, 14, smear) == [dim_from(2, 2, 1)]
-  expect sorter.dim_reports(16, 16, smear) == [dim_from(2, 2, 1)]
+  expect hold(edit sorter, 14, 14, smear).dim_reports == [dim_from(2, 2, 1)]
+  expect hold(edit sorter, 16, 16, smear).dim_reports == [dim_from(2, 2, 1)]
   sorter.stop()
   expect sorter.dim_columns() is none and sorter.stays_quiet(17, 27, smear)
 }
@@ -708,11 +628,12 @@ test "a smear that flickers in and out of being rice is dim, though it's never a
   for row in 1..=12 {
     is_even = row % 2 == 0
     smear =
-      pixels_of("....dd......", Pixel { red: 10, green: 30, blue: if is_even { 112 } else { 108 } })
-    expect sorter.dim_reports(row, row, smear) == [if row == 12 { dim_from(4, 5, 2) } else { none }]
+      pixels_of("....??......", Pixel { red: 10, green: 30, blue: if is_even { 112 } else { 108 } })
+    expect hold(edit sorter, row, row, smear).dim_reports
+      == [if row == 12 { dim_from(4, 5, 2) } else { none }]
     expect sorter.obstruction() is none and sorter.verdicts().size == Int(is_even)
     if is_even {
-      expect sorter.outcomes()
+      expect latest_outcomes(sorter)
         == [puff_on(1, 100 * row + 890, 100 * row + 910, :broken_and_discolored)]
     }
   }
@@ -722,9 +643,9 @@ test "both reports have the same wait, and dark dirt is dim though white dirt is
   (waiting_time, first_report): (u32, Int) = each((2000, 22), (0, 12), (500, 12))
   dirty = pixels_of("..#..x..d...")
   var sorter = Sorter(Setup { ..coarse, waiting_time })
-  _ = sorter.feed(0, [blank])
+  _ = feed(edit sorter, 0, [blank])
   expect sorter.stays_quiet(1, first_report - 1, dirty) and sorter.obstruction() is none
-  expect sorter.dim_reports(first_report, first_report, dirty) == [dim_from(5, 8, 2)]
+  expect hold(edit sorter, first_report, first_report, dirty).dim_reports == [dim_from(5, 8, 2)]
   expect sorter.obstructed_columns() == (2, 2)
 }
 
@@ -736,7 +657,7 @@ test "a loss of a tenth of the light isn't reported, though a high whiteness the
   var with_rice = copy dimmed
   with_rice[4] = Pixel { red: 207, green: 202, blue: 189 }
   expect sorter.stays_quiet(0, 20, dimmed) and sorter.stays_quiet(21, 24, with_rice)
-  expect sorter.stays_quiet(25, 25, dimmed) and sorter.outcomes() == [outcome]
+  expect sorter.stays_quiet(25, 25, dimmed) and latest_outcomes(sorter) == [outcome]
 }
 
 // A row that was accepted.
@@ -830,7 +751,7 @@ test "a pixel whose red is dead cuts a good grain in two, until a neighbor is co
   if is_patched { pixels[5] = pixels[4] }
   sorter.push_row(1, pixels, 100, 100)
   halves: List<Outcome> = [puff_on(1, 1090, 1110, :broken), puff_on(2, 1090, 1110, :broken)]
-  expect sorter.feed(2, [blank]) == if is_patched { [:good] } else { halves }
+  expect feed(edit sorter, 2, [blank]) == if is_patched { [:good] } else { halves }
 }
 
 test "a dead pixel is only reported if it makes the backdrop look like rice, or dim" {
@@ -842,7 +763,7 @@ test "a dead pixel is only reported if it makes the backdrop look like rice, or 
   )
 
   var sorter = sorter_after_blank_row()
-  _ = sorter.dim_reports(1, 12, pixels_of(".....d......", dead))
+  _ = hold(edit sorter, 1, 12, pixels_of(".....?......", dead))
   expect (sorter.obstruction() is not none) == is_obstruction
   expect (sorter.dim_columns() is not none) == is_dim
 }
@@ -911,7 +832,7 @@ test "firing at clumps gives each clump the plain version's outcome, and changes
 ) {
   var rng = random.new(seed)
   plain = draw_setup(edit rng)
-  setup = plain.firing_at_clumps(draw_reach(edit rng, 4000), draw_reach(edit rng, 1000))
+  setup = firing_at_clumps(draw_reach(edit rng, 4000), draw_reach(edit rng, 1000), plain)
   var on = Sorter(setup)
   var off = Sorter(plain)
   var only_reaches = Sorter(Setup { ..plain, jets: setup.jets })
@@ -951,20 +872,14 @@ test "firing at clumps gives each clump the plain version's outcome, and changes
 
 // ---- Changing the limits ----
 
-fn puff_on(jet: u16, start: Int, end: Int, reason: Reason) -> Outcome {
-  :puff(Puff { first_jet: jet, last_jet: jet, start, end, reason })
-}
-
-fn with_whiteness(min_whiteness: u8) -> Limits { Limits { ..coarse.limits, min_whiteness } }
-
 fn cream_grain() -> List<Str> { List.filled(5, "....c.......") + [blank] }
 
 test "a new shortest length judges the next grain, and the counts carry on" {
   bar: List<Str> = List.filled(4, "....#.......") + [blank]
   var sorter = sorter_after_blank_row()
-  expect sorter.feed(1, bar) == [:good]
+  expect feed(edit sorter, 1, bar) == [:good]
   sorter.set_limits(Limits { ..coarse.limits, min_length: 6000 })
-  expect sorter.feed(6, bar) == [puff_on(1, 1590, 1910, :broken)]
+  expect feed(edit sorter, 6, bar) == [puff_on(1, 1590, 1910, :broken)]
   expect sorter.tally() == Tally { good: 1, puffs: 1, broken: 1 }
 }
 
@@ -972,16 +887,16 @@ test "a new whiteness judges the next grain" {
   (whiteness, outcome): (u8, Outcome) =
     each((161, puff_on(1, 1690, 2110, :discolored)), (160, :good))
   var sorter = sorter_after_blank_row()
-  expect sorter.feed(1, cream_grain()) == [:good]
+  expect feed(edit sorter, 1, cream_grain()) == [:good]
   sorter.set_limits(with_whiteness(whiteness))
-  expect sorter.feed(7, cream_grain()) == [outcome]
+  expect feed(edit sorter, 7, cream_grain()) == [outcome]
 }
 
 test "firing at clumps can be turned on, with the reaches that were set up" {
   var sorter = Sorter(Setup { ..coarse, jets: Jets { ..coarse.jets, side_reach: 3000 } })
-  expect sorter.feed(0, [blank] + wide_clump() + [blank]) == [:unjudged(:clump)]
+  expect feed(edit sorter, 0, [blank] + wide_clump() + [blank]) == [:unjudged(:clump)]
   sorter.set_limits(Limits { ..coarse.limits, fire_at_clumps: true })
-  expect sorter.feed(4, wide_clump() + [blank]) == [clump_puff(1, 3, 1390, 1510)]
+  expect feed(edit sorter, 4, wide_clump() + [blank]) == [clump_puff(1, 3, 1390, 1510)]
   expect sorter.tally() == Tally { clumps: 1, puffs: 1, stained_clumps: 1 }
 }
 
@@ -992,7 +907,7 @@ test "a refused change changes nothing, not even the limits in it that were soun
   expect sorter.set_limits(with_whiteness(221)) fails :backdrop_too_dark
   expect sorter.set_limits(too_lax) fails :per_mille_over_1000
   expect sorter.set_limits(too_long) fails :min_length_over_max
-  expect sorter.feed(1, cream_grain()) == [:good]
+  expect feed(edit sorter, 1, cream_grain()) == [:good]
 }
 
 test "the last change that was accepted counts, even through a stop" {
@@ -1003,24 +918,24 @@ test "the last change that was accepted counts, even through a stop" {
   sorter.set_limits(with_whiteness(161))
   expect sorter.set_limits(with_whiteness(221)) fails :backdrop_too_dark
   if stops_after { sorter.stop() }
-  expect sorter.feed(0, [blank] + List.filled(5, ".#..c.......")) == []
-  expect sorter.feed(6, [blank]) == [:good, puff_on(1, 1090, 1510, :discolored)]
+  expect feed(edit sorter, 0, [blank] + List.filled(5, ".#..c.......")) == []
+  expect feed(edit sorter, 6, [blank]) == [:good, puff_on(1, 1090, 1510, :discolored)]
 }
 
 test "a change leaves the latest verdicts, the counts and the order of the rows" {
   var sorter = sorter_after_blank_row()
-  expect sorter.feed(1, ["....#.......", "....#.......", blank])
+  expect feed(edit sorter, 1, ["....#.......", "....#.......", blank])
     == [puff_on(1, 1090, 1210, :broken)]
   given = copy sorter.verdicts()
   sorter.set_limits(Limits { ..coarse.limits, min_length: 0 })
   expect sorter.verdicts() == given and sorter.tally() == Tally { puffs: 1, broken: 1 }
-  expect sorter.feed(3, [blank]) fails :out_of_order
+  expect feed(edit sorter, 3, [blank]) fails :out_of_order
 }
 
 test "dirt keeps its watched time, whether the same limits are set or others" {
   var sorter = sorter_after_blank_row()
   for row in 1..=12 {
-    expect sorter.obstruction() is none and sorter.feed(row, ["..#........."]) == []
+    expect sorter.obstruction() is none and feed(edit sorter, row, ["..#........."]) == []
     if row == 6 { sorter.set_limits(with_whiteness(each(150, 220))) }
   }
 
@@ -1042,14 +957,6 @@ test "a change is refused just as a new sorter would be" (limits: Limits) {
   sorter.set_limits(limits)
 }
 
-// What a sorter makes of these rows, from row 1 on, if its limits change after the first `split`.
-fn outcomes_across(lines: [Str], split: Size, before: Limits, after: Limits) -> List<Outcome> {
-  var sorter = Sorter(Setup { ..coarse, limits: before })
-  early = sorter.feed(0, [blank] + lines[..split])
-  sorter.set_limits(after)
-  early + sorter.feed(split + 1, lines[split..] + [blank])
-}
-
 // Half of it is cream, and that half comes into view later, as a piece of its own.
 fn half_cream_fork() -> List<Str> {
   ["...#........", "...#.cc.....", "...#.c......", "...#c......."]
@@ -1061,21 +968,27 @@ fn stain_limits(min_whiteness: u8, max_discolored_per_mille: u16) -> Limits {
 
 test "a grain that's within both the old limits and the new is good, wherever the change comes" {
   (a, b) = (stain_limits(150, 0), stain_limits(161, 500))
-  (before, after) = each((a, b), (b, a))
-  expect outcomes_across(half_cream_fork(), each(0..=4), before, after) == [:good]
+  (first, second) = each((a, b), (b, a))
+  change = Change { after: each(0..=4), limits: second }
+  expect outcomes_of(half_cream_fork(), Setup { ..coarse, limits: first }, change: change)
+    == [:good]
 }
 
 test "a grain that's outside both the old limits and the new is rejected, wherever it comes" {
   (a, b) = (stain_limits(150, 0), stain_limits(161, 500))
-  (before, after) = each((a, b), (b, a))
-  expect outcomes_across(half_cream_fork() + ["...x........"], each(0..=5), before, after)
+  (first, second) = each((a, b), (b, a))
+  (lines, change) =
+    (half_cream_fork() + ["...x........"], Change { after: each(0..=5), limits: second })
+  expect outcomes_of(lines, Setup { ..coarse, limits: first }, change: change)
     == [:puff(Puff { first_jet: 1, last_jet: 2, start: 1090, end: 1510, reason: :discolored })]
 }
 
 test "a clump is fired at if that was on when it came into view" {
-  (off, on) = (coarse.limits, coarse.firing_at_clumps().limits)
-  expect outcomes_across(wide_clump(), 1, off, on) == [:unjudged(:clump)]
-  expect outcomes_across(wide_clump(), 1, on, off) == [clump_puff(2, 3, 1090, 1210)]
+  (off, on) = (coarse, firing_at_clumps())
+  expect outcomes_of(wide_clump(), off, change: Change { after: 1, limits: on.limits })
+    == [:unjudged(:clump)]
+  expect outcomes_of(wide_clump(), on, change: Change { after: 1, limits: off.limits })
+    == [clump_puff(2, 3, 1090, 1210)]
 }
 
 // There are few whitenesses, so that sets often share one, and one often comes back.
@@ -1199,7 +1112,7 @@ fn outcomes_of_ovals(setup: Setup, ovals: [Oval], color: Pixel, samples: Int = 3
   var sorter = Sorter(setup), outcomes = List<Outcome>()
   for row in 0..Int(camera.width) * camera.pixel_width / camera.row_height {
     sorter.push_row(u64(row), photograph(camera, ovals, color, row, samples), 50 * row, 50 * row)
-    outcomes.append(sorter.outcomes())
+    outcomes.append(latest_outcomes(sorter))
   }
 
   outcomes
@@ -1289,12 +1202,9 @@ const for_slim_oval = Setup {
 
 test "pixels that are past the limit can call a whole, slim grain broken" {
   var sorter = Sorter(for_slim_oval)
-  for row in 0..=9 {
-    pixels = photograph(coarse.camera, [slim_oval], white, row, samples: 32)
-    sorter.push_row(u64(row), pixels, 100 * row, 100 * row)
-  }
-
-  expect sorter.outcomes()
+  rows = List.filled_by(10, row => photograph(coarse.camera, [slim_oval], white, row, samples: 32))
+  _ = push_rows(edit sorter, 0, rows)
+  expect latest_outcomes(sorter)
     == [:puff(Puff { first_jet: 1, last_jet: 2, start: 1390, end: 1810, reason: :broken })]
   expect sorter.verdicts()[0].grain.length == 6970
 }
