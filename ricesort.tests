@@ -3,10 +3,10 @@ import random
 import ./src/jets { Jets, Miss, Puff }
 import ./src/setup { Camera }
 import ./src/verdict { Outcome }
-import ./test/drawn { Thing, draw_film, draw_limits, draw_waiting_time, things_after }
+import ./test/drawn { draw_film, draw_limits, draw_waiting_time }
 import ./test/helpers {
-  Change, backdrop, blank, brown, coarse, feed, hold, latest_outcomes, outcomes_of, pixels_of,
-  puff_on, push_rows, shade, sorter_after_blank_row, white, with_whiteness,
+  Change, backdrop, blank, brown, coarse, feed, hold, latest_outcomes, obstructed_columns,
+  outcomes_of, pixels_of, puff_on, push_rows, shade, sorter_after_blank_row, white, with_whiteness,
 }
 
 test "each reject gets its own puff, and the good grain between them gets none" {
@@ -109,28 +109,6 @@ test "a pixel's width and a row's height aren't mixed up" {
   ]) == [:good]
 
   expect feed(edit sorter, 5, ["........#...", blank]) is [:puff(Puff { reason: :broken, .. })]
-}
-
-test "dirt on the glass is reported while it's there, and the rice beside it is still sorted" {
-  var sorter = Sorter(coarse)
-  dirty = ".........x.."
-  expect feed(edit sorter, 0, [blank]) == [] and sorter.obstruction() is none
-  expect feed(edit sorter, 1, List.filled(11, dirty)) == [] and sorter.obstruction() is none
-  expect feed(edit sorter, 12, [".##......x..", dirty]) is [:puff(_)]
-  expect sorter.obstruction() is some(dirt) and dirt.first_column == 9 and dirt.first_row == 1
-  expect feed(edit sorter, 14, [blank]) == [:unjudged(:clump)] and sorter.obstruction() is none
-}
-
-test "rice that falls on either side doesn't hide an obstruction" {
-  var sorter = Sorter(coarse)
-  _ = feed(edit sorter, 0, [blank] + List.filled(12, ".....x......"))
-  _ = feed(edit sorter, 13, [each(".##..x......", ".....x..##..", ".##..x..##..")])
-  dirt = sorter.obstruction() else panic("the dirt should be reported")
-  expect dirt.first_column == 5 and dirt.first_row == 1
-
-  // It has the measures that its verdict will have, if it goes now.
-  _ = feed(edit sorter, 14, [blank])
-  expect sorter.verdicts()[0].grain == dirt
 }
 
 test "stopping returns what's in view once, and lets the rows start again" {
@@ -249,146 +227,6 @@ test "whatever the firmware does, each pixel of an accepted row ends up in one v
   expect sorter.tally().misses == given.count(each => each.outcome is :miss(_))
 }
 
-// ---- Obstructions, when rows are lost ----
-
-fn row_with(columns: [Int], width: Size = 12) -> List<Pixel> {
-  List.filled_by(width, x => if columns.has(x) { brown } else { backdrop })
-}
-
-// Pushes dirt in these columns, and returns the rows after which an obstruction was reported.
-fn Sorter.watch(edit self, first: Int, last: Int, columns: [Int]) -> List<Int> {
-  hold(edit self, first, last, row_with(columns)).obstructed_after
-}
-
-fn Sorter.obstructed_rows(self) -> (u64, u64)? {
-  @obstruction().map(dirt => (dirt.first_row, dirt.last_row))
-}
-
-fn Sorter.obstructed_columns(self) -> (u16, u16)? {
-  @obstruction().map(dirt => (dirt.first_column, dirt.last_column))
-}
-
-test "dirt is reported, and stays so, though every 100th row is lost" {
-  var sorter = Sorter(Setup {
-    ..coarse,
-    camera: Camera { ..coarse.camera, width: 64 },
-    jets: Jets { ..coarse.jets, travel_time: 8000 },
-  })
-
-  dirty = row_with([30, 31, 32], width: 64)
-  sorter.push_row(0, row_with([], width: 64), 0, 0)
-  for row in 1..20_000 {
-    if row % 100 == 0 { continue }
-    sorter.push_row(u64(row), dirty, 50 * row, 50 * row)
-    expect (sorter.obstruction() is not none) == (row >= 164)
-  }
-}
-
-test "dirt keeps its time across lost rows, and its report is of the latest piece" {
-  var sorter = sorter_after_blank_row()
-  expect sorter.watch(1, 6, [5]) == []
-  expect sorter.watch(8, 8, [5]) == [] and latest_outcomes(sorter) == [:unjudged(:cut_off)]
-  expect sorter.watch(9, 14, [5]) == [14] and sorter.obstructed_rows() == (8, 14)
-  expect sorter.obstruction() is some(dirt) and dirt.is_cut_off
-  expect sorter.watch(16, 16, [5]) == [16] and sorter.obstructed_rows() == (16, 16)
-  expect sorter.watch(17, 17, []) == []
-}
-
-test "a long gap adds nothing to the watched time" {
-  var sorter = sorter_after_blank_row()
-  expect sorter.watch(1, 4, [5]) == [] and sorter.watch(1000, 1003, [5]) == []
-}
-
-test "only what touches the dirt across a gap, even at a corner, keeps its time" {
-  (columns, reported): (List<Int>, (u16, u16)?) =
-    each(([6], (6, 6)), ([4, 6], (4, 4)), ([7], none), ([3], none))
-
-  var sorter = sorter_after_blank_row()
-  expect sorter.watch(1, 12, [5]) == [12]
-  _ = sorter.watch(14, 14, columns)
-  expect sorter.obstructed_columns() == reported
-}
-
-test "stopping forgets the watched time" {
-  var sorter = sorter_after_blank_row()
-  expect sorter.watch(1, 12, [5]) == [12]
-  sorter.stop()
-  expect sorter.obstruction() is none and sorter.watch(14, 14, [5]) == []
-}
-
-test "the dirt that has been watched longest is reported, though its verdict would come second" {
-  var sorter = sorter_after_blank_row()
-  expect sorter.watch(1, 2, [8]) == [] and sorter.watch(3, 14, [2, 8]) == [12, 13, 14]
-  expect sorter.watch(16, 16, [2, 8]) == [16] and sorter.obstructed_columns() == (8, 8)
-}
-
-test "things that join take the longest of their times" {
-  var sorter = sorter_after_blank_row()
-  expect sorter.watch(1, 6, [8]) == [] and sorter.watch(8, 9, [2, 8]) == []
-  expect sorter.watch(10, 10, [2, 3, 4, 5, 6, 7, 8]) == []
-  expect sorter.watch(11, 14, [2]) == [14] and sorter.obstructed_columns() == (2, 8)
-}
-
-test "an obstruction waits for the longer of the waiting time and the travel time" {
-  (waiting_time, first_report): (u32, Int) = each((2000, 22), (0, 12), (500, 12))
-  var sorter = Sorter(Setup { ..coarse, waiting_time })
-  _ = feed(edit sorter, 0, [blank] + List.filled(first_report - 1, "..#..x......"))
-  expect sorter.obstruction() is none
-  _ = feed(edit sorter, first_report, ["..#..x......"])
-  expect sorter.obstructed_columns() == (2, 2)
-}
-
-test "dirt that stays is reported once watched for long enough, whatever is lost or falls past" (
-  seed: Int,
-) {
-  var rng = random.new(seed)
-  waiting_time = draw_waiting_time(edit rng)
-  var sorter = Sorter(Setup { ..coarse, waiting_time })
-  var number = 0, time = 0, watched = 0
-  dirt = rng.below(12)
-  sorter.push_row(0, row_with([dirt]), 0, 0)
-  for frame in draw_film(edit rng) {
-    (number, time) = (number + frame.lost + 1, time + frame.elapsed)
-    sorter.push_row(u64(number), row_with(frame.columns + [dirt]), time, time)
-    if frame.lost == 0 { watched += frame.elapsed }
-    expect (sorter.obstruction() is not none)
-      == (watched > max(waiting_time, coarse.jets.travel_time))
-  }
-}
-
-test "the obstruction is the one that a plain list of things and their times gives" (seed: Int) {
-  var rng = random.new(seed)
-  waiting_time = draw_waiting_time(edit rng)
-  var sorter = Sorter(Setup { ..coarse, waiting_time })
-  var number = 0, time = 0, things = List<Thing>()
-  for frame in draw_film(edit rng) {
-    match rng.below(30) {
-      0 => {
-        sorter.stop()
-        (time, things) = (rng.below(2 * time + 1), [])
-      }
-      1 => expect sorter.push_row(u64(number + 9), [], time + 5000, time + 5000) fails :wrong_width
-      else => {
-        (number, time) = (number + frame.lost + 1, time + frame.elapsed)
-        sorter.push_row(u64(number), row_with(frame.columns), time, time + rng.below(2000))
-        things = things_after(things, number, frame)
-      }
-    }
-
-    longest = things.map(thing => thing.watched).max() else 0
-    expect (sorter.obstruction() is not none)
-      == (longest > max(waiting_time, coarse.jets.travel_time))
-    dirt = sorter.obstruction() else continue
-    at = things.find_where(thing => thing.watched == longest) else panic("one is the longest")
-    expect dirt.pixels == things[at].pixels.size
-
-    // It's described as its verdict would be, if the view cleared now.
-    var cleared = copy sorter
-    cleared.push_row(u64(number + 1), row_with([]), time + 1, time + 1)
-    expect cleared.verdicts()[at].grain == dirt
-  }
-}
-
 // ---- Dim columns ----
 
 fn dim_from(first_column: u16, last_column: u16, count: u16) -> DimColumns? {
@@ -453,7 +291,7 @@ test "both reports have the same wait, and dark dirt is dim though white dirt is
   _ = feed(edit sorter, 0, [blank])
   expect sorter.stays_quiet(1, first_report - 1, dirty) and sorter.obstruction() is none
   expect hold(edit sorter, first_report, first_report, dirty).dim_reports == [dim_from(5, 8, 2)]
-  expect sorter.obstructed_columns() == (2, 2)
+  expect obstructed_columns(sorter) == (2, 2)
 }
 
 test "a loss of a tenth of the light isn't reported, though a high whiteness then rejects good rice" {
@@ -627,17 +465,6 @@ test "a change leaves the latest verdicts, the counts and the order of the rows"
   sorter.set_limits(Limits { ..coarse.limits, min_length: 0 })
   expect sorter.verdicts() == given and sorter.tally() == Tally { puffs: 1, broken: 1 }
   expect feed(edit sorter, 3, [blank]) fails :out_of_order
-}
-
-test "dirt keeps its watched time, whether the same limits are set or others" {
-  var sorter = sorter_after_blank_row()
-  for row in 1..=12 {
-    expect sorter.obstruction() is none and feed(edit sorter, row, ["..#........."]) == []
-    if row == 6 { sorter.set_limits(with_whiteness(each(150, 220))) }
-  }
-
-  expect sorter.obstructed_rows() == (1, 12)
-  expect sorter.obstruction() is some(Grain { discolored_pixels: 0, is_cut_off: false, .. })
 }
 
 test "a change is refused just as a new sorter would be" (limits: Limits) {

@@ -59,6 +59,20 @@ pub fn pixels_of(line: Str, chosen: Pixel? = none, behind: Pixel = backdrop) -> 
   })
 }
 
+// ---- Reading a sorter ----
+
+pub fn latest_outcomes(sorter: Sorter) -> List<Outcome> {
+  sorter.verdicts().map(each => each.outcome)
+}
+
+pub fn obstructed_rows(sorter: Sorter) -> (u64, u64)? {
+  sorter.obstruction().map(dirt => (dirt.first_row, dirt.last_row))
+}
+
+pub fn obstructed_columns(sorter: Sorter) -> (u16, u16)? {
+  sorter.obstruction().map(dirt => (dirt.first_column, dirt.last_column))
+}
+
 // ---- Pushing rows ----
 
 // What a sorter said while some rows were pushed.
@@ -68,10 +82,6 @@ pub data Answers {
   obstructed_after: List<Int> = [],
   // The dim columns after each row.
   dim_reports: List<DimColumns?> = [],
-}
-
-pub fn latest_outcomes(sorter: Sorter) -> List<Outcome> {
-  sorter.verdicts().map(each => each.outcome)
 }
 
 // Row n is taken at the time 100 * n, and is pushed `delay` later.
