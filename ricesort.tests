@@ -1,3 +1,5 @@
+// Setting up a sorter, and sorting with it. Each other topic has a file in test/.
+
 import ./src/jets { Jets, Miss, Puff }
 import ./src/setup { Camera }
 import ./src/verdict { Outcome }
@@ -5,6 +7,42 @@ import ./test/helpers {
   backdrop, blank, brown, coarse, feed, hold, latest_outcomes, outcomes_of, pixels_of, puff_on,
   sorter_after_blank_row, white,
 }
+
+// ---- Setting up ----
+
+test "a setup that can't work is refused" {
+  Setup { camera, limits, jets: row_of_jets, .. } = coarse
+  gray = Pixel { red: 200, green: 200, blue: 220 }
+  expect Sorter(Setup {
+    ..coarse,
+    camera: Camera { ..camera, row_height: 0 },
+  }) fails :camera_size_is_zero
+
+  expect Sorter(Setup {
+    ..coarse,
+    camera: Camera { ..camera, backdrop: gray },
+  }) fails :backdrop_not_blue
+
+  expect Sorter(Setup {
+    ..coarse,
+    limits: Limits { ..limits, min_whiteness: 221 },
+  }) fails :backdrop_too_dark
+
+  expect Sorter(Setup {
+    ..coarse,
+    limits: Limits { ..limits, min_length: 6001 },
+  }) fails :min_length_over_max
+
+  expect Sorter(Setup {
+    ..coarse,
+    limits: Limits { ..limits, max_discolored_per_mille: 1001 },
+  }) fails :per_mille_over_1000
+
+  expect Sorter(Setup { ..coarse, jets: Jets { ..row_of_jets, count: 0 } }) fails :no_jets
+  expect Sorter(Setup { ..coarse, jets: Jets { ..row_of_jets, margin: 0 } }) fails :margin_is_zero
+}
+
+// ---- Judging and counting ----
 
 test "each reject gets its own puff, and the good grain between them gets none" {
   var sorter = Sorter(coarse)
@@ -70,14 +108,6 @@ test "the tally counts each kind of verdict, and a miss isn't counted as a puff"
   }
 }
 
-test "lost rows don't turn a good grain into two broken ones" {
-  lost = each(1, 2, 3, 256, 1 << 32)
-  var sorter = Sorter(coarse)
-  expect feed(edit sorter, 0, [blank, "..#.........", "..#........."]) == []
-  expect feed(edit sorter, 3 + lost, ["..#.........", "..#.........", blank])
-    == [:unjudged(:cut_off), :unjudged(:cut_off)]
-}
-
 test "a stain is judged by the operator's whiteness" {
   min_whiteness: u8 = each(1, 100, 150, 200, 220)
   setup = Setup { ..coarse, limits: Limits { ..coarse.limits, min_whiteness } }
@@ -106,6 +136,16 @@ test "a pixel's width and a row's height aren't mixed up" {
   ]) == [:good]
 
   expect feed(edit sorter, 5, ["........#...", blank]) is [:puff(Puff { reason: :broken, .. })]
+}
+
+// ---- Lost rows, refused rows and stops ----
+
+test "lost rows don't turn a good grain into two broken ones" {
+  lost = each(1, 2, 3, 256, 1 << 32)
+  var sorter = Sorter(coarse)
+  expect feed(edit sorter, 0, [blank, "..#.........", "..#........."]) == []
+  expect feed(edit sorter, 3 + lost, ["..#.........", "..#.........", blank])
+    == [:unjudged(:cut_off), :unjudged(:cut_off)]
 }
 
 test "stopping returns what's in view once, and lets the rows start again" {
@@ -146,38 +186,6 @@ test "the highest row numbers and times work" {
   sorter.push_row(last_row - 1, pixels_of("..##........"), last_time - 1, last_time)
   sorter.push_row(last_row, pixels_of(blank), last_time, last_time)
   expect latest_outcomes(sorter) is [:puff(puff)] and puff.start == last_time + 989
-}
-
-test "a setup that can't work is refused" {
-  Setup { camera, limits, jets: row_of_jets, .. } = coarse
-  gray = Pixel { red: 200, green: 200, blue: 220 }
-  expect Sorter(Setup {
-    ..coarse,
-    camera: Camera { ..camera, row_height: 0 },
-  }) fails :camera_size_is_zero
-
-  expect Sorter(Setup {
-    ..coarse,
-    camera: Camera { ..camera, backdrop: gray },
-  }) fails :backdrop_not_blue
-
-  expect Sorter(Setup {
-    ..coarse,
-    limits: Limits { ..limits, min_whiteness: 221 },
-  }) fails :backdrop_too_dark
-
-  expect Sorter(Setup {
-    ..coarse,
-    limits: Limits { ..limits, min_length: 6001 },
-  }) fails :min_length_over_max
-
-  expect Sorter(Setup {
-    ..coarse,
-    limits: Limits { ..limits, max_discolored_per_mille: 1001 },
-  }) fails :per_mille_over_1000
-
-  expect Sorter(Setup { ..coarse, jets: Jets { ..row_of_jets, count: 0 } }) fails :no_jets
-  expect Sorter(Setup { ..coarse, jets: Jets { ..row_of_jets, margin: 0 } }) fails :margin_is_zero
 }
 
 // A row's pixels are the bits of a number, and its number and time are steps from the last row's.
