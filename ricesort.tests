@@ -5,7 +5,7 @@ import ./src/setup { Camera }
 import ./src/verdict { Outcome }
 import ./test/helpers {
   backdrop, blank, brown, coarse, feed, hold, latest_outcomes, outcomes_of, pixels_of, puff_on,
-  sorter_after_blank_row, white,
+  sorter_after_blank_row, white, with_whiteness,
 }
 
 // ---- Setting up ----
@@ -40,6 +40,30 @@ test "a setup that can't work is refused" {
 
   expect Sorter(Setup { ..coarse, jets: Jets { ..row_of_jets, count: 0 } }) fails :no_jets
   expect Sorter(Setup { ..coarse, jets: Jets { ..row_of_jets, margin: 0 } }) fails :margin_is_zero
+}
+
+test "a setup with several problems is refused for the first of them" {
+  var setup = Setup {
+    camera: Camera { ..coarse.camera, row_height: 0, backdrop: Pixel { ..backdrop, red: 157 } },
+    limits: Limits { ..with_whiteness(221), min_length: 6001, max_discolored_per_mille: 1001 },
+    jets: Jets { ..coarse.jets, count: 0, margin: 0 },
+  }
+
+  expect Sorter(setup) fails :camera_size_is_zero
+  setup.camera.row_height = 1000
+  expect Sorter(setup) fails :backdrop_not_blue
+  setup.camera.backdrop = backdrop
+  expect Sorter(setup) fails :backdrop_too_dark
+  setup.limits.min_whiteness = 150
+  expect Sorter(setup) fails :min_length_over_max
+  setup.limits.min_length = 5500
+  expect Sorter(setup) fails :per_mille_over_1000
+  setup.limits.max_discolored_per_mille = 100
+  expect Sorter(setup) fails :no_jets
+  setup.jets.count = 4
+  expect Sorter(setup) fails :margin_is_zero
+  setup.jets.margin = 10
+  expect Sorter(setup).tally() == Tally {}
 }
 
 // ---- Judging and counting ----
@@ -108,6 +132,19 @@ test "the tally counts each kind of verdict, and a miss isn't counted as a puff"
   }
 }
 
+test "with no travel time a reject is a miss, and a speck at the side is still dust" {
+  var sorter =
+    sorter_after_blank_row(Setup { ..coarse, jets: Jets { ..coarse.jets, travel_time: 0 } })
+  expect feed(edit sorter, 1, ["#...##......"]) == []
+  expect feed(edit sorter, 2, [blank])
+    == [:unjudged(:dust), :miss(Miss { late_by: 160, reason: :broken })]
+
+  counted = Tally { dust: 1, misses: 1, broken: 1 }
+  expect sorter.tally() == counted
+  sorter.stop()
+  expect sorter.tally() == counted
+}
+
 test "a stain is judged by the operator's whiteness" {
   min_whiteness: u8 = each(1, 100, 150, 200, 220)
   setup = Setup { ..coarse, limits: Limits { ..coarse.limits, min_whiteness } }
@@ -170,6 +207,21 @@ test "a bad row is refused, and the grain in view isn't disturbed" {
   expect sorter.push_row(2, row, -1, 200) fails :bad_time
   expect sorter.push_row(2, row, 200, Int.max_value()) fails :bad_time
   expect feed(edit sorter, 2, ["....##......", blank]) == [:good]
+}
+
+test "a row is refused for its width, then its times, then its order, and is lost if not resent" {
+  line = "....#......."
+  row = pixels_of(line)
+  var sorter = sorter_after_blank_row()
+  expect feed(edit sorter, 1, [line, line]) == []
+  expect sorter.push_row(1, row[..11], 100, 99) fails :wrong_width
+  expect sorter.push_row(1, row, 100, 99) fails :bad_time
+  expect sorter.push_row(1, row, 100, 100) fails :out_of_order
+  expect sorter.push_row(3, row, 300, 299) fails :bad_time
+  expect feed(edit sorter, 4, [line]) == [:unjudged(:cut_off)]
+  expect feed(edit sorter, 5, [line]) == []
+  expect feed(edit sorter, 6, [blank]) == [:unjudged(:cut_off)]
+  expect sorter.tally() == Tally { cut_off: 2 }
 }
 
 test "a row that's sent twice doesn't fire its puff twice" {

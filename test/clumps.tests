@@ -11,8 +11,8 @@ import /src/tally { Tally }
 import /src/verdict { Outcome }
 import ./drawn { Frame, Thing, things_after }
 import ./helpers {
-  Change, backdrop, blank, brown, clump_puff, coarse, feed, firing_at_clumps, latest_outcomes,
-  outcomes_of, pixels_of, white,
+  Change, backdrop, blank, brown, clump_puff, coarse, feed, firing_at_clumps, hold, latest_outcomes,
+  outcomes_of, pixels_of, sorter_after_blank_row, white,
 }
 
 fn wide_clump() -> List<Str> { List.filled(2, ".#######xx#.") }
@@ -56,6 +56,16 @@ test "an obstruction that leaves is fired at, though its clean front is late" {
   expect feed(edit sorter, 0, [blank] + tall_clump()) == [] and sorter.obstruction() is not none
   expect feed(edit sorter, 13, [blank]) == [clump_puff(1, 1, 1790, 1910)]
   expect outcomes_of(tall_clump(), firing_at_clumps(50_000, 250)) == [clump_puff(1, 1, 1540, 2160)]
+}
+
+test "dark dirt that leaves is a missed clump, unless it's within the dust limit" {
+  (max_dust_pixels, outcome): (u32, Outcome) =
+    each((11, :miss(Miss { late_by: 260, reason: :stained_clump })), (12, :unjudged(:dust)))
+  var setup = firing_at_clumps(3000)
+  setup.limits.max_dust_pixels = max_dust_pixels
+  var sorter = sorter_after_blank_row(setup)
+  expect hold(edit sorter, 1, 12, pixels_of("..x.........")).obstructed_after == [12]
+  expect feed(edit sorter, 13, [blank]) == [outcome]
 }
 
 test "a time reach that would start the puff too late makes it a miss" {

@@ -3,7 +3,8 @@
 import random
 import /ricesort { Sorter }
 import /src/dimness { DimColumns }
-import /src/jets { Jets }
+import /src/grain { Grain }
+import /src/jets { Jets, Miss }
 import /src/judge { Limits }
 import /src/scan { Pixel }
 import /src/setup { Camera, Setup }
@@ -11,8 +12,8 @@ import /src/tally { Tally }
 import /src/verdict { Outcome }
 import ./drawn { draw_film, draw_limits, draw_waiting_time }
 import ./helpers {
-  backdrop, blank, coarse, feed, hold, latest_outcomes, obstructed_columns, pixels_of, puff_on,
-  shade, sorter_after_blank_row, with_whiteness,
+  backdrop, blank, coarse, feed, hold, latest_outcomes, obstructed_columns, obstructed_rows,
+  pixels_of, puff_on, shade, sorter_after_blank_row, with_whiteness,
 }
 
 fn dim_from(first_column: u16, last_column: u16, count: u16) -> DimColumns? {
@@ -54,6 +55,16 @@ test "a dim time lasts through lost rows, a refused row and a change of limits, 
   expect sorter.dim_columns() is none and sorter.stays_quiet(17, 27, smear)
 }
 
+test "a pixel that isn't dim ends its column's time, even in the row after a gap" {
+  both = pixels_of("..d..d......")
+  var sorter = sorter_after_blank_row()
+  expect sorter.stays_quiet(1, 11, both)
+  expect hold(edit sorter, 12, 12, both).dim_reports == [dim_from(2, 5, 2)]
+  expect hold(edit sorter, 14, 14, pixels_of(".....d......")).dim_reports == [dim_from(5, 5, 1)]
+  expect hold(edit sorter, 15, 25, both).dim_reports == List.filled(11, dim_from(5, 5, 1))
+  expect hold(edit sorter, 26, 26, both).dim_reports == [dim_from(2, 5, 2)]
+}
+
 test "a loss of a tenth of the light isn't reported, though a high whiteness then rejects good rice" {
   (whiteness, outcome): (u8, Outcome) =
     each((150, :good), (195, puff_on(1, 3090, 3410, :discolored)))
@@ -75,6 +86,32 @@ test "both reports have the same wait, and dark dirt is dim though white dirt is
   expect sorter.stays_quiet(1, first_report - 1, dirty) and sorter.obstruction() is none
   expect hold(edit sorter, first_report, first_report, dirty).dim_reports == [dim_from(5, 8, 2)]
   expect obstructed_columns(sorter) == (2, 2)
+}
+
+test "a jump in the rows' times counts toward both reports, and cuts nothing off" {
+  dirty = pixels_of("....x.......")
+  var sorter = sorter_after_blank_row()
+  expect sorter.stays_quiet(1, 2, dirty) and sorter.obstruction() is none
+  sorter.push_row(3, dirty, 5300, 5300)
+  expect obstructed_columns(sorter) == (4, 4) and sorter.dim_columns() == dim_from(4, 4, 1)
+  sorter.push_row(4, dirty, 5400, 5400)
+  sorter.push_row(5, pixels_of(blank), 5500, 5500)
+  expect latest_outcomes(sorter) == [:miss(Miss { late_by: 4460, reason: :discolored })]
+  expect sorter.verdicts()[0].grain is Grain { pixels: 4, is_cut_off: false, .. }
+}
+
+test "neither report comes while every second row is lost, and both do once that ends" {
+  dirty = pixels_of("..xx........")
+  var sorter = sorter_after_blank_row()
+  for row in 2..=40 by 2 {
+    expect sorter.stays_quiet(row, row, dirty) and sorter.obstruction() is none
+  }
+
+  expect sorter.tally() == Tally { cut_off: 19 }
+  answers = hold(edit sorter, 41, 51, dirty)
+  expect answers.obstructed_after == [51] and obstructed_rows(sorter) == (40, 51)
+  expect answers.dim_reports.find_where(report => report is not none) == 51 - 41
+  expect sorter.dim_columns() == dim_from(2, 3, 2)
 }
 
 test "a smear that flickers in and out of being rice is dim, though it's never an obstruction" {

@@ -9,7 +9,7 @@ import /src/setup { Camera, Setup }
 import ./drawn { Thing, draw_film, draw_waiting_time, things_after }
 import ./helpers {
   backdrop, blank, brown, coarse, feed, hold, latest_outcomes, obstructed_columns, obstructed_rows,
-  sorter_after_blank_row, with_whiteness,
+  pixels_of, sorter_after_blank_row, with_whiteness,
 }
 
 fn row_with(columns: [Int], width: Size = 12) -> List<Pixel> {
@@ -117,6 +117,17 @@ test "dirt keeps its watched time, whether the same limits are set or others" {
 
   expect obstructed_rows(sorter) == (1, 12)
   expect sorter.obstruction() is some(Grain { discolored_pixels: 0, is_cut_off: false, .. })
+}
+
+test "dirt keeps the whiteness that it came into view under, until a row is lost" {
+  dirty = pixels_of("..c.........")
+  var sorter = sorter_after_blank_row()
+  _ = hold(edit sorter, 1, 6, dirty)
+  sorter.set_limits(with_whiteness(161))
+  _ = hold(edit sorter, 7, 12, dirty)
+  expect sorter.obstruction() is some(Grain { pixels: 12, discolored_pixels: 0, .. })
+  _ = hold(edit sorter, 14, 14, dirty)
+  expect sorter.obstruction() is some(Grain { pixels: 1, discolored_pixels: 1, .. })
 }
 
 // ---- On drawn rows ----
