@@ -2,9 +2,9 @@
 #include <stdio.h>
 #include <stdlib.h>
 #include <time.h>
-#include "rice.h"
+#include "firmware.h"
 
-enum { WIDEST = UINT16_MAX, RICE_ROWS = 2000, TRAVEL_TIME = 8000 };
+enum { WIDEST = UINT16_MAX, RICE_ROWS = 2000 };
 
 static const ricesort_Pixel black = {.red = 35, .green = 30, .blue = 25};
 static const ricesort_Pixel white = {.red = 230, .green = 225, .blue = 210};
@@ -15,27 +15,21 @@ static double microseconds(void) {
   return time.tv_sec * 1e6 + time.tv_nsec / 1e3;
 }
 
-static ricesort_Limits limits_with(uint8_t min_whiteness, bool fire_at_clumps) {
-  return (ricesort_Limits){.min_length = MIN_LENGTH, .min_whiteness = min_whiteness, .max_discolored_per_mille = 20,
-                           .max_length = MAX_LENGTH, .max_width = MAX_WIDTH, .max_dust_pixels = 0,
-                           .fire_at_clumps = fire_at_clumps};
+// Every speck is judged, every reach is as long as it can be, and the wait is just the travel time.
+static ricesort_Setup setup_for(int width) {
+  ricesort_Setup setup = mill_setup();
+  setup.camera.width = width;
+  setup.limits.max_dust_pixels = 0;
+  setup.jets.side_reach = setup.jets.time_reach = UINT32_MAX;
+  setup.waiting_time = 0;
+  return setup;
 }
 
-static ricesort_NothingOrBadSetup set_whiteness(ricesort_Sorter *sorter, uint8_t min_whiteness) {
-  ricesort_Limits limits = limits_with(min_whiteness, false);
-  return ricesort_Sorter_set_limits(sorter, &limits);
-}
-
-static ricesort_Sorter new_sorter(int width, bool fire_at_clumps) {
-  ricesort_Setup setup = {
-    .camera = {.width = width, .pixel_width = PIXEL_WIDTH, .row_height = ROW_HEIGHT, .backdrop = backdrop},
-    .limits = limits_with(150, fire_at_clumps),
-    .jets = {.count = 64, .travel_time = TRAVEL_TIME, .margin = 100, .lead_time = 700,
-             .side_reach = UINT32_MAX, .time_reach = UINT32_MAX},
-  };
-  ricesort_SorterOrBadSetup made = ricesort_Sorter_new(&setup);
-  if (made.kind != ricesort_SorterOrBadSetup_ok) abort();
-  return made.ok;
+// Returns true if the change was accepted.
+static bool set_whiteness(ricesort_Sorter *sorter, uint8_t min_whiteness) {
+  ricesort_Limits limits = setup_for(WIDTH).limits;
+  limits.min_whiteness = min_whiteness;
+  return ricesort_Sorter_set_limits(sorter, &limits).kind == ricesort_NothingOrBadSetup_ok;
 }
 
 static void print_time(const char *title, int width, double start, int64_t rows) {
@@ -45,13 +39,11 @@ static void print_time(const char *title, int width, double start, int64_t rows)
 // Pushes a picture this many times over, and exits unless it gave the expected number of verdicts.
 static void bench(const char *title, const ricesort_Pixel *picture, int width, int rows, int repeats,
                   int64_t verdicts_per_repeat) {
-  ricesort_Sorter sorter = new_sorter(width, false);
+  ricesort_Sorter sorter = new_sorter(setup_for(width));
   int64_t total = (int64_t)rows * repeats, verdicts = 0;
   double start = microseconds();
   for (int64_t row = 0; row < total; row++) {
-    ricesort_PixelSlice pixels = {picture + row % rows * width, width};
-    ricesort_NothingOrBadRow pushed = ricesort_Sorter_push_row(&sorter, row, pixels, row * 50, row * 50);
-    if (pushed.kind != ricesort_NothingOrBadRow_ok) abort();
+    push_on_time(&sorter, row, picture + row % rows * width, width);
     verdicts += ricesort_Sorter_verdicts(&sorter).size;
   }
   print_time(title, width, start, total);
@@ -66,13 +58,11 @@ static void bench(const char *title, const ricesort_Pixel *picture, int width, i
 // Pushes one row over and over, with every third one lost, and exits unless it's reported on time.
 static void bench_dirt(const ricesort_Pixel *dirty, int width) {
   enum { ROWS = 400 };
-  ricesort_Sorter sorter = new_sorter(width, false);
+  ricesort_Sorter sorter = new_sorter(setup_for(width));
   double start = microseconds();
   for (int seen = 0; seen < ROWS; seen++) {
-    int64_t row = seen + seen / 2, watched = (seen + 1) / 2 * 50;
-    ricesort_PixelSlice pixels = {dirty, width};
-    ricesort_NothingOrBadRow pushed = ricesort_Sorter_push_row(&sorter, row, pixels, row * 50, row * 50);
-    if (pushed.kind != ricesort_NothingOrBadRow_ok) abort();
+    int64_t row = seen + seen / 2, watched = (seen + 1) / 2 * ROW_TIME;
+    push_on_time(&sorter, row, dirty, width);
     if (ricesort_Sorter_obstruction(&sorter).is_some != (watched > TRAVEL_TIME)) {
       printf("FAILED: the obstruction after row %lld\n", (long long)row);
       exit(1);
@@ -85,16 +75,14 @@ static void bench_dirt(const ricesort_Pixel *dirty, int width) {
 // Pushes a picture over and over, and asks for the dim columns after each row. Exits unless just the last
 // `dim` of them are reported, and on time.
 static void bench_dim(const char *title, const ricesort_Pixel *picture, int width, int rows, int repeats, int dim) {
-  ricesort_Sorter sorter = new_sorter(width, false);
+  ricesort_Sorter sorter = new_sorter(setup_for(width));
   int64_t total = (int64_t)rows * repeats;
   double start = microseconds();
   for (int64_t row = 0; row < total; row++) {
-    ricesort_PixelSlice pixels = {picture + row % rows * width, width};
-    ricesort_NothingOrBadRow pushed = ricesort_Sorter_push_row(&sorter, row, pixels, row * 50, row * 50);
-    if (pushed.kind != ricesort_NothingOrBadRow_ok) abort();
+    push_on_time(&sorter, row, picture + row % rows * width, width);
 
     ricesort_DimColumnsOrNone report = ricesort_Sorter_dim_columns(&sorter);
-    bool is_right = dim == 0 || row * 50 <= TRAVEL_TIME ? !report.is_some :
+    bool is_right = dim == 0 || row * ROW_TIME <= TRAVEL_TIME ? !report.is_some :
       report.is_some && report.value.first_column == width - dim && report.value.last_column == width - 1 &&
       report.value.count == dim;
     if (!is_right) {
@@ -122,19 +110,19 @@ static void bench_clumps(int width, int repeats) {
   for (int x = 0; x < width; x++) clump[x] = blank[x] = backdrop;
   for (int x = 1; x < width - 1; x++) clump[x] = abs(x - width / 2) < width / 64 ? black : white;
 
-  ricesort_Sorter sorter = new_sorter(width, true);
+  ricesort_Setup setup = setup_for(width);
+  setup.limits.fire_at_clumps = true;
+  ricesort_Sorter sorter = new_sorter(setup);
   double start = microseconds();
   for (int64_t row = 0; row <= ROWS * repeats; row++) {
-    ricesort_PixelSlice pixels = {row % ROWS == 0 ? blank : clump, width};
-    ricesort_NothingOrBadRow pushed = ricesort_Sorter_push_row(&sorter, row, pixels, row * 50, row * 50);
-    if (pushed.kind != ricesort_NothingOrBadRow_ok) abort();
+    push_on_time(&sorter, row, row % ROWS == 0 ? blank : clump, width);
     if (row == 0 || row % ROWS != 0) continue;
 
     ricesort_VerdictSlice verdicts = ricesort_Sorter_verdicts(&sorter);
     if (verdicts.size != 1 || verdicts.data[0].outcome.kind != ricesort_Outcome_puff) abort();
     ricesort_Puff puff = verdicts.data[0].outcome.puff;
-    if (puff.reason != ricesort_Reason_stained_clump || puff.first_jet != 0 || puff.last_jet != 63 ||
-        puff.start != (row - 2) * 50 + TRAVEL_TIME - 100 || puff.end != (row - 1) * 50 + TRAVEL_TIME + 100) {
+    if (puff.reason != ricesort_Reason_stained_clump || puff.first_jet != 0 || puff.last_jet != JETS - 1 ||
+        puff.start != (row - 2) * ROW_TIME + TRAVEL_TIME - MARGIN || puff.end != (row - 1) * ROW_TIME + TRAVEL_TIME + MARGIN) {
       printf("FAILED: the puff after row %lld\n", (long long)row);
       exit(1);
     }
@@ -146,14 +134,12 @@ static void bench_clumps(int width, int repeats) {
 // Pushes ordinary rice with another whiteness for each row, and exits unless each grain has a verdict.
 static void bench_nudges(const ricesort_Pixel *rice, int64_t grains) {
   enum { REPEATS = 20 };
-  ricesort_Sorter sorter = new_sorter(WIDTH, false);
+  ricesort_Sorter sorter = new_sorter(setup_for(WIDTH));
   int64_t verdicts = 0;
   double start = microseconds();
   for (int64_t row = 0; row < RICE_ROWS * REPEATS; row++) {
-    if (set_whiteness(&sorter, 148 + row % 5).kind != ricesort_NothingOrBadSetup_ok) abort();
-    ricesort_PixelSlice pixels = {rice + row % RICE_ROWS * WIDTH, WIDTH};
-    ricesort_NothingOrBadRow pushed = ricesort_Sorter_push_row(&sorter, row, pixels, row * 50, row * 50);
-    if (pushed.kind != ricesort_NothingOrBadRow_ok) abort();
+    expect(set_whiteness(&sorter, 148 + row % 5), "each change is accepted");
+    push_on_time(&sorter, row, rice + row % RICE_ROWS * WIDTH, WIDTH);
     verdicts += ricesort_Sorter_verdicts(&sorter).size;
   }
   print_time("Rice, and a change at every row", WIDTH, start, RICE_ROWS * REPEATS);
@@ -171,11 +157,10 @@ static void bench_whitenesses(int width) {
   enum { FULL_ROWS = 10 };
   static ricesort_Pixel comb[WIDEST];
   int64_t full = backdrop.blue + 1, joined = full + FULL_ROWS;
-  ricesort_Sorter sorter = new_sorter(width, false);
+  ricesort_Sorter sorter = new_sorter(setup_for(width));
   double start = 0;
   for (int64_t row = 0; row <= joined + 1; row++) {
-    ricesort_NothingOrBadSetup changed = set_whiteness(&sorter, row);
-    if ((changed.kind == ricesort_NothingOrBadSetup_ok) != (row < full)) abort();
+    expect(set_whiteness(&sorter, row) == (row < full), "a whiteness is accepted up to the backdrop's blue");
     for (int x = 0; x < width; x++) {
       bool is_tooth = x % 2 == 0 && (row >= full || x / 2 <= row);
       comb[x] = row == joined || (row < joined && is_tooth) ? black : backdrop;
@@ -183,9 +168,7 @@ static void bench_whitenesses(int width) {
 
     if (row == full) start = microseconds();
     if (row == joined) print_time("A comb, under every whiteness", width, start, FULL_ROWS);
-    ricesort_PixelSlice pixels = {comb, width};
-    ricesort_NothingOrBadRow pushed = ricesort_Sorter_push_row(&sorter, row, pixels, row * 50, row * 50);
-    if (pushed.kind != ricesort_NothingOrBadRow_ok) abort();
+    push_on_time(&sorter, row, comb, width);
   }
 
   ricesort_VerdictSlice verdicts = ricesort_Sorter_verdicts(&sorter);

@@ -4,7 +4,7 @@
 #include <math.h>
 #include <stdio.h>
 #include <stdlib.h>
-#include "rice.h"
+#include "firmware.h"
 
 // The view has room for two of the longest grains, around its middle.
 enum { COLUMNS = 160, ROWS = 128, MIN_WIDTH = 1900 };
@@ -144,25 +144,19 @@ static void take_picture(const Scene *scene, int mark_samples, uint64_t *seed, P
   }
 }
 
-static ricesort_Sorter new_sorter(int whiteness, int stain_limit) {
-  ricesort_Setup setup = {
-    .camera = {.width = COLUMNS, .pixel_width = PIXEL_WIDTH, .row_height = ROW_HEIGHT, .backdrop = backdrop},
-    .limits = {.min_length = MIN_LENGTH, .min_whiteness = whiteness, .max_discolored_per_mille = stain_limit,
-               .max_length = MAX_LENGTH, .max_width = MAX_WIDTH, .max_dust_pixels = 12, .fire_at_clumps = true},
-    .jets = {.count = 64, .travel_time = 8000, .margin = 100, .lead_time = 700},
-  };
-  ricesort_SorterOrBadSetup made = ricesort_Sorter_new(&setup);
-  if (made.kind != ricesort_SorterOrBadSetup_ok) abort();
-  return made.ok;
+static ricesort_Setup setup_for(int whiteness, int stain_limit) {
+  ricesort_Setup setup = mill_setup();
+  setup.camera.width = COLUMNS;
+  setup.limits.min_whiteness = whiteness;
+  setup.limits.max_discolored_per_mille = stain_limit;
+  setup.limits.fire_at_clumps = true;
+  return setup;
 }
 
 // Returns true if anything in the picture is rejected.
 static bool rejects(ricesort_Sorter *sorter, const Picture *picture) {
   ricesort_Tally before = ricesort_Sorter_tally(sorter);
-  for (int row = 0; row < ROWS; row++) {
-    ricesort_PixelSlice pixels = {picture->rows[row], COLUMNS};
-    if (ricesort_Sorter_push_row(sorter, row, pixels, row * 50, row * 50).kind != ricesort_NothingOrBadRow_ok) abort();
-  }
+  for (int row = 0; row < ROWS; row++) push_on_time(sorter, row, picture->rows[row], COLUMNS);
   ricesort_Sorter_stop(sorter);
 
   // What's cut off would pass with any mark.
@@ -188,8 +182,8 @@ static bool is_right(Room room, int draws, uint64_t *seed) {
   ricesort_Sorter roomy[WHITENESSES], tight[WHITENESSES];
   int rejected[WHITENESSES] = {0}, rejected_if_tight[WHITENESSES] = {0};
   for (int w = 0; w < WHITENESSES; w++) {
-    roomy[w] = new_sorter(whitenesses[w], room.limits[w]);
-    tight[w] = new_sorter(whitenesses[w], room.limits[w] * 2 / 3);
+    roomy[w] = new_sorter(setup_for(whitenesses[w], room.limits[w]));
+    tight[w] = new_sorter(setup_for(whitenesses[w], room.limits[w] * 2 / 3));
   }
 
   for (int i = 0; i < draws; i++) {
@@ -216,7 +210,7 @@ static bool is_right(Room room, int draws, uint64_t *seed) {
 
 // How many of 200 lone grains pass a limit of 2% and a whiteness of 150, with a pale fleck on this share.
 static int pale_flecks_passed(double share, uint64_t *seed) {
-  ricesort_Sorter sorter = new_sorter(150, 20);
+  ricesort_Sorter sorter = new_sorter(setup_for(150, 20));
   int passed = 0;
   for (int i = 0; i < 200; i++) {
     static Picture picture;

@@ -5,36 +5,22 @@
 #include <stdio.h>
 #include <stdlib.h>
 #include <string.h>
-#include "rice.h"
+#include "firmware.h"
 
-// Times are in microseconds. Rice falls at 2.5 m/s, and a shift lasts half a second, or a long one two.
-enum { ROW_TIME = 50, TRAVEL_TIME = 8000, VALVE_TIME = 700, READOUT_TIME = 60, ROWS = 10000 };
-enum { PUSH_TIME = 10, STALL_TIME = 12000, JETS = 64, WAITING_TIME = 100000, LONG_ROWS = 40000 };
+// Times are in microseconds. A shift lasts half a second, or a long one two.
+enum { READOUT_TIME = 60, PUSH_TIME = 10, STALL_TIME = 12000, ROWS = 10000, LONG_ROWS = 40000 };
 static const int64_t CLOCK_START = 5000000000;
 
 // What to do about stained clumps. The reaches are those that README.md says to start from.
 typedef struct { bool fire; uint32_t side_reach, time_reach; } Clumps;
 static const Clumps let_through = {0}, fire_at = {.fire = true, .side_reach = 500, .time_reach = 200};
 
-static ricesort_Sorter new_sorter(Clumps clumps) {
-  ricesort_Setup setup = {
-    .camera = {.width = WIDTH, .pixel_width = PIXEL_WIDTH, .row_height = ROW_HEIGHT, .backdrop = backdrop},
-    .limits = {.min_length = MIN_LENGTH, .min_whiteness = 150, .max_discolored_per_mille = 20,
-               .max_length = MAX_LENGTH, .max_width = MAX_WIDTH, .max_dust_pixels = 12,
-               .fire_at_clumps = clumps.fire},
-    .jets = {.count = JETS, .travel_time = TRAVEL_TIME, .margin = 100, .lead_time = VALVE_TIME,
-             .side_reach = clumps.side_reach, .time_reach = clumps.time_reach},
-    .waiting_time = WAITING_TIME,
-  };
-  ricesort_SorterOrBadSetup made = ricesort_Sorter_new(&setup);
-  if (made.kind != ricesort_SorterOrBadSetup_ok) abort();
-  return made.ok;
-}
-
-static void expect(bool is_true, const char *what) {
-  if (is_true) return;
-  printf("FAILED: %s\n", what);
-  exit(1);
+static ricesort_Setup setup_for(Clumps clumps) {
+  ricesort_Setup setup = mill_setup();
+  setup.limits.fire_at_clumps = clumps.fire;
+  setup.jets.side_reach = clumps.side_reach;
+  setup.jets.time_reach = clumps.time_reach;
+  return setup;
 }
 
 // ---- The firmware ----
@@ -93,7 +79,7 @@ typedef struct {
 enum { DEAD_COLUMN = 1042 };
 
 static Log run_shift(const Batch *batch, Clumps clumps, Trouble trouble, uint64_t *seed) {
-  ricesort_Sorter sorter = new_sorter(clumps);
+  ricesort_Sorter sorter = new_sorter(setup_for(clumps));
   Log log = {0};
   int64_t now = 0;
   for (int row = 0; row < batch->rows; row++) {
@@ -108,9 +94,7 @@ static Log run_shift(const Batch *batch, Clumps clumps, Trouble trouble, uint64_
     if (now < seen_at + READOUT_TIME) now = seen_at + READOUT_TIME;
     if (uniform(seed, 0, 1) < trouble.stall) now += STALL_TIME;
 
-    ricesort_NothingOrBadRow pushed =
-      ricesort_Sorter_push_row(&sorter, (uint64_t)row, (ricesort_PixelSlice){pixels, WIDTH}, seen_at, now);
-    expect(pushed.kind == ricesort_NothingOrBadRow_ok, "each row is accepted");
+    push_row(&sorter, row, (ricesort_PixelSlice){pixels, WIDTH}, seen_at, now);
     collect(&sorter, now, &log);
     collect_reports(&sorter, row, &log);
   }
