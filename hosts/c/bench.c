@@ -6,9 +6,6 @@
 
 enum { WIDEST = UINT16_MAX, RICE_ROWS = 2000 };
 
-static const ricesort_Pixel black = {.red = 35, .green = 30, .blue = 25};
-static const ricesort_Pixel white = {.red = 230, .green = 225, .blue = 210};
-
 static double microseconds(void) {
   struct timespec time;
   clock_gettime(CLOCK_MONOTONIC, &time);

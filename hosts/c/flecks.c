@@ -7,10 +7,8 @@
 #include "firmware.h"
 
 // The view has room for two of the longest grains, around its middle.
-enum { COLUMNS = 160, ROWS = 128, MIN_WIDTH = 1900 };
+enum { COLUMNS = 160, ROWS = 128 };
 
-static const ricesort_Pixel white = {.red = 230, .green = 225, .blue = 210};
-static const ricesort_Pixel black = {.red = 35, .green = 30, .blue = 25};
 static const ricesort_Pixel pale = {.red = 220, .green = 200, .blue = 140};
 
 typedef struct { double x, y; } Point;
@@ -64,8 +62,6 @@ static void fit_mark(Grain *grain, double share) {
   }
 }
 
-static bool chance(uint64_t *seed, double probability) { return uniform(seed, 0, 1) < probability; }
-
 typedef struct { Grain grains[2]; int count; } Scene;
 
 // Blur costs the most on the smallest grain, and when a streak runs along the line between two rows or two
@@ -117,7 +113,7 @@ static bool is_near(const Shape *shape, Point point) {
 
 typedef struct { ricesort_Pixel rows[ROWS][COLUMNS]; } Picture;
 
-// Each pixel near a grain is a blend of a grid of 3 by 3 points, with noise, as in the mill. A streak can slip
+// Each pixel near a grain is a blend of a grid of 3 by 3 points, as in the mill. A streak can slip
 // between those, so near a mark the grid has `mark_samples` to a side.
 static void take_picture(const Scene *scene, int mark_samples, uint64_t *seed, Picture *picture) {
   for (int y = 0; y < ROWS; y++) {
@@ -138,8 +134,9 @@ static void take_picture(const Scene *scene, int mark_samples, uint64_t *seed, P
                                                        (y + (i / samples + 0.5) / samples) * ROW_HEIGHT});
         red += color.red, blue += color.blue;
       }
-      picture->rows[y][x].red = red / points + floor(uniform(seed, -8, 8));
-      picture->rows[y][x].blue = blue / points + floor(uniform(seed, -8, 8));
+      picture->rows[y][x].red = red / points;
+      picture->rows[y][x].blue = blue / points;
+      add_noise(seed, &picture->rows[y][x]);
     }
   }
 }

@@ -83,7 +83,7 @@ static Log run_shift(const Batch *batch, Clumps clumps, Trouble trouble, uint64_
   Log log = {0};
   int64_t now = 0;
   for (int row = 0; row < batch->rows; row++) {
-    if (uniform(seed, 0, 1) < trouble.lost_row) continue;
+    if (chance(seed, trouble.lost_row)) continue;
     ricesort_Pixel pixels[WIDTH];
     photograph(batch, row, seed, pixels);
     darken(trouble.shade, pixels);
@@ -92,7 +92,7 @@ static Log run_shift(const Batch *batch, Clumps clumps, Trouble trouble, uint64_
     int64_t seen_at = CLOCK_START + (int64_t)row * ROW_TIME;
     now += PUSH_TIME;
     if (now < seen_at + READOUT_TIME) now = seen_at + READOUT_TIME;
-    if (uniform(seed, 0, 1) < trouble.stall) now += STALL_TIME;
+    if (chance(seed, trouble.stall)) now += STALL_TIME;
 
     push_row(&sorter, row, (ricesort_PixelSlice){pixels, WIDTH}, seen_at, now);
     collect(&sorter, now, &log);

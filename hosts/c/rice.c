@@ -5,13 +5,10 @@
 // No part of a grain is farther than this from its middle.
 enum { REACH = 3800 };
 
-static const ricesort_Pixel white = {.red = 230, .green = 225, .blue = 210};
-static const ricesort_Pixel stain_colors[] = {
-  {.red = 215, .green = 180, .blue = 90},  // Yellow
-  {.red = 150, .green = 70, .blue = 50},   // Red
-  {.red = 130, .green = 170, .blue = 80},  // Green
-  {.red = 35, .green = 30, .blue = 25},    // Black
-};
+static const ricesort_Pixel yellow_stain = {.red = 215, .green = 180, .blue = 90};
+static const ricesort_Pixel red_stain = {.red = 150, .green = 70, .blue = 50};
+static const ricesort_Pixel green_stain = {.red = 130, .green = 170, .blue = 80};
+static const ricesort_Pixel *const stain_colors[] = {&yellow_stain, &red_stain, &green_stain, &black};
 
 static uint32_t next_random(uint64_t *seed) {
   *seed = *seed * 6364136223846793005u + 1442695040888963407u;
@@ -22,14 +19,14 @@ double uniform(uint64_t *seed, double low, double high) {
   return low + (high - low) * next_random(seed) / 4294967296.0;
 }
 
-static bool chance(uint64_t *seed, double probability) { return uniform(seed, 0, 1) < probability; }
+bool chance(uint64_t *seed, double probability) { return uniform(seed, 0, 1) < probability; }
 
 // The bad grains are plainly bad. Some of the good ones are as near to the limits as they can be.
 static Kernel random_kernel(uint64_t *seed, double x, double y) {
   double angle = uniform(seed, 0, 2 * M_PI);
   Kernel kernel = {.x = x, .y = y, .cos_angle = cos(angle), .sin_angle = sin(angle)};
   kernel.length = kernel.oval_length = uniform(seed, 6200, MAX_LENGTH);
-  kernel.oval_width = uniform(seed, 1900, MAX_WIDTH);
+  kernel.oval_width = uniform(seed, MIN_WIDTH, MAX_WIDTH);
   kernel.speed_error = uniform(seed, -0.01, 0.01);
 
   kernel.is_broken = chance(seed, 0.08);
@@ -41,7 +38,7 @@ static Kernel random_kernel(uint64_t *seed, double x, double y) {
   }
 
   kernel.is_discolored = chance(seed, 0.05);
-  kernel.stain_color = stain_colors[next_random(seed) % 4];
+  kernel.stain_color = *stain_colors[next_random(seed) % 4];
   kernel.stain_at = uniform(seed, -0.2, 0.2) * kernel.length;
   if (kernel.is_discolored) {
     kernel.stain_radius = chance(seed, 0.5) ? 2 * REACH : uniform(seed, 500, 900);
@@ -128,6 +125,13 @@ static int first_from(const Batch *batch, double y) {
   return low;
 }
 
+void add_noise(uint64_t *seed, ricesort_Pixel *pixel) {
+  uint32_t noise = next_random(seed);
+  pixel->red += (noise & 15) - 8;
+  pixel->green += (noise >> 4 & 15) - 8;
+  pixel->blue += (noise >> 8 & 15) - 8;
+}
+
 void photograph(const Batch *batch, int row, uint64_t *seed, ricesort_Pixel pixels[WIDTH]) {
   for (int x = 0; x < WIDTH; x++) pixels[x] = backdrop;
 
@@ -135,11 +139,5 @@ void photograph(const Batch *batch, int row, uint64_t *seed, ricesort_Pixel pixe
   int end = first_from(batch, y + REACH);
   for (int i = first_from(batch, y - REACH); i < end; i++) paint(&batch->kernels[i], row, pixels);
 
-  // Every color is at least 8 from both ends of a byte, so this can't wrap.
-  for (int x = 0; x < WIDTH; x++) {
-    uint32_t noise = next_random(seed);
-    pixels[x].red += (noise & 15) - 8;
-    pixels[x].green += (noise >> 4 & 15) - 8;
-    pixels[x].blue += (noise >> 8 & 15) - 8;
-  }
+  for (int x = 0; x < WIDTH; x++) add_noise(seed, &pixels[x]);
 }
