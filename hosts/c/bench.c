@@ -33,23 +33,37 @@ static void print_time(const char *title, int width, double start, int64_t rows)
   printf("%-32s %5d pixels wide: %8.2f us a row\n", title, width, (microseconds() - start) / rows);
 }
 
-// Pushes a picture this many times over, and exits unless it gave the expected number of verdicts.
-static void bench(const char *title, const ricesort_Pixel *picture, int width, int rows, int repeats,
-                  int64_t verdicts_per_repeat) {
-  ricesort_Sorter sorter = new_sorter(setup_for(width));
-  int64_t total = (int64_t)rows * repeats, verdicts = 0;
+// A picture that's pushed over and over, what else is done at each row, and what has to come of it.
+typedef struct {
+  const ricesort_Pixel *picture;
+  int width, rows, repeats;
+  bool nudges_whiteness, asks_for_dim;
+  int verdicts;     // In each repeat.
+  int dim_columns;  // This many, at the end of the row.
+} Loop;
+
+// Exits unless just the loop's dim columns are reported, and on time.
+static void expect_dim_columns(const ricesort_Sorter *sorter, const Loop *loop, int64_t row) {
+  ricesort_DimColumnsOrNone report = ricesort_Sorter_dim_columns(sorter);
+  bool is_due = loop->dim_columns > 0 && row * ROW_TIME > TRAVEL_TIME;
+  bool is_right = report.is_some && report.value.first_column == loop->width - loop->dim_columns &&
+                  report.value.last_column == loop->width - 1 && report.value.count == loop->dim_columns;
+  expect(is_due ? is_right : !report.is_some, "the dim columns after row %lld", (long long)row);
+}
+
+static void bench(const char *title, Loop loop) {
+  ricesort_Sorter sorter = new_sorter(setup_for(loop.width));
+  int64_t total = (int64_t)loop.rows * loop.repeats, verdicts = 0;
   double start = microseconds();
   for (int64_t row = 0; row < total; row++) {
-    push_on_time(&sorter, row, picture + row % rows * width, width);
+    if (loop.nudges_whiteness) expect(set_whiteness(&sorter, 148 + row % 5), "each change is accepted");
+    push_on_time(&sorter, row, loop.picture + row % loop.rows * loop.width, loop.width);
     verdicts += ricesort_Sorter_verdicts(&sorter).size;
+    if (loop.asks_for_dim) expect_dim_columns(&sorter, &loop, row);
   }
-  print_time(title, width, start, total);
+  print_time(title, loop.width, start, total);
   ricesort_drop_Sorter(&sorter);
-
-  if (verdicts != verdicts_per_repeat * repeats) {
-    printf("FAILED: %lld verdicts\n", (long long)verdicts);
-    exit(1);
-  }
+  expect(verdicts == (int64_t)loop.verdicts * loop.repeats, "%lld verdicts", (long long)verdicts);
 }
 
 // Pushes one row over and over, with every third one lost, and exits unless it's reported on time.
@@ -60,34 +74,10 @@ static void bench_dirt(const ricesort_Pixel *dirty, int width) {
   for (int seen = 0; seen < ROWS; seen++) {
     int64_t row = seen + seen / 2, watched = (seen + 1) / 2 * ROW_TIME;
     push_on_time(&sorter, row, dirty, width);
-    if (ricesort_Sorter_obstruction(&sorter).is_some != (watched > TRAVEL_TIME)) {
-      printf("FAILED: the obstruction after row %lld\n", (long long)row);
-      exit(1);
-    }
+    expect(ricesort_Sorter_obstruction(&sorter).is_some == (watched > TRAVEL_TIME),
+           "the obstruction after row %lld", (long long)row);
   }
   print_time("Dirt all over, and lost rows", width, start, ROWS);
-  ricesort_drop_Sorter(&sorter);
-}
-
-// Pushes a picture over and over, and asks for the dim columns after each row. Exits unless just the last
-// `dim` of them are reported, and on time.
-static void bench_dim(const char *title, const ricesort_Pixel *picture, int width, int rows, int repeats, int dim) {
-  ricesort_Sorter sorter = new_sorter(setup_for(width));
-  int64_t total = (int64_t)rows * repeats;
-  double start = microseconds();
-  for (int64_t row = 0; row < total; row++) {
-    push_on_time(&sorter, row, picture + row % rows * width, width);
-
-    ricesort_DimColumnsOrNone report = ricesort_Sorter_dim_columns(&sorter);
-    bool is_right = dim == 0 || row * ROW_TIME <= TRAVEL_TIME ? !report.is_some :
-      report.is_some && report.value.first_column == width - dim && report.value.last_column == width - 1 &&
-      report.value.count == dim;
-    if (!is_right) {
-      printf("FAILED: the dim columns after row %lld\n", (long long)row);
-      exit(1);
-    }
-  }
-  print_time(title, width, start, total);
   ricesort_drop_Sorter(&sorter);
 }
 
@@ -95,8 +85,10 @@ static void bench_lamps(int width, int repeats) {
   static const ricesort_Pixel shade = {.red = 14, .green = 42, .blue = 154};
   static ricesort_Pixel picture[2 * WIDEST];
   for (int i = 0; i < 2 * width; i++) picture[i] = i < width ? shade : backdrop;
-  bench_dim("A dim lamp, and its report", picture, width, 1, 10 * repeats, width);
-  bench_dim("A lamp that flickers at each row", picture, width, 2, 5 * repeats, 0);
+  bench("A dim lamp, and its report",
+        (Loop){picture, width, .rows = 1, .repeats = 10 * repeats, .asks_for_dim = true, .dim_columns = width});
+  bench("A lamp that flickers at each row",
+        (Loop){picture, width, .rows = 2, .repeats = 5 * repeats, .asks_for_dim = true});
 }
 
 // Pushes clumps that all but fill the view, with a stain in the middle, which is the slowest place to find
@@ -116,36 +108,14 @@ static void bench_clumps(int width, int repeats) {
     if (row == 0 || row % ROWS != 0) continue;
 
     ricesort_VerdictSlice verdicts = ricesort_Sorter_verdicts(&sorter);
-    if (verdicts.size != 1 || verdicts.data[0].outcome.kind != ricesort_Outcome_puff) abort();
+    expect(verdicts.size == 1 && verdicts.data[0].outcome.kind == ricesort_Outcome_puff, "a clump gets one puff");
     ricesort_Puff puff = verdicts.data[0].outcome.puff;
-    if (puff.reason != ricesort_Reason_stained_clump || puff.first_jet != 0 || puff.last_jet != JETS - 1 ||
-        puff.start != (row - 2) * ROW_TIME + TRAVEL_TIME - MARGIN || puff.end != (row - 1) * ROW_TIME + TRAVEL_TIME + MARGIN) {
-      printf("FAILED: the puff after row %lld\n", (long long)row);
-      exit(1);
-    }
+    expect(puff.reason == ricesort_Reason_stained_clump && puff.first_jet == 0 && puff.last_jet == JETS - 1 &&
+           puff.start == (row - 2) * ROW_TIME + TRAVEL_TIME - MARGIN &&
+           puff.end == (row - 1) * ROW_TIME + TRAVEL_TIME + MARGIN, "the puff after row %lld", (long long)row);
   }
   print_time("A stained clump across the view", width, start, ROWS * repeats + 1);
   ricesort_drop_Sorter(&sorter);
-}
-
-// Pushes ordinary rice with another whiteness for each row, and exits unless each grain has a verdict.
-static void bench_nudges(const ricesort_Pixel *rice, int64_t grains) {
-  enum { REPEATS = 20 };
-  ricesort_Sorter sorter = new_sorter(setup_for(WIDTH));
-  int64_t verdicts = 0;
-  double start = microseconds();
-  for (int64_t row = 0; row < RICE_ROWS * REPEATS; row++) {
-    expect(set_whiteness(&sorter, 148 + row % 5), "each change is accepted");
-    push_on_time(&sorter, row, rice + row % RICE_ROWS * WIDTH, WIDTH);
-    verdicts += ricesort_Sorter_verdicts(&sorter).size;
-  }
-  print_time("Rice, and a change at every row", WIDTH, start, RICE_ROWS * REPEATS);
-  ricesort_drop_Sorter(&sorter);
-
-  if (verdicts != grains * REPEATS) {
-    printf("FAILED: %lld verdicts\n", (long long)verdicts);
-    exit(1);
-  }
 }
 
 // Starts a tooth of a black comb under each whiteness that's allowed, and then fills the view with teeth.
@@ -169,10 +139,7 @@ static void bench_whitenesses(int width) {
   }
 
   ricesort_VerdictSlice verdicts = ricesort_Sorter_verdicts(&sorter);
-  if (verdicts.size != 1 || verdicts.data[0].grain.discolored_pixels != 0) {
-    printf("FAILED: the comb's stains\n");
-    exit(1);
-  }
+  expect(verdicts.size == 1 && verdicts.data[0].grain.discolored_pixels == 0, "the comb's stains");
   ricesort_drop_Sorter(&sorter);
 }
 
@@ -180,11 +147,12 @@ static void bench_hardest(int width, int repeats) {
   enum { ROWS = 3 };
   static ricesort_Pixel picture[ROWS * WIDEST];
   for (int i = 0; i < ROWS * width; i++) picture[i] = i < width && i % 2 == 0 ? black : backdrop;
-  bench("A reject at every other pixel", picture, width, 2, repeats, (width + 1) / 2);
+  bench("A reject at every other pixel",
+        (Loop){picture, width, .rows = 2, .repeats = repeats, .verdicts = (width + 1) / 2});
   bench_dirt(picture, width);
 
   for (int x = 0; x < width; x++) picture[width + x] = black;
-  bench("A comb, whose teeth all join", picture, width, ROWS, repeats, 1);
+  bench("A comb, whose teeth all join", (Loop){picture, width, .rows = ROWS, .repeats = repeats, .verdicts = 1});
   bench_clumps(width, repeats);
   bench_whitenesses(width);
   bench_lamps(width, repeats);
@@ -195,9 +163,13 @@ int main(void) {
   uint64_t seed = 1;
   Batch batch = pour_apart(&seed, RICE_ROWS);
   for (int row = 0; row < RICE_ROWS; row++) photograph(&batch, row, &seed, rice[row]);
-  bench("A minute of rice", &rice[0][0], WIDTH, RICE_ROWS, 600, batch.count);
-  bench_dim("Rice, and asking for dim columns", &rice[0][0], WIDTH, RICE_ROWS, 600, 0);
-  bench_nudges(&rice[0][0], batch.count);
+  Loop minute = {&rice[0][0], WIDTH, .rows = RICE_ROWS, .repeats = 600, .verdicts = batch.count};
+  Loop asking = minute, nudging = minute;
+  asking.asks_for_dim = nudging.nudges_whiteness = true;
+  nudging.repeats = 20;
+  bench("A minute of rice", minute);
+  bench("Rice, and asking for dim columns", asking);
+  bench("Rice, and a change at every row", nudging);
   free(batch.kernels);
 
   bench_hardest(WIDTH, 2000);
