@@ -139,7 +139,8 @@ static bool is_knocked_out(const Kernel *kernel, const Log *log) {
 
 typedef struct { int bad, bad_kept, discolored, discolored_kept, good_lost; } Score;
 
-static Score report(const char *title, const Batch *batch, const Log *log) {
+// Scores the air against what each grain really was, and prints that beside the tally.
+static Score score_shift(const char *title, const Batch *batch, const Log *log) {
   Score score = {0};
   for (int i = 0; i < batch->count; i++) {
     const Kernel *kernel = &batch->kernels[i];
@@ -200,7 +201,7 @@ static void expect_earned_rejects(const Batch *batch, const Log *log, Score scor
 static void steady_shift(uint64_t *seed) {
   Batch batch = pour_apart(seed, ROWS);
   Log log = run_shift(&batch, let_through, (Trouble){0}, seed);
-  Score score = report("A steady feed", &batch, &log);
+  Score score = score_shift("A steady feed", &batch, &log);
   expect_true_verdicts(&batch, &log);
   expect(score.bad > 0 && score.bad_kept == 0 && log.tally.misses == 0, "every bad grain is knocked out");
   expect(score.good_lost == 0, "no good grain is knocked out");
@@ -211,7 +212,7 @@ static void steady_shift(uint64_t *seed) {
 static void stalling_shift(uint64_t *seed) {
   Batch batch = pour_apart(seed, ROWS);
   Log log = run_shift(&batch, let_through, (Trouble){.stall = 0.002}, seed);
-  Score score = report("Firmware that stalls", &batch, &log);
+  Score score = score_shift("Firmware that stalls", &batch, &log);
   expect_true_verdicts(&batch, &log);
   expect(log.tally.misses > 0 && log.tally.misses == score.bad_kept, "the misses are the bad grains that stayed");
   expect(score.good_lost == 0, "no good grain is knocked out");
@@ -222,7 +223,7 @@ static void stalling_shift(uint64_t *seed) {
 static void lossy_shift(uint64_t *seed) {
   Batch batch = pour_apart(seed, ROWS);
   Log log = run_shift(&batch, let_through, (Trouble){.lost_row = 0.003}, seed);
-  Score score = report("A camera that loses rows", &batch, &log);
+  Score score = score_shift("A camera that loses rows", &batch, &log);
   expect_earned_rejects(&batch, &log, score);
   expect(log.tally.cut_off > 0 && log.tally.puffs == score.bad - score.bad_kept, "each puff finds its grain");
   expect(score.good_lost == 0, "no good grain is knocked out");
@@ -233,7 +234,7 @@ static void lossy_shift(uint64_t *seed) {
 static void crowded_shift(uint64_t *seed) {
   Batch batch = pour_anyhow(seed, ROWS, 1000);
   Log log = run_shift(&batch, let_through, (Trouble){0}, seed);
-  Score score = report("Rice that falls anyhow", &batch, &log);
+  Score score = score_shift("Rice that falls anyhow", &batch, &log);
   expect_earned_rejects(&batch, &log, score);
   expect(log.tally.clumps > 0 && log.tally.puffs <= score.bad - score.bad_kept, "each puff finds its grain");
   free(log.verdicts);
@@ -247,9 +248,9 @@ static void clump_shifts(int grains_a_second, uint64_t *seed) {
   Log off = run_shift(&batch, let_through, (Trouble){0}, &same_seed);
   Log on = run_shift(&batch, fire_at, (Trouble){0}, seed);
   printf("%d grains a second, ", grains_a_second);
-  Score before = report("letting clumps through", &batch, &off);
+  Score before = score_shift("letting clumps through", &batch, &off);
   printf("%d grains a second, ", grains_a_second);
-  Score after = report("firing at clumps", &batch, &on);
+  Score after = score_shift("firing at clumps", &batch, &on);
 
   expect_earned_rejects(&batch, &on, after);
   expect(off.tally.stained_clumps == 0 && on.tally.stained_clumps + on.tally.clumps == off.tally.clumps,
@@ -283,7 +284,7 @@ static void clean_glass_shift(int grains_a_second, uint64_t seed) {
 static void dim_shift(const char *title, Shade shade, uint64_t seed) {
   Batch batch = pour_apart(&seed, LONG_ROWS);
   Log log = run_shift(&batch, let_through, (Trouble){.shade = shade}, &seed);
-  report(title, &batch, &log);
+  score_shift(title, &batch, &log);
   print_reports(&log);
   expect(log.first_dim_row == 2001 && log.dim_rows == LONG_ROWS - 2001, "dim columns are reported after the wait");
   expect(log.dim.first_column == shade.first && log.dim.last_column == shade.first + shade.count - 1 &&
@@ -309,8 +310,8 @@ static void dead_pixel_shifts(uint64_t seed) {
   uint64_t same_seed = seed;
   Log dead = run_shift(&batch, let_through, (Trouble){.has_dead_pixel = true}, &same_seed);
   Log patched = run_shift(&batch, let_through, (Trouble){.has_dead_pixel = true, .patches_it = true}, &seed);
-  Score before = report("A dead pixel", &batch, &dead);
-  Score after = report("A dead pixel, with its neighbor copied over it", &batch, &patched);
+  Score before = score_shift("A dead pixel", &batch, &dead);
+  Score after = score_shift("A dead pixel, with its neighbor copied over it", &batch, &patched);
 
   expect(before.good_lost > 0 && dead.obstructed_rows == 0 && dead.dim_rows == 0, "neither report shows a dead pixel");
   expect(dead.tally.broken > patched.tally.broken && broken_beside_dead_pixel(&dead) >= before.good_lost,
