@@ -163,7 +163,7 @@ pub fn Tracker.set_limits(edit self, limits: Limits) {
   whiteness = @limits.min_whiteness
   is_kept = @recounts.keeps(whiteness)
   for at in 0..@blob_count {
-    invariant @counts().has_held((old self).counts(), at)
+    invariant @discolored_counts().has_held((old self).discolored_counts(), at)
 
     is_new = @blobs[at].earlier_limits is none
     if is_new { @blobs[at].earlier_limits = @limits }
@@ -175,7 +175,7 @@ pub fn Tracker.set_limits(edit self, limits: Limits) {
   @limits = limits
   @levels.min_whiteness = limits.min_whiteness
   @keep_needed_recounts()
-  proof change_keeps_counted((old self).counts(), @counts(), @blob_count)
+  proof change_keeps_counted((old self).discolored_counts(), @discolored_counts(), @blob_count)
 }
 
 // What has been seen of the thing in view that has been watched for longest, and that time. A tie
@@ -198,7 +198,7 @@ pub fn Tracker.longest_watched(self) -> (Grain, Int)? {
   proof blobs_have_watched_times(self)
   at = try @blobs[..@blob_count].find_min_by(blob => blob.watched_since)
   prove book.is_longest_watched(@blobs[at].origin.at)
-  proof root_is_counted(@counts(), @blob_count, 0, 0, at)
+  proof root_is_counted(@discolored_counts(), @blob_count, at)
   (@measured(at), @blobs[at].watched_time())
 }
 
@@ -278,9 +278,9 @@ pub fn Tracker.add_row(
 
   @finish_absent(number)
   if not @recounts.is_idle() {
-    spec packed = @counts()
+    spec packed = @discolored_counts()
     @keep_needed_recounts()
-    proof dropping_keeps_counted(packed, @counts(), @blob_count)
+    proof dropping_keeps_counted(packed, @discolored_counts(), @blob_count)
   }
 
   swap(edit @above, edit @current)
@@ -305,7 +305,7 @@ pub fn Tracker.cut_off(edit self) {
     invariant @has_cut_off(at, old self)
 
     proof ledger.gap_cuts(old @ledger, @blobs[at].origin.at, @blobs[at].grain, @blobs[at].outline)
-    proof root_is_counted((old self).counts(), @blob_count, 0, 0, at)
+    proof root_is_counted((old self).discolored_counts(), @blob_count, at)
     @blobs[at].grain.is_cut_off = true
     @finish(at)
   }
@@ -316,7 +316,7 @@ pub fn Tracker.cut_off(edit self) {
 // Keeps the recounts that something in view will be judged by, and no others.
 fn Tracker.keep_needed_recounts(edit self) {
   proved require @blob_count <= @blobs.size
-  claim @counts().keeps_what_is_needed(old @recounts, @blob_count)
+  claim @discolored_counts().keeps_what_is_needed(old @recounts, @blob_count)
 
   var is_needed = [false; whitenesses]
   for at, blob in @blobs[..@blob_count] {
@@ -462,8 +462,8 @@ fn Tracker.add_piece(
     ledger.sound_is_in_order(old @ledger)
     picture.piece_holds_stains(@picture(), piece, next)
     piece_keeps_counted(
-      (old self).counts(),
-      @counts(),
+      (old self).discolored_counts(),
+      @discolored_counts(),
       old @blob_count,
       at,
       (old @ledger).placed,
@@ -511,7 +511,13 @@ fn Tracker.union(edit self, a: Size, b: Size) -> Size {
     @parents[newer] = older
     proof merges_blobs(old self, older, newer, @blobs[older])
     @ledger = proof_only(@ledger.merged(@blobs[older].origin.at, @blobs[newer].origin.at))
-    proof merge_keeps_counted((old self).counts(), @counts(), @blob_count, older, newer)
+    proof merge_keeps_counted(
+      (old self).discolored_counts(),
+      @discolored_counts(),
+      @blob_count,
+      older,
+      newer,
+    )
   }
 
   older
@@ -540,7 +546,7 @@ fn Tracker.finish_absent(edit self, row: u64) {
   var kept: Size = 0
   for at in 0..@blob_count {
     invariant @has_packed(at, kept, old self)
-    invariant @counts().are_true(@blob_count, kept, at)
+    invariant @discolored_counts().are_true_except(@blob_count, kept, at)
 
     parent = @parents[at]
     if parent != at {
@@ -549,10 +555,10 @@ fn Tracker.finish_absent(edit self, row: u64) {
       @finish(at)
     } else {
       if kept != at {
-        spec unmoved = @counts()
+        spec unmoved = @discolored_counts()
         @blobs[kept] = @blobs[at]
         @recounts.move(from: at, to: kept)
-        proof move_keeps_counted(unmoved, @counts(), @blob_count, kept, at)
+        proof move_keeps_counted(unmoved, @discolored_counts(), @blob_count, kept, at)
       }
 
       @moved_to[at] = kept
@@ -578,7 +584,9 @@ fn Tracker.finish(edit self, at: Size) {
   spec blob = (old @blobs)[at]
   proved require @ledger.is_open(blob.origin.at, blob.grain, blob.outline),
     not @ledger.is_in_view(blob.origin.at)
-  proved require blob.fits(@picture().width), @finished_count < @capacity(), @counts().is_ready(at)
+  proved require blob.fits(@picture().width),
+    @finished_count < @capacity(),
+    @discolored_counts().is_ready(at)
   claim never panics
   claim @ledger.is_sound()
     and @has_room()

@@ -2,22 +2,22 @@
 
 part of tracker
 
-// The parts of a tracker that its counts of stains depend on.
-spec data Counts { groups: Groups, blobs: List<Blob>, recounts: Recounts, limits: Limits }
+// The parts of a tracker that its counts of discolored pixels depend on.
+spec data DiscoloredCounts { groups: Groups, blobs: List<Blob>, recounts: Recounts, limits: Limits }
 
-spec fn Tracker.counts(self) -> Counts {
-  Counts { groups: @ledger.groups, blobs: @blobs, recounts: @recounts, limits: @limits }
+spec fn Tracker.discolored_counts(self) -> DiscoloredCounts {
+  DiscoloredCounts { groups: @ledger.groups, blobs: @blobs, recounts: @recounts, limits: @limits }
 }
 
-spec fn Tracker.is_counted(self) -> Bool { @counts().are_true(@blob_count, 0, 0) }
+spec fn Tracker.is_counted(self) -> Bool { @discolored_counts().are_true(@blob_count) }
 
-spec fn Counts.is_root(self, at: Int) -> Bool {
+spec fn DiscoloredCounts.is_root(self, at: Int) -> Bool {
   0 <= at < @blobs.size and @groups.has(@blobs[at].origin.at, @blobs[at].origin.at)
 }
 
 // The root has the limits of its first piece. Even a recount that it won't need lies within it, so
 // that no sum overflows.
-spec fn Counts.has_own_limits(self, at: Int) -> Bool {
+spec fn DiscoloredCounts.has_own_limits(self, at: Int) -> Bool {
   0 <= at < @blobs.size
     and @groups.picture.came_under(@blobs[at].origin.at, @blobs[at].earlier_limits else @limits)
     and every whiteness: u8 {
@@ -25,14 +25,14 @@ spec fn Counts.has_own_limits(self, at: Int) -> Bool {
     }
 }
 
-spec fn Counts.whiteness_of(self, at: Int) -> u8 {
+spec fn DiscoloredCounts.whiteness_of(self, at: Int) -> u8 {
   require 0 <= at < @blobs.size
 
   (@blobs[at].earlier_limits else @limits).min_whiteness
 }
 
 // The stains that the blob `at` would add to an older one.
-spec fn Counts.stains_for(self, older: Int, at: Int) -> Stains {
+spec fn DiscoloredCounts.stains_for(self, older: Int, at: Int) -> Stains {
   require 0 <= older <= at < @blobs.size
 
   limits = @blobs[older].earlier_limits else return @blobs[at].grain.counted_stains()
@@ -40,7 +40,7 @@ spec fn Counts.stains_for(self, older: Int, at: Int) -> Stains {
 }
 
 // The root `at` has its true stains by the older blob's whiteness, in case they join.
-spec fn Counts.can_join(self, older: Int, at: Int) -> Bool {
+spec fn DiscoloredCounts.can_join(self, older: Int, at: Int) -> Bool {
   0 <= older <= at < @blobs.size
     and @groups.has_stains(@blobs[at].origin.at, @whiteness_of(older), @stains_for(older, at))
     and (@blobs[older].earlier_limits is not none or @blobs[at].earlier_limits is none)
@@ -50,7 +50,7 @@ spec fn Blob.needs(self, whiteness: Int) -> Bool {
   @earlier_limits is some(limits) and limits.min_whiteness == whiteness
 }
 
-spec fn Counts.is_recounted(self, at: Int) -> Bool {
+spec fn DiscoloredCounts.is_recounted(self, at: Int) -> Bool {
   0 <= at < @blobs.size
     and if @blobs[at].earlier_limits is some(limits) {
       @recounts.is_kept(limits.min_whiteness)
@@ -59,8 +59,13 @@ spec fn Counts.is_recounted(self, at: Int) -> Bool {
     }
 }
 
+// They're true of all of the first `count` blobs, since the range that's left out is empty.
+spec fn DiscoloredCounts.are_true(self, count: Int) -> Bool {
+  @are_true_except(count, from: 0, to: 0)
+}
+
 // This is about the first `count` blobs, apart from the places `from..to`, which packing has left.
-spec fn Counts.are_true(self, count: Int, from: Int, to: Int) -> Bool {
+spec fn DiscoloredCounts.are_true_except(self, count: Int, from: Int, to: Int) -> Bool {
   opaque
 
   (every at in 0..count { from <= at < to or @is_recounted(at) })
@@ -77,28 +82,31 @@ spec fn Counts.are_true(self, count: Int, from: Int, to: Int) -> Bool {
 }
 
 // Apart from the groups, only the blob at this place and its recounts are different.
-spec fn Counts.differs_at(self, before: Counts, at: Int) -> Bool {
+spec fn DiscoloredCounts.differs_at(self, before: DiscoloredCounts, at: Int) -> Bool {
   @limits == before.limits
     and 0 <= at < @blobs.size == before.blobs.size
     and @recounts.differs_at(before.recounts, at)
     and every k in 0..@blobs.size { k == at or @blobs[k] == before.blobs[k] }
 }
 
-proof fn root_is_counted(counts: Counts, count: Int, from: Int, to: Int, at: Int) {
-  require counts.are_true(count, from, to), to <= at < count, counts.is_root(at)
+proof fn root_is_counted(counts: DiscoloredCounts, count: Int, at: Int) {
+  require counts.are_true(count), 0 <= at < count, counts.is_root(at)
   claim counts.is_ready(at)
 }
 
 // The blob has all that its verdict needs.
-spec fn Counts.is_ready(self, at: Int) -> Bool {
+spec fn DiscoloredCounts.is_ready(self, at: Int) -> Bool {
   @is_recounted(at) and @has_own_limits(at) and @can_join(at, at)
 }
 
 // A change to one blob leaves the other roots' counts true, if they have the same pieces.
-proof fn others_stay_counted(before: Counts, after: Counts, count: Int, changed: Int) {
-  require before.are_true(count, 0, 0),
-    after.differs_at(before, changed),
-    count <= before.blobs.size
+proof fn others_stay_counted(
+  before: DiscoloredCounts,
+  after: DiscoloredCounts,
+  count: Int,
+  changed: Int,
+) {
+  require before.are_true(count), after.differs_at(before, changed), count <= before.blobs.size
   require every at in 0..count {
     if at != changed and after.is_root(at) {
       before.groups.agrees(after.groups, before.blobs[at].origin.at)
@@ -117,12 +125,12 @@ proof fn others_stay_counted(before: Counts, after: Counts, count: Int, changed:
   }
 }
 
-proof fn row_keeps_counted(before: Counts, later: Groups, count: Int) {
-  require before.are_true(count, 0, 0), count <= before.blobs.size
+proof fn row_keeps_counted(before: DiscoloredCounts, later: Groups, count: Int) {
+  require before.are_true(count), count <= before.blobs.size
   require every at in 0..count { before.groups.agrees(later, before.blobs[at].origin.at) }
 
-  spec after = Counts { ..before, groups: later }
-  claim after.are_true(count, 0, 0)
+  spec after = DiscoloredCounts { ..before, groups: later }
+  claim after.are_true(count)
 
   prove every at in 0..count {
     if after.is_root(at) {
@@ -133,8 +141,14 @@ proof fn row_keeps_counted(before: Counts, later: Groups, count: Int) {
   }
 }
 
-proof fn merge_keeps_counted(before: Counts, after: Counts, count: Int, older: Int, newer: Int) {
-  require before.are_true(count, 0, 0), after.differs_at(before, older)
+proof fn merge_keeps_counted(
+  before: DiscoloredCounts,
+  after: DiscoloredCounts,
+  count: Int,
+  older: Int,
+  newer: Int,
+) {
+  require before.are_true(count), after.differs_at(before, older)
   require older < newer < count <= before.blobs.size, before.is_root(older), before.is_root(newer)
   require are_in_order(before.blobs[..count])
 
@@ -145,7 +159,7 @@ proof fn merge_keeps_counted(before: Counts, after: Counts, count: Int, older: I
   require picture.is_union(both.grain, a.grain, b.grain)
   require after.recounts.has_merged(before.recounts, newer, older)
 
-  claim after.are_true(count, 0, 0)
+  claim after.are_true(count)
 
   others_stay_counted(before, after, count, older)
   prove after.has_own_limits(older)
@@ -165,14 +179,14 @@ proof fn merge_keeps_counted(before: Counts, after: Counts, count: Int, older: I
 
 // The piece `next` joins the root `at`, or starts a blob there if that's `count`.
 proof fn piece_keeps_counted(
-  before: Counts,
-  after: Counts,
+  before: DiscoloredCounts,
+  after: DiscoloredCounts,
   count: Int,
   at: Int,
   next: Int,
   grain: Grain,
 ) {
-  require before.are_true(count, 0, 0), after.differs_at(before, at)
+  require before.are_true(count), after.differs_at(before, at)
   require at <= count <= before.blobs.size, are_in_order(before.blobs[..count])
   require before.groups.is_alone(next), every k in 0..count { before.blobs[k].origin.at < next }
 
@@ -201,7 +215,7 @@ proof fn piece_keeps_counted(
     }
   }
 
-  claim after.are_true(max(count, at + 1), 0, 0)
+  claim after.are_true(max(count, at + 1))
 
   others_stay_counted(before, after, count, at)
   prove after.has_own_limits(at)
@@ -224,17 +238,23 @@ proof fn piece_keeps_counted(
 }
 
 // Packing moves the blob `at` to the place `kept`.
-proof fn move_keeps_counted(before: Counts, after: Counts, count: Int, kept: Int, at: Int) {
-  require before.are_true(count, kept, at), after.differs_at(before, kept)
+proof fn move_keeps_counted(
+  before: DiscoloredCounts,
+  after: DiscoloredCounts,
+  count: Int,
+  kept: Int,
+  at: Int,
+) {
+  require before.are_true_except(count, kept, at), after.differs_at(before, kept)
   require kept < at < count <= before.blobs.size, after.groups == before.groups
   require after.blobs[kept] == before.blobs[at], after.recounts.has_moved(before.recounts, at, kept)
-  claim after.are_true(count, kept + 1, at + 1)
+  claim after.are_true_except(count, kept + 1, at + 1)
 }
 
 // ---- Changing the limits ----
 
 // It keeps just the whitenesses that the first `count` blobs need, and has the same stains.
-spec fn Counts.keeps_what_is_needed(self, before: Recounts, count: Int) -> Bool {
+spec fn DiscoloredCounts.keeps_what_is_needed(self, before: Recounts, count: Int) -> Bool {
   @recounts.capacity == before.capacity and @keeps_only_needed(count) and every whiteness: u8 {
     every at: Int {
       @recounts.stains(whiteness, at) == before.stains(whiteness, at)
@@ -242,20 +262,20 @@ spec fn Counts.keeps_what_is_needed(self, before: Recounts, count: Int) -> Bool 
   }
 }
 
-spec fn Counts.keeps_only_needed(self, count: Int) -> Bool {
+spec fn DiscoloredCounts.keeps_only_needed(self, count: Int) -> Bool {
   count <= @blobs.size and every whiteness: u8 {
     @recounts.is_kept(whiteness) == any at in 0..count { @blobs[at].needs(whiteness) }
   }
 }
 
-proof fn dropping_keeps_counted(before: Counts, after: Counts, count: Int) {
-  require before.are_true(count, 0, 0), after.keeps_what_is_needed(before.recounts, count)
-  require after == Counts { ..before, recounts: after.recounts }
-  claim after.are_true(count, 0, 0)
+proof fn dropping_keeps_counted(before: DiscoloredCounts, after: DiscoloredCounts, count: Int) {
+  require before.are_true(count), after.keeps_what_is_needed(before.recounts, count)
+  require after == DiscoloredCounts { ..before, recounts: after.recounts }
+  claim after.are_true(count)
 }
 
 // The first `done` blobs have been made ready for a change of limits.
-spec fn Counts.has_held(self, before: Counts, done: Int) -> Bool {
+spec fn DiscoloredCounts.has_held(self, before: DiscoloredCounts, done: Int) -> Bool {
   (limits, was) = (before.limits, before.blobs)
   0 <= done <= @blobs.size == was.size
     and @recounts.capacity == before.recounts.capacity
@@ -282,12 +302,12 @@ spec fn Counts.has_held(self, before: Counts, done: Int) -> Bool {
     }
 }
 
-proof fn change_keeps_counted(before: Counts, after: Counts, count: Int) {
-  require before.are_true(count, 0, 0), after.groups == before.groups
+proof fn change_keeps_counted(before: DiscoloredCounts, after: DiscoloredCounts, count: Int) {
+  require before.are_true(count), after.groups == before.groups
   require after.has_held(before, count), after.keeps_only_needed(count)
   require every at in 0..count {
     before.blobs[at].grain.holds(before.blobs[at].grain.counted_stains())
   }
 
-  claim after.are_true(count, 0, 0)
+  claim after.are_true(count)
 }

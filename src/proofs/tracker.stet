@@ -403,7 +403,7 @@ proof fn starts_row(before: Tracker, after: Tracker, carried: [Int], row: Row) {
 
   claim after.is_in_row() and after.placed_runs() == 0 and after.is_counted()
 
-  row_keeps_counted(before.counts(), after.ledger.groups, before.blob_count)
+  row_keeps_counted(before.discolored_counts(), after.ledger.groups, before.blob_count)
   ledger.row_keeps_sound(before.ledger, runs, carried, row)
   prove every at in 0..before.blob_count { before.blobs[at].is_open(after.ledger) } by {
     spec blob = before.blobs[at]
