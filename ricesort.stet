@@ -302,12 +302,12 @@ fn Sorter.judge_finished_grains(edit self, now: Micros) {
   claim identical(@dim_times, old @dim_times)
   claim @setup == old @setup and @counts.is_sum_of(old @counts, @verdicts())
 
-  (grains, limits) = (@tracker.finished_grains(), @tracker.finished_limits())
-  for at, each in grains {
-    @buffer[at] = verdict.decide(each, Setup { ..@setup, limits: limits[at] }, now)
+  finished = @tracker.just_finished()
+  for at, each in finished {
+    @buffer[at] = verdict.decide(each.grain, Setup { ..@setup, limits: each.limits }, now)
   }
 
-  @verdict_count = grains.size
+  @verdict_count = finished.size
   @counts.add_all(@buffer[..@verdict_count])
 }
 

@@ -75,6 +75,9 @@ fn Line.new(capacity: Size) -> Line {
   }
 }
 
+// A grain that has left the view, and the limits that it came into view under.
+pub data Finished { grain: Grain, limits: Limits }
+
 // Each list has a fixed size, and a count of the places that are in use.
 pub type Tracker {
   // These are for the rice that comes into view from the next row on.
@@ -94,8 +97,7 @@ pub type Tracker {
   moved_to: List<Size>,
   // In the row after a gap, the watched time that each run starts with.
   carried: List<Micros>,
-  finished: List<Grain>,
-  finished_under: List<Limits>,
+  finished: List<Finished>,
   finished_count: Size = 0,
   // Rows since the last gap. Outlines use this, since the caller's numbers may be too large to
   // scale.
@@ -103,7 +105,7 @@ pub type Tracker {
   // For claims, all that has been seen and reported.
   pub readonly ledger: ProofOnly<Ledger>,
 }
-  claim @finished_count <= @finished.size == @finished_under.size
+  claim @finished_count <= @finished.size
 
 pub fn Tracker.new(width: u16, backdrop: Pixel, limits: Limits, calipers: Calipers) -> Tracker {
   claim result.is_valid() and result.limits == limits
@@ -130,8 +132,7 @@ pub fn Tracker.new(width: u16, backdrop: Pixel, limits: Limits, calipers: Calipe
     parents: List.filled(capacity, 0),
     moved_to: List.filled(capacity, 0),
     carried: List.filled(capacity, 0),
-    finished: List.filled(capacity, no_grain),
-    finished_under: List.filled(capacity, limits),
+    finished: List.filled(capacity, Finished { grain: no_grain, limits }),
     ledger: proof_only(ledger.empty_ledger(width, calipers)),
   }
 }
@@ -143,11 +144,10 @@ pub spec fn Tracker.capacity(self) -> Int { (@picture().width + 1) / 2 }
 
 pub spec fn Tracker.latest_runs(self) -> [Run] { @above.used_runs() }
 
-// The grains that the latest call finished, in the order that they came into view.
-pub fn Tracker.finished_grains(self) -> [Grain] { @finished[..@finished_count] }
+// What the latest call finished, in the order that it came into view.
+pub fn Tracker.just_finished(self) -> [Finished] { @finished[..@finished_count] }
 
-// The limits that each of those grains came into view under.
-pub fn Tracker.finished_limits(self) -> [Limits] { @finished_under[..@finished_count] }
+pub spec fn Tracker.finished_grains(self) -> [Grain] { grains_of(@just_finished()) }
 
 // Sets the limits for what comes into view from the next row on.
 pub fn Tracker.set_limits(edit self, limits: Limits) {
@@ -592,18 +592,21 @@ fn Tracker.finish(edit self, at: Size) {
     and @has_room()
     and @has_reported_since(old self)
     and @finished_count == old @finished_count + 1
-  claim @finished[old @finished_count].is_cut_off == blob.grain.is_cut_off
+  claim @finished[old @finished_count].grain.is_cut_off == blob.grain.is_cut_off
   claim every name in 0..@ledger.groups.names.size {
     @ledger.is_reported(name) == ((old @ledger).is_reported(name) or name == blob.origin.at)
   }
 
-  @finished[@finished_count] = @measured(at)
-  @finished_under[@finished_count] = @blobs[at].earlier_limits else @limits
+  @finished[@finished_count] = Finished {
+    grain: @measured(at),
+    limits: @blobs[at].earlier_limits else @limits,
+  }
+
   spec report = Report {
     name: blob.origin.at,
-    grain: @finished[@finished_count],
+    grain: @finished[@finished_count].grain,
     outline: blob.outline,
-    limits: @finished_under[@finished_count],
+    limits: @finished[@finished_count].limits,
   }
 
   proof ledger.report_keeps_sound(@ledger, report)

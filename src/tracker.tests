@@ -14,6 +14,8 @@ const usual = Limits {
   max_dust_pixels: 12,
 }
 
+fn Tracker.latest_grains(self) -> List<Grain> { @just_finished().map(each => each.grain) }
+
 // In a picture, # is clean rice, x is discolored rice, and a row that's empty was lost.
 fn track(picture: [Text]) -> List<Grain> {
   width = u16(picture.map(line => line.size).max() else 0)
@@ -28,7 +30,7 @@ fn track(picture: [Text]) -> List<Grain> {
     })
 
     tracker.add_row(u64(y), 50 * y, pixels, y == 0 or picture[y - 1].is_empty())
-    for grain in tracker.finished_grains() {
+    for grain in tracker.latest_grains() {
       // It's reported by the very next row that arrives.
       expect picture[Int(grain.last_row) + 1..y].all(between => between.is_empty())
       grains.push(grain)
@@ -36,7 +38,7 @@ fn track(picture: [Text]) -> List<Grain> {
   }
 
   tracker.cut_off()
-  grains + tracker.finished_grains()
+  grains + tracker.latest_grains()
 }
 
 // The plain version, which floods each patch of the whole picture.
@@ -197,7 +199,7 @@ test "a grain in the last row that fits is tracked like any other" {
   tracker.y = tracker.calipers.max_y - 1
   tracker.add_row(1, 50, [backdrop, white, backdrop], false)
   tracker.add_row(2, 100, [backdrop, backdrop, backdrop], false)
-  expect tracker.finished_grains() == track(["...", ".#.", "..."])
+  expect tracker.latest_grains() == track(["...", ".#.", "..."])
 }
 
 test "a blob can grow to 2^56 pixels" {
@@ -229,8 +231,8 @@ test "teeth that came into view under every whiteness are all counted by the fir
     steady.add_row(u64(y), 50 * y, pixels, y == 0)
   }
 
-  expect changing.finished_grains() == steady.finished_grains()
-  expect changing.finished_limits() == [limits]
+  expect changing.just_finished() == steady.just_finished()
+  expect changing.just_finished().map(each => each.limits) == [limits]
 }
 
 test "recounting ends when the rice that was in view at the change has left" {

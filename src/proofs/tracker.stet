@@ -7,6 +7,8 @@ spec data Origin { at: Int }
 
 spec fn Line.used_runs(self) -> [Run] { @runs[..min(@count, @runs.size)] }
 
+spec fn grains_of(finished: [Finished]) -> [Grain] { finished.map(each => each.grain) }
+
 // ---- Blobs ----
 
 spec fn Blob.is_union_of(self, older: Blob, newer: Blob) -> Bool {
@@ -70,14 +72,15 @@ spec fn Tracker.has_room(self) -> Bool {
     and @levels.min_whiteness == @limits.min_whiteness
     and @has_reported_limits()
     and @calipers == @picture().calipers
-    and every at in 0..@finished_count { @finished[at].fits(@picture().width) }
+    and every at in 0..@finished_count { @finished[at].grain.fits(@picture().width) }
 }
 
 // The finished grains have the limits of the latest reports.
 spec fn Tracker.has_reported_limits(self) -> Bool {
   first = @ledger.reports.size - @finished_count
-  first >= 0
-    and every at in 0..@finished_count { @finished_under[at] == @ledger.reports[first + at].limits }
+  first >= 0 and every at in 0..@finished_count {
+    @finished[at].limits == @ledger.reports[first + at].limits
+  }
 }
 
 spec fn Line.has_room(self, capacity: Int) -> Bool {
@@ -188,7 +191,7 @@ spec fn Tracker.has_reported_since(self, before: Tracker) -> Bool {
     and @finished.size == before.finished.size
     and @finished[..before.finished_count] == before.finished[..before.finished_count]
     and @ledger.grains()
-      == before.ledger.grains() + @finished[before.finished_count..@finished_count]
+      == before.ledger.grains() + grains_of(@finished[before.finished_count..@finished_count])
 }
 
 // It's a root whose group is linked to the next piece.
@@ -218,8 +221,8 @@ spec fn Tracker.has_cut_off(self, done: Int, before: Tracker) -> Bool {
     and @ledger.placed == before.ledger.placed
     and @ledger.carried == before.ledger.carried
     and @finished_count == done
-    and @ledger.grains() == before.ledger.grains() + @finished[..done]
-    and (every grain in @finished[..done] { grain.is_cut_off })
+    and @ledger.grains() == before.ledger.grains() + grains_of(@finished[..done])
+    and (every each in @finished[..done] { each.grain.is_cut_off })
     and (every at in done..before.blob_count { @blobs[at] == before.blobs[at] })
     and (every at in 0..before.blob_count {
       @ledger.is_reported(before.blobs[at].origin.at) == (at < done)
