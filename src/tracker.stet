@@ -75,6 +75,20 @@ fn Line.new(capacity: Size) -> Line {
   }
 }
 
+// Passes over the runs from `from` on that end too far left to touch `run`, and returns the
+// position of the next. Runs that meet only at a corner touch too.
+inline fn Line.skip_to(self, from: Size, run: Run) -> Size {
+  proved require @ends_before(from, run.start), scan.are_apart(@used_runs(), u16.max_value())
+  claim never panics
+  claim from <= result and @ends_before(result, run.start)
+  claim result == @count or @runs[result].end >= run.start
+  claim @has_two_columns_each(from, result)
+
+  var at = from
+  while at < @count and @runs[at].end < run.start { at += 1 }
+  at
+}
+
 // A grain that has left the view, and the limits that it came into view under.
 pub data Finished { grain: Grain, limits: Limits }
 
@@ -262,13 +276,7 @@ pub fn Tracker.add_row(
       stains: run.stains(seen_at).extent,
     }
 
-    // Runs that meet only at a corner touch too.
-    while first_above < @above.count and @above.runs[first_above].end < run.start {
-      invariant @leaves_room(first_above, at, @blob_count - between_rows.blob_count)
-
-      first_above += 1
-    }
-
+    first_above = @above.skip_to(first_above, run)
     proof runs_fit(@above, first_above, pixels.size)
     watched_since = if is_after_gap { seen_at - @carried[at] } else { seen_at }
     proof scan.has_true_stains(run, run, pixels, @levels, seen_at)
@@ -343,10 +351,7 @@ fn Tracker.carry_watched_times(edit self) {
     invariant @above.ends_before(first_above, @current.start_of(at, @picture().width))
 
     run = @current.runs[at]
-    while first_above < @above.count and @above.runs[first_above].end < run.start {
-      first_above += 1
-    }
-
+    first_above = @above.skip_to(first_above, run)
     @carried[at] = @longest_touching(first_above, run)
   }
 }

@@ -268,6 +268,13 @@ spec fn Line.start_of(self, at: Int, width: Int) -> Int {
   if @used_runs().get(at) is some(run) { run.start } else { width + 1 }
 }
 
+// Each of the runs in `from..to` takes up at least a column of rice and the one after it.
+spec fn Line.has_two_columns_each(self, from: Int, to: Int) -> Bool {
+  from == to
+    or (0 <= from < to <= @runs.size
+      and @runs[from].start + 2 * (to - from) <= @runs[to - 1].end + 1)
+}
+
 // Each run above that has been passed, and each new blob, has two columns to itself, and they're
 // to the left of the next run on either line.
 spec fn Tracker.leaves_room(self, next_above: Int, next: Int, new_blobs: Int) -> Bool {
