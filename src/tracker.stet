@@ -65,6 +65,23 @@ fn Blob.extend(edit self, piece: Grain) {
   }
 }
 
+// One run, as a grain of its own that hasn't been measured.
+inline fn piece_of(run: Run, number: u64, seen_at: Micros, is_cut_off: Bool) -> Grain {
+  proved require run.start < run.end
+
+  Grain {
+    ..no_grain,
+    first_row: number,
+    last_row: number,
+    first_column: run.start,
+    last_column: run.end - 1,
+    first_seen: seen_at,
+    last_seen: seen_at,
+    pixels: run.end - run.start,
+    is_cut_off,
+  }.with_stains(run.stains(seen_at))
+}
+
 // A row's runs, and the position of each one's blob.
 type Line { runs: List<Run>, owners: List<Size>, count: Size = 0 }
 
@@ -241,56 +258,16 @@ pub fn Tracker.add_row(
   @finished_count = 0
   @current.count = scan.find_runs(pixels, @levels, edit @current.runs)
   spec carried = @ledger.carried_to_row(@current.used_runs(), is_after_gap)
-  if is_after_gap {
-    @carry_watched_times()
-    @cut_off()
-  }
-
+  if is_after_gap { @cross_gap() }
   if @y > @calipers.max_y { count_is_full() }
 
   proof blobs_are_few(self)
   spec between_rows = self
   @ledger = proof_only(@ledger.with_row(@current.used_runs(), carried, row))
   proof starts_row(between_rows, self, carried, row)
-  spec at_start = @ledger
-  var first_above: Size = 0
-  for at in 0..@current.count {
-    // The runs before this one have their blobs, and the forest agrees with the ledger.
-    invariant @is_in_row() and @placed_runs() == at and @is_counted()
-    invariant @picture() == at_start.groups.picture and @ledger.reports == at_start.reports
-    invariant @ledger.carried == at_start.carried
-    invariant @leaves_room(first_above, at, @blob_count - between_rows.blob_count)
-
-    run = @current.runs[at]
-    piece = Grain {
-      ..no_grain,
-      first_row: number,
-      last_row: number,
-      first_column: run.start,
-      last_column: run.end - 1,
-      first_seen: seen_at,
-      last_seen: seen_at,
-      pixels: run.end - run.start,
-      discolored_pixels: run.discolored,
-      is_cut_off: is_after_gap or run.start == 0 or run.end == pixels.size,
-      stains: run.stains(seen_at).extent,
-    }
-
-    first_above = @above.skip_to(first_above, run)
-    proof runs_fit(@above, first_above, pixels.size)
-    watched_since = if is_after_gap { seen_at - @carried[at] } else { seen_at }
-    proof scan.has_true_stains(run, run, pixels, @levels, seen_at)
-    joined = @join_touching(first_above, run)
-    @current.owners[at] = @add_piece(piece, run, pixels, watched_since, joined)
-  }
-
+  @place_runs(number, seen_at, pixels, is_after_gap)
   @finish_absent(number)
-  if not @recounts.is_idle() {
-    spec packed = @discolored_counts()
-    @keep_needed_recounts()
-    proof dropping_keeps_counted(packed, @discolored_counts(), @blob_count)
-  }
-
+  @drop_spent_recounts()
   swap(edit @above, edit @current)
   @y += 1
 }
@@ -321,6 +298,18 @@ pub fn Tracker.cut_off(edit self) {
   (@blob_count, @above.count, @y) = (0, 0, 0)
 }
 
+// Stops recounting by the whitenesses whose rice has all left the view.
+fn Tracker.drop_spent_recounts(edit self) {
+  proved require @blob_count <= @blobs.size, @is_counted()
+  claim never panics
+  claim @is_counted() and @recounts.capacity == (old @recounts).capacity
+
+  if @recounts.is_idle() { return }
+
+  @keep_needed_recounts()
+  proof dropping_keeps_counted((old self).discolored_counts(), @discolored_counts(), @blob_count)
+}
+
 // Keeps the recounts that something in view will be judged by, and no others.
 fn Tracker.keep_needed_recounts(edit self) {
   proved require @blob_count <= @blobs.size
@@ -336,6 +325,14 @@ fn Tracker.keep_needed_recounts(edit self) {
   }
 
   @recounts.keep_only(is_needed)
+}
+
+// Cuts off what was in view before the lost rows, once the current runs have its watched times.
+inline fn Tracker.cross_gap(edit self) {
+  proved require @is_valid(), scan.are_apart(@current.used_runs(), @picture().width)
+
+  @carry_watched_times()
+  @cut_off()
 }
 
 // Works out each current run's watched time, as if the row before the gap were its neighbor.
@@ -375,6 +372,41 @@ fn Tracker.longest_touching(self, first_above: Size, run: Run) -> Micros {
 
   proof carries_longest(self, run, first_above, at, longest)
   longest
+}
+
+// Gives each current run a blob, which is that of the runs above that it touches, or else a new
+// one.
+fn Tracker.place_runs(
+  edit self,
+  number: u64,
+  seen_at: Micros,
+  pixels: [Pixel],
+  is_after_gap: Bool,
+) {
+  proved require @is_in_row(), @placed_runs() == 0, @is_counted()
+  proved require @blob_count <= @above.count, 0 <= @y <= @calipers.max_y
+  proved require @is_current_row(Row { number, seen_at, pixels, limits: @limits }, is_after_gap)
+  claim never panics except [count_is_full]
+  claim @is_in_row() and @placed_runs() == @current.count and @is_counted()
+  claim @has_only_placed_since(old self)
+
+  var first_above: Size = 0
+  for at in 0..@current.count {
+    // The runs before this one have their blobs, and the forest agrees with the ledger.
+    invariant @is_in_row() and @placed_runs() == at and @is_counted()
+    invariant @has_only_placed_since(old self)
+    invariant @leaves_room(first_above, at, @blob_count - old @blob_count)
+
+    run = @current.runs[at]
+    is_cut_off = is_after_gap or run.start == 0 or run.end == pixels.size
+    piece = piece_of(run, number, seen_at, is_cut_off)
+    watched_since = if is_after_gap { seen_at - @carried[at] } else { seen_at }
+    first_above = @above.skip_to(first_above, run)
+    proof runs_fit(@above, first_above, pixels.size)
+    proof scan.has_true_stains(run, run, pixels, @levels, seen_at)
+    joined = @join_touching(first_above, run)
+    @current.owners[at] = @add_piece(piece, run, pixels, watched_since, joined)
+  }
 }
 
 // Merges the blobs of the runs above that touch `run`, and returns their root, if there are any.

@@ -173,6 +173,29 @@ spec fn Tracker.is_in_row_with(self, owned: Int) -> Bool {
     and every at in 0..owned { @is_owner(@current.owners[at], @current_at() + at) }
 }
 
+// The current runs are this row's rice, and the ledger has the times that they took over.
+spec fn Tracker.is_current_row(self, row: Row, is_after_gap: Bool) -> Bool {
+  (shown, first) = (@picture(), @current_at())
+  (shown.number, shown.seen_at, shown.width) == (row.number, row.seen_at, row.pixels.size)
+    and scan.are_runs_of(@current.used_runs(), row.pixels, @levels)
+    and shown.is_gap(shown.latest_line() - 1) == is_after_gap
+    and (not is_after_gap or @above.count == 0)
+    and 0 <= first
+    and @current.count <= @carried.size
+    and every at in first..shown.pieces.size {
+      taken_over = if is_after_gap { @carried[at - first] } else { 0 }
+      shown.pieces[at].pixels == row.pixels
+        and shown.pieces[at].limits == row.limits
+        and 0 <= @ledger.watched_since(at) == row.seen_at - taken_over
+    }
+}
+
+spec fn Tracker.has_only_placed_since(self, before: Tracker) -> Bool {
+  @picture() == before.picture()
+    and @ledger.reports == before.ledger.reports
+    and @ledger.carried == before.ledger.carried
+}
+
 spec fn Tracker.has_only_merged_since(self, before: Tracker) -> Bool {
   @picture() == before.picture()
     and @ledger.placed == before.ledger.placed
