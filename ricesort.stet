@@ -35,6 +35,9 @@ pub type Sorter {
   buffer: List<Verdict>,
   verdict_count: Size = 0,
   counts: Tally = Tally {},
+  // The firmware holds a sorter by value, so its size is a part of the C interface. This keeps that
+  // at 1,024 bytes, and a new field can take its place.
+  spare: [u64; 3] = [0; 3],
 }
   claim @verdict_count <= @buffer.size == @tracker.capacity() and @setup.is_sound()
   claim @tracker.is_valid() and @is_tracking_as_set_up()
