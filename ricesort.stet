@@ -4,6 +4,8 @@
 // A panic would abort the firmware, so a release has to prove each index and sum, even in new code.
 must only panic explicitly
 
+part src/proofs/ricesort
+
 import ./src/calipers { Calipers }
 import ./src/dimness { DimColumns, DimTimes }
 import ./src/grain { Grain, Micros, no_grain }
@@ -216,52 +218,6 @@ export fn Sorter.obstruction(self) -> Grain? {
   if watched_time > @setup.wait() { thing } else { none }
 }
 
-// Dirt that stays in one column is reported after any row that takes it past the wait, and
-// after each row from then on, however many are lost. `piece` is its run in the row before.
-pub proof fn dirt_that_stays_is_reported(
-  before: Sorter,
-  after: Sorter,
-  number: u64,
-  pixels: [Pixel],
-  seen_at: Int,
-  piece: Int,
-  column: Int,
-) {
-  spec (book, shown) = (before.tracker.ledger, before.tracker.picture())
-  spec step = if number == shown.number + 1 { seen_at - shown.seen_at } else { 0 }
-
-  require after.setup == before.setup, after.has_added_row(before, number, pixels, seen_at)
-  require 0 <= piece < shown.pieces.size, shown.pieces[piece].line == shown.latest_line()
-  require shown.pieces[piece].run.start <= column < shown.pieces[piece].run.end
-  require scan.is_rice_at(pixels, after.tracker.levels, column)
-  require book.groups.names.get(piece) is some(name)
-    and before.setup.is_past_the_wait(book.watched_time(name) + step)
-
-  claim after.obstruction() is not none
-
-  // The dirt itself is still past the wait, so the same goes for the next row.
-  spec later = after.tracker.ledger
-  claim any at in 0..later.groups.names.size {
-    later.groups.picture.pieces.get(at) is some(dirt)
-      and dirt.line == later.groups.picture.latest_line()
-      and dirt.run.start <= column < dirt.run.end
-      and after.setup.is_past_the_wait(later.watched_time(later.groups.names[at]))
-  }
-
-  spec runs = after.tracker.latest_runs()
-  if runs.find_where(run => run.start <= column < run.end) is some(k) {
-    spec next = shown.pieces.size + k
-    ledger.sound_is_in_order(later)
-    if number == shown.number + 1 {
-      tracker.piece_in_view_is_watched(before.tracker, piece)
-      ledger.row_adds_time(book, later, piece, next)
-    } else {
-      ledger.carries_at_least(book, piece, runs[k])
-      ledger.watched_at_least(later, later.groups.names[next], next)
-    }
-  }
-}
-
 // Returns the columns that have been dim for longer than both the waiting time and the travel time.
 // A pixel is dim if its blue level is under nine tenths of the backdrop's, whether or not it's
 // rice. The lamp is failing or the glass is smeared, and good rice there may be thrown out, so tell
@@ -283,22 +239,7 @@ export fn Sorter.dim_columns(self) -> DimColumns? {
   @dim_times.longer_than(@setup.wait())
 }
 
-// A column that's in the report stays in it while its pixels are dim, however many rows are lost.
-pub proof fn dim_column_stays_reported(
-  before: Sorter,
-  after: Sorter,
-  number: u64,
-  pixels: [Pixel],
-  seen_at: Int,
-  column: Int,
-) {
-  require after.setup == before.setup, before.accepts(number, pixels.size, seen_at, seen_at)
-  require after.has_added_dim_time(before, number, pixels, seen_at)
-  require 0 <= column < pixels.size, before.is_dim_past_the_wait(column)
-  require 10 * pixels[column].blue < 9 * before.setup.camera.backdrop.blue
-  claim after.is_dim_past_the_wait(column)
-  claim after.dim_columns() is some(report) and report.first_column <= column <= report.last_column
-}
+// ---- Behind the calls ----
 
 fn Sorter.judge_finished_grains(edit self, now: Micros) {
   claim @has_judged_finished_grains(now) and identical(@tracker, old @tracker)
@@ -313,6 +254,8 @@ fn Sorter.judge_finished_grains(edit self, now: Micros) {
   @verdict_count = finished.size
   @counts.add_all(@buffer[..@verdict_count])
 }
+
+// ---- What the claims mean ----
 
 spec fn Sorter.accepts(self, number: u64, width: Int, seen_at: Int, now: Int) -> Bool {
   width == @setup.camera.width and 0 <= seen_at <= now <= 1 << 62 and @is_in_order(number, seen_at)
