@@ -121,15 +121,12 @@ export fn Sorter.push_row(edit self, number: u64, pixels: [Pixel], seen_at: Int,
   row_time = Micros.of(seen_at) else fail :bad_time
   call_time = Micros.of(now) else fail :bad_time
   if call_time < row_time { fail :bad_time }
-  if @last_row is some(last) and (number <= last.number or row_time <= last.seen_at) {
-    fail :out_of_order
-  }
+  row = Stamp { number, seen_at: row_time }
+  step = @step_to(row)
 
-  is_next = @last_row is some(last) and number - last.number == 1
-  @tracker.add_row(number, row_time, pixels, not is_next)
-  step = if is_next and @last_row is some(last) { row_time - last.seen_at } else { 0 }
-  @dim_times.add_row(pixels, step)
-  @last_row = Stamp { number, seen_at: row_time }
+  @tracker.add_row(number, row_time, pixels, is_after_gap: step is none)
+  @dim_times.add_row(pixels, step else 0)
+  @last_row = row
   proof ledger.settled_is_right(@tracker.ledger)
   @judge_finished_grains(call_time)
 }
@@ -241,6 +238,13 @@ export fn Sorter.dim_columns(self) -> DimColumns? {
 
 // ---- Behind the calls ----
 
+// Returns the time from the last row to this one, or none if the row just before it wasn't seen.
+fn Sorter.step_to(self, row: Stamp) -> Micros? fails BadRow {
+  last = try @last_row
+  if row.number <= last.number or row.seen_at <= last.seen_at { fail :out_of_order }
+  if row.number - last.number == 1 { row.seen_at - last.seen_at } else { none }
+}
+
 fn Sorter.judge_finished_grains(edit self, now: Micros) {
   claim @has_judged_finished_grains(now) and identical(@tracker, old @tracker)
   claim identical(@dim_times, old @dim_times)
@@ -263,6 +267,16 @@ spec fn Sorter.accepts(self, number: u64, width: Int, seen_at: Int, now: Int) ->
 
 spec fn Sorter.is_in_order(self, number: u64, seen_at: Int) -> Bool {
   if @last_row is some(last) { number > last.number and seen_at > last.seen_at } else { true }
+}
+
+// A row with this number is the very next one, with no lost row or stop before it.
+spec fn Sorter.is_next_row(self, number: u64) -> Bool {
+  @last_row is some(last) and number == last.number + 1
+}
+
+// What a row adds to a watched time or a dim time. Only the very next row adds anything.
+spec fn Sorter.time_added_by(self, number: u64, seen_at: Int) -> Int {
+  if @is_next_row(number) { seen_at - (@last_row?.seen_at else 0) } else { 0 }
 }
 
 // The tracker has the camera's width and the operator's limits, and its latest row is `last_row`.
@@ -291,7 +305,7 @@ spec fn Sorter.has_added_row(
   seen_at: Int,
 ) -> Bool {
   (runs, earlier, book) = (@tracker.latest_runs(), before.tracker.picture(), before.tracker.ledger)
-  is_next = before.last_row is some(last) and number == last.number + 1
+  is_next = before.is_next_row(number)
   scan.are_runs_of(runs, pixels, @tracker.levels)
     and Micros.of(seen_at) is some(time)
     and @tracker.picture()
@@ -304,7 +318,7 @@ spec fn Sorter.has_added_row(
     and @tracker.ledger.carried == book.carried + book.carried_to_row(runs, not is_next)
 }
 
-// The dim times follow from these pixels. Only the very next row adds any time.
+// The dim times follow from these pixels.
 spec fn Sorter.has_added_dim_time(
   self,
   before: Sorter,
@@ -312,12 +326,7 @@ spec fn Sorter.has_added_dim_time(
   pixels: [Pixel],
   seen_at: Int,
 ) -> Bool {
-  step = if before.last_row is some(last) and number == last.number + 1 {
-    seen_at - last.seen_at
-  } else {
-    0
-  }
-
+  step = before.time_added_by(number, seen_at)
   @dim_times.follows(before.dim_times, pixels, before.setup.camera.backdrop, step)
 }
 

@@ -14,7 +14,7 @@ pub proof fn dirt_that_stays_is_reported(
   column: Int,
 ) {
   spec (book, shown) = (before.tracker.ledger, before.tracker.picture())
-  spec step = if number == shown.number + 1 { seen_at - shown.seen_at } else { 0 }
+  spec step = before.time_added_by(number, seen_at)
 
   require after.setup == before.setup, after.has_added_row(before, number, pixels, seen_at)
   require 0 <= piece < shown.pieces.size, shown.pieces[piece].line == shown.latest_line()
@@ -38,7 +38,7 @@ pub proof fn dirt_that_stays_is_reported(
   if runs.find_where(run => run.start <= column < run.end) is some(k) {
     spec next = shown.pieces.size + k
     ledger.sound_is_in_order(later)
-    if number == shown.number + 1 {
+    if before.is_next_row(number) {
       tracker.piece_in_view_is_watched(before.tracker, piece)
       ledger.row_adds_time(book, later, piece, next)
     } else {
