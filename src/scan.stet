@@ -1,9 +1,9 @@
 // Finds the runs of rice in one row of pixels.
 //
 // The backdrop is bright blue. Rice of any color is far less blue than that, which gives its
-// outline. Yellow, red, green, brown and black rice all reflect little blue light, which gives its
-// stains. A pixel on a grain's edge is a blend of grain and backdrop, so it's never darker in blue
-// than both, and a blurred edge doesn't look like a stain.
+// outline. Yellow, red, green, brown and black rice all reflect little blue light, so their
+// pixels are discolored. A pixel on a grain's edge is a blend of grain and backdrop, so it never
+// has less blue than both, and a blurred edge isn't discolored.
 
 part proofs/scan
 
@@ -14,7 +14,7 @@ pub data Pixel { red: u8, green: u8, blue: u8 }
 // How much bluer than red the pixel is.
 pub fn Pixel.blueness(self) -> i16 { i16(@blue) - i16(@red) }
 
-// The levels that tell rice from the backdrop, and stains from clean rice.
+// The levels that tell rice from the backdrop, and discolored rice from clean.
 pub data Levels { backdrop_blueness: i16, min_whiteness: u8 }
 
 pub fn Levels.new(backdrop: Pixel, min_whiteness: u8) -> Levels {
@@ -24,7 +24,7 @@ pub fn Levels.new(backdrop: Pixel, min_whiteness: u8) -> Levels {
 
 fn Levels.is_rice(self, pixel: Pixel) -> Bool { pixel.blueness() < @backdrop_blueness }
 
-fn Levels.is_dark(self, pixel: Pixel) -> Bool { pixel.blue < @min_whiteness }
+fn Levels.is_discolored(self, pixel: Pixel) -> Bool { pixel.blue < @min_whiteness }
 
 // Rice in the columns `start..end` of a row, and how many of those pixels are discolored.
 pub data Run {
@@ -32,16 +32,16 @@ pub data Run {
   end: u16,
   discolored: u16,
   // The columns of the first discolored pixel and the last, if there are any.
-  first_stain: u16 = 0,
-  last_stain: u16 = 0,
+  first_discolored: u16 = 0,
+  last_discolored: u16 = 0,
 }
 
 pub fn Run.stains(self, seen_at: Micros) -> Stains {
   if @discolored == 0 { return no_stains }
 
   extent = Extent {
-    first_column: @first_stain,
-    last_column: @last_stain,
+    first_column: @first_discolored,
+    last_column: @last_discolored,
     first_seen: seen_at,
     last_seen: seen_at,
   }
@@ -57,11 +57,11 @@ pub spec fn is_rice_at(pixels: [Pixel], levels: Levels, x: Int) -> Bool {
   0 <= x < pixels.size and pixels[x].blue - pixels[x].red < levels.backdrop_blueness
 }
 
-pub spec fn is_dark_at(pixels: [Pixel], levels: Levels, x: Int) -> Bool {
+pub spec fn is_discolored_at(pixels: [Pixel], levels: Levels, x: Int) -> Bool {
   0 <= x < pixels.size and pixels[x].blue < levels.min_whiteness
 }
 
-pub spec fn stains_in(pixels: [Pixel], levels: Levels) -> Int {
+pub spec fn discolored_in(pixels: [Pixel], levels: Levels) -> Int {
   pixels.count(pixel => pixel.blue < levels.min_whiteness)
 }
 
@@ -72,26 +72,27 @@ pub spec fn are_apart(runs: [Run], width: Int) -> Bool {
   }
 }
 
-// Both of the columns that the run gives are stains of its own, and it has none outside them.
-pub spec fn has_stains_located(run: Run, pixels: [Pixel], levels: Levels) -> Bool {
-  (first, last) = (run.first_stain, run.last_stain)
+// Both of the columns that the run gives are discolored pixels of its own, and it has none outside
+// them.
+pub spec fn locates_discolored(run: Run, pixels: [Pixel], levels: Levels) -> Bool {
+  (first, last) = (run.first_discolored, run.last_discolored)
   (run.discolored == 0 or run.start <= first <= last < run.end)
     and (run.discolored == 0
-      or (is_dark_at(pixels, levels, first) and is_dark_at(pixels, levels, last)))
+      or (is_discolored_at(pixels, levels, first) and is_discolored_at(pixels, levels, last)))
     and every x in run.start..run.end {
-      if is_dark_at(pixels, levels, x) { run.discolored > 0 and first <= x <= last }
+      if is_discolored_at(pixels, levels, x) { run.discolored > 0 and first <= x <= last }
     }
 }
 
-// The run is all rice, and has the true count and place of its stains.
+// The run is all rice, and has the true count and place of its discolored pixels.
 pub spec fn is_rice_run(run: Run, pixels: [Pixel], levels: Levels) -> Bool {
   run.start < run.end <= pixels.size
-    and run.discolored == stains_in(pixels[run.start..run.end], levels)
-    and has_stains_located(run, pixels, levels)
+    and run.discolored == discolored_in(pixels[run.start..run.end], levels)
+    and locates_discolored(run, pixels, levels)
     and every x in run.start..run.end { is_rice_at(pixels, levels, x) }
 }
 
-// The stains in the run's columns, by any whiteness, of a row that was taken at this time.
+// What's discolored in the run's columns, by any whiteness, of a row that was taken at this time.
 pub spec fn stains_by(whiteness: u8, run: Run, pixels: [Pixel], seen_at: Micros) -> Stains {
   opaque
 
@@ -139,8 +140,8 @@ pub simd fn find_runs(pixels: [Pixel], levels: Levels, edit runs: [Run]) -> Size
   for at in 0..=pixels.size by block_size {
     // All the rice before this block is in the runs so far, or in the one that hasn't ended.
     invariant is_scanned_to(at, runs[..count], is_in_run, start, pixels, levels)
-    invariant discolored_so_far == stains_before(at, pixels, levels)
-    invariant discolored_at_start == stains_before(start, pixels, levels)
+    invariant discolored_so_far == discolored_before(at, pixels, levels)
+    invariant discolored_at_start == discolored_before(start, pixels, levels)
 
     (rice, discolored) = classify(pixels[at..], levels)
     var edges = rice ^ ((rice <<% 1) | u32(Int(is_in_run)))
@@ -148,7 +149,7 @@ pub simd fn find_runs(pixels: [Pixel], levels: Levels, edit runs: [Run]) -> Size
     while edges != 0 {
       invariant count <= runs.size and runs.size == old runs.size and 0 <= done <= 32
       invariant is_scanned_to(at + done, runs[..count], is_in_run, start, pixels, levels)
-      invariant discolored_at_start == stains_before(start, pixels, levels)
+      invariant discolored_at_start == discolored_before(start, pixels, levels)
       invariant are_edges_from(done, edges, at, pixels, levels)
       decreases 32 - done
 
@@ -165,10 +166,10 @@ pub simd fn find_runs(pixels: [Pixel], levels: Levels, edit runs: [Run]) -> Size
         pixels,
         levels,
       )
-      proof counts_stains(discolored, bit, at, pixels, levels)
+      proof counts_discolored(discolored, bit, at, pixels, levels)
       discolored_here = discolored_so_far + (discolored & ((u32(1) << bit) - 1)).count_ones()
       if is_in_run {
-        proof stains_between(start, at + bit, pixels, levels)
+        proof discolored_between(start, at + bit, pixels, levels)
         runs[count] = run_in(start, at + bit, discolored_here - discolored_at_start, pixels, levels)
         count += 1
       } else {
@@ -181,63 +182,66 @@ pub simd fn find_runs(pixels: [Pixel], levels: Levels, edit runs: [Run]) -> Size
     }
 
     proof passes_level_pixels(at + done, at + 32, runs[..count], is_in_run, start, pixels, levels)
-    proof counts_stains(discolored, 32, at, pixels, levels)
+    proof counts_discolored(discolored, 32, at, pixels, levels)
     discolored_so_far += discolored.count_ones()
   }
 
   count
 }
 
-// The same run, with its stains counted by these levels.
+// The same run, with its discolored pixels counted by these levels.
 pub fn recount(run: Run, pixels: [Pixel], levels: Levels) -> Run {
   proved require run.start < run.end <= pixels.size <= u16.max_value()
   claim never panics
   claim result.start == run.start and result.end == run.end
-  claim result.discolored == stains_in(pixels[run.start..run.end], levels)
-  claim has_stains_located(result, pixels, levels)
+  claim result.discolored == discolored_in(pixels[run.start..run.end], levels)
+  claim locates_discolored(result, pixels, levels)
 
-  discolored = pixels[run.start..run.end].count(pixel => levels.is_dark(pixel))
+  discolored = pixels[run.start..run.end].count(pixel => levels.is_discolored(pixel))
   run_in(run.start, run.end, discolored, pixels, levels)
 }
 
-// Makes the run in the columns `start..end`. Few runs have a stain, so only those are read again.
+// Makes the run in the columns `start..end`. Few runs are discolored, so only those are read again.
 inline fn run_in(start: Int, end: Int, discolored: Int, pixels: [Pixel], levels: Levels) -> Run {
   proved require 0 <= start < end <= pixels.size <= u16.max_value()
-  proved require discolored == stains_in(pixels[start..end], levels)
+  proved require discolored == discolored_in(pixels[start..end], levels)
   claim never panics
   claim result.start == start and result.end == end and result.discolored == discolored
-  claim has_stains_located(result, pixels, levels)
+  claim locates_discolored(result, pixels, levels)
 
   run = Run { start: u16(start), end: u16(end), discolored: u16(discolored) }
   if discolored == 0 { return run }
 
   var first = start, last = end - 1
-  while first < last and not levels.is_dark(pixels[first]) { first += 1 }
-  while first < last and not levels.is_dark(pixels[last]) { last -= 1 }
-  Run { ..run, first_stain: u16(first), last_stain: u16(last) }
+  while first < last and not levels.is_discolored(pixels[first]) { first += 1 }
+  while first < last and not levels.is_discolored(pixels[last]) { last -= 1 }
+  Run { ..run, first_discolored: u16(first), last_discolored: u16(last) }
 }
 
-// Returns two masks with a bit for each of the first 32 pixels: which are rice, and which are dark.
+// Returns two masks with a bit for each of the first 32 pixels: which are rice, and which are
+// discolored.
 inline fn classify(pixels: [Pixel], levels: Levels) -> (u32, u32) {
   claim every k in 0..32 { has_bit32(result.0, k) == is_rice_at(pixels, levels, k) }
-  claim every k in 0..32 { has_bit32(result.1, k) == is_dark_at(pixels, levels, k) }
+  claim every k in 0..32 {
+    has_bit32(result.1, k) == is_discolored_at(pixels, levels, k)
+  }
 
-  var rice: u32 = 0, dark: u32 = 0
+  var rice: u32 = 0, discolored: u32 = 0
   if pixels.size >= block_size {
     // A fixed count lets this loop become vector code.
     for k in 0..block_size {
       // The bits below k are those of their pixels, and the rest are still clear.
-      invariant are_masks_to(k, rice, dark, pixels, levels)
+      invariant are_masks_to(k, rice, discolored, pixels, levels)
 
       rice |= if levels.is_rice(pixels[k]) { u32(1) << k } else { 0 }
-      dark |= if levels.is_dark(pixels[k]) { u32(1) << k } else { 0 }
+      discolored |= if levels.is_discolored(pixels[k]) { u32(1) << k } else { 0 }
     }
   } else {
     for k, pixel in pixels {
       if levels.is_rice(pixel) { rice |= u32(1) << k }
-      if levels.is_dark(pixel) { dark |= u32(1) << k }
+      if levels.is_discolored(pixel) { discolored |= u32(1) << k }
     }
   }
 
-  (rice, dark)
+  (rice, discolored)
 }

@@ -24,8 +24,8 @@ fn plain_runs_of(pixels: [Pixel]) -> List<Run> {
     edit run = runs[runs.size - 1]
     run.end += 1
     if pixel.blue < 150 {
-      if run.discolored == 0 { run.first_stain = u16(x) }
-      run.last_stain = u16(x)
+      if run.discolored == 0 { run.first_discolored = u16(x) }
+      run.last_discolored = u16(x)
       run.discolored += 1
     }
   }
@@ -33,31 +33,37 @@ fn plain_runs_of(pixels: [Pixel]) -> List<Run> {
   runs
 }
 
-test "rice of any color makes a run, and its dark pixels are counted" {
+test "rice of any color makes a run, and its discolored pixels are counted" {
   expect runs_of([backdrop, white, yellow, white, backdrop, backdrop, black]) == [
-    Run { start: 1, end: 4, discolored: 1, first_stain: 2, last_stain: 2 },
-    Run { start: 6, end: 7, discolored: 1, first_stain: 6, last_stain: 6 },
+    Run { start: 1, end: 4, discolored: 1, first_discolored: 2, last_discolored: 2 },
+    Run { start: 6, end: 7, discolored: 1, first_discolored: 6, last_discolored: 6 },
   ]
 }
 
-test "a run's first and last stains are found, wherever they are in the widest row" {
-  (first_stain, last_stain): (u16, u16) = each((0, 1), (31, 32), (5, 60_000), (65_533, 65_534))
-  pixels =
-    List.filled_by(65_535, x => if x == first_stain or x == last_stain { yellow } else { white })
-  expect runs_of(pixels) == [Run { start: 0, end: 65_535, discolored: 2, first_stain, last_stain }]
+test "a run's first and last discolored pixels are found, wherever they are in the widest row" {
+  (first_discolored, last_discolored): (u16, u16) =
+    each((0, 1), (31, 32), (5, 60_000), (65_533, 65_534))
+  pixels = List.filled_by(65_535, x => if x == first_discolored or x == last_discolored {
+    yellow
+  } else {
+    white
+  })
+
+  expect runs_of(pixels)
+    == [Run { start: 0, end: 65_535, discolored: 2, first_discolored, last_discolored }]
 }
 
-test "a shadow on the backdrop is neither rice nor a stain" {
+test "a shadow on the backdrop is neither rice nor discolored" {
   shadow = Pixel { red: 10, green: 35, blue: 130 }
   expect runs_of([shadow, white, shadow]) == [Run { start: 1, end: 2, discolored: 0 }]
   expect runs_of([shadow, white, black, white, shadow])
-    == [Run { start: 1, end: 4, discolored: 1, first_stain: 2, last_stain: 2 }]
+    == [Run { start: 1, end: 4, discolored: 1, first_discolored: 2, last_discolored: 2 }]
 }
 
 test "a run can fill the row" {
   width = each(1, 31, 32, 33, 64, 65_535)
   expect runs_of(List.filled(width, black))
-    == [Run { start: 0, end: u16(width), discolored: u16(width), last_stain: u16(width - 1) }]
+    == [Run { start: 0, end: u16(width), discolored: u16(width), last_discolored: u16(width - 1) }]
 }
 
 test "there's room for a run at every other pixel" {

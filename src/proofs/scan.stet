@@ -2,10 +2,16 @@
 
 part of scan
 
-spec fn are_masks_to(end: Int, rice: u32, dark: u32, pixels: [Pixel], levels: Levels) -> Bool {
+spec fn are_masks_to(
+  end: Int,
+  rice: u32,
+  discolored: u32,
+  pixels: [Pixel],
+  levels: Levels,
+) -> Bool {
   every k in 0..32 {
     has_bit32(rice, k) == (k < end and is_rice_at(pixels, levels, k))
-      and has_bit32(dark, k) == (k < end and is_dark_at(pixels, levels, k))
+      and has_bit32(discolored, k) == (k < end and is_discolored_at(pixels, levels, k))
   }
 }
 
@@ -46,16 +52,16 @@ proof fn next_edge(done: Int, edges: u32, at: Int, pixels: [Pixel], levels: Leve
   lowest_bit(edges)
 }
 
-// ---- Stains ----
+// ---- Discolored pixels ----
 
-spec fn stains_before(x: Int, pixels: [Pixel], levels: Levels) -> Int {
-  stains_in(pixels[..max(0, min(x, pixels.size))], levels)
+spec fn discolored_before(x: Int, pixels: [Pixel], levels: Levels) -> Int {
+  discolored_in(pixels[..max(0, min(x, pixels.size))], levels)
 }
 
-proof fn stains_between(start: Int, end: Int, pixels: [Pixel], levels: Levels) {
+proof fn discolored_between(start: Int, end: Int, pixels: [Pixel], levels: Levels) {
   require 0 <= start <= end <= pixels.size
-  claim stains_before(end, pixels, levels) - stains_before(start, pixels, levels)
-    == stains_in(pixels[start..end], levels)
+  claim discolored_before(end, pixels, levels) - discolored_before(start, pixels, levels)
+    == discolored_in(pixels[start..end], levels)
 }
 
 spec fn ones_below(n: Int, mask: u32) -> Int {
@@ -69,20 +75,23 @@ proof fn one_more_bit(mask: u32, n: Int) {
   claim ones_below(n + 1, mask) == ones_below(n, mask) + Int(has_bit32(mask, n))
 }
 
-proof fn counts_stains(dark: u32, n: Int, at: Int, pixels: [Pixel], levels: Levels) {
+proof fn counts_discolored(discolored: u32, n: Int, at: Int, pixels: [Pixel], levels: Levels) {
   require 0 <= n <= 32, 0 <= at
-  require every k in 0..32 { has_bit32(dark, k) == is_dark_at(pixels, levels, at + k) }
+  require every k in 0..32 {
+    has_bit32(discolored, k) == is_discolored_at(pixels, levels, at + k)
+  }
+
   decreases n
-  claim stains_before(at + n, pixels, levels)
-    == stains_before(at, pixels, levels) + ones_below(n, dark)
+  claim discolored_before(at + n, pixels, levels)
+    == discolored_before(at, pixels, levels) + ones_below(n, discolored)
 
   if n > 0 {
-    counts_stains(dark, n - 1, at, pixels, levels)
-    one_more_bit(dark, n - 1)
+    counts_discolored(discolored, n - 1, at, pixels, levels)
+    one_more_bit(discolored, n - 1)
   }
 }
 
-// `counted` is the run, with the stains that these levels give it.
+// `counted` is the run, with the discolored pixels that these levels give it.
 pub proof fn has_true_stains(
   run: Run,
   counted: Run,
@@ -91,8 +100,8 @@ pub proof fn has_true_stains(
   seen_at: Micros,
 ) {
   require counted.start == run.start, counted.end == run.end, run.start < run.end <= pixels.size
-  require counted.discolored == stains_in(pixels[run.start..run.end], levels)
-  require has_stains_located(counted, pixels, levels)
+  require counted.discolored == discolored_in(pixels[run.start..run.end], levels)
+  require locates_discolored(counted, pixels, levels)
   claim counted.stains(seen_at) == stains_by(levels.min_whiteness, run, pixels, seen_at)
 }
 
