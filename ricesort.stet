@@ -207,7 +207,7 @@ export fn Sorter.obstruction(self) -> Grain? {
     any name in 0..book.groups.names.size {
       book.is_longest_watched(name)
         and book.groups.adds_up_to(name, dirt)
-        and book.groups.has_own_stains(name, dirt)
+        and book.groups.has_own_discoloration(name, dirt)
     }
   }
 

@@ -31,19 +31,20 @@ pub spec fn Extent.is_part_of(self, other: Extent) -> Bool {
     and other.first_seen <= @first_seen <= @last_seen <= other.last_seen
 }
 
-// How many of something's pixels are discolored, and the smallest extent that holds them.
-pub data Stains { pixels: Size, extent: Extent }
+// How many of something's pixels are discolored, and the smallest extent that holds them. Alone,
+// that extent is called its stains.
+pub data Discoloration { pixels: Size, extent: Extent }
 
-pub const no_stains = Stains { pixels: 0, extent: empty_extent }
+pub const no_discoloration = Discoloration { pixels: 0, extent: empty_extent }
 
-pub spec fn Stains.is_sum_of(self, a: Stains, b: Stains) -> Bool {
+pub spec fn Discoloration.is_sum_of(self, a: Discoloration, b: Discoloration) -> Bool {
   @pixels == a.pixels + b.pixels and @extent == a.extent.union(b.extent)
 }
 
-pub fn Stains.plus(self, other: Stains) -> Stains {
+pub fn Discoloration.plus(self, other: Discoloration) -> Discoloration {
   proved require @pixels + other.pixels <= 1 << 56
 
-  Stains { pixels: @pixels + other.pixels, extent: @extent.union(other.extent) }
+  Discoloration { pixels: @pixels + other.pixels, extent: @extent.union(other.extent) }
 }
 
 // One connected patch of rice. Its rows and columns include both ends.
@@ -84,30 +85,30 @@ pub fn Grain.extent(self) -> Extent {
   }
 }
 
-pub fn Grain.counted_stains(self) -> Stains {
-  // The claims about stains call this too, so they wouldn't notice a slip in it.
+pub fn Grain.discoloration(self) -> Discoloration {
+  // The claims about discoloration call this too, so they wouldn't notice a slip in it.
   claim result.pixels == @discolored_pixels and result.extent == @stains
 
-  Stains { pixels: @discolored_pixels, extent: @stains }
+  Discoloration { pixels: @discolored_pixels, extent: @stains }
 }
 
-pub fn Grain.with_stains(self, stains: Stains) -> Grain {
-  Grain { ..self, discolored_pixels: stains.pixels, stains: stains.extent }
+pub fn Grain.with_discoloration(self, discoloration: Discoloration) -> Grain {
+  Grain { ..self, discolored_pixels: discoloration.pixels, stains: discoloration.extent }
 }
 
-// The stains are a part of it.
-pub spec fn Grain.holds(self, stains: Stains) -> Bool {
-  stains.pixels <= @pixels
-    and if stains.pixels == 0 {
-      stains.extent == empty_extent
+// The discoloration is a part of it.
+pub spec fn Grain.holds(self, discoloration: Discoloration) -> Bool {
+  discoloration.pixels <= @pixels
+    and if discoloration.pixels == 0 {
+      discoloration.extent == empty_extent
     } else {
-      stains.extent.is_part_of(@extent())
+      discoloration.extent.is_part_of(@extent())
     }
 }
 
-// It lies in a view of this width, and its stains are a part of it.
+// It lies in a view of this width, and its discoloration is a part of it.
 pub spec fn Grain.fits(self, width: Int) -> Bool {
-  @first_column <= @last_column < width and @holds(@counted_stains())
+  @first_column <= @last_column < width and @holds(@discoloration())
 }
 
 // Fills the places in a buffer that aren't in use.

@@ -48,7 +48,7 @@ pub spec fn Report.is_true_of(self, groups: Groups) -> Bool {
   groups.has(@name, @name)
     and groups.is_described(@name, @grain, @outline)
     and groups.picture.came_under(@name, @limits)
-    and groups.has_own_stains(@name, @grain)
+    and groups.has_own_discoloration(@name, @grain)
     and groups.picture.calipers.reads(@outline, @grain.length, @grain.width)
     and groups.picture.calipers.least_size(@grain.length, @grain.width)
       == (@grain.least_length, @grain.least_width)

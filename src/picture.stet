@@ -4,7 +4,7 @@
 part proofs/picture
 
 import ./calipers { Calipers, Outline, Reach, directions }
-import ./grain { Grain, Micros, Stains }
+import ./grain { Grain, Micros, Discoloration }
 import ./judge { Limits }
 import ./scan { Pixel, Run }
 
@@ -24,8 +24,8 @@ pub spec data Piece {
 }
 
 // Its discolored pixels. A clean piece's extent is empty, so it never widens a group's.
-pub spec fn Piece.stains(self, whiteness: u8) -> Stains {
-  scan.stains_by(whiteness, @run, @pixels, @seen_at)
+pub spec fn Piece.discoloration(self, whiteness: u8) -> Discoloration {
+  scan.discoloration_by(whiteness, @run, @pixels, @seen_at)
 }
 
 // There's a line for each row that was seen, and one for each gap. Pieces are in reading order.
@@ -156,23 +156,44 @@ pub spec fn Groups.total(self, name: Int, of: fn(Piece) -> Int) -> Int {
   range_list(0, @names.size).sum(at => if @has(name, at) { of(@picture.pieces[at]) } else { 0 })
 }
 
-// They're the count and the smallest extent of all the group's stains, by this whiteness.
-pub spec fn Groups.has_stains(self, name: Int, whiteness: u8, stains: Stains) -> Bool {
+// It has the count and the smallest extent of all the group's discolored pixels, by this whiteness.
+pub spec fn Groups.has_discoloration(
+  self,
+  name: Int,
+  whiteness: u8,
+  discoloration: Discoloration,
+) -> Bool {
   opaque
 
-  extent = stains.extent
-  stains.pixels == @total(name, piece => piece.stains(whiteness).pixels)
-    and @is_least(extent.first_column, name, piece => piece.stains(whiteness).extent.first_column)
-    and @is_greatest(extent.last_column, name, piece => piece.stains(whiteness).extent.last_column)
-    and @is_least(extent.first_seen, name, piece => piece.stains(whiteness).extent.first_seen)
-    and @is_greatest(extent.last_seen, name, piece => piece.stains(whiteness).extent.last_seen)
+  extent = discoloration.extent
+  discoloration.pixels == @total(name, piece => piece.discoloration(whiteness).pixels)
+    and @is_least(
+      extent.first_column,
+      name,
+      piece => piece.discoloration(whiteness).extent.first_column,
+    )
+    and @is_greatest(
+      extent.last_column,
+      name,
+      piece => piece.discoloration(whiteness).extent.last_column,
+    )
+    and @is_least(
+      extent.first_seen,
+      name,
+      piece => piece.discoloration(whiteness).extent.first_seen,
+    )
+    and @is_greatest(
+      extent.last_seen,
+      name,
+      piece => piece.discoloration(whiteness).extent.last_seen,
+    )
 }
 
-// The grain has the stains of the whole group, by the whiteness that was in force for its first
-// piece, which is the one that it's named for.
-pub spec fn Groups.has_own_stains(self, name: Int, grain: Grain) -> Bool {
+// The grain has the discoloration of the whole group, by the whiteness that was in force for its
+// first piece, which is the one that it's named for.
+pub spec fn Groups.has_own_discoloration(self, name: Int, grain: Grain) -> Bool {
   0 <= name < @picture.pieces.size
-    and @has_stains(name, @picture.pieces[name].limits.min_whiteness, grain.counted_stains())
+    and @has_discoloration(name, @picture.pieces[name].limits.min_whiteness, grain.discoloration())
 }
 
 // The grain has the rows, columns, times and pixels of the whole group.

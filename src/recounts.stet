@@ -1,10 +1,11 @@
-// Counts the blobs' stains by earlier whitenesses, while rice that's judged by those is in view.
+// Counts the blobs' discoloration by earlier whitenesses, while rice that's judged by those is in
+// view.
 //
 // It isn't enough to count each blob by its own whiteness. A blob may turn out to be a piece of any
 // older one, and by then its pixels are gone. The limits can change at every row, so there's room
 // for every whiteness, but only those that are kept cost any time.
 
-import ./grain { Micros, Stains, no_stains }
+import ./grain { Micros, Discoloration, no_discoloration }
 import ./scan { Levels, Pixel, Run }
 
 // How many values a whiteness can have.
@@ -13,8 +14,8 @@ pub const whitenesses = 256
 pub type Recounts {
   // The number of positions that a blob can have.
   pub readonly capacity: Size,
-  // For each whiteness, the stains of the blob at each position.
-  tables: List<List<Stains>>,
+  // For each whiteness, the discoloration of the blob at each position.
+  tables: List<List<Discoloration>>,
   // The whitenesses whose tables are kept up to date, in rising order.
   kept: [u8; whitenesses],
   kept_count: Size = 0,
@@ -29,7 +30,7 @@ pub fn Recounts.new(capacity: Size) -> Recounts {
 
   Recounts {
     capacity,
-    tables: List.filled(whitenesses, List.filled(capacity, no_stains)),
+    tables: List.filled(whitenesses, List.filled(capacity, no_discoloration)),
     kept: [0; whitenesses],
   }
 }
@@ -44,17 +45,17 @@ pub spec fn Recounts.is_kept(self, whiteness: u8) -> Bool {
   @is_among_first(@kept_count, whiteness)
 }
 
-pub spec fn Recounts.stains(self, whiteness: u8, blob: Int) -> Stains {
-  @tables[whiteness].get(blob) else no_stains
+pub spec fn Recounts.discoloration(self, whiteness: u8, blob: Int) -> Discoloration {
+  @tables[whiteness].get(blob) else no_discoloration
 }
 
-// It keeps the same whitenesses, and no other blob's stains have changed.
+// It keeps the same whitenesses, and no other blob's discoloration has changed.
 pub spec fn Recounts.differs_at(self, before: Recounts, blob: Int) -> Bool {
   @capacity == before.capacity
     and (every whiteness: u8 { @is_kept(whiteness) == before.is_kept(whiteness) })
     and every whiteness: u8 {
       every other: Int {
-        other == blob or @stains(whiteness, other) == before.stains(whiteness, other)
+        other == blob or @discoloration(whiteness, other) == before.discoloration(whiteness, other)
       }
     }
 }
@@ -62,15 +63,17 @@ pub spec fn Recounts.differs_at(self, before: Recounts, blob: Int) -> Bool {
 pub spec fn Recounts.has_merged(self, before: Recounts, from: Int, into: Int) -> Bool {
   every whiteness: u8 {
     if before.is_kept(whiteness) {
-      @stains(whiteness, into)
-        .is_sum_of(before.stains(whiteness, into), before.stains(whiteness, from))
+      @discoloration(whiteness, into)
+        .is_sum_of(before.discoloration(whiteness, into), before.discoloration(whiteness, from))
     }
   }
 }
 
 pub spec fn Recounts.has_moved(self, before: Recounts, from: Int, to: Int) -> Bool {
   every whiteness: u8 {
-    if before.is_kept(whiteness) { @stains(whiteness, to) == before.stains(whiteness, from) }
+    if before.is_kept(whiteness) {
+      @discoloration(whiteness, to) == before.discoloration(whiteness, from)
+    }
   }
 }
 
@@ -99,26 +102,26 @@ pub fn Recounts.keep_only(edit self, is_needed: [Bool; whitenesses]) {
   }
 }
 
-pub fn Recounts.get(self, whiteness: u8, blob: Size) -> Stains {
+pub fn Recounts.get(self, whiteness: u8, blob: Size) -> Discoloration {
   proved require blob < @capacity
 
   @tables[whiteness][blob]
 }
 
-pub fn Recounts.set(edit self, whiteness: u8, blob: Size, stains: Stains) {
+pub fn Recounts.set(edit self, whiteness: u8, blob: Size, discoloration: Discoloration) {
   proved require blob < @capacity
 
-  @tables[whiteness][blob] = stains
+  @tables[whiteness][blob] = discoloration
 }
 
 pub fn Recounts.clear(edit self, blob: Size) {
   proved require blob < @capacity
   claim @differs_at(old self, blob)
   claim every whiteness: u8 {
-    if @is_kept(whiteness) { @stains(whiteness, blob) == no_stains }
+    if @is_kept(whiteness) { @discoloration(whiteness, blob) == no_discoloration }
   }
 
-  for k in 0..@kept_count { @set(@kept[k], blob, no_stains) }
+  for k in 0..@kept_count { @set(@kept[k], blob, no_discoloration) }
 }
 
 // `levels` are those that found the run in `pixels`.
@@ -133,23 +136,23 @@ pub fn Recounts.add_run(
   proved require blob < @capacity, run.start < run.end <= pixels.size <= u16.max_value()
   proved require every whiteness: u8 {
     if @is_kept(whiteness) {
-      @stains(whiteness, blob).pixels + run.end - run.start <= 1 << 56
+      @discoloration(whiteness, blob).pixels + run.end - run.start <= 1 << 56
     }
   }
 
   claim @differs_at(old self, blob)
   claim every whiteness: u8 {
-    added = scan.stains_by(whiteness, run, pixels, seen_at)
+    added = scan.discoloration_by(whiteness, run, pixels, seen_at)
     if @is_kept(whiteness) {
-      @stains(whiteness, blob).is_sum_of((old self).stains(whiteness, blob), added)
+      @discoloration(whiteness, blob).is_sum_of((old self).discoloration(whiteness, blob), added)
     }
   }
 
   for k in 0..@kept_count {
     invariant every i in 0..@kept_count {
-      (now, was) = (@stains(@kept[i], blob), (old self).stains(@kept[i], blob))
+      (now, was) = (@discoloration(@kept[i], blob), (old self).discoloration(@kept[i], blob))
       if i < k {
-        now.is_sum_of(was, scan.stains_by(@kept[i], run, pixels, seen_at))
+        now.is_sum_of(was, scan.discoloration_by(@kept[i], run, pixels, seen_at))
       } else {
         now == was
       }
@@ -158,7 +161,7 @@ pub fn Recounts.add_run(
     whiteness = @kept[k]
     earlier = Levels { ..levels, min_whiteness: whiteness }
     recounted = scan.recount(run, pixels, earlier)
-    @set(whiteness, blob, @get(whiteness, blob).plus(recounted.stains(seen_at)))
+    @set(whiteness, blob, @get(whiteness, blob).plus(recounted.discoloration(seen_at)))
   }
 }
 
@@ -166,7 +169,7 @@ pub fn Recounts.merge(edit self, from: Size, into: Size) {
   proved require into < from < @capacity
   proved require every whiteness: u8 {
     if @is_kept(whiteness) {
-      @stains(whiteness, into).pixels + @stains(whiteness, from).pixels <= 1 << 56
+      @discoloration(whiteness, into).pixels + @discoloration(whiteness, from).pixels <= 1 << 56
     }
   }
 
@@ -175,8 +178,8 @@ pub fn Recounts.merge(edit self, from: Size, into: Size) {
   for k in 0..@kept_count {
     invariant @differs_at(old self, into)
     invariant every i in 0..@kept_count {
-      (now, was) = (@stains(@kept[i], into), (old self).stains(@kept[i], into))
-      if i < k { now.is_sum_of(was, (old self).stains(@kept[i], from)) } else { now == was }
+      (now, was) = (@discoloration(@kept[i], into), (old self).discoloration(@kept[i], into))
+      if i < k { now.is_sum_of(was, (old self).discoloration(@kept[i], from)) } else { now == was }
     }
 
     whiteness = @kept[k]

@@ -7,7 +7,7 @@
 
 part proofs/scan
 
-import ./grain { Extent, Micros, Stains, no_stains }
+import ./grain { Extent, Micros, Discoloration, no_discoloration }
 
 pub data Pixel { red: u8, green: u8, blue: u8 }
 
@@ -36,8 +36,8 @@ pub data Run {
   last_discolored: u16 = 0,
 }
 
-pub fn Run.stains(self, seen_at: Micros) -> Stains {
-  if @discolored == 0 { return no_stains }
+pub fn Run.discoloration(self, seen_at: Micros) -> Discoloration {
+  if @discolored == 0 { return no_discoloration }
 
   extent = Extent {
     first_column: @first_discolored,
@@ -46,7 +46,7 @@ pub fn Run.stains(self, seen_at: Micros) -> Stains {
     last_seen: seen_at,
   }
 
-  Stains { pixels: @discolored, extent }
+  Discoloration { pixels: @discolored, extent }
 }
 
 // The most runs that a row can have, which is when rice and backdrop alternate.
@@ -93,14 +93,19 @@ pub spec fn is_rice_run(run: Run, pixels: [Pixel], levels: Levels) -> Bool {
 }
 
 // What's discolored in the run's columns, by any whiteness, of a row that was taken at this time.
-pub spec fn stains_by(whiteness: u8, run: Run, pixels: [Pixel], seen_at: Micros) -> Stains {
+pub spec fn discoloration_by(
+  whiteness: u8,
+  run: Run,
+  pixels: [Pixel],
+  seen_at: Micros,
+) -> Discoloration {
   opaque
 
-  if not run.start < run.end <= pixels.size { return no_stains }
+  if not run.start < run.end <= pixels.size { return no_discoloration }
 
   rice = pixels[run.start..run.end]
-  first = rice.find_where(pixel => pixel.blue < whiteness) else return no_stains
-  last = rice.find_last_where(pixel => pixel.blue < whiteness) else return no_stains
+  first = rice.find_where(pixel => pixel.blue < whiteness) else return no_discoloration
+  last = rice.find_last_where(pixel => pixel.blue < whiteness) else return no_discoloration
   extent = Extent {
     first_column: u16(run.start + first),
     last_column: u16(run.start + last),
@@ -108,7 +113,7 @@ pub spec fn stains_by(whiteness: u8, run: Run, pixels: [Pixel], seen_at: Micros)
     last_seen: seen_at,
   }
 
-  Stains { pixels: rice.count(pixel => pixel.blue < whiteness), extent }
+  Discoloration { pixels: rice.count(pixel => pixel.blue < whiteness), extent }
 }
 
 pub spec fn covers(runs: [Run], x: Int) -> Bool {

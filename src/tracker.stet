@@ -4,15 +4,16 @@
 // Only the latest row's runs are kept. Each belongs to a blob, which is all that has been seen of a
 // grain so far. A run that touches two blobs shows that they're one grain, and they're merged.
 //
-// A grain keeps the limits that it came into view under. If they've changed since, its stains come
-// from the recounts, so that all of its pixels are held against the same whiteness.
+// A grain keeps the limits that it came into view under. If they've changed since, its
+// discoloration comes from the recounts, so that all of its pixels are held against the same
+// whiteness.
 //
 // Each step is also written in a ledger, which exists only for the proofs.
 
-part proofs/stains, proofs/tracker
+part proofs/discoloration, proofs/tracker
 
 import ./calipers { Calipers, Outline, Reach, directions, empty_outline }
-import ./grain { Grain, Micros, Stains, no_grain, no_stains }
+import ./grain { Grain, Micros, Discoloration, no_grain, no_discoloration }
 import ./judge { Limits }
 import ./ledger { Ledger, Report }
 import ./picture { Groups, Picture, Row, are_linked, touch }
@@ -30,8 +31,8 @@ type Blob {
   outline: Outline,
   // When it came into view, less any watched time that it took over from before lost rows.
   watched_since: Micros,
-  // The limits that it came into view under, if there has been a change since. The stains in
-  // `grain` may then be a mix of several whitenesses, and `measured` replaces them.
+  // The limits that it came into view under, if there has been a change since. The discoloration in
+  // `grain` may then be a mix of several whitenesses, and `measured` replaces it.
   earlier_limits: Limits? = none,
   origin: ProofOnly<Origin>,
 }
@@ -79,7 +80,7 @@ inline fn piece_of(run: Run, number: u64, seen_at: Micros, is_cut_off: Bool) -> 
     last_seen: seen_at,
     pixels: run.end - run.start,
     is_cut_off,
-  }.with_stains(run.stains(seen_at))
+  }.with_discoloration(run.discoloration(seen_at))
 }
 
 // A row's runs, and the position of each one's blob.
@@ -199,7 +200,7 @@ pub fn Tracker.set_limits(edit self, limits: Limits) {
     is_new = @blobs[at].earlier_limits is none
     if is_new { @blobs[at].earlier_limits = @limits }
     if is_new or not is_kept {
-      @recounts.set(whiteness, at, @blobs[at].grain.counted_stains())
+      @recounts.set(whiteness, at, @blobs[at].grain.discoloration())
     }
   }
 
@@ -218,7 +219,7 @@ pub fn Tracker.longest_watched(self) -> (Grain, Int)? {
     any name in 0..book.groups.names.size {
       book.is_longest_watched(name)
         and book.groups.adds_up_to(name, thing)
-        and book.groups.has_own_stains(name, thing)
+        and book.groups.has_own_discoloration(name, thing)
         and book.watched_time(name) == time
     }
   } else {
@@ -403,7 +404,7 @@ fn Tracker.place_runs(
     watched_since = if is_after_gap { seen_at - @carried[at] } else { seen_at }
     first_above = @above.skip_to(first_above, run)
     proof runs_fit(@above, first_above, pixels.size)
-    proof scan.has_true_stains(run, run, pixels, @levels, seen_at)
+    proof scan.has_true_discoloration(run, run, pixels, @levels, seen_at)
     joined = @join_touching(first_above, run)
     @current.owners[at] = @add_piece(piece, run, pixels, watched_since, joined)
   }
@@ -461,7 +462,7 @@ fn Tracker.add_piece(
 
   spec next = (old self).picture().pieces[(old @ledger).placed]
   proved require next.run == run, next.pixels == pixels, next.limits == @limits
-  proved require piece.counted_stains() == next.stains(@limits.min_whiteness)
+  proved require piece.discoloration() == next.discoloration(@limits.min_whiteness)
   proved require pixels.size == @picture().width, @is_counted()
   claim @is_counted()
   claim never panics except [count_is_full]
@@ -497,7 +498,7 @@ fn Tracker.add_piece(
   @ledger = proof_only(@ledger.with_next_in(@blobs[at].origin.at))
   proof {
     ledger.sound_is_in_order(old @ledger)
-    picture.piece_holds_stains(@picture(), piece, next)
+    picture.piece_holds_discoloration(@picture(), piece, next)
     piece_keeps_counted(
       (old self).discolored_counts(),
       @discolored_counts(),
@@ -658,5 +659,5 @@ fn Tracker.measured(self, at: Size) -> Grain {
   (least_length, least_width) = @calipers.least_size(length, width)
   sized = Grain { ..@blobs[at].grain, length, width, least_length, least_width }
   limits = @blobs[at].earlier_limits else return sized
-  sized.with_stains(@recounts.get(limits.min_whiteness, at))
+  sized.with_discoloration(@recounts.get(limits.min_whiteness, at))
 }

@@ -79,7 +79,8 @@ pub proof fn puff_covers_every_stain(
   require is_right(verdict, setup, now),
     groups.adds_up_to(name, verdict.grain),
     groups.has(name, at)
-  require groups.picture.came_under(name, setup.limits), groups.has_own_stains(name, verdict.grain)
+  require groups.picture.came_under(name, setup.limits),
+    groups.has_own_discoloration(name, verdict.grain)
 
   spec piece = groups.picture.pieces[at]
 
@@ -90,7 +91,7 @@ pub proof fn puff_covers_every_stain(
     jets.covers(puff, column, piece.seen_at, setup.jets, setup.camera.width)
   }
 
-  spec stains = piece.stains(setup.limits.min_whiteness).extent
+  spec stains = piece.discoloration(setup.limits.min_whiteness).extent
   prove stains.first_column <= column <= stains.last_column
   prove stains.first_seen == piece.seen_at == stains.last_seen
   prove stains.is_part_of(verdict.grain.stains)

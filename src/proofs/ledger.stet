@@ -102,7 +102,7 @@ pub proof fn row_keeps_sound(ledger: Ledger, runs: [Run], carried: [Int], row: R
     report.is_true_of(later.groups) and not later.is_in_view(report.name)
   } by {
     row_spares(ledger, runs, carried, row, report.name, report.grain, report.outline)
-    picture.stays_stained(ledger.groups, later.groups, report.name)
+    picture.keeps_discoloration(ledger.groups, later.groups, report.name)
   }
 }
 
@@ -133,7 +133,7 @@ pub proof fn gap_keeps_sound(ledger: Ledger) {
     report.is_true_of(later.groups) and not later.is_in_view(report.name)
   } by {
     gap_cuts(ledger, report.name, report.grain, report.outline)
-    picture.stays_stained(ledger.groups, later.groups, report.name)
+    picture.keeps_discoloration(ledger.groups, later.groups, report.name)
   }
 }
 
@@ -218,7 +218,7 @@ proof fn merge_keeps(ledger: Ledger, kept: Int, gone: Int) {
     report.is_true_of(later.groups) and not later.is_in_view(report.name)
   } by {
     merge_spares(ledger.groups, kept, gone, report.name, report.grain, report.outline)
-    picture.stays_stained(ledger.groups, later.groups, report.name)
+    picture.keeps_discoloration(ledger.groups, later.groups, report.name)
   }
 }
 

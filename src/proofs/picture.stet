@@ -116,18 +116,18 @@ pub proof fn merge_adds(groups: Groups, kept: Int, gone: Int, a: Grain, b: Grain
     == (groups.is_cut_off(kept) or groups.is_cut_off(gone))
 }
 
-pub proof fn merge_stains(
+pub proof fn merge_discoloration(
   groups: Groups,
   kept: Int,
   gone: Int,
   whiteness: u8,
-  a: Stains,
-  b: Stains,
-  both: Stains,
+  a: Discoloration,
+  b: Discoloration,
+  both: Discoloration,
 ) {
-  require groups.has_stains(kept, whiteness, a), groups.has_stains(gone, whiteness, b)
+  require groups.has_discoloration(kept, whiteness, a), groups.has_discoloration(gone, whiteness, b)
   require kept != gone, both.is_sum_of(a, b)
-  claim groups.merged(kept, gone).has_stains(kept, whiteness, both)
+  claim groups.merged(kept, gone).has_discoloration(kept, whiteness, both)
 }
 
 pub proof fn merge_spans(groups: Groups, kept: Int, gone: Int, d: Int, a: Reach, b: Reach) {
@@ -172,21 +172,29 @@ pub proof fn stays_described(
   }
 }
 
-proof fn same_stains(groups: Groups, later: Groups, name: Int, whiteness: u8, stains: Stains) {
-  require groups.agrees(later, name), groups.has_stains(name, whiteness, stains)
-  claim later.has_stains(name, whiteness, stains)
+proof fn same_discoloration(
+  groups: Groups,
+  later: Groups,
+  name: Int,
+  whiteness: u8,
+  discoloration: Discoloration,
+) {
+  require groups.agrees(later, name), groups.has_discoloration(name, whiteness, discoloration)
+  claim later.has_discoloration(name, whiteness, discoloration)
 
-  same_total(groups, later, name, piece => piece.stains(whiteness).pixels)
+  same_total(groups, later, name, piece => piece.discoloration(whiteness).pixels)
 }
 
-pub proof fn stays_stained(groups: Groups, later: Groups, name: Int) {
+pub proof fn keeps_discoloration(groups: Groups, later: Groups, name: Int) {
   require groups.agrees(later, name)
   claim every whiteness: u8 {
-    every stains: Stains {
-      if groups.has_stains(name, whiteness, stains) { later.has_stains(name, whiteness, stains) }
+    every discoloration: Discoloration {
+      if groups.has_discoloration(name, whiteness, discoloration) {
+        later.has_discoloration(name, whiteness, discoloration)
+      }
     }
   } by {
-    same_stains(groups, later, name, whiteness, stains)
+    same_discoloration(groups, later, name, whiteness, discoloration)
   }
 }
 
@@ -196,7 +204,7 @@ pub spec fn Groups.is_alone(self, at: Int) -> Bool {
   @has(at, at) and every i in 0..@names.size { i == at or @names[i] != at }
 }
 
-// Apart from its stains, the grain is just this piece.
+// Apart from its discoloration, the grain is just this piece.
 pub spec fn Picture.is_piece(self, grain: Grain, piece: Piece) -> Bool {
   grain.first_row == piece.number
     and grain.last_row == piece.number
@@ -217,12 +225,12 @@ pub proof fn lone_piece(groups: Groups, at: Int, grain: Grain) {
   }
 }
 
-pub proof fn lone_stains(groups: Groups, at: Int, whiteness: u8) {
+pub proof fn lone_discoloration(groups: Groups, at: Int, whiteness: u8) {
   require groups.is_alone(at)
-  claim groups.has_stains(at, whiteness, groups.picture.pieces[at].stains(whiteness))
+  claim groups.has_discoloration(at, whiteness, groups.picture.pieces[at].discoloration(whiteness))
 }
 
-pub proof fn piece_holds_stains(shown: Picture, grain: Grain, piece: Piece) {
+pub proof fn piece_holds_discoloration(shown: Picture, grain: Grain, piece: Piece) {
   require shown.is_piece(grain, piece)
-  claim every whiteness: u8 { grain.holds(piece.stains(whiteness)) }
+  claim every whiteness: u8 { grain.holds(piece.discoloration(whiteness)) }
 }

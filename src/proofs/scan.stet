@@ -92,7 +92,7 @@ proof fn counts_discolored(discolored: u32, n: Int, at: Int, pixels: [Pixel], le
 }
 
 // `counted` is the run, with the discolored pixels that these levels give it.
-pub proof fn has_true_stains(
+pub proof fn has_true_discoloration(
   run: Run,
   counted: Run,
   pixels: [Pixel],
@@ -102,7 +102,8 @@ pub proof fn has_true_stains(
   require counted.start == run.start, counted.end == run.end, run.start < run.end <= pixels.size
   require counted.discolored == discolored_in(pixels[run.start..run.end], levels)
   require locates_discolored(counted, pixels, levels)
-  claim counted.stains(seen_at) == stains_by(levels.min_whiteness, run, pixels, seen_at)
+  claim counted.discoloration(seen_at)
+    == discoloration_by(levels.min_whiteness, run, pixels, seen_at)
 }
 
 // ---- Runs ----

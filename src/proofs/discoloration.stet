@@ -1,4 +1,4 @@
-// Why a grain's stains are those of all of it, by the whiteness that it came into view under.
+// Why a grain's discoloration is that of all of it, by the whiteness that it came into view under.
 
 part of tracker
 
@@ -21,7 +21,9 @@ spec fn DiscoloredCounts.has_own_limits(self, at: Int) -> Bool {
   0 <= at < @blobs.size
     and @groups.picture.came_under(@blobs[at].origin.at, @blobs[at].earlier_limits else @limits)
     and every whiteness: u8 {
-      if @recounts.is_kept(whiteness) { @blobs[at].grain.holds(@recounts.stains(whiteness, at)) }
+      if @recounts.is_kept(whiteness) {
+        @blobs[at].grain.holds(@recounts.discoloration(whiteness, at))
+      }
     }
 }
 
@@ -31,18 +33,22 @@ spec fn DiscoloredCounts.whiteness_of(self, at: Int) -> u8 {
   (@blobs[at].earlier_limits else @limits).min_whiteness
 }
 
-// The stains that the blob `at` would add to an older one.
-spec fn DiscoloredCounts.stains_for(self, older: Int, at: Int) -> Stains {
+// The discoloration that the blob `at` would add to an older one.
+spec fn DiscoloredCounts.discoloration_for(self, older: Int, at: Int) -> Discoloration {
   require 0 <= older <= at < @blobs.size
 
-  limits = @blobs[older].earlier_limits else return @blobs[at].grain.counted_stains()
-  @recounts.stains(limits.min_whiteness, at)
+  limits = @blobs[older].earlier_limits else return @blobs[at].grain.discoloration()
+  @recounts.discoloration(limits.min_whiteness, at)
 }
 
-// The root `at` has its true stains by the older blob's whiteness, in case they join.
+// The root `at` has its true discoloration by the older blob's whiteness, in case they join.
 spec fn DiscoloredCounts.can_join(self, older: Int, at: Int) -> Bool {
   0 <= older <= at < @blobs.size
-    and @groups.has_stains(@blobs[at].origin.at, @whiteness_of(older), @stains_for(older, at))
+    and @groups.has_discoloration(
+      @blobs[at].origin.at,
+      @whiteness_of(older),
+      @discoloration_for(older, at),
+    )
     and (@blobs[older].earlier_limits is not none or @blobs[at].earlier_limits is none)
 }
 
@@ -121,7 +127,7 @@ proof fn others_stay_counted(
       after.has_own_limits(at) and every older in 0..=at { after.can_join(older, at) }
     }
   } by {
-    picture.stays_stained(before.groups, after.groups, before.blobs[at].origin.at)
+    picture.keeps_discoloration(before.groups, after.groups, before.blobs[at].origin.at)
   }
 }
 
@@ -137,7 +143,7 @@ proof fn row_keeps_counted(before: DiscoloredCounts, later: Groups, count: Int) 
       after.has_own_limits(at) and every older in 0..=at { after.can_join(older, at) }
     }
   } by {
-    picture.stays_stained(before.groups, later, before.blobs[at].origin.at)
+    picture.keeps_discoloration(before.groups, later, before.blobs[at].origin.at)
   }
 }
 
@@ -165,14 +171,14 @@ proof fn merge_keeps_counted(
   prove after.has_own_limits(older)
   prove every k in 0..=older { after.can_join(k, older) } by {
     prove before.can_join(k, older) and before.can_join(k, newer)
-    picture.merge_stains(
+    picture.merge_discoloration(
       before.groups,
       a.origin.at,
       b.origin.at,
       before.whiteness_of(k),
-      before.stains_for(k, older),
-      before.stains_for(k, newer),
-      after.stains_for(k, older),
+      before.discoloration_for(k, older),
+      before.discoloration_for(k, newer),
+      after.discoloration_for(k, older),
     )
   }
 }
@@ -193,8 +199,8 @@ proof fn piece_keeps_counted(
   spec (piece, was, blob) = (before.groups.picture.pieces[next], before.blobs[at], after.blobs[at])
 
   require piece.limits == before.limits,
-    every whiteness: u8 { grain.holds(piece.stains(whiteness)) }
-  require grain.counted_stains() == piece.stains(before.limits.min_whiteness)
+    every whiteness: u8 { grain.holds(piece.discoloration(whiteness)) }
+  require grain.discoloration() == piece.discoloration(before.limits.min_whiteness)
   require if at == count {
     after.groups == before.groups
       and blob.origin.at == next
@@ -210,8 +216,13 @@ proof fn piece_keeps_counted(
 
   require every whiteness: u8 {
     if before.recounts.is_kept(whiteness) {
-      so_far = if at == count { no_stains } else { before.recounts.stains(whiteness, at) }
-      after.recounts.stains(whiteness, at).is_sum_of(so_far, piece.stains(whiteness))
+      so_far = if at == count {
+        no_discoloration
+      } else {
+        before.recounts.discoloration(whiteness, at)
+      }
+
+      after.recounts.discoloration(whiteness, at).is_sum_of(so_far, piece.discoloration(whiteness))
     }
   }
 
@@ -221,17 +232,17 @@ proof fn piece_keeps_counted(
   prove after.has_own_limits(at)
   prove every k in 0..=at { after.can_join(k, at) } by {
     spec whiteness = after.whiteness_of(k)
-    picture.lone_stains(before.groups, next, whiteness)
+    picture.lone_discoloration(before.groups, next, whiteness)
     if at < count {
       prove before.can_join(k, at)
-      picture.merge_stains(
+      picture.merge_discoloration(
         before.groups,
         was.origin.at,
         next,
         whiteness,
-        before.stains_for(k, at),
-        piece.stains(whiteness),
-        after.stains_for(k, at),
+        before.discoloration_for(k, at),
+        piece.discoloration(whiteness),
+        after.discoloration_for(k, at),
       )
     }
   }
@@ -253,11 +264,11 @@ proof fn move_keeps_counted(
 
 // ---- Changing the limits ----
 
-// It keeps just the whitenesses that the first `count` blobs need, and has the same stains.
+// It keeps just the whitenesses that the first `count` blobs need, and has the same discoloration.
 spec fn DiscoloredCounts.keeps_what_is_needed(self, before: Recounts, count: Int) -> Bool {
   @recounts.capacity == before.capacity and @keeps_only_needed(count) and every whiteness: u8 {
     every at: Int {
-      @recounts.stains(whiteness, at) == before.stains(whiteness, at)
+      @recounts.discoloration(whiteness, at) == before.discoloration(whiteness, at)
     }
   }
 }
@@ -292,11 +303,11 @@ spec fn DiscoloredCounts.has_held(self, before: DiscoloredCounts, done: Int) -> 
         is_set = at < done
           and whiteness == limits.min_whiteness
           and (was[at].earlier_limits is none or not before.recounts.is_kept(whiteness))
-        @recounts.stains(whiteness, at)
+        @recounts.discoloration(whiteness, at)
           == if is_set {
-            was[at].grain.counted_stains()
+            was[at].grain.discoloration()
           } else {
-            before.recounts.stains(whiteness, at)
+            before.recounts.discoloration(whiteness, at)
           }
       }
     }
@@ -306,7 +317,7 @@ proof fn change_keeps_counted(before: DiscoloredCounts, after: DiscoloredCounts,
   require before.are_true(count), after.groups == before.groups
   require after.has_held(before, count), after.keeps_only_needed(count)
   require every at in 0..count {
-    before.blobs[at].grain.holds(before.blobs[at].grain.counted_stains())
+    before.blobs[at].grain.holds(before.blobs[at].grain.discoloration())
   }
 
   claim after.are_true(count)
