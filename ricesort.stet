@@ -283,7 +283,7 @@ spec fn Sorter.time_added_by(self, number: u64, seen_at: Int) -> Int {
 spec fn Sorter.is_tracking_as_set_up(self) -> Bool {
   (camera, levels, shown) = (@setup.camera, @tracker.levels, @tracker.picture())
   shown.width == camera.width
-    and levels.backdrop_blueness == (camera.backdrop.blue - camera.backdrop.red) / 2
+    and levels.half_backdrop_blueness == (camera.backdrop.blue - camera.backdrop.red) / 2
     and @tracker.limits == @setup.limits
     and levels.min_whiteness == @setup.limits.min_whiteness
     and shown.is_gap(shown.latest_line()) == (@last_row is none)

@@ -15,14 +15,14 @@ pub data Pixel { red: u8, green: u8, blue: u8 }
 pub fn Pixel.blueness(self) -> i16 { i16(@blue) - i16(@red) }
 
 // The levels that tell rice from the backdrop, and discolored rice from clean.
-pub data Levels { backdrop_blueness: i16, min_whiteness: u8 }
+pub data Levels { half_backdrop_blueness: i16, min_whiteness: u8 }
 
 pub fn Levels.new(backdrop: Pixel, min_whiteness: u8) -> Levels {
   // At half the backdrop's blueness, a grain covers about half of the pixel.
-  Levels { backdrop_blueness: backdrop.blueness() / 2, min_whiteness }
+  Levels { half_backdrop_blueness: backdrop.blueness() / 2, min_whiteness }
 }
 
-fn Levels.is_rice(self, pixel: Pixel) -> Bool { pixel.blueness() < @backdrop_blueness }
+fn Levels.is_rice(self, pixel: Pixel) -> Bool { pixel.blueness() < @half_backdrop_blueness }
 
 fn Levels.is_discolored(self, pixel: Pixel) -> Bool { pixel.blue < @min_whiteness }
 
@@ -54,7 +54,7 @@ pub fn max_runs(width: u16) -> Size { (Int(width) + 1) / 2 }
 
 // Pixel x is in the row, and is less blue than the level that marks the backdrop.
 pub spec fn is_rice_at(pixels: [Pixel], levels: Levels, x: Int) -> Bool {
-  0 <= x < pixels.size and pixels[x].blue - pixels[x].red < levels.backdrop_blueness
+  0 <= x < pixels.size and pixels[x].blue - pixels[x].red < levels.half_backdrop_blueness
 }
 
 pub spec fn is_discolored_at(pixels: [Pixel], levels: Levels, x: Int) -> Bool {

@@ -19,8 +19,10 @@ pub data Setup {
   camera: Camera,
   limits: Limits,
   jets: Jets,
-  // In microseconds, how long something may stay in view before it's reported. Crowded rice can
-  // stay for longer than the travel time, so start from 100,000. The wait is the longer of the two.
+  // In microseconds, how long something may stay in view before it's an obstruction, and how long a
+  // column may stay dim before it's reported. Both reports wait for the longer of this and the
+  // travel time. Crowded rice can stay in view for longer than the travel time, so start from
+  // 100,000.
   waiting_time: u32 = 0,
 }
 
@@ -54,7 +56,7 @@ pub spec fn Setup.is_sound(self) -> Bool {
   every problem in BadSetup.all { not @has(problem) }
 }
 
-// Something that has stayed in view for this long has to be reported, and nothing else may be.
+// What has stayed in view, or dim, for this long has to be reported, and nothing else may be.
 pub spec fn Setup.is_past_the_wait(self, time: Int) -> Bool {
   time > @waiting_time and time > @jets.travel_time
 }
