@@ -377,7 +377,7 @@ fn Tracker.longest_touching(self, first_above: Size, run: Run) -> Micros {
 
 // Gives each current run a blob, which is that of the runs above that it touches, or else a new
 // one.
-fn Tracker.place_runs(
+inline fn Tracker.place_runs(
   edit self,
   number: u64,
   seen_at: Micros,
