@@ -12,6 +12,8 @@ import ./scan { Pixel }
 // The first dim column and the last, and how many there are. Those between may not all be dim.
 pub data DimColumns { first_column: u16, last_column: u16, count: u16 }
 
+// The columns in one u64 mask. The scan's blocks are half this size, but this one test of each
+// pixel is slower in those, by about 7% of an ordinary row.
 const block_size = 64
 
 pub type DimTimes {
@@ -112,7 +114,7 @@ pub simd fn DimTimes.add_row(edit self, pixels: [Pixel], step: Micros) {
 
 // Starts the dim time of each column in the mask, whose first bit is for the column `start`.
 inline fn stamp(edit since: [Micros], start: Size, columns: u64, clock: Micros) {
-  proved require every k in 0..64 {
+  proved require every k in 0..block_size {
     if has_bit(columns, k) { start + k < since.size }
   }
 
@@ -125,14 +127,14 @@ inline fn stamp(edit since: [Micros], start: Size, columns: u64, clock: Micros) 
   var left = columns
   spec var from = 0
   while left != 0 {
-    invariant 0 <= from <= 64
-      and every k in 0..64 { has_bit(left, k) == (k >= from and has_bit(columns, k)) }
+    invariant 0 <= from <= block_size
+      and every k in 0..block_size { has_bit(left, k) == (k >= from and has_bit(columns, k)) }
     invariant every x in 0..since.size {
       since[x]
         == if x < start + from and has_bit(columns, x - start) { clock } else { (old since)[x] }
     }
 
-    decreases 64 - from
+    decreases block_size - from
 
     bit = masks.first_set_bit(left)
     since[start + bit] = clock
@@ -184,9 +186,9 @@ pub fn DimTimes.longer_than(self, wait: u32) -> DimColumns? {
   DimColumns { first_column: u16(first), last_column: u16(last), count: u16(count) }
 }
 
-// Returns a mask with a bit for each of the first 64 pixels, which is set if it's dim.
+// Returns a mask with a bit for each pixel of the first block, which is set if it's dim.
 inline fn dim_bits(pixels: [Pixel], min_blue: u8) -> u64 {
-  claim every k in 0..64 {
+  claim every k in 0..block_size {
     has_bit(result, k) == (k < pixels.size and pixels[k].blue < min_blue)
   }
 

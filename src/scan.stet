@@ -129,6 +129,8 @@ pub spec fn are_runs_of(runs: [Run], pixels: [Pixel], levels: Levels) -> Bool {
     }
 }
 
+// The pixels in one u32 mask. src/dimness.stet has blocks of 64, but here they'd make an ordinary
+// row about 8% slower.
 const block_size = 32
 
 // Writes the row's runs to `runs`, from left to right, and returns how many there are.
@@ -152,11 +154,11 @@ pub simd fn find_runs(pixels: [Pixel], levels: Levels, edit runs: [Run]) -> Size
     var edges = rice ^ ((rice <<% 1) | u32(Int(is_in_run)))
     spec var done = 0
     while edges != 0 {
-      invariant count <= runs.size and runs.size == old runs.size and 0 <= done <= 32
+      invariant count <= runs.size and runs.size == old runs.size and 0 <= done <= block_size
       invariant is_scanned_to(at + done, runs[..count], is_in_run, start, pixels, levels)
       invariant discolored_at_start == discolored_before(start, pixels, levels)
       invariant are_edges_from(done, edges, at, pixels, levels)
-      decreases 32 - done
+      decreases block_size - done
 
       bit = edges.trailing_zeros()
 
@@ -186,8 +188,16 @@ pub simd fn find_runs(pixels: [Pixel], levels: Levels, edit runs: [Run]) -> Size
       spec done = bit + 1
     }
 
-    proof passes_level_pixels(at + done, at + 32, runs[..count], is_in_run, start, pixels, levels)
-    proof counts_discolored(discolored, 32, at, pixels, levels)
+    proof passes_level_pixels(
+      at + done,
+      at + block_size,
+      runs[..count],
+      is_in_run,
+      start,
+      pixels,
+      levels,
+    )
+    proof counts_discolored(discolored, block_size, at, pixels, levels)
     discolored_so_far += discolored.count_ones()
   }
 
@@ -223,11 +233,11 @@ inline fn run_in(start: Int, end: Int, discolored: Int, pixels: [Pixel], levels:
   Run { ..run, first_discolored: u16(first), last_discolored: u16(last) }
 }
 
-// Returns two masks with a bit for each of the first 32 pixels: which are rice, and which are
-// discolored.
+// Returns two masks with a bit for each pixel of the first block: which are rice, and which are
+// discolored. The `masks` module builds one at a time, and using it made a row about 3% slower.
 inline fn classify(pixels: [Pixel], levels: Levels) -> (u32, u32) {
-  claim every k in 0..32 { has_bit32(result.0, k) == is_rice_at(pixels, levels, k) }
-  claim every k in 0..32 {
+  claim every k in 0..block_size { has_bit32(result.0, k) == is_rice_at(pixels, levels, k) }
+  claim every k in 0..block_size {
     has_bit32(result.1, k) == is_discolored_at(pixels, levels, k)
   }
 

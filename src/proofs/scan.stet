@@ -9,7 +9,7 @@ spec fn are_masks_to(
   pixels: [Pixel],
   levels: Levels,
 ) -> Bool {
-  every k in 0..32 {
+  every k in 0..block_size {
     has_bit32(rice, k) == (k < end and is_rice_at(pixels, levels, k))
       and has_bit32(discolored, k) == (k < end and is_discolored_at(pixels, levels, k))
   }
@@ -24,7 +24,7 @@ spec fn is_edge(pixels: [Pixel], levels: Levels, x: Int) -> Bool {
 
 // The mask has the edges of the block at `at`, apart from those in its first `done` pixels.
 spec fn are_edges_from(done: Int, edges: u32, at: Int, pixels: [Pixel], levels: Levels) -> Bool {
-  every k in 0..32 {
+  every k in 0..block_size {
     has_bit32(edges, k) == (k >= done and is_edge(pixels, levels, at + k))
   }
 }
@@ -32,11 +32,11 @@ spec fn are_edges_from(done: Int, edges: u32, at: Int, pixels: [Pixel], levels: 
 proof fn lowest_bit(mask: u32) {
   require mask != 0
   claim has_bit32(mask, mask.trailing_zeros()) by bits
-  claim every k in 0..32 {
+  claim every k in 0..block_size {
     if k < mask.trailing_zeros() { not has_bit32(mask, k) }
   } by bits
 
-  claim every k in 0..32 {
+  claim every k in 0..block_size {
     has_bit32(mask & (mask - 1), k) == (k != mask.trailing_zeros() and has_bit32(mask, k))
   } by bits
 }
@@ -45,7 +45,7 @@ proof fn next_edge(done: Int, edges: u32, at: Int, pixels: [Pixel], levels: Leve
   require 0 <= done, edges != 0, are_edges_from(done, edges, at, pixels, levels)
 
   spec bit = edges.trailing_zeros()
-  claim done <= bit < 32 and is_edge(pixels, levels, at + bit)
+  claim done <= bit < block_size and is_edge(pixels, levels, at + bit)
   claim every x in at + done..at + bit { not is_edge(pixels, levels, x) }
   claim are_edges_from(bit + 1, edges & (edges - 1), at, pixels, levels)
 
@@ -65,19 +65,19 @@ proof fn discolored_between(start: Int, end: Int, pixels: [Pixel], levels: Level
 }
 
 spec fn ones_below(n: Int, mask: u32) -> Int {
-  require 0 <= n <= 32
+  require 0 <= n <= block_size
 
-  if n == 32 { mask.count_ones() } else { (mask & ((u32(1) << n) - 1)).count_ones() }
+  if n == block_size { mask.count_ones() } else { (mask & ((u32(1) << n) - 1)).count_ones() }
 }
 
 proof fn one_more_bit(mask: u32, n: Int) {
-  require 0 <= n < 32
+  require 0 <= n < block_size
   claim ones_below(n + 1, mask) == ones_below(n, mask) + Int(has_bit32(mask, n))
 }
 
 proof fn counts_discolored(discolored: u32, n: Int, at: Int, pixels: [Pixel], levels: Levels) {
-  require 0 <= n <= 32, 0 <= at
-  require every k in 0..32 {
+  require 0 <= n <= block_size, 0 <= at
+  require every k in 0..block_size {
     has_bit32(discolored, k) == is_discolored_at(pixels, levels, at + k)
   }
 
