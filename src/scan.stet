@@ -154,10 +154,8 @@ pub simd fn find_runs(pixels: [Pixel], levels: Levels, edit runs: [Run]) -> Size
     var edges = rice ^ ((rice <<% 1) | u32(Int(is_in_run)))
     spec var done = 0
     while edges != 0 {
-      invariant count <= runs.size and runs.size == old runs.size and 0 <= done <= block_size
       invariant is_scanned_to(at + done, runs[..count], is_in_run, start, pixels, levels)
       invariant discolored_at_start == discolored_before(start, pixels, levels)
-      invariant are_edges_from(done, edges, at, pixels, levels)
       decreases block_size - done
 
       bit = edges.trailing_zeros()

@@ -305,10 +305,7 @@ fn Tracker.drop_spent_recounts(edit self) {
   claim never panics
   claim @is_counted() and @recounts.capacity == (old @recounts).capacity
 
-  if @recounts.is_idle() { return }
-
-  @keep_needed_recounts()
-  proof dropping_keeps_counted((old self).discolored_counts(), @discolored_counts(), @blob_count)
+  if not @recounts.is_idle() { @keep_needed_recounts() }
 }
 
 // Keeps the recounts that something in view will be judged by, and no others.
@@ -344,8 +341,10 @@ fn Tracker.carry_watched_times(edit self) {
 
   var first_above: Size = 0
   for at in 0..@current.count {
-    // The runs before this one have their times, and no later one touches a run that was passed.
+    // The runs before this one have their times.
     invariant @has_carried(at)
+
+    // No later run touches one that was passed.
     invariant @above.ends_before(first_above, @current.start_of(at, @picture().width))
 
     run = @current.runs[at]

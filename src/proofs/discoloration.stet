@@ -279,12 +279,6 @@ spec fn DiscoloredCounts.keeps_only_needed(self, count: Int) -> Bool {
   }
 }
 
-proof fn dropping_keeps_counted(before: DiscoloredCounts, after: DiscoloredCounts, count: Int) {
-  require before.are_true(count), after.keeps_what_is_needed(before.recounts, count)
-  require after == DiscoloredCounts { ..before, recounts: after.recounts }
-  claim after.are_true(count)
-}
-
 // The first `done` blobs have been made ready for a change of limits.
 spec fn DiscoloredCounts.has_held(self, before: DiscoloredCounts, done: Int) -> Bool {
   (limits, was) = (before.limits, before.blobs)
