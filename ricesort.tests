@@ -175,6 +175,13 @@ test "a pixel's width and a row's height aren't mixed up" {
   expect feed(edit sorter, 5, ["........#...", blank]) is [:puff(Puff { reason: :broken, .. })]
 }
 
+test "a largest width that's far too small lets a bad grain through as a clump" {
+  grain = List.filled(5, "....xxxx....")
+  expect outcomes_of(grain, coarse) is [:puff(Puff { reason: :discolored, .. })]
+  expect outcomes_of(grain, Setup { ..coarse, limits: Limits { ..coarse.limits, max_width: 0 } })
+    == [:unjudged(:clump)]
+}
+
 // ---- Lost rows, refused rows and stops ----
 
 test "lost rows don't turn a good grain into two broken ones" {
@@ -229,6 +236,14 @@ test "a row that's sent twice doesn't fire its puff twice" {
   expect feed(edit sorter, 0, [blank, "..##........", blank]) is [:puff(_)]
   expect sorter.push_row(2, pixels_of(blank), 200, 200) fails :out_of_order
   expect latest_outcomes(sorter) == []
+}
+
+test "a row that's far in the future has later rows refused, until a stop" {
+  var sorter = sorter_after_blank_row()
+  sorter.push_row(1, pixels_of(blank), 1 << 60, 1 << 60)
+  expect feed(edit sorter, 2, [blank]) fails :out_of_order
+  sorter.stop()
+  expect feed(edit sorter, 3, [blank, "..####......", blank]) == [:good]
 }
 
 test "the highest row numbers and times work" {

@@ -19,6 +19,14 @@ jets 3 to 3, from 10150 to 11100 us: discolored
 1 good, 2 puffs, 0 misses
 END
 
+# Prints README.md's block of code in this language.
+readme_block() { sed -n "/^\`\`\`$1\$/,/^\`\`\`\$/p" README.md | sed '1d;$d'; }
+
+readme_block c > dist/sort.c
+compile sort dist/sort.c
+dist/sort > dist/sort.txt
+readme_block text | diff - dist/sort.txt
+
 compile mill hosts/c/mill.c hosts/c/rice.c
 dist/mill 1 faults &
 long_shifts=$!
