@@ -11,11 +11,12 @@ There are none.
    grains in it. The only exceptions are what the camera can't tell from a bad grain:
    - grains that lie on each other
    - a grain near a limit that falls fast, is pointed or has a blurred fleck, and flecks that touch and darken a shared pixel
-   - a dead pixel, or too little light, since the sorter has to trust its pixels
+   - a dead pixel, too little light, or bluish rice on a weak backdrop, since the sorter has to trust its pixels
    - for length, a pixel whose longer side is more than the grain's width squared, over its length
 3. A lone grain that's seen whole, and is too short or too stained, is rejected, and I'm told the true reason. One
-   that's short by less than about two pixels may pass, and so may one whose pale fleck is just over the limit. It's
-   never let through as a clump if it's an oval within `max_length` and `max_width`.
+   that's short by less than about two pixels may pass, and so may a squarely snapped piece that's long enough to its
+   corner, or one whose pale fleck is just over the limit. It's never let through as a clump if it's an oval within
+   `max_length` and `max_width`.
 4. With `fire_at_clumps` on, a clump that's seen whole, and is over my stain limit as a whole, is rejected as a stained
    clump, and is never called broken. With it off, no clump is rejected.
 5. Every puff is timed for the grain or the clump that earned it, on jets that it passes. A clump's puff covers every
@@ -29,25 +30,14 @@ There are none.
 
 ## Other rules
 - A grain that's right at a limit is within it. A puff that can start at the very last moment is fired.
-- A verdict comes with the first row that has none of the grain. A row's verdicts are in the order that their
-  grains came into view.
-- The first row after `new` or `stop` counts as following a lost row, so whatever is in it is cut off.
-- Only a skipped number says that a row was lost. A jump in the rows' times doesn't.
+- A row's verdicts are in the order that their grains came into view.
 - A verdict and an obstruction say where their discolored pixels are, even with `fire_at_clumps` off.
 - A reject is fired at even with a good grain beside it or under it.
-- Two grains that lie on each other, and are the size of one, are judged as one. Their flecks add up and their pixels
-  don't, so two good ones can be rejected.
-- Broken pieces that touch, and together are the size of one whole grain, are counted as one good grain.
-- A grain that a lost row splits is counted once for each piece, and no piece is judged.
+- A grain that a lost row splits is counted once for each piece.
 - Something that's unjudged for several reasons is dust first, then cut off, and then a clump.
-- Row numbers and row times both have to rise, so the firmware has to widen a counter that wraps. A refused row
-  whose number is then skipped counts as lost.
+- A setup with several problems is refused for the first in `BadSetup`, and a row for the first in `BadRow`.
 - `stop` keeps the tally and the limits. To clear the tally, or change the camera or the jets, make a new sorter.
-- Dirt keeps the limits that it came into view under, and rice that touches it is a part of it. After a lost row, each
-  piece is new, and has the limits that are then in force.
-- `new` may take about 9 MB for a row of 2,048 pixels, so that no change of limits ever has to wait or be refused.
 - A travel time that's too short for the rice isn't refused. Those rejects show up as misses.
-- A camera that's too coarse for the rice isn't refused, since the setup doesn't say how slim a grain can be.
 - Even a speck that would count as dust can be an obstruction.
 - The row after a gap is read like any other, so a pixel in it that isn't dim ends its column's dim time.
 - The sorter aborts when a count is full. One limit is 2.2 million km of fall with no lost row or `stop`, which is
