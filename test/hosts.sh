@@ -31,7 +31,6 @@ compile mill hosts/c/mill.c hosts/c/rice.c
 dist/mill 1 faults &
 long_shifts=$!
 for seed in 1 2 3; do dist/mill $seed; done
-wait $long_shifts
 
 compile flecks hosts/c/flecks.c hosts/c/rice.c
 dist/flecks > dist/flecks.txt
@@ -42,3 +41,6 @@ fi
 
 compile bench hosts/c/bench.c hosts/c/rice.c
 dist/bench
+
+# These take as long as all the rest, so they run beside it.
+wait $long_shifts
